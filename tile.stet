@@ -1,0 +1,115 @@
+// The geometry of map tiles, numbered as on web maps: at zoom z the world is 2^z tiles each way,
+// with x growing eastward and y southward.
+
+must only panic explicitly
+
+// A tile at this zoom is under 4 cm wide.
+pub const deepest_zoom = 30
+
+// The world's width and height in spots. A spot is a tile at the deepest zoom.
+pub const world_side = 1 << deepest_zoom
+
+pub type Zoom = Int where 0 <= it <= deepest_zoom
+
+// A tile's numbers as a caller gives them, which may name no tile.
+pub data Address { zoom: Int, x: Int, y: Int }
+
+pub data Tile { zoom: Zoom, x: Int, y: Int } where 0 <= x < (1 << zoom), 0 <= y < (1 << zoom)
+
+pub data Spot { x: Int, y: Int } where 0 <= x < world_side, 0 <= y < world_side
+
+// The spots that a tile takes up, not including `east` and `south`.
+pub data Bounds { west: Int, north: Int, east: Int, south: Int }
+  where 0 <= west < east <= world_side, 0 <= north < south <= world_side
+
+pub fn Address.tile(self) -> Tile? {
+  zoom = try Zoom.of(@zoom)
+  if not (0 <= @x < (1 << zoom) and 0 <= @y < (1 << zoom)) { return none }
+  Tile { zoom, x: @x, y: @y }
+}
+
+pub fn Tile.address(self) -> Address {
+  claim result.tile() == self
+
+  Address { zoom: @zoom, x: @x, y: @y }
+}
+
+pub fn Tile.bounds(self) -> Bounds {
+  side = 1 << (deepest_zoom - @zoom)
+  Bounds { west: @x * side, north: @y * side, east: (@x + 1) * side, south: (@y + 1) * side }
+}
+
+pub spec fn Tile.covers(self, spot: Spot) -> Bool {
+  bounds = @bounds()
+  bounds.west <= spot.x < bounds.east and bounds.north <= spot.y < bounds.south
+}
+
+// Returns the north-west, north-east, south-west and south-east quarters.
+pub fn Tile.quarters(self) -> [Tile; 4] {
+  require @zoom < deepest_zoom
+  claim every spot: Spot {
+    @covers(spot) == any quarter in result { quarter.covers(spot) }
+  }
+
+  claim every spot: Spot {
+    every a in result {
+      every b in result {
+        if a.covers(spot) and b.covers(spot) { a == b }
+      }
+    }
+  }
+
+  [@quarter(0, 0), @quarter(1, 0), @quarter(0, 1), @quarter(1, 1)]
+}
+
+fn Tile.quarter(self, column: Int, row: Int) -> Tile {
+  require @zoom < deepest_zoom, 0 <= column <= 1, 0 <= row <= 1
+
+  Tile { zoom: @zoom + 1, x: 2 * @x + column, y: 2 * @y + row }
+}
+
+pub fn Tile.contains(self, other: Tile) -> Bool {
+  claim if result {
+    every spot: Spot {
+      if other.covers(spot) { @covers(spot) }
+    }
+  }
+
+  (a, b) = (@bounds(), other.bounds())
+  a.west <= b.west and b.east <= a.east and a.north <= b.north and b.south <= a.south
+}
+
+pub fn Tile.overlaps(self, other: Tile) -> Bool {
+  claim every spot: Spot {
+    if @covers(spot) and other.covers(spot) { result }
+  }
+
+  (a, b) = (@bounds(), other.bounds())
+  share_columns(a, b) and share_rows(a, b)
+}
+
+// Whether one step east or south leads from one spot to the other. The map's east side joins its
+// west side, at the 180th meridian.
+spec fn is_step(from: Spot, to: Spot) -> Bool {
+  (to.y == from.y and to.x == (from.x + 1) % world_side) or (to.x == from.x and to.y == from.y + 1)
+}
+
+// Tiles that overlap, or meet only at a corner, share no edge.
+pub fn Tile.shares_edge(self, other: Tile) -> Bool {
+  (a, b) = (@bounds(), other.bounds())
+  (is_west_or_north_of(a, b) or is_west_or_north_of(b, a)) and not @overlaps(other)
+}
+
+// No border is missed, whatever the sizes of the two tiles.
+pub proof fn a_step_crosses_an_edge(a: Tile, b: Tile, from: Spot, to: Spot) {
+  require a.covers(from), b.covers(to), is_step(from, to), not a.overlaps(b)
+  claim a.shares_edge(b) and b.shares_edge(a)
+}
+
+fn is_west_or_north_of(a: Bounds, b: Bounds) -> Bool {
+  (a.east % world_side == b.west and share_rows(a, b))
+    or (a.south == b.north and share_columns(a, b))
+}
+
+fn share_columns(a: Bounds, b: Bounds) -> Bool { a.west < b.east and b.west < a.east }
+fn share_rows(a: Bounds, b: Bounds) -> Bool { a.north < b.south and b.north < a.south }
