@@ -44,6 +44,12 @@ pub spec fn Tile.covers(self, spot: Spot) -> Bool {
   bounds.west <= spot.x < bounds.east and bounds.north <= spot.y < bounds.south
 }
 
+// The bounds agree with the usual rule, that zooming out by one halves a tile's numbers.
+pub proof fn bounds_follow_the_numbering(tile: Tile, spot: Spot) {
+  spec levels = deepest_zoom - tile.zoom
+  claim tile.covers(spot) == ((spot.x >> levels) == tile.x and (spot.y >> levels) == tile.y)
+}
+
 // Returns the north-west, north-east, south-west and south-east quarters.
 pub fn Tile.quarters(self) -> [Tile; 4] {
   require @zoom < deepest_zoom
@@ -66,6 +72,25 @@ fn Tile.quarter(self, column: Int, row: Int) -> Tile {
   require @zoom < deepest_zoom, 0 <= column <= 1, 0 <= row <= 1
 
   Tile { zoom: @zoom + 1, x: 2 * @x + column, y: 2 * @y + row }
+}
+
+// Returns the tile at a shallower zoom, or the same one, that this tile lies in.
+pub fn Tile.ancestor(self, zoom: Zoom) -> Tile {
+  require zoom <= @zoom
+
+  claim result.zoom == zoom and result.contains(self)
+
+  Tile { zoom, x: @x >> (@zoom - zoom), y: @y >> (@zoom - zoom) }
+}
+
+// Of two tiles that have a spot in common, the smaller lies in the larger.
+pub proof fn tiles_nest(large: Tile, small: Tile, spot: Spot) {
+  require large.covers(spot), small.covers(spot), large.zoom <= small.zoom
+  claim small.ancestor(large.zoom) == large
+
+  spec ancestor = small.ancestor(large.zoom)
+  prove ancestor.covers(spot)
+  prove ancestor == large by { cases large.zoom }
 }
 
 pub fn Tile.contains(self, other: Tile) -> Bool {

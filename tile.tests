@@ -1,4 +1,4 @@
-fn at(zoom: Zoom, x: Int, y: Int) -> Tile { Tile { zoom, x, y } }
+import ./helpers { at }
 
 test "numbers off the map name no tile" {
   (zoom, x, y) = each((-1, 0, 0), (31, 0, 0), (2, 4, 0), (2, 0, 4), (2, -1, 0), (2, 0, -1))
