@@ -4,16 +4,15 @@
 must only panic explicitly
 
 import ./problem { Problem }
+import ./square { Lease, Square, Task, VolunteerId }
 import ./tile { Spot, Tile, deepest_zoom, tiles_nest }
-
-pub type Stage = to_trace
-
-pub data Square { stage: Stage = :to_trace }
 
 pub type Board {
   // The project area, as the tiles that it began with.
   pub readonly area: List<Tile>,
   pub readonly squares: Map<Tile, Square>,
+  // The squares that are out.
+  pub readonly leases: Map<Tile, Lease> = Map(),
 }
   // The squares cover the area, and nothing else.
   claim every spot: Spot {
@@ -28,9 +27,55 @@ pub type Board {
     }
   }
   claim every method { @area == old @area }
+  // Squares that share an edge are never out for tracing together.
+  claim every a, first in @leases {
+    every b, second in @leases {
+      if first.task is :trace and second.task is :trace { not a.shares_edge(b) }
+    }
+  }
+  // Whoever traces a square is one of its authors, and whoever reviews it isn't.
+  claim every tile, lease in @leases {
+    @squares.get(tile) is some(square)
+      and square.authors.has(lease.volunteer) == (lease.task is :trace)
+  }
+  // No author of any spot is forgotten, even in a split.
+  claim every method { keeps_authors(old @squares, @squares) }
+  // Ground without imagery stays that way, and so unfinished, until new imagery is reported.
+  claim every method except [regain_imagery] { keeps_missing_imagery(old @squares, @squares) }
+  // A square is never left in progress with nobody on it.
+  claim every tile, square in @squares {
+    (if square.stage is :tracing { @leases.get(tile) is some(lease) and lease.task is :trace })
+      and (if square.stage is :reviewing {
+        @leases.get(tile) is some(lease) and lease.task is :review
+      })
+  }
 
 spec fn is_in(area: [Tile], spot: Spot) -> Bool {
   any tile in area { tile.covers(spot) }
+}
+
+spec fn keeps_authors(earlier: Map<Tile, Square>, later: Map<Tile, Square>) -> Bool {
+  every spot: Spot {
+    every a, was in earlier {
+      every b, now in later {
+        if a.covers(spot) and b.covers(spot) {
+          every author in was.authors { now.authors.has(author) }
+        }
+      }
+    }
+  }
+}
+
+spec fn keeps_missing_imagery(earlier: Map<Tile, Square>, later: Map<Tile, Square>) -> Bool {
+  every spot: Spot {
+    every a, was in earlier {
+      every b, now in later {
+        if a.covers(spot) and b.covers(spot) and was.stage is :no_imagery {
+          now.stage is :no_imagery
+        }
+      }
+    }
+  }
 }
 
 // A tile that's listed twice counts once.
@@ -68,7 +113,12 @@ fn is_inside_another(tile: Tile, squares: Map<Tile, Square>) -> Bool {
 }
 
 pub fn Board.split(edit self, tile: Tile) {
-  require @squares.has(tile), tile.zoom < deepest_zoom
+  require @squares.has(tile), not @leases.has(tile), tile.zoom < deepest_zoom
+
+  // No quarter is a square already, since its corner would have been covered twice.
+  prove every quarter in tile.quarters() {
+    tile.covers(quarter.corner()) and not @squares.has(quarter)
+  }
 
   square = @squares[tile]
   [north_west, north_east, south_west, south_east] = tile.quarters()
@@ -77,4 +127,80 @@ pub fn Board.split(edit self, tile: Tile) {
   @squares[north_east] = square
   @squares[south_west] = square
   @squares[south_east] = square
+}
+
+// Returns what the rules let this volunteer do on a square now.
+pub fn Board.task_for(self, volunteer: VolunteerId, tile: Tile) -> Task? {
+  square = try @squares.get(tile)
+  match square.stage {
+    :to_trace if not @leases.has(tile) and not @borders_tracing(tile) => :trace
+    :to_review if not @leases.has(tile) and not square.authors.has(volunteer) => :review
+    else => none
+  }
+}
+
+fn Board.borders_tracing(self, tile: Tile) -> Bool {
+  @leases.any((other, lease) => lease.task is :trace and other.shares_edge(tile))
+}
+
+pub fn Board.hand_out(edit self, tile: Tile, lease: Lease) {
+  proved require @task_for(lease.volunteer, tile) == lease.task
+  claim @leases.get(tile) == lease
+
+  @leases[tile] = lease
+  edit square = @squares[tile]
+  match lease.task {
+    :trace => {
+      square.stage = :tracing
+      square.authors.push_unique(lease.volunteer)
+    }
+    :review => square.stage = :reviewing
+  }
+}
+
+// Ends a lease whose work wasn't done.
+pub fn Board.take_back(edit self, tile: Tile) {
+  require @leases.has(tile)
+
+  @leases.swap_remove(tile)
+  edit square = @squares[tile]
+  match square.stage {
+    :tracing => square.stage = :to_trace
+    :reviewing => square.stage = :to_review
+    :to_trace | :to_review | :finished | :no_imagery => {}
+  }
+}
+
+pub fn Board.finish_tracing(edit self, tile: Tile, needs_review: Bool) {
+  require @squares.has(tile), @squares[tile].stage is :tracing
+
+  edit square = @squares[tile]
+  square.stage = if needs_review { :to_review } else { :finished }
+  square.traced_by = @leases[tile].volunteer
+  @leases.swap_remove(tile)
+}
+
+pub fn Board.finish_review(edit self, tile: Tile, is_approved: Bool) {
+  require @squares.has(tile), @squares[tile].stage is :reviewing
+
+  edit square = @squares[tile]
+  square.stage = if is_approved { :finished } else { :to_trace }
+  square.was_rejected = not is_approved
+  @leases.swap_remove(tile)
+}
+
+// Any lease stays, though its work can no longer count. Its volunteer is still editing, so the
+// squares beside it have to wait.
+pub fn Board.lose_imagery(edit self, tile: Tile) {
+  require @squares.has(tile)
+  claim @squares[tile].stage is :no_imagery
+
+  @squares[tile].stage = :no_imagery
+}
+
+// Whatever was drawn from the bad pictures has to be traced again.
+pub fn Board.regain_imagery(edit self, tile: Tile) {
+  require @squares.has(tile)
+
+  if @squares[tile].stage is :no_imagery { @squares[tile].stage = :to_trace }
 }

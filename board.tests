@@ -1,4 +1,5 @@
 import ./helpers { at }
+import ./square { Stage }
 
 expect Board([]) fails :empty_area
 expect Board([at(2, 1, 1), at(2, 1, 1)]).squares.size == 1
@@ -14,4 +15,64 @@ test "a split replaces a square with its quarters" {
   board.split(at(1, 0, 0))
   expect Set.of(board.squares.keys())
     == Set.of([at(1, 1, 0), at(2, 0, 0), at(2, 1, 0), at(2, 0, 1), at(2, 1, 1)])
+}
+
+const west = Tile { zoom: 4, x: 4, y: 4 }
+const east = Tile { zoom: 4, x: 5, y: 4 }
+
+fn Board.give(edit self, volunteer: VolunteerId, tile: Tile) {
+  task = @task_for(volunteer, tile) else panic("the square should be free")
+  @hand_out(tile, Lease { volunteer, task, serial: 1, due: Moment.epoch() })
+}
+
+test "a square that's being traced holds back just the quarters along its edge" {
+  var board = Board([west, east])
+  board.split(east)
+  board.give(1, west)
+  expect east.quarters().map(tile => board.task_for(2, tile)) == [none, :trace, none, :trace]
+
+  board.take_back(west)
+  expect east.quarters().all(tile => board.task_for(2, tile) == :trace)
+}
+
+test "a review holds back no neighbor" {
+  var board = Board([west, east])
+  board.give(1, west)
+  board.finish_tracing(west, true)
+  board.give(2, west)
+  expect board.task_for(3, east) == :trace
+}
+
+test "someone who gave up on a square can't review its quarters" {
+  var board = Board([west])
+  board.give(1, west)
+  board.take_back(west)
+  board.split(west)
+
+  quarter = west.quarters()[0]
+  board.give(2, quarter)
+  board.finish_tracing(quarter, true)
+  expect [1, 2, 3].map(volunteer => board.task_for(volunteer, quarter)) == [none, none, :review]
+}
+
+test "a review finishes a square or sends it back" {
+  (is_approved, stage) = each((true, Stage.finished), (false, Stage.to_trace))
+  var board = Board([west])
+  board.give(1, west)
+  board.finish_tracing(west, true)
+  board.give(2, west)
+  board.finish_review(west, is_approved)
+  expect board.squares[west].stage == stage
+}
+
+test "a tracer keeps the square and its borders while imagery goes and comes back" {
+  var board = Board([west, east])
+  board.give(1, west)
+  board.lose_imagery(west)
+  expect board.task_for(2, east) is none
+
+  board.regain_imagery(west)
+  expect board.task_for(2, west) is none
+  board.take_back(west)
+  expect board.task_for(2, west) == :trace
 }

@@ -44,6 +44,12 @@ pub spec fn Tile.covers(self, spot: Spot) -> Bool {
   bounds.west <= spot.x < bounds.east and bounds.north <= spot.y < bounds.south
 }
 
+pub spec fn Tile.corner(self) -> Spot {
+  claim @covers(result)
+
+  Spot { x: @bounds().west, y: @bounds().north }
+}
+
 // The bounds agree with the usual rule, that zooming out by one halves a tile's numbers.
 pub proof fn bounds_follow_the_numbering(tile: Tile, spot: Spot) {
   spec levels = deepest_zoom - tile.zoom
