@@ -158,6 +158,12 @@ pub fn Board.hand_out(edit self, tile: Tile, lease: Lease) {
   }
 }
 
+pub fn Board.set_due(edit self, tile: Tile, due: Moment) {
+  require @leases.has(tile)
+
+  @leases[tile].due = due
+}
+
 // Ends a lease whose work wasn't done.
 pub fn Board.take_back(edit self, tile: Tile) {
   require @leases.has(tile)

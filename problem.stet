@@ -1,2 +1,12 @@
 // Why a call was refused. A call that's refused changes nothing.
-pub type Problem = invalid_tile | empty_area | overlapping_area
+pub type Problem =
+  | invalid_tile
+  | empty_area
+  | overlapping_area
+  | invalid_settings
+  | invalid_urgency
+  | unknown_volunteer
+  // The assignment ran out, was already reported, or was never theirs.
+  | not_held
+  // A tracer gave a review's result, or a reviewer a tracer's.
+  | wrong_outcome

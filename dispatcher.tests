@@ -1,0 +1,118 @@
+import ./helpers { at, street }
+
+const start = Moment.epoch()
+
+// Nia and Ned are newcomers, and Eva and Eli are experienced.
+const nia = 1
+const ned = 2
+const eva = 3
+const eli = 4
+
+fn project(size: Size, settings: Settings = Settings {}) -> Dispatcher {
+  var dispatcher = Dispatcher(street(size).map(tile => tile.address()), settings)
+  for id in [nia, ned] { dispatcher.set_volunteer(id, :newcomer) }
+  for id in [eva, eli] { dispatcher.set_volunteer(id, :experienced) }
+  dispatcher
+}
+
+fn column(x: Int) -> Address { at(10, x, 0).address() }
+
+// Asks for work, and expects it to be this task on this square.
+fn Dispatcher.gets(
+  edit self,
+  id: VolunteerId,
+  task: Task,
+  tile: Address,
+  now: Moment = start,
+) -> Ticket {
+  given = @next(id, now) else panic("there should be work")
+  expect (given.task, given.ticket.tile) == (task, tile)
+  given.ticket
+}
+
+fn Dispatcher.does(
+  edit self,
+  id: VolunteerId,
+  task: Task,
+  tile: Address,
+  outcome: Outcome,
+) -> Stage {
+  ticket = @gets(id, task, tile)
+  @report(ticket, outcome, start)
+}
+
+test "bad input is refused" {
+  off_the_map = Address { zoom: 1, x: 2, y: 0 }
+  expect Dispatcher([off_the_map], Settings {}) fails :invalid_tile
+  expect Dispatcher([column(0)], Settings { lease_time: 0s }) fails :invalid_settings
+
+  var flood = project(1)
+  expect flood.next(99, start) fails :unknown_volunteer
+  expect flood.review_percent(99) fails :unknown_volunteer
+  expect flood.set_priorities([PriorityArea { tile: column(0), urgency: 0 }]) fails :invalid_urgency
+  expect flood.set_priorities([PriorityArea { tile: off_the_map, urgency: 1 }]) fails :invalid_tile
+}
+
+test "tracers spread out from the urgent place, a square apart" {
+  var flood = project(5)
+  flood.set_priorities([PriorityArea { tile: column(2), urgency: 1 }])
+  for (id, x) in [(nia, 2), (ned, 0), (eva, 4)] { _ = flood.gets(id, :trace, column(x)) }
+  expect flood.next(eli, start) is none
+}
+
+test "asking again returns the same assignment" {
+  var flood = project(5)
+  first = flood.next(nia, start)
+  flood.set_priorities([PriorityArea { tile: column(4), urgency: 1 }])
+  expect flood.next(nia, start + 1h) == first
+}
+
+test "a review goes to an experienced volunteer who didn't trace the square" {
+  var flood = project(1)
+  expect flood.does(eva, :trace, column(0), :traced) == :to_review
+  expect flood.next(eva, start) is none
+  expect flood.next(nia, start) is none
+  expect flood.does(eli, :review, column(0), :approved) == :finished
+}
+
+test "a mistake sends more of a newcomer's work for review, and the repair too" {
+  var flood = project(4)
+  expect flood.does(nia, :trace, column(0), :traced) == :to_review
+  expect flood.does(ned, :trace, column(1), :traced) == :to_review
+  expect flood.does(eva, :review, column(0), :rejected) == :to_trace
+  flood.set_volunteer(nia, :newcomer)
+  expect [nia, ned, eva].map(id => flood.review_percent(id)) == [55, 25, 10]
+
+  expect flood.does(ned, :trace, column(0), :traced) == :to_review
+  expect flood.does(ned, :trace, column(2), :traced) == :finished
+  expect flood.does(nia, :trace, column(3), :traced) == :to_review
+}
+
+test "a square is taken back when its time is up, and its ticket is no good afterward" {
+  var flood = project(1)
+  ticket = flood.gets(nia, :trace, column(0))
+  expect flood.next(ned, start + 2h - 1us) is none
+  expect flood.report(ticket, :traced, start + 2h) fails :not_held
+
+  _ = flood.gets(each(nia, ned), :trace, column(0), start + 2h)
+  expect flood.report(ticket, :traced, start + 2h) fails :not_held
+  expect flood.renew(ticket, start + 2h) fails :not_held
+}
+
+test "renewing extends a lease, and never shortens it" {
+  var flood = project(1)
+  ticket = flood.gets(nia, :trace, column(0))
+  expect flood.renew(ticket, start + 1h) == start + 3h
+  expect flood.renew(ticket, start - 9h) == start + 3h
+  expect flood.next(ned, start + 2h) is none
+}
+
+test "a report counts once, from the holder, and has to fit the task" {
+  var flood = project(1)
+  ticket = flood.gets(eva, :trace, column(0))
+  expect flood.report(ticket, each(:approved, :rejected), start) fails :wrong_outcome
+  expect flood.report(Ticket { ..ticket, volunteer: eli }, :traced, start) fails :not_held
+  expect flood.report(ticket, :traced, start) == :to_review
+  expect flood.report(ticket, :traced, start) fails :not_held
+  expect flood.does(eli, :review, column(0), :traced) fails :wrong_outcome
+}
