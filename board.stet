@@ -112,6 +112,13 @@ fn is_inside_another(tile: Tile, squares: Map<Tile, Square>) -> Bool {
   false
 }
 
+pub fn Board.set_crowded(edit self, tile: Tile, is_crowded: Bool) {
+  require @squares.has(tile)
+
+  @squares[tile].is_crowded = is_crowded
+}
+
+// The quarters inherit the square's history. Whether they're crowded isn't known yet.
 pub fn Board.split(edit self, tile: Tile) {
   require @squares.has(tile), not @leases.has(tile), tile.zoom < deepest_zoom
 
@@ -120,7 +127,7 @@ pub fn Board.split(edit self, tile: Tile) {
     tile.covers(quarter.corner()) and not @squares.has(quarter)
   }
 
-  square = @squares[tile]
+  square = Square { ..@squares[tile], is_crowded: false }
   [north_west, north_east, south_west, south_east] = tile.quarters()
   @squares.swap_remove(tile)
   @squares[north_west] = square

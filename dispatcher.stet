@@ -9,12 +9,20 @@ import ./board { Board }
 import ./problem { Problem }
 import ./ranking { Place, Ranking, Urgency }
 import ./square { Lease, Stage, Task, VolunteerId }
-import ./tile { Address, Tile }
+import ./tile { Address, Tile, deepest_zoom }
 import ./volunteer { Experience, Volunteer }
 
 pub data Settings {
   // How long a volunteer keeps a square, unless they renew it.
   lease_time: Duration = 2h,
+  // A square with more roads and buildings than this is crowded.
+  max_features: Int = 200,
+  // Squares at this zoom or deeper aren't split. At 20 they're about 38 m wide.
+  max_zoom: Int = 20,
+}
+
+fn Settings.are_valid(self) -> Bool {
+  @lease_time > 0s and @max_features > 0 and 0 <= @max_zoom <= deepest_zoom
 }
 
 // The tile may be of any size, and needn't be in the project area. Urgency is 1 or more.
@@ -28,8 +36,12 @@ pub data Assignment { ticket: Ticket, task: Task, due: Moment }
 // How an assignment ended.
 pub table Outcome | only_for: Task? {
   traced          | :trace
+  // There's too much here for one person, so the square is split.
+  crowded         | :trace
   approved        | :review
   rejected        | :review
+  // The volunteer gives the square back, and is only offered it again if there's nothing else.
+  skipped         | none
 }
 
 pub type Dispatcher {
@@ -38,14 +50,14 @@ pub type Dispatcher {
   ranking: Ranking,
   volunteers: Map<VolunteerId, Volunteer> = Map(),
   last_serial: Int = 0,
-}
+} where settings.are_valid()
   // No square is left out of the search for work.
   claim every tile, _ in @board.squares { @ranking.tiles.has(tile) }
   claim every method { @board.area == old @board.area }
 
 // Starts a project whose first squares are the tiles of `area`.
 export fn Dispatcher.new(area: [Address], settings: Settings) -> Dispatcher fails Problem {
-  if settings.lease_time <= 0s { fail :invalid_settings }
+  if not settings.are_valid() { fail :invalid_settings }
   board = Board(area.map(address => checked_tile(address)))
   Dispatcher { settings, ranking: Ranking(board.squares.keys(), []), board }
 }
@@ -93,18 +105,24 @@ fn Dispatcher.best_work(self, id: VolunteerId) -> (Tile, Task)? {
   require @volunteers.has(id)
 
   volunteer = @volunteers[id]
+  var last_resort: (Tile, Task)? = none
   for tile in @ranking.tiles {
     task = @board.task_for(id, tile) else continue
-    if task is :trace or volunteer.experience.may_review { return (tile, task) }
+    if task is :review and not volunteer.experience.may_review { continue }
+    if not volunteer.skipped.has(tile) { return (tile, task) }
+    if last_resort is none { last_resort = (tile, task) }
   }
 
-  none
+  last_resort
 }
 
 // Takes back every square whose time is up. `next` does this too.
 export fn Dispatcher.expire(edit self, now: Moment) {
   for tile in @board.leases.keys() {
-    if @board.leases.get(tile) is some(lease) and lease.due <= now { @board.take_back(tile) }
+    if @board.leases.get(tile) is some(lease) and lease.due <= now {
+      @board.take_back(tile)
+      @split_if_crowded(tile)
+    }
   }
 }
 
@@ -133,21 +151,36 @@ export fn Dispatcher.report(edit self, ticket: Ticket, outcome: Outcome, now: Mo
     fails Problem {
   tile = @held_tile(ticket, now)
   if outcome.only_for is some(task) and task != @board.leases[tile].task { fail :wrong_outcome }
+  if outcome is :crowded and not @can_split(tile) { fail :too_small_to_split }
 
   match outcome {
     :traced => @finish_tracing(tile, ticket.volunteer)
     :approved => @finish_review(tile, true)
     :rejected => @finish_review(tile, false)
+    :crowded => {
+      @board.take_back(tile)
+      @board.set_crowded(tile, true)
+    }
+    :skipped => {
+      @board.take_back(tile)
+      known(edit @volunteers, ticket.volunteer).skipped.add(tile)
+    }
   }
 
-  @board.squares[tile].stage
+  stage = @board.squares[tile].stage
+  @split_if_crowded(tile)
+  stage
+}
+
+// For an id that a lease or a square holds.
+fn known(volunteers: Map<VolunteerId, Volunteer>, id: VolunteerId) -> edit Volunteer {
+  volunteers.get(id) else panic("work only goes to known volunteers, and none is ever removed")
 }
 
 fn Dispatcher.finish_tracing(edit self, tile: Tile, id: VolunteerId) {
   require @board.squares.has(tile), @board.squares[tile].stage is :tracing
 
-  edit tracer = @volunteers.get(id) else panic("only a known volunteer holds a square")
-  is_picked = tracer.count_traced()
+  is_picked = known(edit @volunteers, id).count_traced()
   @board.finish_tracing(tile, is_picked or @board.squares[tile].was_rejected)
 }
 
@@ -155,9 +188,35 @@ fn Dispatcher.finish_review(edit self, tile: Tile, is_approved: Bool) {
   require @board.squares.has(tile), @board.squares[tile].stage is :reviewing
 
   id = @board.squares[tile].traced_by else panic("a square is traced before it's reviewed")
-  edit tracer = @volunteers.get(id) else panic("only a known volunteer traces a square")
+  edit tracer = known(edit @volunteers, id)
   if is_approved { tracer.count_approval() } else { tracer.count_mistake() }
   @board.finish_review(tile, is_approved)
+}
+
+// Records how many roads and buildings the server counts in a square. If that splits it, this
+// returns the quarters, to be counted in turn. A crowded square that's out, or already traced, is
+// split when it next waits for tracing.
+export fn Dispatcher.set_features(edit self, square: Address, count: u64) -> List<Address>
+    fails Problem {
+  tile = checked_tile(square)
+  if not @board.squares.has(tile) { fail :unknown_square }
+
+  @board.set_crowded(tile, count > u64(@settings.max_features))
+  @split_if_crowded(tile)
+  if @board.squares.has(tile) { [] } else { tile.quarters().map(quarter => quarter.address()) }
+}
+
+fn Dispatcher.can_split(self, tile: Tile) -> Bool { tile.zoom < @settings.max_zoom }
+
+fn Dispatcher.split_if_crowded(edit self, tile: Tile) {
+  require @board.squares.has(tile)
+
+  square = @board.squares[tile]
+  is_waiting = square.stage is :to_trace and not @board.leases.has(tile)
+  if square.is_crowded and is_waiting and @can_split(tile) {
+    @board.split(tile)
+    @ranking.split(tile)
+  }
 }
 
 // The share of a volunteer's squares that now go for review.

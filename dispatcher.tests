@@ -16,6 +16,7 @@ fn project(size: Size, settings: Settings = Settings {}) -> Dispatcher {
 }
 
 fn column(x: Int) -> Address { at(10, x, 0).address() }
+fn quarters_of(x: Int) -> List<Address> { at(10, x, 0).quarters().map(tile => tile.address()) }
 
 // Asks for work, and expects it to be this task on this square.
 fn Dispatcher.gets(
@@ -45,6 +46,8 @@ test "bad input is refused" {
   off_the_map = Address { zoom: 1, x: 2, y: 0 }
   expect Dispatcher([off_the_map], Settings {}) fails :invalid_tile
   expect Dispatcher([column(0)], Settings { lease_time: 0s }) fails :invalid_settings
+  expect Dispatcher([column(0)], Settings { max_features: 0 }) fails :invalid_settings
+  expect Dispatcher([column(0)], Settings { max_zoom: each(-1, 31) }) fails :invalid_settings
 
   var flood = project(1)
   expect flood.next(99, start) fails :unknown_volunteer
@@ -115,4 +118,58 @@ test "a report counts once, from the holder, and has to fit the task" {
   expect flood.report(ticket, :traced, start) == :to_review
   expect flood.report(ticket, :traced, start) fails :not_held
   expect flood.does(eli, :review, column(0), :traced) fails :wrong_outcome
+}
+
+test "a count over the limit splits a waiting square" {
+  var flood = project(1)
+  expect flood.set_features(column(0), 200) == []
+  expect flood.set_features(column(0), each(201, u64.max_value())) == quarters_of(0)
+  expect flood.set_features(column(0), 201) fails :unknown_square
+}
+
+test "a tracer can call a square crowded, and its most urgent quarter goes first" {
+  var flood = project(1)
+  flood.set_priorities([PriorityArea { tile: at(10, 1, 1).address(), urgency: 1 }])
+  expect flood.does(nia, :trace, column(0), :crowded) == :to_trace
+  _ = flood.gets(nia, :trace, quarters_of(0)[3])
+  _ = flood.gets(ned, :trace, quarters_of(0)[0])
+  expect flood.next(eva, start) is none
+}
+
+test "a crowded square isn't split under its tracer, but when it comes back" {
+  var flood = project(1)
+  ticket = flood.gets(nia, :trace, column(0))
+  expect flood.set_features(column(0), 500) == []
+  if each(true, false) {
+    _ = flood.report(ticket, :skipped, start)
+  } else {
+    flood.expire(start + 2h)
+  }
+
+  _ = flood.gets(ned, :trace, quarters_of(0)[0])
+}
+
+test "every quarter of a rejected square is reviewed" {
+  var flood = project(1)
+  expect flood.does(nia, :trace, column(0), :traced) == :to_review
+  expect flood.set_features(column(0), 500) == []
+  expect flood.does(eva, :review, column(0), :rejected) == :to_trace
+  for quarter in quarters_of(0) {
+    expect flood.does(ned, :trace, quarter, :traced) == :to_review
+  }
+}
+
+test "the smallest squares are traced whole" {
+  var flood = project(1, Settings { max_zoom: 10 })
+  expect flood.set_features(column(0), 500) == []
+  expect flood.does(nia, :trace, column(0), :crowded) fails :too_small_to_split
+  expect flood.does(nia, :trace, column(0), :traced) == :to_review
+}
+
+test "a skipped square comes back to the same person only as a last resort" {
+  var flood = project(2)
+  expect flood.does(nia, :trace, column(0), :skipped) == :to_trace
+  expect flood.does(nia, :trace, column(1), :traced) == :to_review
+  expect flood.does(nia, :trace, column(0), :traced) == :finished
+  expect flood.does(eva, :review, column(1), :skipped) == :to_review
 }

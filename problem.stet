@@ -10,3 +10,6 @@ pub type Problem =
   | not_held
   // A tracer gave a review's result, or a reviewer a tracer's.
   | wrong_outcome
+  // The tile is outside the project, has been split, or is only part of a square.
+  | unknown_square
+  | too_small_to_split

@@ -13,6 +13,7 @@ pub data Square {
   // Who last said that it was traced, and so answers for it in a review.
   traced_by: VolunteerId? = none,
   was_rejected: Bool = false,
+  is_crowded: Bool = false,
 }
 
 pub data Lease { volunteer: VolunteerId, task: Task, serial: Int, due: Moment }

@@ -1,6 +1,8 @@
-// How much of a volunteer's work goes for review.
+// What's known about a volunteer, and how much of their work goes for review.
 
 must only panic explicitly
+
+import ./tile { Tile }
 
 pub type Percent = Int where 0 <= it <= 100
 
@@ -18,6 +20,7 @@ const next_is_picked = 99
 
 pub type Volunteer {
   pub experience: Experience,
+  pub skipped: Set<Tile> = Set(),
   // What mistakes have added to the share that their experience sets.
   penalty: Percent = 0,
   // Each traced square adds the share, and each full 100 is a review. Unlike a random draw, this
