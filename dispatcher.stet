@@ -40,9 +40,16 @@ pub table Outcome | only_for: Task? {
   crowded         | :trace
   approved        | :review
   rejected        | :review
+  // The pictures are missing, clouded or too poor to work from.
+  no_imagery      | none
   // The volunteer gives the square back, and is only offered it again if there's nothing else.
   skipped         | none
 }
+
+pub data SquareView { tile: Address, stage: Stage, assignment: Assignment? }
+
+// Areas of the map, in tiles of zoom 30, so that a split changes none of them.
+pub data Progress { total: Int = 0, finished: Int = 0, no_imagery: Int = 0 }
 
 pub type Dispatcher {
   settings: Settings,
@@ -153,23 +160,36 @@ export fn Dispatcher.report(edit self, ticket: Ticket, outcome: Outcome, now: Mo
   if outcome.only_for is some(task) and task != @board.leases[tile].task { fail :wrong_outcome }
   if outcome is :crowded and not @can_split(tile) { fail :too_small_to_split }
 
+  // If the imagery was lost while the square was out, whatever was done there doesn't count.
+  if @board.squares[tile].stage is :tracing | :reviewing {
+    @apply(tile, ticket.volunteer, outcome)
+  } else {
+    @board.take_back(tile)
+  }
+
+  stage = @board.squares[tile].stage
+  @split_if_crowded(tile)
+  stage
+}
+
+fn Dispatcher.apply(edit self, tile: Tile, id: VolunteerId, outcome: Outcome) {
   match outcome {
-    :traced => @finish_tracing(tile, ticket.volunteer)
+    :traced => @finish_tracing(tile, id)
     :approved => @finish_review(tile, true)
     :rejected => @finish_review(tile, false)
     :crowded => {
       @board.take_back(tile)
       @board.set_crowded(tile, true)
     }
+    :no_imagery => {
+      @board.take_back(tile)
+      @board.lose_imagery(tile)
+    }
     :skipped => {
       @board.take_back(tile)
-      known(edit @volunteers, ticket.volunteer).skipped.add(tile)
+      known(edit @volunteers, id).skipped.add(tile)
     }
   }
-
-  stage = @board.squares[tile].stage
-  @split_if_crowded(tile)
-  stage
 }
 
 // For an id that a lease or a square holds.
@@ -217,6 +237,47 @@ fn Dispatcher.split_if_crowded(edit self, tile: Tile) {
     @board.split(tile)
     @ranking.split(tile)
   }
+}
+
+// Says that a region's pictures are unusable. That sets aside every square that it overlaps, even a
+// finished one.
+export fn Dispatcher.lose_imagery(edit self, region: Address) fails Problem {
+  lost = checked_tile(region)
+  for tile in @board.squares.keys() {
+    if lost.overlaps(tile) { @board.lose_imagery(tile) }
+  }
+}
+
+// Says that a region has usable pictures. The squares that were set aside, and lie wholly in it,
+// are traced afresh.
+export fn Dispatcher.regain_imagery(edit self, region: Address) fails Problem {
+  regained = checked_tile(region)
+  for tile in @board.squares.keys() {
+    if regained.contains(tile) {
+      @board.regain_imagery(tile)
+      @split_if_crowded(tile)
+    }
+  }
+}
+
+// Lists the squares, most urgent first.
+export fn Dispatcher.squares(self) -> List<SquareView> {
+  @ranking.tiles.map(tile => SquareView {
+    tile: tile.address(),
+    stage: @board.squares[tile].stage,
+    assignment: @board.leases.get(tile).map(lease => assignment(tile, lease)),
+  })
+}
+
+export fn Dispatcher.progress(self) -> Progress {
+  var progress = Progress {}
+  for tile, square in @board.squares {
+    progress.total += tile.spot_count()
+    if square.stage is :finished { progress.finished += tile.spot_count() }
+    if square.stage is :no_imagery { progress.no_imagery += tile.spot_count() }
+  }
+
+  progress
 }
 
 // The share of a volunteer's squares that now go for review.

@@ -173,3 +173,52 @@ test "a skipped square comes back to the same person only as a last resort" {
   expect flood.does(nia, :trace, column(0), :traced) == :finished
   expect flood.does(eva, :review, column(1), :skipped) == :to_review
 }
+
+fn Dispatcher.stages(self) -> List<Stage> { @squares().map(view => view.stage) }
+
+test "a square that a volunteer can't see waits for new imagery" {
+  var flood = project(1)
+  task = each(Task.all)
+  if task is :review { _ = flood.does(nia, :trace, column(0), :traced) }
+  expect flood.does(eva, task, column(0), :no_imagery) == :no_imagery
+  expect flood.next(eli, start) is none
+  expect flood.review_percent(nia) == 25
+
+  flood.regain_imagery(column(0))
+  _ = flood.gets(eli, :trace, column(0))
+}
+
+test "a cloud over part of a finished square unfinishes it, until all of it is clear" {
+  var flood = project(2)
+  _ = flood.does(nia, :trace, column(0), :traced)
+  _ = flood.does(nia, :trace, column(1), :traced)
+  expect flood.progress() == Progress { total: 2 << 40, finished: 1 << 40 }
+
+  flood.lose_imagery(quarters_of(1)[0])
+  flood.regain_imagery(quarters_of(1)[1])
+  expect flood.progress() == Progress { total: 2 << 40, no_imagery: 1 << 40 }
+
+  flood.regain_imagery(at(0, 0, 0).address())
+  expect flood.stages() == [:to_review, :to_trace]
+}
+
+test "work that was out when its imagery was lost finishes nothing" {
+  var flood = project(1)
+  (task, outcome) = each((Task.trace, Outcome.traced), (Task.review, Outcome.approved))
+  if task is :review { _ = flood.does(nia, :trace, column(0), :traced) }
+  ticket = flood.gets(eva, task, column(0))
+  flood.lose_imagery(column(0))
+
+  is_back = each(true, false)
+  if is_back { flood.regain_imagery(column(0)) }
+  expect flood.next(eli, start) is none
+  expect flood.report(ticket, outcome, start) == if is_back { :to_trace } else { :no_imagery }
+}
+
+test "the whole world's area is counted, and a split leaves it alone" {
+  world = at(0, 0, 0).address()
+  var flood = Dispatcher([world], Settings {})
+  expect flood.progress().total == 1 << 60
+  expect flood.set_features(world, 999).size == 4
+  expect flood.progress().total == 1 << 60
+}

@@ -39,6 +39,8 @@ pub fn Tile.bounds(self) -> Bounds {
   Bounds { west: @x * side, north: @y * side, east: (@x + 1) * side, south: (@y + 1) * side }
 }
 
+pub fn Tile.spot_count(self) -> Int { 1 << (2 * (deepest_zoom - @zoom)) }
+
 pub spec fn Tile.covers(self, spot: Spot) -> Bool {
   bounds = @bounds()
   bounds.west <= spot.x < bounds.east and bounds.north <= spot.y < bounds.south
