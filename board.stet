@@ -112,6 +112,53 @@ fn is_inside_another(tile: Tile, squares: Map<Tile, Square>) -> Bool {
   false
 }
 
+// Rebuilds a board from its saved fields, or returns none if they break a rule.
+pub fn Board.restore(
+  area: [Tile],
+  take squares: Map<Tile, Square>,
+  take leases: Map<Tile, Lease>,
+) -> Board? {
+  // Squares cover the area exactly once if splitting it can make just those squares.
+  var cut = Board(area) catch _ { return none }
+  for tile, _ in squares { split_down_to(edit cut, tile) }
+  if not squares.all((tile, _) => cut.squares.has(tile)) { return none }
+  if not cut.squares.all((tile, _) => squares.has(tile)) { return none }
+
+  if not leases.all((tile, lease) => is_allowed(tile, lease, squares, leases)) { return none }
+  if not squares.all((tile, square) => is_attended(square, leases.get(tile))) { return none }
+  Board { area, squares, leases }
+}
+
+fn split_down_to(edit board: Board, tile: Tile) {
+  require board.leases.is_empty()
+
+  for zoom in 0..tile.zoom {
+    if board.squares.has(tile.ancestor(zoom)) { board.split(tile.ancestor(zoom)) }
+  }
+}
+
+fn is_allowed(
+  tile: Tile,
+  lease: Lease,
+  squares: Map<Tile, Square>,
+  leases: Map<Tile, Lease>,
+) -> Bool {
+  square = squares.get(tile) else return false
+  match lease.task {
+    :trace => square.authors.has(lease.volunteer) and not borders_tracing(tile, leases)
+    :review => not square.authors.has(lease.volunteer)
+  }
+}
+
+// Whether a square has the lease that its stage calls for.
+fn is_attended(square: Square, lease: Lease?) -> Bool {
+  match square.stage {
+    :tracing => lease?.task == :trace
+    :reviewing => lease?.task == :review
+    :to_trace | :to_review | :finished | :no_imagery => true
+  }
+}
+
 pub fn Board.set_crowded(edit self, tile: Tile, is_crowded: Bool) {
   require @squares.has(tile)
 
@@ -140,14 +187,14 @@ pub fn Board.split(edit self, tile: Tile) {
 pub fn Board.task_for(self, volunteer: VolunteerId, tile: Tile) -> Task? {
   square = try @squares.get(tile)
   match square.stage {
-    :to_trace if not @leases.has(tile) and not @borders_tracing(tile) => :trace
+    :to_trace if not @leases.has(tile) and not borders_tracing(tile, @leases) => :trace
     :to_review if not @leases.has(tile) and not square.authors.has(volunteer) => :review
     else => none
   }
 }
 
-fn Board.borders_tracing(self, tile: Tile) -> Bool {
-  @leases.any((other, lease) => lease.task is :trace and other.shares_edge(tile))
+fn borders_tracing(tile: Tile, leases: Map<Tile, Lease>) -> Bool {
+  leases.any((other, lease) => lease.task is :trace and other.shares_edge(tile))
 }
 
 pub fn Board.hand_out(edit self, tile: Tile, lease: Lease) {

@@ -3,12 +3,15 @@
 // The exports take unchecked numbers, and fail on bad ones. A ranged type in their place would stop
 // the call, and a call that stops costs the host its whole Dispatcher.
 
+part saving
+
 must only panic explicitly
 
+import bytes { Bytes }
 import ./board { Board }
 import ./problem { Problem }
 import ./ranking { Place, Ranking, Urgency }
-import ./square { Lease, Stage, Task, VolunteerId }
+import ./square { Lease, Square, Stage, Task, VolunteerId }
 import ./tile { Address, Tile, deepest_zoom }
 import ./volunteer { Experience, Volunteer }
 

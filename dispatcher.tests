@@ -222,3 +222,56 @@ test "the whole world's area is counted, and a split leaves it alone" {
   expect flood.set_features(world, 999).size == 4
   expect flood.progress().total == 1 << 60
 }
+
+// Column 0 is being reviewed, 1 is being traced, 2 is waiting and 3 is split.
+fn busy_project() -> Dispatcher {
+  var flood = project(4)
+  flood.set_priorities([PriorityArea { tile: column(0), urgency: 3 }])
+  _ = flood.set_features(column(3), 500)
+  _ = flood.does(nia, :trace, column(0), :traced)
+  _ = flood.gets(eva, :review, column(0))
+  _ = flood.gets(ned, :trace, column(1))
+  flood
+}
+
+test "a saved project comes back as it was" {
+  flood = busy_project()
+  expect Dispatcher.restore(flood.save()) == flood
+}
+
+test "a save that's cut short is refused" {
+  saved = busy_project().save()
+  for size in 0..saved.size { expect Dispatcher.restore(saved[..size]) fails :damaged_save }
+}
+
+type Damage =
+  | hole
+  | overlap
+  | outside
+  | shared_border
+  | own_review
+  | lost_lease
+  | lost_tracer
+  | lost_holder
+  | future_serial
+
+test "a save that breaks a rule is refused" {
+  var saved = bytes.try_decode<Saved>(busy_project().save()) else panic("it was just saved")
+  tiles = street(5)
+  match each(Damage.all) {
+    :hole => { saved.squares.swap_remove(tiles[3].quarters()[2]) }
+    :overlap => saved.squares[tiles[3]] = Square {}
+    :outside => saved.squares[tiles[4]] = Square {}
+    :shared_border => {
+      saved.squares[tiles[2]] = Square { stage: :tracing, authors: [eli] }
+      saved.leases[tiles[2]] = Lease { ..saved.leases[tiles[1]], volunteer: eli }
+    }
+    :own_review => saved.leases[tiles[0]].volunteer = nia
+    :lost_lease => saved.leases.clear()
+    :lost_tracer => { saved.volunteers.swap_remove(nia) }
+    :lost_holder => { saved.volunteers.swap_remove(eva) }
+    :future_serial => saved.last_serial -= 1
+  }
+
+  expect Dispatcher.restore(bytes.encode(saved)) fails :damaged_save
+}

@@ -13,3 +13,4 @@ pub type Problem =
   // The tile is outside the project, has been split, or is only part of a square.
   | unknown_square
   | too_small_to_split
+  | damaged_save

@@ -19,7 +19,7 @@ data Rank {
 
 Rank is Ordered
 
-pub type Ranking { places: List<Place>, pub readonly tiles: List<Tile> }
+pub type Ranking { pub readonly places: List<Place>, pub readonly tiles: List<Tile> }
 
 pub fn Ranking.new(tiles: [Tile], places: [Place]) -> Ranking {
   claim every tile: Tile { result.tiles.has(tile) == tiles.has(tile) }

@@ -2,6 +2,7 @@
 
 must only panic explicitly
 
+import bytes { Bytes }
 import ./tile { Tile }
 
 pub type Percent = Int where 0 <= it <= 100
@@ -27,6 +28,8 @@ pub type Volunteer {
   // can't let a long run of squares go unseen.
   owed: Percent = next_is_picked,
 } where owed < 100
+
+pub Volunteer is Bytes
 
 pub fn Volunteer.new(experience: Experience) -> Volunteer { Volunteer { experience } }
 

@@ -1,0 +1,56 @@
+// Lets a project outlive a restart of the server, which keeps the bytes.
+
+part of dispatcher
+
+data Saved is Bytes {
+  settings: Settings,
+  area: List<Tile>,
+  squares: Map<Tile, Square>,
+  leases: Map<Tile, Lease>,
+  places: List<Place>,
+  volunteers: Map<VolunteerId, Volunteer>,
+  last_serial: Int,
+}
+
+export fn Dispatcher.save(self) -> List<u8> {
+  bytes.encode(Saved {
+    settings: @settings,
+    area: @board.area,
+    squares: @board.squares,
+    leases: @board.leases,
+    places: @ranking.places,
+    volunteers: @volunteers,
+    last_serial: @last_serial,
+  })
+}
+
+export fn Dispatcher.restore(contents: [u8]) -> Dispatcher fails Problem {
+  saved = bytes.try_decode<Saved>(contents) else fail :damaged_save
+  if not saved.settings.are_valid()
+      or not saved.has_every_tracer()
+      or not saved.has_sound_leases() {
+    fail :damaged_save
+  }
+
+  board = Board.restore(saved.area, saved.squares, saved.leases) else fail :damaged_save
+  Dispatcher {
+    settings: saved.settings,
+    ranking: Ranking(board.squares.keys(), saved.places),
+    board,
+    volunteers: saved.volunteers,
+    last_serial: saved.last_serial,
+  }
+}
+
+fn Saved.has_every_tracer(self) -> Bool {
+  @squares.all((_, square) => match square.traced_by {
+    some(id) => @volunteers.has(id)
+    none => square.stage is not :to_review | :reviewing
+  })
+}
+
+fn Saved.has_sound_leases(self) -> Bool {
+  holders = Set.of(@leases.map((_, lease) => lease.volunteer))
+  holders.size == @leases.size
+    and @leases.all((_, lease) => @volunteers.has(lease.volunteer) and lease.serial <= @last_serial)
+}
