@@ -1,0 +1,132 @@
+package dispatcher
+
+import (
+	"math"
+	"reflect"
+	"testing"
+	"time"
+)
+
+var start = time.Date(2027, 1, 7, 9, 0, 0, 0, time.UTC)
+
+func check(err error) {
+	if err != nil {
+		panic(err)
+	}
+}
+
+func must[T any](value T, err error) T {
+	check(err)
+	return value
+}
+
+func errorOf[T any](_ T, err error) error { return err }
+
+func expect[T any](t *testing.T, got, want T) {
+	t.Helper()
+	if !reflect.DeepEqual(got, want) {
+		t.Fatalf("got %+v, want %+v", got, want)
+	}
+}
+
+// project has a newcomer, 1, and an experienced volunteer, 2.
+func project(t *testing.T, settings Settings, area ...Tile) *Dispatcher {
+	d := must(New(area, settings))
+	t.Cleanup(d.Close)
+	check(d.SetVolunteer(1, Newcomer))
+	check(d.SetVolunteer(2, Experienced))
+	return d
+}
+
+func TestASquareIsTracedRejectedRepairedAndApproved(t *testing.T) {
+	far, near := Tile{14, 1, 7}, Tile{14, 5, 7}
+	d := project(t, DefaultSettings(), far, near)
+	check(d.SetPriorities([]PriorityArea{{Tile{14, 6, 7}, 1}}))
+
+	work := must(d.Next(1, start))
+	expect(t, work, &Assignment{Ticket{1, near, 1}, Trace, start.Add(2 * time.Hour)})
+	expect(t, must(d.Squares()), []Square{{near, Tracing, work}, {far, ToTrace, nil}})
+	expect(t, must(d.Report(work.Ticket, Traced, start)), ToReview)
+
+	work = must(d.Next(2, start))
+	expect(t, work.Task, Review)
+	expect(t, must(d.Squares())[0].Stage, Reviewing)
+	expect(t, must(d.Report(work.Ticket, Rejected, start)), ToTrace)
+	expect(t, must(d.ReviewPercent(1)), 55)
+
+	expect(t, must(d.Report(must(d.Next(1, start)).Ticket, Traced, start)), ToReview)
+	expect(t, must(d.Report(must(d.Next(2, start)).Ticket, Approved, start)), Finished)
+	expect(t, must(d.ReviewPercent(1)), 45)
+	expect(t, must(d.Progress()), Progress{Total: 2 << 32, Finished: 1 << 32})
+}
+
+func TestSplitsAndImagery(t *testing.T) {
+	town := Tile{14, 1, 2}
+	d := project(t, DefaultSettings(), town)
+	expect(t, must(d.SetFeatures(town, 200)), []Tile{})
+	expect(t, must(d.SetFeatures(town, 201)), []Tile{{15, 2, 4}, {15, 3, 4}, {15, 2, 5}, {15, 3, 5}})
+	expect(t, must(d.Report(must(d.Next(1, start)).Ticket, Crowded, start)), ToTrace)
+	expect(t, must(d.Report(must(d.Next(1, start)).Ticket, Skipped, start)), ToTrace)
+	expect(t, must(d.Report(must(d.Next(1, start)).Ticket, BadImagery, start)), NoImagery)
+	expect(t, len(must(d.Squares())), 7)
+
+	check(d.LoseImagery(town))
+	expect(t, must(d.Progress()), Progress{Total: 1 << 32, NoImagery: 1 << 32})
+	expect(t, must(d.Next(1, start)), nil)
+	check(d.RegainImagery(town))
+	expect(t, must(d.Progress()), Progress{Total: 1 << 32})
+}
+
+func TestALeaseOutlivesARestart(t *testing.T) {
+	d := project(t, DefaultSettings(), Tile{14, 1, 2})
+	work := must(d.Next(1, start))
+	saved := must(d.Save())
+	d.Close()
+	expect(t, errorOf(d.Next(1, start)), ErrClosed)
+
+	restored := must(Restore(saved))
+	defer restored.Close()
+	clear(saved)
+	due := must(restored.Renew(work.Ticket, start.Add(time.Hour)))
+	expect(t, due, start.Add(3*time.Hour))
+	check(restored.Expire(due))
+	expect(t, must(restored.Squares()), []Square{{work.Tile, ToTrace, nil}})
+}
+
+func TestBadInputIsRefusedAndChangesNothing(t *testing.T) {
+	small := Tile{20, 0, 0}
+	expect(t, errorOf(New(nil, DefaultSettings())), ErrEmptyArea)
+	expect(t, errorOf(New([]Tile{small, {}}, DefaultSettings())), ErrOverlappingArea)
+	expect(t, errorOf(New([]Tile{small}, Settings{})), ErrInvalidSettings)
+	expect(t, errorOf(Restore(nil)), ErrDamagedSave)
+
+	d := project(t, DefaultSettings(), small)
+	ticket := must(d.Next(1, start)).Ticket
+	before := must(d.Save())
+	for _, bad := range []Tile{{-1, 0, 0}, {31, 0, 0}, {3, 8, 0}, {3, 0, math.MinInt}} {
+		expect(t, d.SetPriorities([]PriorityArea{{small, 1}, {bad, 1}}), ErrInvalidTile)
+		expect(t, d.LoseImagery(bad), ErrInvalidTile)
+		expect(t, d.RegainImagery(bad), ErrInvalidTile)
+		expect(t, errorOf(d.SetFeatures(bad, 1)), ErrInvalidTile)
+		expect(t, errorOf(d.Report(Ticket{1, bad, 1}, Traced, start)), ErrInvalidTile)
+	}
+	expect(t, d.SetPriorities([]PriorityArea{{small, 0}}), ErrInvalidUrgency)
+	expect(t, d.SetVolunteer(3, "wizard"), ErrInvalidExperience)
+	expect(t, d.Expire(start.AddDate(20_000, 0, 0)), ErrInvalidTime)
+	expect(t, errorOf(d.Next(3, start)), ErrUnknownVolunteer)
+	expect(t, errorOf(d.SetFeatures(Tile{}, 1)), ErrUnknownSquare)
+	expect(t, errorOf(d.Renew(ticket, start.AddDate(0, 0, 1))), ErrNotHeld)
+	expect(t, errorOf(d.Report(ticket, "", start)), ErrWrongOutcome)
+	expect(t, errorOf(d.Report(ticket, Approved, start)), ErrWrongOutcome)
+	expect(t, errorOf(d.Report(ticket, Crowded, start)), ErrTooSmallToSplit)
+	expect(t, must(d.Save()), before)
+}
+
+func TestTheLongestLeaseAtTheFarthestTimes(t *testing.T) {
+	d := project(t, Settings{math.MaxInt64, math.MaxInt, 30}, Tile{30, 1<<30 - 1, 1<<30 - 1})
+	for _, years := range []int{-17_999, 17_999} {
+		now := time.Unix(0, 0).AddDate(years, 0, 0)
+		expect(t, must(d.Next(1, now)).Due.After(now), true)
+		must(Restore(must(d.Save()))).Close()
+	}
+}

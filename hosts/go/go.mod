@@ -1,0 +1,3 @@
+module dispatcher
+
+go 1.22
