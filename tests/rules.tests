@@ -1,0 +1,197 @@
+// Runs random projects, and checks the rules against a record of what the server saw. The record
+// is kept by cell, on a world of 8 by 8, and uses none of the library's geometry.
+
+import random
+import ../dispatcher { Assignment, Dispatcher, Outcome, PriorityArea, Settings }
+import ../square { Stage }
+import ../tile { Address }
+
+type Cell = (Int, Int)
+
+const people = 5
+const lease_time = 2h
+
+// Three quarters of the world, so that it has an inner corner and crosses the 180th meridian.
+const area = [
+  Address { zoom: 1, x: 0, y: 0 },
+  Address { zoom: 1, x: 1, y: 0 },
+  Address { zoom: 1, x: 0, y: 1 },
+]
+
+fn cells(tile: Address) -> List<Cell> {
+  side = 8 >> tile.zoom
+  List.filled_by(side * side, i => (tile.x * side + i % side, tile.y * side + i / side))
+}
+
+fn touch(a: Address, b: Address) -> Bool {
+  theirs = cells(b)
+  cells(a).any(
+    ((x, y)) => [((x + 1) % 8, y), ((x + 7) % 8, y), (x, y + 1), (x, y - 1)].any(
+      cell => theirs.has(cell)
+    )
+  )
+}
+
+type Server {
+  project: Dispatcher,
+  rng: random.Rng,
+  now: Moment = Moment.epoch(),
+  experienced: Map<Int, Bool> = Map(),
+  held: Map<Int, Assignment> = Map(),
+  edited: Set<(Int, Cell)> = Set(),
+  clouded: Set<Cell> = Set(),
+  // Holders whose square has been under cloud while they had it.
+  spoiled: Set<Int> = Set(),
+  // Traced from good pictures, and not rejected or clouded since.
+  traced: Set<Cell> = Set(),
+}
+
+fn Server.any_tile(edit self) -> Address {
+  zoom = 1 + @rng.below(3)
+  Address { zoom, x: @rng.below(1 << zoom), y: @rng.below(1 << zoom) }
+}
+
+fn Server.enroll(edit self, id: Int) {
+  is_experienced = @rng.below(2) == 0
+  @experienced[id] = is_experienced
+  @project.set_volunteer(id, if is_experienced { :experienced } else { :newcomer })
+}
+
+fn Server.could_take(self, id: Int, tile: Address, stage: Stage) -> Bool {
+  if @held.any((_, other) => other.ticket.tile == tile) { return false }
+  match stage {
+    :to_trace =>
+      not @held.any((_, other) => other.task is :trace and touch(tile, other.ticket.tile))
+    :to_review => @experienced[id] and not cells(tile).any(cell => @edited.has((id, cell)))
+    else => false
+  }
+}
+
+fn Server.ask(edit self, id: Int) {
+  choices = @project.squares().filter(view => @could_take(id, view.tile, view.stage))
+  given = @project.next(id, @now)
+  if @held.has(id) {
+    expect given == @held[id]
+    return
+  }
+
+  expect (given is none) == choices.is_empty()
+  work = given else return
+  stage = if work.task is :trace { Stage.to_trace } else { Stage.to_review }
+  expect choices.any(view => view.tile == work.ticket.tile and view.stage == stage)
+
+  @held[id] = work
+  @spoiled.swap_remove(id)
+  if work.task is :trace {
+    @edited.extend(cells(work.ticket.tile).map(cell => (id, cell)))
+  }
+}
+
+fn Server.report(edit self, id: Int) {
+  work = @held.swap_remove(id) else return
+  tile = work.ticket.tile
+  outcome: Outcome = match (work.task, @rng.below(8)) {
+    (_, 0) => :skipped
+    (_, 1) => :no_imagery
+    (:trace, 2 | 3) if tile.zoom < 3 => :crowded
+    (:trace, _) => :traced
+    (:review, 2..=4) => :rejected
+    (:review, _) => :approved
+  }
+
+  _ = @project.report(work.ticket, outcome, @now)
+  expect @project.report(work.ticket, outcome, @now) fails :not_held
+  if @spoiled.has(id) { return }
+  match outcome {
+    :traced => @traced.extend(cells(tile))
+    :rejected => for cell in cells(tile) { @traced.swap_remove(cell) }
+    :no_imagery => @cloud_over(tile)
+    :approved | :crowded | :skipped => {}
+  }
+}
+
+fn Server.cloud_over(edit self, region: Address) {
+  for cell in cells(region) {
+    @clouded.add(cell)
+    @traced.swap_remove(cell)
+    for id, work in @held {
+      if cells(work.ticket.tile).has(cell) { @spoiled.add(id) }
+    }
+  }
+}
+
+fn Server.step(edit self) {
+  id = @rng.below(people)
+  tile = @any_tile()
+  match @rng.below(24) {
+    0 => @enroll(id)
+    1 => @project.set_priorities([PriorityArea { tile, urgency: 1 }])
+    2 => {
+      restored = Dispatcher.restore(@project.save())
+      expect restored == @project
+      @project = restored
+    }
+    3 => {
+      @project.lose_imagery(tile)
+      @cloud_over(tile)
+    }
+    4..=6 => {
+      @project.regain_imagery(tile)
+      for cell in cells(tile) { @clouded.swap_remove(cell) }
+    }
+    7 => {
+      @now += lease_time / 2
+      now = @now
+      @project.expire(now)
+      @held.retain((_, work) => work.due > now)
+    }
+    8 | 9 => {
+      squares = @project.squares()
+      _ = @project.set_features(squares[@rng.below(squares.size)].tile, u64(@rng.below(600)))
+    }
+    10..=17 => @ask(id)
+    else => @report(id)
+  }
+}
+
+fn Server.check(self) {
+  squares = @project.squares()
+  expect squares.flat_map(view => cells(view.tile)).sorted()
+    == area.flat_map(tile => cells(tile)).sorted()
+  expect Map.of(squares.filter_map(view => view.assignment), work => (work.ticket.volunteer, work))
+    == @held
+
+  finished = squares.filter(view => view.stage is :finished).flat_map(view => cells(view.tile))
+  expect finished.all(cell => @traced.has(cell) and not @clouded.has(cell))
+  expect @project.progress().finished == finished.size << 54
+}
+
+// Once the sky clears, two new experienced volunteers can finish whatever is left.
+fn Server.finish(edit self) {
+  later = @now + lease_time
+  @project.regain_imagery(Address { zoom: 0, x: 0, y: 0 })
+  for turn in 0..200 {
+    id = people + turn % 2
+    @project.set_volunteer(id, :experienced)
+    work = @project.next(id, later) else continue
+    _ = @project.report(work.ticket, if work.task is :trace { :traced } else { :approved }, later)
+  }
+
+  expect @project.progress().finished == 48 << 54
+}
+
+test "the rules hold through a random project, which can always be finished" (seed: u64) {
+  set_time_limit(120s)
+  var server = Server {
+    project: Dispatcher(area, Settings { lease_time, max_zoom: 3 }),
+    rng: random.new(seed),
+  }
+
+  for id in 0..people { server.enroll(id) }
+  for _ in 0..300 {
+    server.step()
+    server.check()
+  }
+
+  server.finish()
+}
