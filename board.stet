@@ -212,6 +212,13 @@ pub fn Board.hand_out(edit self, tile: Tile, lease: Lease) {
   }
 }
 
+// Whether a square's imagery was lost after it was handed out.
+pub fn Board.is_void(self, tile: Tile) -> Bool {
+  require @leases.has(tile)
+
+  @squares[tile].stage is not :tracing | :reviewing
+}
+
 pub fn Board.set_due(edit self, tile: Tile, due: Moment) {
   require @leases.has(tile)
 

@@ -34,7 +34,13 @@ pub data PriorityArea { tile: Address, urgency: Int }
 // Names one assignment, so that a late or repeated report can't be taken for a later one's.
 pub data Ticket { volunteer: VolunteerId, tile: Address, serial: Int }
 
-pub data Assignment { ticket: Ticket, task: Task, due: Moment }
+pub data Assignment {
+  ticket: Ticket,
+  task: Task,
+  due: Moment,
+  // The imagery was lost while the square was out, so the volunteer should stop and give it back.
+  is_void: Bool,
+}
 
 // How an assignment ended.
 pub table Outcome | only_for: Task? {
@@ -96,19 +102,22 @@ export fn Dispatcher.next(edit self, id: VolunteerId, now: Moment) -> Assignment
   if not @volunteers.has(id) { fail :unknown_volunteer }
   @expire(now)
   for tile, lease in @board.leases {
-    if lease.volunteer == id { return assignment(tile, lease) }
+    if lease.volunteer == id { return @assignment(tile) }
   }
 
   (tile, task) = try @best_work(id)
   @last_serial += 1
   lease = Lease { volunteer: id, task, serial: @last_serial, due: now + @settings.lease_time }
   @board.hand_out(tile, lease)
-  assignment(tile, lease)
+  @assignment(tile)
 }
 
-fn assignment(tile: Tile, lease: Lease) -> Assignment {
+fn Dispatcher.assignment(self, tile: Tile) -> Assignment {
+  require @board.leases.has(tile)
+
+  lease = @board.leases[tile]
   ticket = Ticket { volunteer: lease.volunteer, tile: tile.address(), serial: lease.serial }
-  Assignment { ticket, task: lease.task, due: lease.due }
+  Assignment { ticket, task: lease.task, due: lease.due, is_void: @board.is_void(tile) }
 }
 
 fn Dispatcher.best_work(self, id: VolunteerId) -> (Tile, Task)? {
@@ -139,6 +148,7 @@ export fn Dispatcher.expire(edit self, now: Moment) {
 // Gives an assignment a full lease from now, and returns when it's due.
 export fn Dispatcher.renew(edit self, ticket: Ticket, now: Moment) -> Moment fails Problem {
   tile = @held_tile(ticket, now)
+  if @board.is_void(tile) { fail :imagery_lost }
 
   // A clock that's set back mustn't shorten the time that was promised.
   due = max(@board.leases[tile].due, now + @settings.lease_time)
@@ -156,18 +166,18 @@ fn Dispatcher.held_tile(self, ticket: Ticket, now: Moment) -> Tile fails Problem
   tile
 }
 
-// Ends an assignment, and returns the stage that its ground has reached.
+// Ends an assignment, and returns the stage that its ground has reached. The outcome of a void
+// assignment doesn't count.
 export fn Dispatcher.report(edit self, ticket: Ticket, outcome: Outcome, now: Moment) -> Stage
     fails Problem {
   tile = @held_tile(ticket, now)
   if outcome.only_for is some(task) and task != @board.leases[tile].task { fail :wrong_outcome }
   if outcome is :crowded and not @can_split(tile) { fail :too_small_to_split }
 
-  // If the imagery was lost while the square was out, whatever was done there doesn't count.
-  if @board.squares[tile].stage is :tracing | :reviewing {
-    @apply(tile, ticket.volunteer, outcome)
-  } else {
+  if @board.is_void(tile) {
     @board.take_back(tile)
+  } else {
+    @apply(tile, ticket.volunteer, outcome)
   }
 
   stage = @board.squares[tile].stage
@@ -268,7 +278,7 @@ export fn Dispatcher.squares(self) -> List<SquareView> {
   @ranking.tiles.map(tile => SquareView {
     tile: tile.address(),
     stage: @board.squares[tile].stage,
-    assignment: @board.leases.get(tile).map(lease => assignment(tile, lease)),
+    assignment: if @board.leases.has(tile) { @assignment(tile) } else { none },
   })
 }
 

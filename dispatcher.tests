@@ -212,6 +212,8 @@ test "work that was out when its imagery was lost finishes nothing" {
   is_back = each(true, false)
   if is_back { flood.regain_imagery(column(0)) }
   expect flood.next(eli, start) is none
+  expect flood.next(eva, start)?.is_void == true
+  expect flood.renew(ticket, start) fails :imagery_lost
   expect flood.report(ticket, outcome, start) == if is_back { :to_trace } else { :no_imagery }
 }
 

@@ -13,4 +13,6 @@ pub type Problem =
   // The tile is outside the project, has been split, or is only part of a square.
   | unknown_square
   | too_small_to_split
+  // The assignment is void, so it can't be renewed.
+  | imagery_lost
   | damaged_save

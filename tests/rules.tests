@@ -40,8 +40,6 @@ type Server {
   held: Map<Int, Assignment> = Map(),
   edited: Set<(Int, Cell)> = Set(),
   clouded: Set<Cell> = Set(),
-  // Holders whose square has been under cloud while they had it.
-  spoiled: Set<Int> = Set(),
   // Traced from good pictures, and not rejected or clouded since.
   traced: Set<Cell> = Set(),
 }
@@ -81,7 +79,7 @@ fn Server.ask(edit self, id: Int) {
   expect choices.any(view => view.tile == work.ticket.tile and view.stage == stage)
 
   @held[id] = work
-  @spoiled.swap_remove(id)
+  expect not work.is_void
   if work.task is :trace {
     @edited.extend(cells(work.ticket.tile).map(cell => (id, cell)))
   }
@@ -101,7 +99,7 @@ fn Server.report(edit self, id: Int) {
 
   _ = @project.report(work.ticket, outcome, @now)
   expect @project.report(work.ticket, outcome, @now) fails :not_held
-  if @spoiled.has(id) { return }
+  if work.is_void { return }
   match outcome {
     :traced => @traced.extend(cells(tile))
     :rejected => for cell in cells(tile) { @traced.swap_remove(cell) }
@@ -114,8 +112,8 @@ fn Server.cloud_over(edit self, region: Address) {
   for cell in cells(region) {
     @clouded.add(cell)
     @traced.swap_remove(cell)
-    for id, work in @held {
-      if cells(work.ticket.tile).has(cell) { @spoiled.add(id) }
+    for id in @held.keys() {
+      if cells(@held[id].ticket.tile).has(cell) { @held[id].is_void = true }
     }
   }
 }

@@ -19,6 +19,7 @@ var problems = [...]error{
 	C.dispatcher_Problem_wrong_outcome:      ErrWrongOutcome,
 	C.dispatcher_Problem_unknown_square:     ErrUnknownSquare,
 	C.dispatcher_Problem_too_small_to_split: ErrTooSmallToSplit,
+	C.dispatcher_Problem_imagery_lost:       ErrImageryLost,
 	C.dispatcher_Problem_damaged_save:       ErrDamagedSave,
 }
 
@@ -87,6 +88,7 @@ func fromAssignment(a C.dispatcher_AssignmentOrNone) *Assignment {
 		Ticket: Ticket{VolunteerID(ticket.volunteer), fromAddress(ticket.tile), int64(ticket.serial)},
 		Task:   tasks[a.value.task],
 		Due:    fromMoment(a.value.due),
+		IsVoid: bool(a.value.is_void),
 	}
 }
 

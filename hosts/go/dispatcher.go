@@ -95,7 +95,8 @@ func (d *Dispatcher) Next(id VolunteerID, now time.Time) (*Assignment, error) {
 	return fromAssignment(*member[C.dispatcher_AssignmentOrNone](&result.anon0)), nil
 }
 
-// Report ends an assignment, and returns the stage that its ground has reached.
+// Report ends an assignment, and returns the stage that its ground has reached. The outcome of a
+// void assignment doesn't count.
 func (d *Dispatcher) Report(ticket Ticket, outcome Outcome, now time.Time) (Stage, error) {
 	converted, ok := outcomes[outcome]
 	if !ok {

@@ -44,7 +44,7 @@ func TestASquareIsTracedRejectedRepairedAndApproved(t *testing.T) {
 	check(d.SetPriorities([]PriorityArea{{Tile{14, 6, 7}, 1}}))
 
 	work := must(d.Next(1, start))
-	expect(t, work, &Assignment{Ticket{1, near, 1}, Trace, start.Add(2 * time.Hour)})
+	expect(t, work, &Assignment{Ticket{1, near, 1}, Trace, start.Add(2 * time.Hour), false})
 	expect(t, must(d.Squares()), []Square{{near, Tracing, work}, {far, ToTrace, nil}})
 	expect(t, must(d.Report(work.Ticket, Traced, start)), ToReview)
 
@@ -70,7 +70,10 @@ func TestSplitsAndImagery(t *testing.T) {
 	expect(t, must(d.Report(must(d.Next(1, start)).Ticket, BadImagery, start)), NoImagery)
 	expect(t, len(must(d.Squares())), 7)
 
+	ticket := must(d.Next(2, start)).Ticket
 	check(d.LoseImagery(town))
+	expect(t, must(d.Next(2, start)).IsVoid, true)
+	expect(t, errorOf(d.Renew(ticket, start)), ErrImageryLost)
 	expect(t, must(d.Progress()), Progress{Total: 1 << 32, NoImagery: 1 << 32})
 	expect(t, must(d.Next(1, start)), nil)
 	check(d.RegainImagery(town))

@@ -60,6 +60,8 @@ type Assignment struct {
 	Ticket
 	Task Task
 	Due  time.Time
+	// The imagery was lost while the square was out, so the volunteer should stop and give it back.
+	IsVoid bool
 }
 
 // Outcome is how an assignment ended.
@@ -110,6 +112,7 @@ var (
 	ErrNotHeld           = errors.New("dispatcher: the assignment ran out, was already reported, or was never given")
 	ErrWrongOutcome      = errors.New("dispatcher: the outcome doesn't fit the task")
 	ErrTooSmallToSplit   = errors.New("dispatcher: the square is too small to split, by MaxZoom")
+	ErrImageryLost       = errors.New("dispatcher: the assignment is void, since its imagery was lost")
 	ErrDamagedSave       = errors.New("dispatcher: the saved project is damaged")
 	ErrClosed            = errors.New("dispatcher: closed")
 )
