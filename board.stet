@@ -39,9 +39,9 @@ pub type Board {
       and square.authors.has(lease.volunteer) == (lease.task is :trace)
   }
   // No author of any spot is forgotten, even in a split.
-  claim every method { keeps_authors(old @squares, @squares) }
+  claim every method { @keeps_authors(old self) }
   // Ground without imagery stays that way, and so unfinished, until new imagery is reported.
-  claim every method except [regain_imagery] { keeps_missing_imagery(old @squares, @squares) }
+  claim every method except [regain_imagery] { @keeps_missing_imagery(old self) }
   // A square is never left in progress with nobody on it.
   claim every tile, square in @squares {
     (if square.stage is :tracing { @leases.get(tile) is some(lease) and lease.task is :trace })
@@ -54,27 +54,34 @@ spec fn is_in(area: [Tile], spot: Spot) -> Bool {
   any tile in area { tile.covers(spot) }
 }
 
-spec fn keeps_authors(earlier: Map<Tile, Square>, later: Map<Tile, Square>) -> Bool {
+pub spec fn Board.is_author(self, volunteer: VolunteerId, spot: Spot) -> Bool {
+  any tile, square in @squares { tile.covers(spot) and square.authors.has(volunteer) }
+}
+
+pub spec fn Board.lacks_imagery(self, spot: Spot) -> Bool {
+  any tile, square in @squares { tile.covers(spot) and square.stage is :no_imagery }
+}
+
+pub spec fn Board.keeps_authors(self, earlier: Board) -> Bool {
   every spot: Spot {
-    every a, was in earlier {
-      every b, now in later {
-        if a.covers(spot) and b.covers(spot) {
-          every author in was.authors { now.authors.has(author) }
-        }
-      }
+    every id: VolunteerId {
+      if earlier.is_author(id, spot) { @is_author(id, spot) }
     }
   }
 }
 
-spec fn keeps_missing_imagery(earlier: Map<Tile, Square>, later: Map<Tile, Square>) -> Bool {
+pub spec fn Board.keeps_missing_imagery(self, earlier: Board) -> Bool {
   every spot: Spot {
-    every a, was in earlier {
-      every b, now in later {
-        if a.covers(spot) and b.covers(spot) and was.stage is :no_imagery {
-          now.stage is :no_imagery
-        }
-      }
-    }
+    if earlier.lacks_imagery(spot) { @lacks_imagery(spot) }
+  }
+}
+
+// The board has the same squares, and all but one are as they were.
+pub spec fn Board.differs_only_at(self, earlier: Board, tile: Tile) -> Bool {
+  @squares.has(tile) and every other: Tile {
+    other == tile
+      or (@squares.get(other) == earlier.squares.get(other)
+        and @leases.get(other) == earlier.leases.get(other))
   }
 }
 
@@ -161,6 +168,7 @@ fn is_attended(square: Square, lease: Lease?) -> Bool {
 
 pub fn Board.set_crowded(edit self, tile: Tile, is_crowded: Bool) {
   require @squares.has(tile)
+  claim @differs_only_at(old self, tile)
 
   @squares[tile].is_crowded = is_crowded
 }
@@ -168,6 +176,10 @@ pub fn Board.set_crowded(edit self, tile: Tile, is_crowded: Bool) {
 // The quarters inherit the square's history. Whether they're crowded isn't known yet.
 pub fn Board.split(edit self, tile: Tile) {
   require @squares.has(tile), not @leases.has(tile), tile.zoom < deepest_zoom
+  claim every other: Tile {
+    @squares.has(other)
+      == (tile.quarters().has(other) or (other != tile and (old @squares).has(other)))
+  }
 
   // No quarter is a square already, since its corner would have been covered twice.
   prove every quarter in tile.quarters() {
@@ -181,6 +193,25 @@ pub fn Board.split(edit self, tile: Tile) {
   @squares[north_east] = square
   @squares[south_west] = square
   @squares[south_east] = square
+
+  prove every quarter in tile.quarters() {
+    @squares.get(quarter) == Square { ..(old @squares)[tile], is_crowded: false }
+  }
+
+  prove every other, was in old @squares { other == tile or @squares.get(other) == was }
+  prove every spot: Spot {
+    every id: VolunteerId {
+      if (old self).is_author(id, spot) { @is_author(id, spot) }
+    }
+  } by {
+    cases tile.covers(spot)
+  }
+
+  prove every spot: Spot {
+    if (old self).lacks_imagery(spot) { @lacks_imagery(spot) }
+  } by {
+    cases tile.covers(spot)
+  }
 }
 
 // Returns what the rules let this volunteer do on a square now.
@@ -199,6 +230,7 @@ fn borders_tracing(tile: Tile, leases: Map<Tile, Lease>) -> Bool {
 
 pub fn Board.hand_out(edit self, tile: Tile, lease: Lease) {
   proved require @task_for(lease.volunteer, tile) == lease.task
+  claim @differs_only_at(old self, tile)
   claim @leases.get(tile) == lease
 
   @leases[tile] = lease
@@ -221,6 +253,7 @@ pub fn Board.is_void(self, tile: Tile) -> Bool {
 
 pub fn Board.set_due(edit self, tile: Tile, due: Moment) {
   require @leases.has(tile)
+  claim @differs_only_at(old self, tile)
 
   @leases[tile].due = due
 }
@@ -228,6 +261,7 @@ pub fn Board.set_due(edit self, tile: Tile, due: Moment) {
 // Ends a lease whose work wasn't done.
 pub fn Board.take_back(edit self, tile: Tile) {
   require @leases.has(tile)
+  claim @differs_only_at(old self, tile)
 
   @leases.swap_remove(tile)
   edit square = @squares[tile]
@@ -240,6 +274,7 @@ pub fn Board.take_back(edit self, tile: Tile) {
 
 pub fn Board.finish_tracing(edit self, tile: Tile, needs_review: Bool) {
   require @squares.has(tile), @squares[tile].stage is :tracing
+  claim @differs_only_at(old self, tile)
 
   edit square = @squares[tile]
   square.stage = if needs_review { :to_review } else { :finished }
@@ -249,6 +284,7 @@ pub fn Board.finish_tracing(edit self, tile: Tile, needs_review: Bool) {
 
 pub fn Board.finish_review(edit self, tile: Tile, is_approved: Bool) {
   require @squares.has(tile), @squares[tile].stage is :reviewing
+  claim @differs_only_at(old self, tile)
 
   edit square = @squares[tile]
   square.stage = if is_approved { :finished } else { :to_trace }
@@ -260,6 +296,7 @@ pub fn Board.finish_review(edit self, tile: Tile, is_approved: Bool) {
 // squares beside it have to wait.
 pub fn Board.lose_imagery(edit self, tile: Tile) {
   require @squares.has(tile)
+  claim @differs_only_at(old self, tile)
   claim @squares[tile].stage is :no_imagery
 
   @squares[tile].stage = :no_imagery
@@ -268,6 +305,7 @@ pub fn Board.lose_imagery(edit self, tile: Tile) {
 // Whatever was drawn from the bad pictures has to be traced again.
 pub fn Board.regain_imagery(edit self, tile: Tile) {
   require @squares.has(tile)
+  claim @differs_only_at(old self, tile)
 
   if @squares[tile].stage is :no_imagery { @squares[tile].stage = :to_trace }
 }

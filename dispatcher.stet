@@ -55,6 +55,8 @@ pub table Outcome | only_for: Task? {
   skipped         | none
 }
 
+fn Outcome.fits(self, task: Task) -> Bool { @only_for is none or @only_for == task }
+
 pub data SquareView { tile: Address, stage: Stage, assignment: Assignment? }
 
 // Areas of the map, in tiles of zoom 30, so that a split changes none of them.
@@ -68,7 +70,7 @@ pub type Dispatcher {
   last_serial: Int = 0,
 } where settings.are_valid()
   // No square is left out of the search for work.
-  claim every tile, _ in @board.squares { @ranking.tiles.has(tile) }
+  claim every tile: Tile { @ranking.tiles.has(tile) == @board.squares.has(tile) }
   claim every method { @board.area == old @board.area }
 
 // Starts a project whose first squares are the tiles of `area`.
@@ -171,7 +173,7 @@ fn Dispatcher.held_tile(self, ticket: Ticket, now: Moment) -> Tile fails Problem
 export fn Dispatcher.report(edit self, ticket: Ticket, outcome: Outcome, now: Moment) -> Stage
     fails Problem {
   tile = @held_tile(ticket, now)
-  if outcome.only_for is some(task) and task != @board.leases[tile].task { fail :wrong_outcome }
+  if not outcome.fits(@board.leases[tile].task) { fail :wrong_outcome }
   if outcome is :crowded and not @can_split(tile) { fail :too_small_to_split }
 
   if @board.is_void(tile) {
@@ -186,6 +188,9 @@ export fn Dispatcher.report(edit self, ticket: Ticket, outcome: Outcome, now: Mo
 }
 
 fn Dispatcher.apply(edit self, tile: Tile, id: VolunteerId, outcome: Outcome) {
+  require @board.leases.has(tile), not @board.is_void(tile), outcome.fits(@board.leases[tile].task)
+  claim @board.differs_only_at(old @board, tile)
+
   match outcome {
     :traced => @finish_tracing(tile, id)
     :approved => @finish_review(tile, true)
@@ -212,6 +217,7 @@ fn known(volunteers: Map<VolunteerId, Volunteer>, id: VolunteerId) -> edit Volun
 
 fn Dispatcher.finish_tracing(edit self, tile: Tile, id: VolunteerId) {
   require @board.squares.has(tile), @board.squares[tile].stage is :tracing
+  claim @board.differs_only_at(old @board, tile)
 
   is_picked = known(edit @volunteers, id).count_traced()
   @board.finish_tracing(tile, is_picked or @board.squares[tile].was_rejected)
@@ -219,6 +225,7 @@ fn Dispatcher.finish_tracing(edit self, tile: Tile, id: VolunteerId) {
 
 fn Dispatcher.finish_review(edit self, tile: Tile, is_approved: Bool) {
   require @board.squares.has(tile), @board.squares[tile].stage is :reviewing
+  claim @board.differs_only_at(old @board, tile)
 
   id = @board.squares[tile].traced_by else panic("a square is traced before it's reviewed")
   edit tracer = known(edit @volunteers, id)
@@ -243,6 +250,9 @@ fn Dispatcher.can_split(self, tile: Tile) -> Bool { tile.zoom < @settings.max_zo
 
 fn Dispatcher.split_if_crowded(edit self, tile: Tile) {
   require @board.squares.has(tile)
+  claim every other, square in old @board.squares {
+    other == tile or @board.squares.get(other) == square
+  }
 
   square = @board.squares[tile]
   is_waiting = square.stage is :to_trace and not @board.leases.has(tile)
@@ -265,7 +275,10 @@ export fn Dispatcher.lose_imagery(edit self, region: Address) fails Problem {
 // are traced afresh.
 export fn Dispatcher.regain_imagery(edit self, region: Address) fails Problem {
   regained = checked_tile(region)
-  for tile in @board.squares.keys() {
+  tiles = @board.squares.keys()
+  for at, tile in tiles {
+    invariant every later in at..tiles.size { @board.squares.has(tiles[later]) }
+
     if regained.contains(tile) {
       @board.regain_imagery(tile)
       @split_if_crowded(tile)
@@ -283,14 +296,22 @@ export fn Dispatcher.squares(self) -> List<SquareView> {
 }
 
 export fn Dispatcher.progress(self) -> Progress {
-  var progress = Progress {}
+  Progress {
+    total: @area_in(Stage.all),
+    finished: @area_in([:finished]),
+    no_imagery: @area_in([:no_imagery]),
+  }
+}
+
+fn Dispatcher.area_in(self, stages: [Stage]) -> Int {
+  var area = 0
   for tile, square in @board.squares {
-    progress.total += tile.spot_count()
-    if square.stage is :finished { progress.finished += tile.spot_count() }
-    if square.stage is :no_imagery { progress.no_imagery += tile.spot_count() }
+    if stages.has(square.stage) {
+      area = area.checked_add(tile.spot_count()) else panic("the squares fit in the world")
+    }
   }
 
-  progress
+  area
 }
 
 // The share of a volunteer's squares that now go for review.

@@ -32,8 +32,9 @@ pub fn Ranking.new(tiles: [Tile], places: [Place]) -> Ranking {
 
 pub fn Ranking.split(edit self, tile: Tile) {
   require tile.zoom < deepest_zoom
-  claim every other in old @tiles { other == tile or @tiles.has(other) }
-  claim every quarter in tile.quarters() { @tiles.has(quarter) }
+  claim every other: Tile {
+    @tiles.has(other) == (tile.quarters().has(other) or (other != tile and (old @tiles).has(other)))
+  }
 
   @tiles.retain(other => other != tile)
   for quarter in tile.quarters() { @insert(quarter) }

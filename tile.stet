@@ -42,6 +42,8 @@ pub fn Tile.bounds(self) -> Bounds {
 pub fn Tile.spot_count(self) -> Int { 1 << (2 * (deepest_zoom - @zoom)) }
 
 pub spec fn Tile.covers(self, spot: Spot) -> Bool {
+  opaque
+
   bounds = @bounds()
   bounds.west <= spot.x < bounds.east and bounds.north <= spot.y < bounds.south
 }
