@@ -85,6 +85,20 @@ pub spec fn Board.differs_only_at(self, earlier: Board, tile: Tile) -> Bool {
   }
 }
 
+// The harms that the claims on Board rule out, said of the ground and not of the squares.
+pub proof fn ground_is_never_self_reviewed_or_finished_unseen(
+  board: Board,
+  tile: Tile,
+  spot: Spot,
+) {
+  require tile.covers(spot), board.squares.has(tile)
+  claim if board.leases.get(tile) is some(lease) and lease.task is :review {
+    not board.is_author(lease.volunteer, spot)
+  }
+
+  claim if board.lacks_imagery(spot) { board.squares[tile].stage is not :finished }
+}
+
 // A tile that's listed twice counts once.
 pub fn Board.new(area: [Tile]) -> Board fails Problem {
   claim if succeeds { result.area == area }

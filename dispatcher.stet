@@ -3,7 +3,7 @@
 // The exports take unchecked numbers, and fail on bad ones. A ranged type in their place would stop
 // the call, and a call that stops costs the host its whole Dispatcher.
 
-part saving
+part saving, terms
 
 must only panic explicitly
 
@@ -71,10 +71,20 @@ pub type Dispatcher {
 } where settings.are_valid()
   // No square is left out of the search for work.
   claim every tile: Tile { @ranking.tiles.has(tile) == @board.squares.has(tile) }
+  // What Board promises of each change holds of each whole call too.
   claim every method { @board.area == old @board.area }
+  claim every method { @board.keeps_authors(old @board) }
+  claim every method except [regain_imagery] { @board.keeps_missing_imagery(old @board) }
+  // Only these calls touch the squares that are out, and each says which ones it leaves alone.
+  claim every pub method except [next, expire, renew, report] { @board.leases == old @board.leases }
 
 // Starts a project whose first squares are the tiles of `area`.
 export fn Dispatcher.new(area: [Address], settings: Settings) -> Dispatcher fails Problem {
+  claim if succeeds {
+    result.board.area.size == area.size
+      and every i in 0..area.size { area[i].tile() == result.board.area[i] }
+  }
+
   if not settings.are_valid() { fail :invalid_settings }
   board = Board(area.map(address => checked_tile(address)))
   Dispatcher { settings, ranking: Ranking(board.squares.keys(), []), board }
@@ -101,6 +111,14 @@ export fn Dispatcher.set_volunteer(edit self, id: VolunteerId, experience: Exper
 // Returns the assignment that a volunteer holds, or else hands them the most urgent square that
 // they may take.
 export fn Dispatcher.next(edit self, id: VolunteerId, now: Moment) -> Assignment? fails Problem {
+  claim succeeds == (old @volunteers).has(id)
+  claim if succeeds and result is some(work) { work.ticket.volunteer == id and @is_on_board(work) }
+  claim if succeeds and result is none {
+    every tile, square in @board.squares { not @could_take(id, tile, square) }
+  }
+
+  claim @keeps_running_leases(old self, now)
+
   if not @volunteers.has(id) { fail :unknown_volunteer }
   @expire(now)
   for tile, lease in @board.leases {
@@ -124,10 +142,17 @@ fn Dispatcher.assignment(self, tile: Tile) -> Assignment {
 
 fn Dispatcher.best_work(self, id: VolunteerId) -> (Tile, Task)? {
   require @volunteers.has(id)
+  claim if result is some((tile, task)) { @board.task_for(id, tile) == task }
+  claim if result is none {
+    every tile, square in @board.squares { not @could_take(id, tile, square) }
+  }
 
   volunteer = @volunteers[id]
   var last_resort: (Tile, Task)? = none
-  for tile in @ranking.tiles {
+  for at, tile in @ranking.tiles {
+    invariant last_resort is not none
+      or every seen in @ranking.tiles[..at] { not @could_take(id, seen, @board.squares[seen]) }
+
     task = @board.task_for(id, tile) else continue
     if task is :review and not volunteer.experience.may_review { continue }
     if not volunteer.skipped.has(tile) { return (tile, task) }
@@ -139,6 +164,8 @@ fn Dispatcher.best_work(self, id: VolunteerId) -> (Tile, Task)? {
 
 // Takes back every square whose time is up. `next` does this too.
 export fn Dispatcher.expire(edit self, now: Moment) {
+  claim @keeps_running_leases(old self, now)
+
   for tile in @board.leases.keys() {
     if @board.leases.get(tile) is some(lease) and lease.due <= now {
       @board.take_back(tile)
@@ -149,6 +176,12 @@ export fn Dispatcher.expire(edit self, now: Moment) {
 
 // Gives an assignment a full lease from now, and returns when it's due.
 export fn Dispatcher.renew(edit self, ticket: Ticket, now: Moment) -> Moment fails Problem {
+  claim every tile, was in old @board.leases {
+    @board.leases.get(tile) is some(lease)
+      and lease == Lease { ..was, due: lease.due }
+      and lease.due >= was.due
+  }
+
   tile = @held_tile(ticket, now)
   if @board.is_void(tile) { fail :imagery_lost }
 
@@ -172,6 +205,13 @@ fn Dispatcher.held_tile(self, ticket: Ticket, now: Moment) -> Tile fails Problem
 // assignment doesn't count.
 export fn Dispatcher.report(edit self, ticket: Ticket, outcome: Outcome, now: Moment) -> Stage
     fails Problem {
+  claim if fails { identical(self, old self) }
+  claim @keeps_other_leases(old self, ticket)
+  claim if succeeds and ticket.tile.tile() is some(tile) and not (old @board).is_void(tile) {
+    (if outcome is :no_imagery { @board.squares.get(tile)?.stage == :no_imagery })
+      and (if outcome is :rejected { @reviews_tracer_more(old self, tile) })
+  }
+
   tile = @held_tile(ticket, now)
   if not outcome.fits(@board.leases[tile].task) { fail :wrong_outcome }
   if outcome is :crowded and not @can_split(tile) { fail :too_small_to_split }
@@ -189,6 +229,8 @@ export fn Dispatcher.report(edit self, ticket: Ticket, outcome: Outcome, now: Mo
 
 fn Dispatcher.apply(edit self, tile: Tile, id: VolunteerId, outcome: Outcome) {
   require @board.leases.has(tile), not @board.is_void(tile), outcome.fits(@board.leases[tile].task)
+  claim if outcome is :no_imagery { @board.squares.get(tile)?.stage == :no_imagery }
+  claim if outcome is :rejected { @reviews_tracer_more(old self, tile) }
   claim @board.differs_only_at(old @board, tile)
 
   match outcome {
@@ -225,6 +267,7 @@ fn Dispatcher.finish_tracing(edit self, tile: Tile, id: VolunteerId) {
 
 fn Dispatcher.finish_review(edit self, tile: Tile, is_approved: Bool) {
   require @board.squares.has(tile), @board.squares[tile].stage is :reviewing
+  claim is_approved or @reviews_tracer_more(old self, tile)
   claim @board.differs_only_at(old @board, tile)
 
   id = @board.squares[tile].traced_by else panic("a square is traced before it's reviewed")
@@ -265,6 +308,12 @@ fn Dispatcher.split_if_crowded(edit self, tile: Tile) {
 // Says that a region's pictures are unusable. That sets aside every square that it overlaps, even a
 // finished one.
 export fn Dispatcher.lose_imagery(edit self, region: Address) fails Problem {
+  claim if region.tile() is some(lost) {
+    every tile, square in @board.squares {
+      if lost.overlaps(tile) { square.stage is :no_imagery }
+    }
+  }
+
   lost = checked_tile(region)
   for tile in @board.squares.keys() {
     if lost.overlaps(tile) { @board.lose_imagery(tile) }

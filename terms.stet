@@ -1,0 +1,43 @@
+// The terms that the dispatcher's claims are written in.
+
+part of dispatcher
+
+// Nobody has lost a square before their time was up.
+spec fn Dispatcher.keeps_running_leases(self, earlier: Dispatcher, now: Moment) -> Bool {
+  every tile, lease in earlier.board.leases { lease.due <= now or @board.leases.get(tile) == lease }
+}
+
+spec fn Dispatcher.keeps_other_leases(self, earlier: Dispatcher, ticket: Ticket) -> Bool {
+  every tile, lease in earlier.board.leases {
+    lease.volunteer == ticket.volunteer or @board.leases.get(tile) == lease
+  }
+}
+
+// An assignment is on the board, and so is covered by its rules.
+spec fn Dispatcher.is_on_board(self, work: Assignment) -> Bool {
+  work.ticket.tile.tile() is some(tile)
+    and @board.leases.get(tile) is some(lease)
+    and lease.volunteer == work.ticket.volunteer
+    and lease.task == work.task
+    and lease.due == work.due
+}
+
+spec fn Dispatcher.could_take(self, id: VolunteerId, tile: Tile, square: Square) -> Bool {
+  not @board.leases.has(tile) and match square.stage {
+    :to_trace => every other, lease in @board.leases {
+      lease.task is :review or not other.shares_edge(tile)
+    }
+    :to_review => @volunteers.get(id) is some(volunteer)
+      and volunteer.experience is :experienced
+      and not square.authors.has(id)
+    else => false
+  }
+}
+
+spec fn Dispatcher.reviews_tracer_more(self, earlier: Dispatcher, tile: Tile) -> Bool {
+  earlier.board.squares.get(tile) is some(square)
+    and square.traced_by is some(id)
+    and earlier.volunteers.get(id) is some(was)
+    and @volunteers.get(id) is some(tracer)
+    and (tracer.review_percent() > was.review_percent() or tracer.review_percent() == 100)
+}
