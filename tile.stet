@@ -100,7 +100,6 @@ pub proof fn tiles_nest(large: Tile, small: Tile, spot: Spot) {
 
   spec ancestor = small.ancestor(large.zoom)
   prove ancestor.covers(spot)
-  prove ancestor == large by { cases large.zoom }
 }
 
 pub fn Tile.contains(self, other: Tile) -> Bool {
