@@ -12,3 +12,18 @@
 4. A square without usable imagery is never counted as finished.
 5. After a mistake, more of a newcomer's work goes for review, unless all of it does already.
 6. Nobody is told that there's no work while there's a square that they could take.
+
+## Other rules
+- The project area is any set of tiles of zoom 0 to 30. One that's listed twice counts once, and one that lies inside another is refused.
+- Squares that meet only at a corner share no edge. Squares on either side of the 180th meridian do.
+- Squares that overlap a priority area go first, the most urgent area's first, from its middle outward. The rest go by their distance from an area, divided by its urgency. Ties go from north to south, and then from west to east.
+- Tracing and reviews share that one order, so an urgent square to trace goes before a distant review.
+- A volunteer holds one square at a time. A square that they skipped comes back to them only if there's nothing else.
+- An assignment runs out at the moment that it's due. A late or repeated report is refused.
+- Only experienced volunteers are given reviews. Reviewers don't edit, so a review holds back no neighbor.
+- Anyone who was handed a square to trace counts as an author of it and of its quarters, even if they skipped it or ran out of time.
+- Everyone's first square is reviewed, and then 25% of a newcomer's and 10% of an experienced volunteer's, evenly spaced. A square that isn't picked is finished at once.
+- A rejection adds 30 points to the share of whoever last traced the square, up to 100 extra, and their next square is reviewed. Each approval takes back 10.
+- A rejected square goes to anyone for repair, and it or its quarters are reviewed every time until they're approved.
+- A split goes one level down. The quarters aren't crowded until someone says so.
+- A square whose imagery is lost while it's out stays with its holder, and still holds back its neighbors if it's being traced. The assignment is void, even if imagery comes back.
