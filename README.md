@@ -51,9 +51,9 @@ The rules reach the real map only if your server does its part:
 - Store what `Save` returns before you answer the volunteer. An older save doesn't know of later assignments.
 
 ## What's proved
-For any sequence of calls:
+For any sequence of calls on a project (that a save carries its history over is only tested):
 - Every spot of the project area is in exactly one square, and no square reaches outside it.
-- Squares that share an edge are never out for tracing together, whatever their sizes. Nobody loses a square before they report it or their time is up.
+- Squares that share an edge are never out for tracing together, whatever their sizes. Nobody loses a square before they send a report or their time is up.
 - Nobody is given ground to review that they were ever given to trace, even before a split.
 - Once the server, or the holder of an assignment that isn't void, reports that a square has no usable imagery, it isn't marked finished before the server calls `RegainImagery`. Which squares that call clears is only tested, and so is how `Progress` and `Squares` pass the stages on.
 - Rejecting a square raises the share of its tracer's work that's due for review, unless that's 100% already or the review is void. That squares then go for review at that share is only tested.
