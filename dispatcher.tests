@@ -91,6 +91,18 @@ test "a mistake sends more of a newcomer's work for review, and the repair too" 
   expect flood.does(nia, :trace, column(3), :traced) == :to_review
 }
 
+test "an approved repair isn't held against the square later" {
+  var flood = project(1)
+  expect flood.does(nia, :trace, column(0), :traced) == :to_review
+  expect flood.does(eva, :review, column(0), :rejected) == :to_trace
+  expect flood.does(ned, :trace, column(0), :traced) == :to_review
+  expect flood.does(eva, :review, column(0), :approved) == :finished
+
+  flood.lose_imagery(column(0))
+  flood.regain_imagery(column(0))
+  expect flood.does(ned, :trace, column(0), :traced) == :finished
+}
+
 test "a square is taken back when its time is up, and its ticket is no good afterward" {
   var flood = project(1)
   ticket = flood.gets(nia, :trace, column(0))
@@ -149,6 +161,14 @@ test "a crowded square isn't split under its tracer, but when it comes back" {
   _ = flood.gets(ned, :trace, quarters_of(0)[0])
 }
 
+test "a lower count takes back a square's crowding" {
+  var flood = project(1)
+  ticket = flood.gets(nia, :trace, column(0))
+  for count in [500, 200] { expect flood.set_features(column(0), u64(count)) == [] }
+  expect flood.report(ticket, :skipped, start) == :to_trace
+  _ = flood.gets(ned, :trace, column(0))
+}
+
 test "every quarter of a rejected square is reviewed" {
   var flood = project(1)
   expect flood.does(nia, :trace, column(0), :traced) == :to_review
@@ -172,6 +192,12 @@ test "a skipped square comes back to the same person only as a last resort" {
   expect flood.does(nia, :trace, column(1), :traced) == :to_review
   expect flood.does(nia, :trace, column(0), :traced) == :finished
   expect flood.does(eva, :review, column(1), :skipped) == :to_review
+}
+
+test "someone who has skipped everything gets the most urgent square again" {
+  var flood = project(3)
+  flood.set_priorities([PriorityArea { tile: column(1), urgency: 1 }])
+  for x in [1, 0, 2, 1] { _ = flood.does(nia, :trace, column(x), :skipped) }
 }
 
 fn Dispatcher.stages(self) -> List<Stage> { @squares().map(view => view.stage) }
@@ -200,6 +226,26 @@ test "a cloud over part of a finished square unfinishes it, until all of it is c
 
   flood.regain_imagery(at(0, 0, 0).address())
   expect flood.stages() == [:to_review, :to_trace]
+}
+
+test "new pictures leave alone the squares that had good ones" {
+  var flood = project(6)
+  for x in 0..2 { _ = flood.does(nia, :trace, column(x), :traced) }
+  _ = flood.does(ned, :trace, column(2), :traced)
+  _ = flood.gets(eva, :review, column(0))
+  _ = flood.gets(ned, :trace, column(3))
+  flood.lose_imagery(column(5))
+
+  flood.regain_imagery(at(0, 0, 0).address())
+  expect flood.stages() == [:reviewing, :finished, :to_review, :tracing, :to_trace, :to_trace]
+}
+
+test "a crowded square is split when its imagery comes back" {
+  var flood = project(1)
+  flood.lose_imagery(column(0))
+  expect flood.set_features(column(0), 500) == []
+  flood.regain_imagery(column(0))
+  expect flood.squares().map(view => view.tile) == quarters_of(0)
 }
 
 test "work that was out when its imagery was lost finishes nothing" {
@@ -252,6 +298,7 @@ type Damage =
   | outside
   | shared_border
   | own_review
+  | two_squares_held
   | lost_lease
   | lost_tracer
   | lost_holder
@@ -269,6 +316,7 @@ test "a save that breaks a rule is refused" {
       saved.leases[tiles[2]] = Lease { ..saved.leases[tiles[1]], volunteer: eli }
     }
     :own_review => saved.leases[tiles[0]].volunteer = nia
+    :two_squares_held => saved.leases[tiles[0]].volunteer = ned
     :lost_lease => saved.leases.clear()
     :lost_tracer => { saved.volunteers.swap_remove(nia) }
     :lost_holder => { saved.volunteers.swap_remove(eva) }
