@@ -24,6 +24,6 @@
 - Anyone who was handed a square to trace counts as an author of it and of its quarters, even if they skipped it or ran out of time.
 - Everyone's first square is reviewed, and then 25% of a newcomer's and 10% of an experienced volunteer's, evenly spaced. A square that isn't picked is finished at once.
 - A rejection adds 30 points to the share of whoever last traced the square, up to 100 extra, and their next square is reviewed. Each approval takes back 10.
-- A rejected square goes to anyone for repair, and it or its quarters are reviewed every time until they're approved.
+- A rejected square goes to anyone for repair, and it or its quarters are reviewed every time until they're approved. So is a square that lost its imagery after it was picked for review.
 - A split goes one level down. The quarters aren't crowded until someone says so.
 - A square whose imagery is lost while it's out stays with its holder, and still holds back its neighbors if it's being traced. The assignment is void, even if imagery comes back.

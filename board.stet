@@ -302,7 +302,7 @@ pub fn Board.finish_review(edit self, tile: Tile, is_approved: Bool) {
 
   edit square = @squares[tile]
   square.stage = if is_approved { :finished } else { :to_trace }
-  square.was_rejected = not is_approved
+  square.is_owed_review = not is_approved
   @leases.swap_remove(tile)
 }
 
@@ -313,7 +313,9 @@ pub fn Board.lose_imagery(edit self, tile: Tile) {
   claim @differs_only_at(old self, tile)
   claim @squares[tile].stage is :no_imagery
 
-  @squares[tile].stage = :no_imagery
+  edit square = @squares[tile]
+  square.is_owed_review = square.needs_approval()
+  square.stage = :no_imagery
 }
 
 // Whatever was drawn from the bad pictures has to be traced again.

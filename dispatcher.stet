@@ -262,7 +262,7 @@ fn Dispatcher.finish_tracing(edit self, tile: Tile, id: VolunteerId) {
   claim @board.differs_only_at(old @board, tile)
 
   is_picked = known(edit @volunteers, id).count_traced()
-  @board.finish_tracing(tile, is_picked or @board.squares[tile].was_rejected)
+  @board.finish_tracing(tile, is_picked or @board.squares[tile].is_owed_review)
 }
 
 fn Dispatcher.finish_review(edit self, tile: Tile, is_approved: Bool) {

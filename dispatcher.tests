@@ -1,3 +1,4 @@
+import codec
 import ./helpers { at, street }
 
 const start = Moment.epoch()
@@ -240,6 +241,25 @@ test "new pictures leave alone the squares that had good ones" {
   expect flood.stages() == [:reviewing, :finished, :to_review, :tracing, :to_trace, :to_trace]
 }
 
+type Cloud = while_waiting | under_review | seen_by_reviewer
+
+test "a square that was picked for review still needs one after a cloud has passed" {
+  var flood = project(1)
+  expect flood.does(nia, :trace, column(0), :traced) == :to_review
+  match each(Cloud.all) {
+    :while_waiting => flood.lose_imagery(column(0))
+    :under_review => {
+      _ = flood.gets(eva, :review, column(0))
+      flood.lose_imagery(column(0))
+    }
+    :seen_by_reviewer => _ = flood.does(eva, :review, column(0), :no_imagery)
+  }
+
+  flood.regain_imagery(column(0))
+  ticket = flood.gets(nia, :trace, column(0), start + 2h)
+  expect flood.report(ticket, :traced, start + 2h) == :to_review
+}
+
 test "a crowded square is split when its imagery comes back" {
   var flood = project(1)
   flood.lose_imagery(column(0))
@@ -285,6 +305,24 @@ fn busy_project() -> Dispatcher {
 test "a saved project comes back as it was" {
   flood = busy_project()
   expect Dispatcher.restore(flood.save()) == flood
+}
+
+const first_release_save = """
+  87f1060e13822e2c2fc3534bbaf4e86483a03d8badf8b20a00008577120c4bba4ca255c9dfc00c4142010200010183a0
+  3d8badf8b20a01008577120c4bba4ca255c9dfc042db4101000001830c3b895867f91c004827ad011418c8680184d861
+  8a9199cbb3fcc05132181e6018630284d8618a9199cbb3fcc05132006018630384d8618a9199cbb3fcc0d59d00601863
+  0484d8618a9199cbb3fcc0d59d00601863606283a03d8badf8b20a000084b416247c26a604fb04c093f4021c004827ad
+  01a203a03d8badf8b20a00000a010004
+  """
+
+test "a save from the first release is still read" {
+  var flood = project(2)
+  for x in 0..2 { _ = flood.does(nia, :trace, column(x), :traced) }
+  _ = flood.does(eva, :review, column(0), :rejected)
+  _ = flood.gets(ned, :trace, column(0))
+
+  saved = codec.from_hex(first_release_save.replace("\n", "")) else panic("it's hex")
+  expect Dispatcher.restore(saved) == flood
 }
 
 test "a save that's cut short is refused" {

@@ -1,5 +1,7 @@
 // What's known about one square, and about the volunteer who has it out.
 
+import bytes { Bytes }
+
 // The id of one of the server's accounts.
 pub type VolunteerId = Int
 
@@ -12,8 +14,14 @@ pub data Square {
   authors: List<VolunteerId> = [],
   // Who last said that it was traced, and so answers for it in a review.
   traced_by: VolunteerId? = none,
-  was_rejected: Bool = false,
+  // It was rejected, or lost its imagery before its review, so whatever is traced next is reviewed.
+  is_owed_review: Bool = false,
   is_crowded: Bool = false,
 }
+
+pub Square is Bytes { is_owed_review as "was_rejected" }
+
+// Whether it was picked for review or rejected, and hasn't been approved since.
+pub fn Square.needs_approval(self) -> Bool { @is_owed_review or @stage is :to_review | :reviewing }
 
 pub data Lease { volunteer: VolunteerId, task: Task, serial: Int, due: Moment }
