@@ -42,6 +42,9 @@ pub type Board {
   claim every method { @keeps_authors(old self) }
   // Ground without imagery stays that way, and so unfinished, until new imagery is reported.
   claim every method except [regain_imagery] { @keeps_missing_imagery(old self) }
+  // Only tracing or a review finishes a square, and only lost imagery undoes that.
+  claim every method except [finish_tracing, finish_review] { @finishes_nothing(old self) }
+  claim every method except [lose_imagery] { @keeps_finished(old self) }
   // A square is never left in progress with nobody on it.
   claim every tile, square in @squares {
     (if square.stage is :tracing { @leases.get(tile) is some(lease) and lease.task is :trace })
@@ -76,6 +79,20 @@ pub spec fn Board.keeps_missing_imagery(self, earlier: Board) -> Bool {
   }
 }
 
+pub spec fn Board.is_finished(self, tile: Tile) -> Bool { @squares.get(tile)?.stage == :finished }
+
+pub spec fn Board.keeps_finished(self, earlier: Board) -> Bool {
+  every tile: Tile {
+    if earlier.is_finished(tile) { @is_finished(tile) }
+  }
+}
+
+pub spec fn Board.finishes_nothing(self, earlier: Board) -> Bool { earlier.keeps_finished(self) }
+
+pub spec fn Board.is_untouched(self) -> Bool {
+  @leases.is_empty() and every _, square in @squares { square == Square {} }
+}
+
 // The board has the same squares, and all but one are as they were.
 pub spec fn Board.differs_only_at(self, earlier: Board, tile: Tile) -> Bool {
   @squares.has(tile) and every other: Tile {
@@ -101,7 +118,7 @@ pub proof fn ground_is_never_self_reviewed_or_finished_unseen(
 
 // A tile that's listed twice counts once.
 pub fn Board.new(area: [Tile]) -> Board fails Problem {
-  claim if succeeds { result.area == area }
+  claim if succeeds { result.area == area and result.is_untouched() }
 
   if area.is_empty() { fail :empty_area }
   var squares = Map<Tile, Square>()
@@ -151,9 +168,12 @@ pub fn Board.restore(
 }
 
 fn split_down_to(edit board: Board, tile: Tile) {
-  require board.leases.is_empty()
+  proved require board.is_untouched()
+  claim board.is_untouched()
 
   for zoom in 0..tile.zoom {
+    invariant board.is_untouched()
+
     if board.squares.has(tile.ancestor(zoom)) { board.split(tile.ancestor(zoom)) }
   }
 }
@@ -190,6 +210,7 @@ pub fn Board.set_crowded(edit self, tile: Tile, is_crowded: Bool) {
 // The quarters inherit the square's history. Whether they're crowded isn't known yet.
 pub fn Board.split(edit self, tile: Tile) {
   require @squares.has(tile), not @leases.has(tile), tile.zoom < deepest_zoom
+  require @squares[tile].stage is :to_trace
   claim every other: Tile {
     @squares.has(other)
       == (tile.quarters().has(other) or (other != tile and (old @squares).has(other)))

@@ -75,13 +75,18 @@ pub type Dispatcher {
   claim every method { @board.area == old @board.area }
   claim every method { @board.keeps_authors(old @board) }
   claim every method except [regain_imagery] { @board.keeps_missing_imagery(old @board) }
+  claim every method except [report, apply, finish_tracing, finish_review] {
+    @board.finishes_nothing(old @board)
+  }
+  claim every method except [lose_imagery] { @board.keeps_finished(old @board) }
   // Only these calls touch the squares that are out, and each says which ones it leaves alone.
   claim every pub method except [next, expire, renew, report] { @board.leases == old @board.leases }
 
 // Starts a project whose first squares are the tiles of `area`.
 export fn Dispatcher.new(area: [Address], settings: Settings) -> Dispatcher fails Problem {
   claim if succeeds {
-    result.board.area.size == area.size
+    result.board.is_untouched()
+      and result.board.area.size == area.size
       and every i in 0..area.size { area[i].tile() == result.board.area[i] }
   }
 
@@ -207,6 +212,16 @@ export fn Dispatcher.report(edit self, ticket: Ticket, outcome: Outcome, now: Mo
     fails Problem {
   claim if fails { identical(self, old self) }
   claim @keeps_other_leases(old self, ticket)
+
+  // It finishes no square but its own, and that only for work that counts.
+  claim every tile: Tile {
+    if @board.is_finished(tile) and not (old @board).is_finished(tile) {
+      ticket.tile.tile() == tile
+        and outcome is :traced | :approved
+        and not (old @board).is_void(tile)
+    }
+  }
+
   claim if succeeds and ticket.tile.tile() is some(tile) and not (old @board).is_void(tile) {
     (if outcome is :no_imagery { @board.squares.get(tile)?.stage == :no_imagery })
       and (if outcome is :rejected { @reviews_tracer_more(old self, tile) })
