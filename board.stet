@@ -45,6 +45,11 @@ pub type Board {
   // Only tracing or a review finishes a square, and only lost imagery undoes that.
   claim every method except [finish_tracing, finish_review] { @finishes_nothing(old self) }
   claim every method except [lose_imagery] { @keeps_finished(old self) }
+  // Ground that was picked for review, or rejected, stays unfinished until a review approves it.
+  claim every method except [finish_review] { @keeps_reviews_due(old self) }
+  claim every _, square in @squares {
+    if square.is_owed_review { square.stage is not :finished }
+  }
   // A square is never left in progress with nobody on it.
   claim every tile, square in @squares {
     (if square.stage is :tracing { @leases.get(tile) is some(lease) and lease.task is :trace })
@@ -65,6 +70,10 @@ pub spec fn Board.lacks_imagery(self, spot: Spot) -> Bool {
   any tile, square in @squares { tile.covers(spot) and square.stage is :no_imagery }
 }
 
+pub spec fn Board.awaits_approval(self, spot: Spot) -> Bool {
+  any tile, square in @squares { tile.covers(spot) and square.needs_approval() }
+}
+
 pub spec fn Board.keeps_authors(self, earlier: Board) -> Bool {
   every spot: Spot {
     every id: VolunteerId {
@@ -76,6 +85,12 @@ pub spec fn Board.keeps_authors(self, earlier: Board) -> Bool {
 pub spec fn Board.keeps_missing_imagery(self, earlier: Board) -> Bool {
   every spot: Spot {
     if earlier.lacks_imagery(spot) { @lacks_imagery(spot) }
+  }
+}
+
+pub spec fn Board.keeps_reviews_due(self, earlier: Board) -> Bool {
+  every spot: Spot {
+    if earlier.awaits_approval(spot) { @awaits_approval(spot) }
   }
 }
 
@@ -114,6 +129,7 @@ pub proof fn ground_is_never_self_reviewed_or_finished_unseen(
   }
 
   claim if board.lacks_imagery(spot) { board.squares[tile].stage is not :finished }
+  claim if board.awaits_approval(spot) { board.squares[tile].stage is not :finished }
 }
 
 // A tile that's listed twice counts once.
@@ -164,6 +180,7 @@ pub fn Board.restore(
 
   if not leases.all((tile, lease) => is_allowed(tile, lease, squares, leases)) { return none }
   if not squares.all((tile, square) => is_attended(square, leases.get(tile))) { return none }
+  if not squares.all((_, square) => has_sound_history(square)) { return none }
   Board { area, squares, leases }
 }
 
@@ -198,6 +215,10 @@ fn is_attended(square: Square, lease: Lease?) -> Bool {
     :reviewing => lease?.task == :review
     :to_trace | :to_review | :finished | :no_imagery => true
   }
+}
+
+fn has_sound_history(square: Square) -> Bool {
+  not (square.is_owed_review and square.stage is :finished)
 }
 
 pub fn Board.set_crowded(edit self, tile: Tile, is_crowded: Bool) {
@@ -244,6 +265,12 @@ pub fn Board.split(edit self, tile: Tile) {
 
   prove every spot: Spot {
     if (old self).lacks_imagery(spot) { @lacks_imagery(spot) }
+  } by {
+    cases tile.covers(spot)
+  }
+
+  prove every spot: Spot {
+    if (old self).awaits_approval(spot) { @awaits_approval(spot) }
   } by {
     cases tile.covers(spot)
   }
@@ -307,12 +334,12 @@ pub fn Board.take_back(edit self, tile: Tile) {
   }
 }
 
-pub fn Board.finish_tracing(edit self, tile: Tile, needs_review: Bool) {
+pub fn Board.finish_tracing(edit self, tile: Tile, is_picked: Bool) {
   require @squares.has(tile), @squares[tile].stage is :tracing
   claim @differs_only_at(old self, tile)
 
   edit square = @squares[tile]
-  square.stage = if needs_review { :to_review } else { :finished }
+  square.stage = if is_picked or square.is_owed_review { :to_review } else { :finished }
   square.traced_by = @leases[tile].volunteer
   @leases.swap_remove(tile)
 }

@@ -12,7 +12,7 @@ import ./board { Board }
 import ./problem { Problem }
 import ./ranking { Place, Ranking, Urgency }
 import ./square { Lease, Square, Stage, Task, VolunteerId }
-import ./tile { Address, Tile, deepest_zoom }
+import ./tile { Address, Spot, Tile, deepest_zoom }
 import ./volunteer { Experience, Volunteer }
 
 pub data Settings {
@@ -79,6 +79,7 @@ pub type Dispatcher {
     @board.finishes_nothing(old @board)
   }
   claim every method except [lose_imagery] { @board.keeps_finished(old @board) }
+  claim every method except [report, apply, finish_review] { @board.keeps_reviews_due(old @board) }
   // Only these calls touch the squares that are out, and each says which ones it leaves alone.
   claim every pub method except [next, expire, renew, report] { @board.leases == old @board.leases }
 
@@ -222,6 +223,16 @@ export fn Dispatcher.report(edit self, ticket: Ticket, outcome: Outcome, now: Mo
     }
   }
 
+  // Only an approval that counts settles a review, and only on its own ground.
+  claim every spot: Spot {
+    if (old @board).awaits_approval(spot) and not @board.awaits_approval(spot) {
+      outcome is :approved
+        and ticket.tile.tile() is some(tile)
+        and tile.covers(spot)
+        and not (old @board).is_void(tile)
+    }
+  }
+
   claim if succeeds and ticket.tile.tile() is some(tile) and not (old @board).is_void(tile) {
     (if outcome is :no_imagery { @board.squares.get(tile)?.stage == :no_imagery })
       and (if outcome is :rejected { @reviews_tracer_more(old self, tile) })
@@ -246,6 +257,7 @@ fn Dispatcher.apply(edit self, tile: Tile, id: VolunteerId, outcome: Outcome) {
   require @board.leases.has(tile), not @board.is_void(tile), outcome.fits(@board.leases[tile].task)
   claim if outcome is :no_imagery { @board.squares.get(tile)?.stage == :no_imagery }
   claim if outcome is :rejected { @reviews_tracer_more(old self, tile) }
+  claim outcome is :approved or @board.keeps_reviews_due(old @board)
   claim @board.differs_only_at(old @board, tile)
 
   match outcome {
@@ -277,7 +289,7 @@ fn Dispatcher.finish_tracing(edit self, tile: Tile, id: VolunteerId) {
   claim @board.differs_only_at(old @board, tile)
 
   is_picked = known(edit @volunteers, id).count_traced()
-  @board.finish_tracing(tile, is_picked or @board.squares[tile].is_owed_review)
+  @board.finish_tracing(tile, is_picked)
 }
 
 fn Dispatcher.finish_review(edit self, tile: Tile, is_approved: Bool) {

@@ -337,6 +337,7 @@ type Damage =
   | shared_border
   | own_review
   | two_squares_held
+  | finished_unapproved
   | lost_lease
   | lost_tracer
   | lost_holder
@@ -355,6 +356,10 @@ test "a save that breaks a rule is refused" {
     }
     :own_review => saved.leases[tiles[0]].volunteer = nia
     :two_squares_held => saved.leases[tiles[0]].volunteer = ned
+    :finished_unapproved => saved.squares[tiles[2]] = Square {
+      stage: :finished,
+      is_owed_review: true,
+    }
     :lost_lease => saved.leases.clear()
     :lost_tracer => { saved.volunteers.swap_remove(nia) }
     :lost_holder => { saved.volunteers.swap_remove(eva) }
