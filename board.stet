@@ -38,6 +38,13 @@ pub type Board {
     @squares.get(tile) is some(square)
       and square.authors.has(lease.volunteer) == (lease.task is :trace)
   }
+  // Work that's up for review has a tracer, who is one of the authors and so can't review it.
+  claim every _, square in @squares {
+    match square.traced_by {
+      some(tracer) => square.authors.has(tracer)
+      none => square.stage is not :to_review | :reviewing
+    }
+  }
   // No author of any spot is forgotten, even in a split.
   claim every method { @keeps_authors(old self) }
   // Ground without imagery stays that way, and so unfinished, until new imagery is reported.
@@ -57,6 +64,8 @@ pub type Board {
         @leases.get(tile) is some(lease) and lease.task is :review
       })
   }
+  // Nor does it count as traced or finished while someone still has it out.
+  claim every tile, _ in @leases { @squares[tile].stage is not :to_review | :finished }
 
 spec fn is_in(area: [Tile], spot: Spot) -> Bool {
   any tile in area { tile.covers(spot) }
@@ -213,12 +222,17 @@ fn is_attended(square: Square, lease: Lease?) -> Bool {
   match square.stage {
     :tracing => lease?.task == :trace
     :reviewing => lease?.task == :review
-    :to_trace | :to_review | :finished | :no_imagery => true
+    :to_review | :finished => lease is none
+    :to_trace | :no_imagery => true
   }
 }
 
 fn has_sound_history(square: Square) -> Bool {
-  not (square.is_owed_review and square.stage is :finished)
+  if square.is_owed_review and square.stage is :finished { return false }
+  match square.traced_by {
+    some(tracer) => square.authors.has(tracer)
+    none => square.stage is not :to_review | :reviewing
+  }
 }
 
 pub fn Board.set_crowded(edit self, tile: Tile, is_crowded: Bool) {
@@ -236,6 +250,12 @@ pub fn Board.split(edit self, tile: Tile) {
     @squares.has(other)
       == (tile.quarters().has(other) or (other != tile and (old @squares).has(other)))
   }
+
+  claim every quarter in tile.quarters() {
+    @squares.get(quarter) == Square { ..(old @squares)[tile], is_crowded: false }
+  }
+
+  claim every other, was in old @squares { other == tile or @squares.get(other) == was }
 
   // No quarter is a square already, since its corner would have been covered twice.
   prove every quarter in tile.quarters() {

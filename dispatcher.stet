@@ -71,6 +71,19 @@ pub type Dispatcher {
 } where settings.are_valid()
   // No square is left out of the search for work.
   claim every tile: Tile { @ranking.tiles.has(tile) == @board.squares.has(tile) }
+  // A volunteer holds one square at a time.
+  claim every a, first in @board.leases {
+    every b, second in @board.leases {
+      if first.volunteer == second.volunteer { a == b }
+    }
+  }
+  // Holders and tracers can always be looked up, and no serial is ahead of the count.
+  claim every _, lease in @board.leases {
+    @volunteers.has(lease.volunteer) and lease.serial <= @last_serial
+  }
+  claim every _, square in @board.squares {
+    if square.traced_by is some(id) { @volunteers.has(id) }
+  }
   // What Board promises of each change holds of each whole call too.
   claim every method { @board.area == old @board.area }
   claim every method { @board.keeps_authors(old @board) }
@@ -242,26 +255,23 @@ export fn Dispatcher.report(edit self, ticket: Ticket, outcome: Outcome, now: Mo
   if not outcome.fits(@board.leases[tile].task) { fail :wrong_outcome }
   if outcome is :crowded and not @can_split(tile) { fail :too_small_to_split }
 
-  if @board.is_void(tile) {
-    @board.take_back(tile)
-  } else {
-    @apply(tile, ticket.volunteer, outcome)
-  }
+  if @board.is_void(tile) { @board.take_back(tile) } else { @apply(tile, outcome) }
 
   stage = @board.squares[tile].stage
   @split_if_crowded(tile)
   stage
 }
 
-fn Dispatcher.apply(edit self, tile: Tile, id: VolunteerId, outcome: Outcome) {
+fn Dispatcher.apply(edit self, tile: Tile, outcome: Outcome) {
   require @board.leases.has(tile), not @board.is_void(tile), outcome.fits(@board.leases[tile].task)
   claim if outcome is :no_imagery { @board.squares.get(tile)?.stage == :no_imagery }
   claim if outcome is :rejected { @reviews_tracer_more(old self, tile) }
   claim outcome is :approved or @board.keeps_reviews_due(old @board)
   claim @board.differs_only_at(old @board, tile)
 
+  id = @board.leases[tile].volunteer
   match outcome {
-    :traced => @finish_tracing(tile, id)
+    :traced => @finish_tracing(tile)
     :approved => @finish_review(tile, true)
     :rejected => @finish_review(tile, false)
     :crowded => {
@@ -274,21 +284,16 @@ fn Dispatcher.apply(edit self, tile: Tile, id: VolunteerId, outcome: Outcome) {
     }
     :skipped => {
       @board.take_back(tile)
-      known(edit @volunteers, id).skipped.add(tile)
+      @volunteers[id].skipped.add(tile)
     }
   }
 }
 
-// For an id that a lease or a square holds.
-fn known(volunteers: Map<VolunteerId, Volunteer>, id: VolunteerId) -> edit Volunteer {
-  volunteers.get(id) else panic("work only goes to known volunteers, and none is ever removed")
-}
-
-fn Dispatcher.finish_tracing(edit self, tile: Tile, id: VolunteerId) {
+fn Dispatcher.finish_tracing(edit self, tile: Tile) {
   require @board.squares.has(tile), @board.squares[tile].stage is :tracing
   claim @board.differs_only_at(old @board, tile)
 
-  is_picked = known(edit @volunteers, id).count_traced()
+  is_picked = @volunteers[@board.leases[tile].volunteer].count_traced()
   @board.finish_tracing(tile, is_picked)
 }
 
@@ -298,7 +303,7 @@ fn Dispatcher.finish_review(edit self, tile: Tile, is_approved: Bool) {
   claim @board.differs_only_at(old @board, tile)
 
   id = @board.squares[tile].traced_by else panic("a square is traced before it's reviewed")
-  edit tracer = known(edit @volunteers, id)
+  edit tracer = @volunteers[id]
   if is_approved { tracer.count_approval() } else { tracer.count_mistake() }
   @board.finish_review(tile, is_approved)
 }
@@ -342,7 +347,13 @@ export fn Dispatcher.lose_imagery(edit self, region: Address) fails Problem {
   }
 
   lost = checked_tile(region)
-  for tile in @board.squares.keys() {
+  tiles = @board.squares.keys()
+  for at, tile in tiles {
+    invariant every other: Tile { @board.squares.has(other) == (old @board.squares).has(other) }
+    invariant every done in 0..at {
+      if lost.overlaps(tiles[done]) { @board.squares[tiles[done]].stage is :no_imagery }
+    }
+
     if lost.overlaps(tile) { @board.lose_imagery(tile) }
   }
 }

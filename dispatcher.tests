@@ -338,10 +338,14 @@ type Damage =
   | own_review
   | two_squares_held
   | finished_unapproved
+  | finished_while_out
+  | tracer_not_an_author
+  | review_of_nobody
   | lost_lease
   | lost_tracer
   | lost_holder
   | future_serial
+  | last_possible_serial
 
 test "a save that breaks a rule is refused" {
   var saved = bytes.try_decode<Saved>(busy_project().save()) else panic("it was just saved")
@@ -360,10 +364,14 @@ test "a save that breaks a rule is refused" {
       stage: :finished,
       is_owed_review: true,
     }
+    :finished_while_out => saved.squares[tiles[1]].stage = :finished
+    :tracer_not_an_author => saved.squares[tiles[0]].traced_by = eva
+    :review_of_nobody => saved.squares[tiles[0]].traced_by = none
     :lost_lease => saved.leases.clear()
     :lost_tracer => { saved.volunteers.swap_remove(nia) }
     :lost_holder => { saved.volunteers.swap_remove(eva) }
     :future_serial => saved.last_serial -= 1
+    :last_possible_serial => saved.last_serial = Int.max_value()
   }
 
   expect Dispatcher.restore(bytes.encode(saved)) fails :damaged_save

@@ -12,6 +12,9 @@ data Saved is Bytes {
   last_serial: Int,
 }
 
+// No project hands out this many assignments. A larger count is damage, which would overflow later.
+const largest_saved_serial = 1 << 62
+
 export fn Dispatcher.save(self) -> List<u8> {
   bytes.encode(Saved {
     settings: @settings,
@@ -27,6 +30,7 @@ export fn Dispatcher.save(self) -> List<u8> {
 export fn Dispatcher.restore(contents: [u8]) -> Dispatcher fails Problem {
   saved = bytes.try_decode<Saved>(contents) else fail :damaged_save
   if not saved.settings.are_valid()
+      or saved.last_serial > largest_saved_serial
       or not saved.has_every_tracer()
       or not saved.has_sound_leases() {
     fail :damaged_save
@@ -43,10 +47,7 @@ export fn Dispatcher.restore(contents: [u8]) -> Dispatcher fails Problem {
 }
 
 fn Saved.has_every_tracer(self) -> Bool {
-  @squares.all((_, square) => match square.traced_by {
-    some(id) => @volunteers.has(id)
-    none => square.stage is not :to_review | :reviewing
-  })
+  @squares.all((_, square) => square.traced_by is not some(id) or @volunteers.has(id))
 }
 
 fn Saved.has_sound_leases(self) -> Bool {
