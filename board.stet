@@ -4,7 +4,7 @@
 must only panic explicitly
 
 import ./problem { Problem }
-import ./square { Lease, Square, Task, VolunteerId }
+import ./square { Lease, Square, Stage, Task, VolunteerId }
 import ./tile { Spot, Tile, deepest_zoom, tiles_nest }
 
 pub type Board {
@@ -112,6 +112,14 @@ pub spec fn Board.keeps_finished(self, earlier: Board) -> Bool {
 }
 
 pub spec fn Board.finishes_nothing(self, earlier: Board) -> Bool { earlier.keeps_finished(self) }
+
+// The tile is a square at this stage, or is split into quarters that wait for tracing.
+pub spec fn Board.has_reached(self, tile: Tile, stage: Stage) -> Bool {
+  if @squares.get(tile) is some(square) { return square.stage == stage }
+  stage is :to_trace
+    and tile.zoom < deepest_zoom
+    and every quarter in tile.quarters() { @squares.get(quarter)?.stage == :to_trace }
+}
 
 pub spec fn Board.is_untouched(self) -> Bool {
   @leases.is_empty() and every _, square in @squares { square == Square {} }
@@ -238,6 +246,7 @@ fn has_sound_history(square: Square) -> Bool {
 pub fn Board.set_crowded(edit self, tile: Tile, is_crowded: Bool) {
   require @squares.has(tile)
   claim @differs_only_at(old self, tile)
+  claim @squares[tile] == Square { ..(old @squares)[tile], is_crowded }
 
   @squares[tile].is_crowded = is_crowded
 }
@@ -344,6 +353,12 @@ pub fn Board.set_due(edit self, tile: Tile, due: Moment) {
 pub fn Board.take_back(edit self, tile: Tile) {
   require @leases.has(tile)
   claim @differs_only_at(old self, tile)
+  claim not @leases.has(tile)
+  claim @squares[tile].stage == match (old @squares)[tile].stage {
+    :tracing | :to_trace => :to_trace
+    :reviewing => :to_review
+    else => :no_imagery
+  }
 
   @leases.swap_remove(tile)
   edit square = @squares[tile]
@@ -357,6 +372,9 @@ pub fn Board.take_back(edit self, tile: Tile) {
 pub fn Board.finish_tracing(edit self, tile: Tile, is_picked: Bool) {
   require @squares.has(tile), @squares[tile].stage is :tracing
   claim @differs_only_at(old self, tile)
+  claim not @leases.has(tile)
+  claim @squares[tile].stage
+    == if is_picked or (old @squares)[tile].is_owed_review { :to_review } else { :finished }
 
   edit square = @squares[tile]
   square.stage = if is_picked or square.is_owed_review { :to_review } else { :finished }
@@ -367,6 +385,10 @@ pub fn Board.finish_tracing(edit self, tile: Tile, is_picked: Bool) {
 pub fn Board.finish_review(edit self, tile: Tile, is_approved: Bool) {
   require @squares.has(tile), @squares[tile].stage is :reviewing
   claim @differs_only_at(old self, tile)
+  claim not @leases.has(tile)
+  claim @squares[tile].stage == if is_approved { :finished } else { :to_trace }
+  claim @squares[tile].is_owed_review != is_approved
+  claim is_approved or @keeps_reviews_due(old self)
 
   edit square = @squares[tile]
   square.stage = if is_approved { :finished } else { :to_trace }

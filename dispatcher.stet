@@ -224,8 +224,20 @@ fn Dispatcher.held_tile(self, ticket: Ticket, now: Moment) -> Tile fails Problem
 // assignment doesn't count.
 export fn Dispatcher.report(edit self, ticket: Ticket, outcome: Outcome, now: Moment) -> Stage
     fails Problem {
+  claim succeeds
+    == ((old self).honors(ticket, now)
+      and ticket.tile.tile() is some(tile)
+      and (old self).allows(tile, outcome))
   claim if fails { identical(self, old self) }
   claim @keeps_other_leases(old self, ticket)
+
+  // The stage that's returned is the right one, and is the one on the board.
+  claim if succeeds and ticket.tile.tile() is some(tile) {
+    result == (old self).stage_after(tile, outcome)
+      and @board.has_reached(tile, result)
+      and not @board.leases.has(tile)
+      and @keeps_other_squares(old self, tile)
+  }
 
   // It finishes no square but its own, and that only for work that counts.
   claim every tile: Tile {
@@ -249,6 +261,11 @@ export fn Dispatcher.report(edit self, ticket: Ticket, outcome: Outcome, now: Mo
   claim if succeeds and ticket.tile.tile() is some(tile) and not (old @board).is_void(tile) {
     (if outcome is :no_imagery { @board.squares.get(tile)?.stage == :no_imagery })
       and (if outcome is :rejected { @reviews_tracer_more(old self, tile) })
+      and (if result is :to_review or outcome is :rejected {
+        every spot: Spot {
+          if tile.covers(spot) { @board.awaits_approval(spot) }
+        }
+      })
   }
 
   tile = @held_tile(ticket, now)
@@ -266,6 +283,9 @@ fn Dispatcher.apply(edit self, tile: Tile, outcome: Outcome) {
   require @board.leases.has(tile), not @board.is_void(tile), outcome.fits(@board.leases[tile].task)
   claim if outcome is :no_imagery { @board.squares.get(tile)?.stage == :no_imagery }
   claim if outcome is :rejected { @reviews_tracer_more(old self, tile) }
+  claim @board.squares[tile].stage == (old self).stage_after(tile, outcome)
+  claim if outcome is :rejected { @board.squares[tile].is_owed_review }
+  claim not @board.leases.has(tile)
   claim outcome is :approved or @board.keeps_reviews_due(old @board)
   claim @board.differs_only_at(old @board, tile)
 
@@ -292,6 +312,8 @@ fn Dispatcher.apply(edit self, tile: Tile, outcome: Outcome) {
 fn Dispatcher.finish_tracing(edit self, tile: Tile) {
   require @board.squares.has(tile), @board.squares[tile].stage is :tracing
   claim @board.differs_only_at(old @board, tile)
+  claim not @board.leases.has(tile)
+  claim @board.squares[tile].stage == (old self).stage_after(tile, :traced)
 
   is_picked = @volunteers[@board.leases[tile].volunteer].count_traced()
   @board.finish_tracing(tile, is_picked)
@@ -301,6 +323,10 @@ fn Dispatcher.finish_review(edit self, tile: Tile, is_approved: Bool) {
   require @board.squares.has(tile), @board.squares[tile].stage is :reviewing
   claim is_approved or @reviews_tracer_more(old self, tile)
   claim @board.differs_only_at(old @board, tile)
+  claim not @board.leases.has(tile)
+  claim @board.squares[tile].stage == if is_approved { :finished } else { :to_trace }
+  claim is_approved
+    or (@board.squares[tile].is_owed_review and @board.keeps_reviews_due(old @board))
 
   id = @board.squares[tile].traced_by else panic("a square is traced before it's reviewed")
   edit tracer = @volunteers[id]
@@ -325,9 +351,8 @@ fn Dispatcher.can_split(self, tile: Tile) -> Bool { tile.zoom < @settings.max_zo
 
 fn Dispatcher.split_if_crowded(edit self, tile: Tile) {
   require @board.squares.has(tile)
-  claim every other, square in old @board.squares {
-    other == tile or @board.squares.get(other) == square
-  }
+  claim @keeps_other_squares(old self, tile)
+  claim @board.has_reached(tile, (old @board).squares[tile].stage)
 
   square = @board.squares[tile]
   is_waiting = square.stage is :to_trace and not @board.leases.has(tile)

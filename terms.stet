@@ -40,4 +40,47 @@ spec fn Dispatcher.reviews_tracer_more(self, earlier: Dispatcher, tile: Tile) ->
     and earlier.volunteers.get(id) is some(was)
     and @volunteers.get(id) is some(tracer)
     and (tracer.review_percent() > was.review_percent() or tracer.review_percent() == 100)
+    and tracer.is_due_for_review()
+}
+
+// The ticket names an assignment that's out, and whose time isn't up.
+spec fn Dispatcher.honors(self, ticket: Ticket, now: Moment) -> Bool {
+  ticket.tile.tile() is some(tile)
+    and @board.leases.get(tile) is some(lease)
+    and lease.volunteer == ticket.volunteer
+    and lease.serial == ticket.serial
+    and now < lease.due
+}
+
+spec fn Dispatcher.allows(self, tile: Tile, outcome: Outcome) -> Bool {
+  @board.leases.get(tile) is some(lease) and match outcome {
+    :traced => lease.task is :trace
+    :crowded => lease.task is :trace and tile.zoom < @settings.max_zoom
+    :approved | :rejected => lease.task is :review
+    :no_imagery | :skipped => true
+  }
+}
+
+// Where a report leaves a square that's out.
+spec fn Dispatcher.stage_after(self, tile: Tile, outcome: Outcome) -> Stage {
+  require @board.leases.has(tile)
+
+  square = @board.squares[tile]
+  tracer = @volunteers[@board.leases[tile].volunteer]
+  match (square.stage, outcome) {
+    // Its imagery was lost while it was out, so the outcome doesn't count.
+    (:no_imagery | :to_trace, _) => square.stage
+    (_, :traced) if square.is_owed_review or tracer.is_due_for_review() => :to_review
+    (_, :traced | :approved) => :finished
+    (:reviewing, :skipped) => :to_review
+    (_, :skipped | :crowded | :rejected) => :to_trace
+    (_, :no_imagery) => :no_imagery
+  }
+}
+
+// Every square but this one is as it was.
+spec fn Dispatcher.keeps_other_squares(self, earlier: Dispatcher, tile: Tile) -> Bool {
+  every other, square in earlier.board.squares {
+    other == tile or @board.squares.get(other) == square
+  }
 }

@@ -40,8 +40,12 @@ pub fn Volunteer.review_percent(self) -> Percent {
   min(@experience.review_percent + @penalty, 100)
 }
 
+// Whether the next square that they trace is picked for review.
+pub spec fn Volunteer.is_due_for_review(self) -> Bool { @owed + @review_percent() >= 100 }
+
 // Counts a square that they traced, and returns whether it's picked for review.
 pub fn Volunteer.count_traced(edit self) -> Bool {
+  claim result == (old self).is_due_for_review()
   claim @owed + (if result { 100 } else { 0 }) == old @owed + (old self).review_percent()
 
   owed = @owed + @review_percent()
@@ -51,6 +55,7 @@ pub fn Volunteer.count_traced(edit self) -> Bool {
 
 pub fn Volunteer.count_mistake(edit self) {
   claim @review_percent() > (old self).review_percent() or @review_percent() == 100
+  claim @is_due_for_review()
 
   @penalty = min(@penalty + penalty_for_mistake, 100)
   @owed = next_is_picked
