@@ -115,10 +115,10 @@ pub spec fn Board.finishes_nothing(self, earlier: Board) -> Bool { earlier.keeps
 
 // The tile is a square at this stage, or is split into quarters that wait for tracing.
 pub spec fn Board.has_reached(self, tile: Tile, stage: Stage) -> Bool {
-  if @squares.get(tile) is some(square) { return square.stage == stage }
-  stage is :to_trace
-    and tile.zoom < deepest_zoom
-    and every quarter in tile.quarters() { @squares.get(quarter)?.stage == :to_trace }
+  @squares.get(tile)?.stage == stage
+    or (stage is :to_trace
+      and tile.zoom < deepest_zoom
+      and every quarter in tile.quarters() { @squares.get(quarter)?.stage == :to_trace })
 }
 
 pub spec fn Board.is_untouched(self) -> Bool {
@@ -147,6 +147,14 @@ pub proof fn ground_is_never_self_reviewed_or_finished_unseen(
 
   claim if board.lacks_imagery(spot) { board.squares[tile].stage is not :finished }
   claim if board.awaits_approval(spot) { board.squares[tile].stage is not :finished }
+}
+
+// No quarter of a square is a square too, since its corner would be covered twice.
+pub proof fn quarters_are_not_squares(board: Board, tile: Tile) {
+  require board.squares.has(tile), tile.zoom < deepest_zoom
+  claim every quarter in tile.quarters() { not board.squares.has(quarter) }
+
+  prove every quarter in tile.quarters() { tile.covers(quarter.corner()) }
 }
 
 // A tile that's listed twice counts once.
@@ -266,10 +274,7 @@ pub fn Board.split(edit self, tile: Tile) {
 
   claim every other, was in old @squares { other == tile or @squares.get(other) == was }
 
-  // No quarter is a square already, since its corner would have been covered twice.
-  prove every quarter in tile.quarters() {
-    tile.covers(quarter.corner()) and not @squares.has(quarter)
-  }
+  proof quarters_are_not_squares(self, tile)
 
   square = Square { ..@squares[tile], is_crowded: false }
   [north_west, north_east, south_west, south_east] = tile.quarters()
@@ -412,6 +417,10 @@ pub fn Board.lose_imagery(edit self, tile: Tile) {
 pub fn Board.regain_imagery(edit self, tile: Tile) {
   require @squares.has(tile)
   claim @differs_only_at(old self, tile)
+  claim @squares[tile].stage == match (old @squares)[tile].stage {
+    :no_imagery => :to_trace
+    stage => stage
+  }
 
   if @squares[tile].stage is :no_imagery { @squares[tile].stage = :to_trace }
 }

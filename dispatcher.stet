@@ -8,7 +8,7 @@ part saving, terms
 must only panic explicitly
 
 import bytes { Bytes }
-import ./board { Board }
+import ./board { Board, quarters_are_not_squares }
 import ./problem { Problem }
 import ./ranking { Place, Ranking, Urgency }
 import ./square { Lease, Square, Stage, Task, VolunteerId }
@@ -371,10 +371,20 @@ export fn Dispatcher.lose_imagery(edit self, region: Address) fails Problem {
     }
   }
 
+  claim if region.tile() is some(lost) {
+    every tile, was in old @board.squares { lost.overlaps(tile) or @board.squares.get(tile) == was }
+  }
+
+  claim succeeds == (region.tile() is not none)
+
   lost = checked_tile(region)
   tiles = @board.squares.keys()
   for at, tile in tiles {
     invariant every other: Tile { @board.squares.has(other) == (old @board.squares).has(other) }
+    invariant every other, was in old @board.squares {
+      lost.overlaps(other) or @board.squares.get(other) == was
+    }
+
     invariant every done in 0..at {
       if lost.overlaps(tiles[done]) { @board.squares[tiles[done]].stage is :no_imagery }
     }
@@ -386,10 +396,37 @@ export fn Dispatcher.lose_imagery(edit self, region: Address) fails Problem {
 // Says that a region has usable pictures. The squares that were set aside, and lie wholly in it,
 // are traced afresh.
 export fn Dispatcher.regain_imagery(edit self, region: Address) fails Problem {
+  claim if region.tile() is some(regained) {
+    every tile, was in old @board.squares {
+      @board.has_reached(tile, stage_after_regaining(regained, tile, was))
+    }
+  }
+
+  // The same, said of the ground: no spot outside the region is cleared.
+  claim every spot: Spot {
+    if (old @board).lacks_imagery(spot) and not @board.lacks_imagery(spot) {
+      region.tile() is some(regained) and regained.covers(spot)
+    }
+  }
+
+  claim succeeds == (region.tile() is not none)
+
   regained = checked_tile(region)
   tiles = @board.squares.keys()
   for at, tile in tiles {
-    invariant every later in at..tiles.size { @board.squares.has(tiles[later]) }
+    invariant every later in at..tiles.size {
+      @board.squares.get(tiles[later]) == (old @board.squares)[tiles[later]]
+    }
+
+    invariant every done in tiles[..at] {
+      @board.has_reached(done, stage_after_regaining(regained, done, (old @board.squares)[done]))
+    }
+
+    prove every done in tiles[..at] {
+      if done.zoom < deepest_zoom { not done.quarters().has(tile) }
+    } by {
+      quarters_are_not_squares(old @board, done)
+    }
 
     if regained.contains(tile) {
       @board.regain_imagery(tile)

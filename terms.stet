@@ -84,3 +84,8 @@ spec fn Dispatcher.keeps_other_squares(self, earlier: Dispatcher, tile: Tile) ->
     other == tile or @board.squares.get(other) == square
   }
 }
+
+// Where new pictures of a region leave a square.
+spec fn stage_after_regaining(region: Tile, tile: Tile, square: Square) -> Stage {
+  if square.stage is :no_imagery and region.contains(tile) { :to_trace } else { square.stage }
+}

@@ -103,22 +103,24 @@ pub proof fn tiles_nest(large: Tile, small: Tile, spot: Spot) {
 }
 
 pub fn Tile.contains(self, other: Tile) -> Bool {
-  claim if result {
-    every spot: Spot {
-      if other.covers(spot) { @covers(spot) }
-    }
+  claim result == every spot: Spot {
+    if other.covers(spot) { @covers(spot) }
   }
+
+  // If any spot of the other tile is outside this one, one of these two is.
+  spec last = Spot { x: other.bounds().east - 1, y: other.bounds().south - 1 }
+  prove other.covers(other.corner()) and other.covers(last)
 
   (a, b) = (@bounds(), other.bounds())
   a.west <= b.west and b.east <= a.east and a.north <= b.north and b.south <= a.south
 }
 
 pub fn Tile.overlaps(self, other: Tile) -> Bool {
-  claim every spot: Spot {
-    if @covers(spot) and other.covers(spot) { result }
-  }
+  claim result == any spot: Spot { @covers(spot) and other.covers(spot) }
 
   (a, b) = (@bounds(), other.bounds())
+  spec first = Spot { x: max(a.west, b.west), y: max(a.north, b.north) }
+  prove (@covers(first) and other.covers(first)) == (share_columns(a, b) and share_rows(a, b))
   share_columns(a, b) and share_rows(a, b)
 }
 
