@@ -343,6 +343,7 @@ pub fn Board.hand_out(edit self, tile: Tile, lease: Lease) {
 // Whether a square's imagery was lost after it was handed out.
 pub fn Board.is_void(self, tile: Tile) -> Bool {
   require @leases.has(tile)
+  claim result == (@squares[tile].stage is :no_imagery | :to_trace)
 
   @squares[tile].stage is not :tracing | :reviewing
 }

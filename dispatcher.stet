@@ -95,6 +95,8 @@ pub type Dispatcher {
   claim every method except [report, apply, finish_review] { @board.keeps_reviews_due(old @board) }
   // Only these calls touch the squares that are out, and each says which ones it leaves alone.
   claim every pub method except [next, expire, renew, report] { @board.leases == old @board.leases }
+  // Work from bad pictures doesn't come to count when new ones arrive.
+  claim every pub method { @keeps_void(old self) }
 
 // Starts a project whose first squares are the tiles of `area`.
 export fn Dispatcher.new(area: [Address], settings: Settings) -> Dispatcher fails Problem {
@@ -184,11 +186,37 @@ fn Dispatcher.best_work(self, id: VolunteerId) -> (Tile, Task)? {
 // Takes back every square whose time is up. `next` does this too.
 export fn Dispatcher.expire(edit self, now: Moment) {
   claim @keeps_running_leases(old self, now)
+  claim every tile, lease in @board.leases {
+    now < lease.due and (old @board.leases).get(tile) == lease
+  }
 
-  for tile in @board.leases.keys() {
+  claim every tile, _ in old @board.squares { @is_up_to_date(old self, tile, now) }
+
+  tiles = @board.leases.keys()
+  for at, tile in tiles {
+    invariant every other, lease in @board.leases { (old @board.leases).get(other) == lease }
+    invariant every other, was in old @board.squares {
+      tiles[..at].has(other)
+        or (@board.squares.get(other) == was
+          and @board.leases.get(other) == (old @board.leases).get(other))
+    }
+
+    invariant every done in tiles[..at] { @is_up_to_date(old self, done, now) }
+
+    prove every done in tiles[..at] {
+      if done.zoom < deepest_zoom { not done.quarters().has(tile) }
+    } by {
+      quarters_are_not_squares(old @board, done)
+    }
+
     if @board.leases.get(tile) is some(lease) and lease.due <= now {
+      spec before = self
       @board.take_back(tile)
       @split_if_crowded(tile)
+
+      // These two steps keep the search short.
+      prove @is_up_to_date(old self, tile, now)
+      prove @keeps_other_squares(before, tile)
     }
   }
 }
@@ -200,6 +228,17 @@ export fn Dispatcher.renew(edit self, ticket: Ticket, now: Moment) -> Moment fai
       and lease == Lease { ..was, due: lease.due }
       and lease.due >= was.due
   }
+
+  claim succeeds
+    == ((old self).honors(ticket, now)
+      and ticket.tile.tile() is some(tile)
+      and not (old @board).is_void(tile))
+  claim if succeeds and ticket.tile.tile() is some(tile) {
+    result == @board.leases[tile].due
+      and result == max((old @board.leases)[tile].due, now + @settings.lease_time)
+  }
+
+  claim @keeps_other_leases(old self, ticket) and @board.squares == old @board.squares
 
   tile = @held_tile(ticket, now)
   if @board.is_void(tile) { fail :imagery_lost }

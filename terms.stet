@@ -18,8 +18,28 @@ spec fn Dispatcher.is_on_board(self, work: Assignment) -> Bool {
   work.ticket.tile.tile() is some(tile)
     and @board.leases.get(tile) is some(lease)
     and lease.volunteer == work.ticket.volunteer
+    and lease.serial == work.ticket.serial
     and lease.task == work.task
     and lease.due == work.due
+    and @board.is_void(tile) == work.is_void
+}
+
+// A void assignment stays void for as long as it's out.
+spec fn Dispatcher.keeps_void(self, earlier: Dispatcher) -> Bool {
+  every tile, was in earlier.board.leases {
+    if earlier.board.is_void(tile) and @board.leases.get(tile)?.serial == was.serial {
+      @board.is_void(tile)
+    }
+  }
+}
+
+// The square wasn't out, or still had time to run, and is as it was. Or else it was given back.
+spec fn Dispatcher.is_up_to_date(self, earlier: Dispatcher, tile: Tile, now: Moment) -> Bool {
+  if earlier.board.leases.get(tile) is some(lease) and lease.due <= now {
+    not @board.leases.has(tile) and @board.has_reached(tile, earlier.stage_after(tile, :skipped))
+  } else {
+    @board.squares.get(tile) == earlier.board.squares.get(tile)
+  }
 }
 
 spec fn Dispatcher.could_take(self, id: VolunteerId, tile: Tile, square: Square) -> Bool {
