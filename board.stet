@@ -57,6 +57,10 @@ pub type Board {
   claim every _, square in @squares {
     if square.is_owed_review { square.stage is not :finished }
   }
+  // A square that's marked as crowded stays so through tracing, review and lost imagery.
+  claim every method except [set_crowded, split] {
+    every tile, was in old @squares { @squares.get(tile)?.is_crowded == was.is_crowded }
+  }
   // A square is never left in progress with nobody on it.
   claim every tile, square in @squares {
     (if square.stage is :tracing { @leases.get(tile) is some(lease) and lease.task is :trace })
@@ -197,6 +201,10 @@ pub fn Board.restore(
   take squares: Map<Tile, Square>,
   take leases: Map<Tile, Lease>,
 ) -> Board? {
+  claim if result is some(board) {
+    board.area == area and identical(board.squares, squares) and identical(board.leases, leases)
+  }
+
   // Squares cover the area exactly once if splitting it can make just those squares.
   var cut = Board(area) catch _ { return none }
   for tile, _ in squares { split_down_to(edit cut, tile) }

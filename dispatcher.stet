@@ -95,6 +95,11 @@ pub type Dispatcher {
   claim every method except [report, apply, finish_review] { @board.keeps_reviews_due(old @board) }
   // Only these calls touch the squares that are out, and each says which ones it leaves alone.
   claim every pub method except [next, expire, renew, report] { @board.leases == old @board.leases }
+  // Crowded squares are split as soon as they can be, and no others are.
+  claim every pub method {
+    if (old self).has_split_all_crowded() { @has_split_all_crowded() }
+  }
+  claim every method except [set_features, report, apply] { @keeps_uncrowded(old self) }
   // Work from bad pictures doesn't come to count when new ones arrive.
   claim every pub method { @keeps_void(old self) }
 
@@ -102,6 +107,7 @@ pub type Dispatcher {
 export fn Dispatcher.new(area: [Address], settings: Settings) -> Dispatcher fails Problem {
   claim if succeeds {
     result.board.is_untouched()
+      and result.has_split_all_crowded()
       and result.board.area.size == area.size
       and every i in 0..area.size { area[i].tile() == result.board.area[i] }
   }
@@ -201,6 +207,7 @@ export fn Dispatcher.expire(edit self, now: Moment) {
           and @board.leases.get(other) == (old @board.leases).get(other))
     }
 
+    invariant if (old self).has_split_all_crowded() { @has_split_all_crowded() }
     invariant every done in tiles[..at] { @is_up_to_date(old self, done, now) }
 
     prove every done in tiles[..at] {
@@ -278,6 +285,8 @@ export fn Dispatcher.report(edit self, ticket: Ticket, outcome: Outcome, now: Mo
       and @keeps_other_squares(old self, tile)
   }
 
+  claim outcome is :crowded or @keeps_uncrowded(old self)
+
   // It finishes no square but its own, and that only for work that counts.
   claim every tile: Tile {
     if @board.is_finished(tile) and not (old @board).is_finished(tile) {
@@ -299,6 +308,7 @@ export fn Dispatcher.report(edit self, ticket: Ticket, outcome: Outcome, now: Mo
 
   claim if succeeds and ticket.tile.tile() is some(tile) and not (old @board).is_void(tile) {
     (if outcome is :no_imagery { @board.squares.get(tile)?.stage == :no_imagery })
+      and (if outcome is :crowded { not @board.squares.has(tile) })
       and (if outcome is :rejected { @reviews_tracer_more(old self, tile) })
       and (if result is :to_review or outcome is :rejected {
         every spot: Spot {
@@ -325,6 +335,8 @@ fn Dispatcher.apply(edit self, tile: Tile, outcome: Outcome) {
   claim @board.squares[tile].stage == (old self).stage_after(tile, outcome)
   claim if outcome is :rejected { @board.squares[tile].is_owed_review }
   claim not @board.leases.has(tile)
+  claim @board.squares[tile].is_crowded
+    == (outcome is :crowded or (old @board).squares[tile].is_crowded)
   claim outcome is :approved or @board.keeps_reviews_due(old @board)
   claim @board.differs_only_at(old @board, tile)
 
@@ -378,6 +390,20 @@ fn Dispatcher.finish_review(edit self, tile: Tile, is_approved: Bool) {
 // split when it next waits for tracing.
 export fn Dispatcher.set_features(edit self, square: Address, count: u64) -> List<Address>
     fails Problem {
+  claim succeeds == (square.tile() is some(tile) and (old @board.squares).has(tile))
+  claim if succeeds and square.tile() is some(tile) {
+    is_crowded = count > @settings.max_features
+    @keeps_other_squares(old self, tile)
+      and if is_crowded and (old self).is_ready_to_split(tile) {
+        not @board.squares.has(tile)
+          and result.size == 4
+          and every i in 0..4 { result[i].tile() == tile.quarters()[i] }
+      } else {
+        @board.squares.get(tile) == Square { ..(old @board.squares)[tile], is_crowded }
+          and result.is_empty()
+      }
+  }
+
   tile = checked_tile(square)
   if not @board.squares.has(tile) { fail :unknown_square }
 
@@ -392,13 +418,26 @@ fn Dispatcher.split_if_crowded(edit self, tile: Tile) {
   require @board.squares.has(tile)
   claim @keeps_other_squares(old self, tile)
   claim @board.has_reached(tile, (old @board).squares[tile].stage)
+  claim if (old @board).squares[tile].is_crowded and (old self).is_ready_to_split(tile) {
+    not @board.squares.has(tile) and every other, square in @board.squares {
+      (old @board.squares).has(other) or not square.is_crowded
+    }
+  } else {
+    identical(self, old self)
+  }
 
-  square = @board.squares[tile]
-  is_waiting = square.stage is :to_trace and not @board.leases.has(tile)
-  if square.is_crowded and is_waiting and @can_split(tile) {
+  if @needs_split(tile) {
     @board.split(tile)
     @ranking.split(tile)
   }
+}
+
+fn Dispatcher.needs_split(self, tile: Tile) -> Bool {
+  require @board.squares.has(tile)
+
+  square = @board.squares[tile]
+  is_waiting = square.stage is :to_trace and not @board.leases.has(tile)
+  square.is_crowded and is_waiting and @can_split(tile)
 }
 
 // Says that a region's pictures are unusable. That sets aside every square that it overlaps, even a
@@ -453,6 +492,7 @@ export fn Dispatcher.regain_imagery(edit self, region: Address) fails Problem {
   regained = checked_tile(region)
   tiles = @board.squares.keys()
   for at, tile in tiles {
+    invariant if (old self).has_split_all_crowded() { @has_split_all_crowded() }
     invariant every later in at..tiles.size {
       @board.squares.get(tiles[later]) == (old @board.squares)[tiles[later]]
     }

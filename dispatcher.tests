@@ -341,6 +341,7 @@ type Damage =
   | finished_while_out
   | tracer_not_an_author
   | review_of_nobody
+  | left_crowded
   | lost_lease
   | lost_tracer
   | lost_holder
@@ -367,6 +368,7 @@ test "a save that breaks a rule is refused" {
     :finished_while_out => saved.squares[tiles[1]].stage = :finished
     :tracer_not_an_author => saved.squares[tiles[0]].traced_by = eva
     :review_of_nobody => saved.squares[tiles[0]].traced_by = none
+    :left_crowded => saved.squares[tiles[2]].is_crowded = true
     :lost_lease => saved.leases.clear()
     :lost_tracer => { saved.volunteers.swap_remove(nia) }
     :lost_holder => { saved.volunteers.swap_remove(eva) }

@@ -28,6 +28,8 @@ export fn Dispatcher.save(self) -> List<u8> {
 }
 
 export fn Dispatcher.restore(contents: [u8]) -> Dispatcher fails Problem {
+  claim if succeeds { result.has_split_all_crowded() }
+
   saved = bytes.try_decode<Saved>(contents) else fail :damaged_save
   if not saved.settings.are_valid()
       or saved.last_serial > largest_saved_serial
@@ -37,13 +39,16 @@ export fn Dispatcher.restore(contents: [u8]) -> Dispatcher fails Problem {
   }
 
   board = Board.restore(saved.area, saved.squares, saved.leases) else fail :damaged_save
-  Dispatcher {
+  restored = Dispatcher {
     settings: saved.settings,
     ranking: Ranking(board.squares.keys(), saved.places),
     board,
     volunteers: saved.volunteers,
     last_serial: saved.last_serial,
   }
+
+  if restored.board.squares.any((tile, _) => restored.needs_split(tile)) { fail :damaged_save }
+  restored
 }
 
 fn Saved.has_every_tracer(self) -> Bool {
@@ -51,6 +56,14 @@ fn Saved.has_every_tracer(self) -> Bool {
 }
 
 fn Saved.has_sound_leases(self) -> Bool {
+  claim if result {
+    every a, first in @leases {
+      every b, second in @leases {
+        if first.volunteer == second.volunteer { a == b }
+      }
+    }
+  }
+
   holders = Set.of(@leases.map((_, lease) => lease.volunteer))
   holders.size == @leases.size
     and @leases.all((_, lease) => @volunteers.has(lease.volunteer) and lease.serial <= @last_serial)

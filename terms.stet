@@ -109,3 +109,21 @@ spec fn Dispatcher.keeps_other_squares(self, earlier: Dispatcher, tile: Tile) ->
 spec fn stage_after_regaining(region: Tile, tile: Tile, square: Square) -> Stage {
   if square.stage is :no_imagery and region.contains(tile) { :to_trace } else { square.stage }
 }
+
+spec fn Dispatcher.is_ready_to_split(self, tile: Tile) -> Bool {
+  @board.squares.get(tile)?.stage == :to_trace
+    and not @board.leases.has(tile)
+    and tile.zoom < @settings.max_zoom
+}
+
+// No crowded square waits for tracing, unless it's too small to split.
+spec fn Dispatcher.has_split_all_crowded(self) -> Bool {
+  every tile, square in @board.squares { not (square.is_crowded and @is_ready_to_split(tile)) }
+}
+
+// A square that isn't crowded stays whole, and isn't marked as crowded.
+spec fn Dispatcher.keeps_uncrowded(self, earlier: Dispatcher) -> Bool {
+  every tile, was in earlier.board.squares {
+    was.is_crowded or @board.squares.get(tile)?.is_crowded == false
+  }
+}
