@@ -320,6 +320,10 @@ pub fn Board.split(edit self, tile: Tile) {
 
 // Returns what the rules let this volunteer do on a square now.
 pub fn Board.task_for(self, volunteer: VolunteerId, tile: Tile) -> Task? {
+  claim if result is some(task) {
+    @squares.get(tile)?.stage == if task is :trace { :to_trace } else { :to_review }
+  }
+
   square = try @squares.get(tile)
   match square.stage {
     :to_trace if not @leases.has(tile) and not borders_tracing(tile, @leases) => :trace

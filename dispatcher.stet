@@ -10,7 +10,7 @@ must only panic explicitly
 import bytes { Bytes }
 import ./board { Board, quarters_are_not_squares }
 import ./problem { Problem }
-import ./ranking { Place, Ranking, Urgency }
+import ./ranking { Place, Ranking, Urgency, is_more_urgent }
 import ./square { Lease, Square, Stage, Task, VolunteerId }
 import ./tile { Address, Spot, Tile, deepest_zoom }
 import ./volunteer { Experience, Volunteer }
@@ -100,6 +100,7 @@ pub type Dispatcher {
     if (old self).has_split_all_crowded() { @has_split_all_crowded() }
   }
   claim every method except [set_features, report, apply] { @keeps_uncrowded(old self) }
+  claim every method except [set_priorities] { @ranking.places == old @ranking.places }
   // Work from bad pictures doesn't come to count when new ones arrive.
   claim every pub method { @keeps_void(old self) }
 
@@ -121,6 +122,13 @@ fn checked_tile(address: Address) -> Tile fails Problem { address.tile() else fa
 
 // Replaces all the priority areas. Squares that are out stay out.
 export fn Dispatcher.set_priorities(edit self, areas: [PriorityArea]) fails Problem {
+  claim succeeds == every area in areas { area.tile.tile() is not none and area.urgency >= 1 }
+  claim if succeeds {
+    @ranking.places.size == areas.size and every i, place in @ranking.places {
+      areas[i].tile.tile() == place.tile and areas[i].urgency == place.urgency
+    }
+  }
+
   places = areas.map(area => checked_place(area))
   @ranking = Ranking(@ranking.tiles, places)
 }
@@ -141,7 +149,17 @@ export fn Dispatcher.next(edit self, id: VolunteerId, now: Moment) -> Assignment
   claim succeeds == (old @volunteers).has(id)
   claim if succeeds and result is some(work) { work.ticket.volunteer == id and @is_on_board(work) }
   claim if succeeds and result is none {
-    every tile, square in @board.squares { not @could_take(id, tile, square) }
+    not (old self).is_busy(id, now)
+      and every tile, square in @board.squares { not @could_take(id, tile, square) }
+  }
+
+  claim if succeeds and result is some(work) and not (old self).is_busy(id, now) {
+    work.ticket.tile.tile() is some(tile)
+      and @is_best_for(id, tile)
+      and (work.task is :trace or @volunteers[id].experience is :experienced)
+      and work.ticket.serial > old @last_serial
+      and work.due == now + @settings.lease_time
+      and not work.is_void
   }
 
   claim @keeps_running_leases(old self, now)
@@ -169,7 +187,13 @@ fn Dispatcher.assignment(self, tile: Tile) -> Assignment {
 
 fn Dispatcher.best_work(self, id: VolunteerId) -> (Tile, Task)? {
   require @volunteers.has(id)
-  claim if result is some((tile, task)) { @board.task_for(id, tile) == task }
+  proved require every _, lease in @board.leases { lease.volunteer != id }
+  claim if result is some((tile, task)) {
+    @board.task_for(id, tile) == task
+      and @could_take(id, tile, @board.squares[tile])
+      and @is_best_for(id, tile)
+  }
+
   claim if result is none {
     every tile, square in @board.squares { not @could_take(id, tile, square) }
   }
@@ -177,8 +201,20 @@ fn Dispatcher.best_work(self, id: VolunteerId) -> (Tile, Task)? {
   volunteer = @volunteers[id]
   var last_resort: (Tile, Task)? = none
   for at, tile in @ranking.tiles {
-    invariant last_resort is not none
-      or every seen in @ranking.tiles[..at] { not @could_take(id, seen, @board.squares[seen]) }
+    invariant every seen in @ranking.tiles[..at] {
+      if @could_take(id, seen, @board.squares[seen]) {
+        volunteer.skipped.has(seen)
+          and last_resort is some((first, _))
+          and not is_more_urgent(seen, first, @ranking.places)
+      }
+    }
+
+    invariant if last_resort is some((first, first_task)) {
+      @ranking.tiles[..at].has(first)
+        and volunteer.skipped.has(first)
+        and @board.task_for(id, first) == first_task
+        and @could_take(id, first, @board.squares[first])
+    }
 
     task = @board.task_for(id, tile) else continue
     if task is :review and not volunteer.experience.may_review { continue }
@@ -427,6 +463,7 @@ fn Dispatcher.split_if_crowded(edit self, tile: Tile) {
   }
 
   if @needs_split(tile) {
+    proof quarters_are_not_squares(@board, tile)
     @board.split(tile)
     @ranking.split(tile)
   }

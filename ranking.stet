@@ -20,8 +20,22 @@ data Rank {
 Rank is Ordered
 
 pub type Ranking { pub readonly places: List<Place>, pub readonly tiles: List<Tile> }
+  // Each square is listed once, and after all that are more urgent.
+  claim @tiles.all_distinct(tile => tile)
+  claim is_in_order(@tiles, @places)
+  claim every method { @places == old @places }
+
+pub spec fn is_more_urgent(a: Tile, b: Tile, places: List<Place>) -> Bool {
+  sort_key(a, places) < sort_key(b, places)
+}
+
+spec fn is_in_order(tiles: [Tile], places: List<Place>) -> Bool {
+  tiles.sorted((a, b) => is_more_urgent(a, b, places))
+}
 
 pub fn Ranking.new(tiles: [Tile], places: [Place]) -> Ranking {
+  proved require tiles.all_distinct(tile => tile)
+  claim result.places == places
   claim every tile: Tile { result.tiles.has(tile) == tiles.has(tile) }
 
   // A key costs a pass over the places, so each is worked out once.
@@ -32,6 +46,7 @@ pub fn Ranking.new(tiles: [Tile], places: [Place]) -> Ranking {
 
 pub fn Ranking.split(edit self, tile: Tile) {
   require tile.zoom < deepest_zoom
+  proved require every quarter in tile.quarters() { not @tiles.has(quarter) }
   claim every other: Tile {
     @tiles.has(other) == (tile.quarters().has(other) or (other != tile and (old @tiles).has(other)))
   }
@@ -41,6 +56,7 @@ pub fn Ranking.split(edit self, tile: Tile) {
 }
 
 fn Ranking.insert(edit self, tile: Tile) {
+  proved require not @tiles.has(tile)
   claim every other: Tile {
     @tiles.has(other) == (other == tile or (old @tiles).has(other))
   }
@@ -49,14 +65,30 @@ fn Ranking.insert(edit self, tile: Tile) {
   @tiles.insert(@tiles.partition_point(other => sort_key(other, @places) < key), tile)
 }
 
+spec fn is_urgent(tile: Tile, places: List<Place>, urgency: Int) -> Bool {
+  any place in places { tile.overlaps(place.tile) and place.urgency >= urgency }
+}
+
+// A square in an urgent place goes before every square that's in no place as urgent.
+pub proof fn urgent_places_go_first(a: Tile, b: Tile, places: List<Place>, urgency: Int) {
+  require is_urgent(a, places, urgency), not is_urgent(b, places, urgency)
+  claim is_more_urgent(a, b, places)
+}
+
 // Squares that tie go from north to south, and then from west to east.
 fn sort_key(tile: Tile, places: [Place]) -> (Rank, Int, Int) {
+  claim every place in places { result.0 <= rank(tile, place) }
+  claim places.is_empty() or any place in places { result.0 == rank(tile, place) }
+
   ranks = places.map(place => rank(tile, place))
   bounds = tile.bounds()
   (ranks.min() else Rank {}, bounds.north, bounds.west)
 }
 
 fn rank(tile: Tile, place: Place) -> Rank {
+  claim result.distance >= 0 and (result.distance == 0) == tile.overlaps(place.tile)
+  claim result.negated_urgency == -place.urgency
+
   bounds = place.tile.bounds()
   (across, down) = between_centers(tile.bounds(), bounds)
   radius = bounds.east - bounds.west

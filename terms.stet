@@ -42,15 +42,33 @@ spec fn Dispatcher.is_up_to_date(self, earlier: Dispatcher, tile: Tile, now: Mom
   }
 }
 
+spec fn Dispatcher.is_busy(self, id: VolunteerId, now: Moment) -> Bool {
+  any _, lease in @board.leases { lease.volunteer == id and now < lease.due }
+}
+
+// The square was free for them. If they've just been handed its neighbor, that doesn't count.
 spec fn Dispatcher.could_take(self, id: VolunteerId, tile: Tile, square: Square) -> Bool {
   not @board.leases.has(tile) and match square.stage {
     :to_trace => every other, lease in @board.leases {
-      lease.task is :review or not other.shares_edge(tile)
+      lease.task is :review or lease.volunteer == id or not other.shares_edge(tile)
     }
     :to_review => @volunteers.get(id) is some(volunteer)
       and volunteer.experience is :experienced
       and not square.authors.has(id)
     else => false
+  }
+}
+
+// No square that they could take is more urgent, except that those they skipped go last.
+spec fn Dispatcher.is_best_for(self, id: VolunteerId, tile: Tile) -> Bool {
+  @volunteers.get(id) is some(volunteer) and every other, square in @board.squares {
+    if @could_take(id, other, square) {
+      if volunteer.skipped.has(other) == volunteer.skipped.has(tile) {
+        not is_more_urgent(other, tile, @ranking.places)
+      } else {
+        volunteer.skipped.has(other)
+      }
+    }
   }
 }
 
