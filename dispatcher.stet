@@ -553,6 +553,21 @@ export fn Dispatcher.regain_imagery(edit self, region: Address) fails Problem {
 
 // Lists the squares, most urgent first.
 export fn Dispatcher.squares(self) -> List<SquareView> {
+  // The ranking has each square once, in order.
+  claim result.size == @ranking.tiles.size
+  claim every i, view in result { @is_view_of(view, @ranking.tiles[i]) }
+
+  // No spot without imagery, or that waits for an approval, is shown as finished.
+  claim every view in result {
+    if view.stage is :finished and view.tile.tile() is some(tile) {
+      every spot: Spot {
+        if tile.covers(spot) {
+          not @board.lacks_imagery(spot) and not @board.awaits_approval(spot)
+        }
+      }
+    }
+  }
+
   @ranking.tiles.map(tile => SquareView {
     tile: tile.address(),
     stage: @board.squares[tile].stage,
@@ -561,6 +576,13 @@ export fn Dispatcher.squares(self) -> List<SquareView> {
 }
 
 export fn Dispatcher.progress(self) -> Progress {
+  claim result.total == @spots_in(Stage.all)
+  claim result.finished == @spots_in([:finished])
+  claim result.no_imagery == @spots_in([:no_imagery])
+
+  // What lacks imagery is never counted as finished too.
+  claim result.finished + result.no_imagery <= result.total
+
   Progress {
     total: @area_in(Stage.all),
     finished: @area_in([:finished]),
@@ -569,6 +591,8 @@ export fn Dispatcher.progress(self) -> Progress {
 }
 
 fn Dispatcher.area_in(self, stages: [Stage]) -> Int {
+  claim result == @spots_in(stages)
+
   var area = 0
   for tile, square in @board.squares {
     if stages.has(square.stage) {

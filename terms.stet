@@ -145,3 +145,18 @@ spec fn Dispatcher.keeps_uncrowded(self, earlier: Dispatcher) -> Bool {
     was.is_crowded or @board.squares.get(tile)?.is_crowded == false
   }
 }
+
+spec fn Dispatcher.spots_in(self, stages: [Stage]) -> Int {
+  @board.squares.entry_list()
+    .sum(entry => if stages.has(entry.value.stage) { entry.key.spot_count() } else { 0 })
+}
+
+// The view has a square's own stage, and its assignment if it's out.
+spec fn Dispatcher.is_view_of(self, view: SquareView, tile: Tile) -> Bool {
+  view.tile.tile() == tile
+    and @board.squares.get(tile)?.stage == view.stage
+    and match view.assignment {
+      some(work) => work.ticket.tile == view.tile and @is_on_board(work)
+      none => not @board.leases.has(tile)
+    }
+}

@@ -39,7 +39,12 @@ pub fn Tile.bounds(self) -> Bounds {
   Bounds { west: @x * side, north: @y * side, east: (@x + 1) * side, south: (@y + 1) * side }
 }
 
-pub fn Tile.spot_count(self) -> Int { 1 << (2 * (deepest_zoom - @zoom)) }
+pub fn Tile.spot_count(self) -> Int {
+  spec bounds = @bounds()
+  claim result == (bounds.east - bounds.west) * (bounds.south - bounds.north) by { cases @zoom }
+
+  1 << (2 * (deepest_zoom - @zoom))
+}
 
 pub spec fn Tile.covers(self, spot: Spot) -> Bool {
   opaque
