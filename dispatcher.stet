@@ -101,6 +101,16 @@ pub type Dispatcher {
   }
   claim every method except [set_features, report, apply] { @keeps_uncrowded(old self) }
   claim every method except [set_priorities] { @ranking.places == old @ranking.places }
+  claim every method except [set_volunteer, report, apply, finish_tracing, finish_review] {
+    identical(@volunteers, old @volunteers)
+  }
+  claim every method {
+    @settings == old @settings and @last_serial >= old @last_serial
+  }
+  // A call that's refused changes nothing.
+  claim every pub method {
+    if fails { identical(self, old self) }
+  }
   // Work from bad pictures doesn't come to count when new ones arrive.
   claim every pub method { @keeps_void(old self) }
 
@@ -140,6 +150,12 @@ fn checked_place(area: PriorityArea) -> Place fails Problem {
 
 // Adds a volunteer, or changes their experience. Their mistakes still count.
 export fn Dispatcher.set_volunteer(edit self, id: VolunteerId, experience: Experience) {
+  claim @volunteers.get(id)
+    == ((old @volunteers).get(id) else Volunteer(experience)).with_experience(experience)
+  claim every other: VolunteerId {
+    other == id or @volunteers.get(other) == (old @volunteers).get(other)
+  }
+
   @volunteers.get_or_insert(id, Volunteer(experience)).experience = experience
 }
 
@@ -310,7 +326,6 @@ export fn Dispatcher.report(edit self, ticket: Ticket, outcome: Outcome, now: Mo
     == ((old self).honors(ticket, now)
       and ticket.tile.tile() is some(tile)
       and (old self).allows(tile, outcome))
-  claim if fails { identical(self, old self) }
   claim @keeps_other_leases(old self, ticket)
 
   // The stage that's returned is the right one, and is the one on the board.
@@ -344,6 +359,7 @@ export fn Dispatcher.report(edit self, ticket: Ticket, outcome: Outcome, now: Mo
 
   claim if succeeds and ticket.tile.tile() is some(tile) and not (old @board).is_void(tile) {
     (if outcome is :no_imagery { @board.squares.get(tile)?.stage == :no_imagery })
+      and (if outcome is :traced { @has_counted_tracing(old self, ticket.volunteer) })
       and (if outcome is :crowded { not @board.squares.has(tile) })
       and (if outcome is :rejected { @reviews_tracer_more(old self, tile) })
       and (if result is :to_review or outcome is :rejected {
@@ -373,6 +389,10 @@ fn Dispatcher.apply(edit self, tile: Tile, outcome: Outcome) {
   claim not @board.leases.has(tile)
   claim @board.squares[tile].is_crowded
     == (outcome is :crowded or (old @board).squares[tile].is_crowded)
+  claim if outcome is :traced {
+    @has_counted_tracing(old self, (old @board).leases[tile].volunteer)
+  }
+
   claim outcome is :approved or @board.keeps_reviews_due(old @board)
   claim @board.differs_only_at(old @board, tile)
 
@@ -401,6 +421,7 @@ fn Dispatcher.finish_tracing(edit self, tile: Tile) {
   claim @board.differs_only_at(old @board, tile)
   claim not @board.leases.has(tile)
   claim @board.squares[tile].stage == (old self).stage_after(tile, :traced)
+  claim @has_counted_tracing(old self, (old @board).leases[tile].volunteer)
 
   is_picked = @volunteers[@board.leases[tile].volunteer].count_traced()
   @board.finish_tracing(tile, is_picked)
@@ -605,6 +626,12 @@ fn Dispatcher.area_in(self, stages: [Stage]) -> Int {
 
 // The share of a volunteer's squares that now go for review.
 export fn Dispatcher.review_percent(self, id: VolunteerId) -> Int fails Problem {
+  claim if @volunteers.get(id) is some(known) {
+    succeeds and result == known.review_percent()
+  } else {
+    fails
+  }
+
   volunteer = @volunteers.get(id) else fail :unknown_volunteer
   volunteer.review_percent()
 }

@@ -51,6 +51,17 @@ export fn Dispatcher.restore(contents: [u8]) -> Dispatcher fails Problem {
   restored
 }
 
+// A save carries the whole project over, and so the rules hold across a restart.
+pub proof fn a_restart_changes_nothing(project: Dispatcher) {
+  claim if Dispatcher.restore(project.save()) returns restored {
+    restored.settings == project.settings
+      and restored.board == project.board
+      and restored.ranking.places == project.ranking.places
+      and restored.volunteers == project.volunteers
+      and restored.last_serial == project.last_serial
+  }
+}
+
 fn Saved.has_every_tracer(self) -> Bool {
   @squares.all((_, square) => square.traced_by is not some(id) or @volunteers.has(id))
 }

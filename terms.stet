@@ -160,3 +160,9 @@ spec fn Dispatcher.is_view_of(self, view: SquareView, tile: Tile) -> Bool {
       none => not @board.leases.has(tile)
     }
 }
+
+spec fn Dispatcher.has_counted_tracing(self, earlier: Dispatcher, id: VolunteerId) -> Bool {
+  earlier.volunteers.get(id) is some(was)
+    and @volunteers.get(id) is some(tracer)
+    and tracer.has_traced_one_more(was)
+}

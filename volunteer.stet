@@ -31,7 +31,15 @@ pub type Volunteer {
 
 pub Volunteer is Bytes
 
-pub fn Volunteer.new(experience: Experience) -> Volunteer { Volunteer { experience } }
+pub fn Volunteer.new(experience: Experience) -> Volunteer {
+  claim result.is_due_for_review()
+
+  Volunteer { experience }
+}
+
+pub spec fn Volunteer.with_experience(self, experience: Experience) -> Volunteer {
+  Volunteer { ..self, experience }
+}
 
 pub fn Volunteer.review_percent(self) -> Percent {
   // Nobody is ever beyond review.
@@ -43,10 +51,17 @@ pub fn Volunteer.review_percent(self) -> Percent {
 // Whether the next square that they trace is picked for review.
 pub spec fn Volunteer.is_due_for_review(self) -> Bool { @owed + @review_percent() >= 100 }
 
+// Their share is added to what they owe, less the review that it may have brought on.
+pub spec fn Volunteer.has_traced_one_more(self, earlier: Volunteer) -> Bool {
+  paid = if earlier.is_due_for_review() { 100 } else { 0 }
+  @owed + paid == earlier.owed + earlier.review_percent()
+    and @review_percent() == earlier.review_percent()
+}
+
 // Counts a square that they traced, and returns whether it's picked for review.
 pub fn Volunteer.count_traced(edit self) -> Bool {
   claim result == (old self).is_due_for_review()
-  claim @owed + (if result { 100 } else { 0 }) == old @owed + (old self).review_percent()
+  claim @has_traced_one_more(old self)
 
   owed = @owed + @review_percent()
   @owed = owed % 100
