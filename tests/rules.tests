@@ -2,7 +2,9 @@
 // is kept by cell, on a world of 8 by 8, and uses none of the library's geometry.
 
 import random
-import ../dispatcher { Assignment, Dispatcher, Outcome, PriorityArea, Settings }
+import ../dispatcher {
+  Assignment, Dispatcher, Outcome, PriorityArea, Progress, Settings, SquareView,
+}
 import ../square { Stage }
 import ../tile { Address }
 
@@ -42,6 +44,12 @@ type Server {
   clouded: Set<Cell> = Set(),
   // Traced from good pictures, and not rejected or clouded since.
   traced: Set<Cell> = Set(),
+  // Picked for review or rejected, and not approved since.
+  unapproved: Set<Cell> = Set(),
+  // Reported as finished, and not clouded since.
+  finished: Set<Cell> = Set(),
+  crowded: Set<Address> = Set(),
+  skipped: Set<(Int, Address)> = Set(),
 }
 
 fn Server.any_tile(edit self) -> Address {
@@ -76,7 +84,8 @@ fn Server.ask(edit self, id: Int) {
   expect (given is none) == choices.is_empty()
   work = given else return
   stage = if work.task is :trace { Stage.to_trace } else { Stage.to_review }
-  expect choices.any(view => view.tile == work.ticket.tile and view.stage == stage)
+  best = choices.first_where(view => not @skipped.has((id, view.tile))) else choices[0]
+  expect (best.tile, best.stage) == (work.ticket.tile, stage)
 
   @held[id] = work
   expect not work.is_void
@@ -97,25 +106,57 @@ fn Server.report(edit self, id: Int) {
     (:review, _) => :approved
   }
 
-  _ = @project.report(work.ticket, outcome, @now)
+  stage = @project.report(work.ticket, outcome, @now)
   expect @project.report(work.ticket, outcome, @now) fails :not_held
-  if work.is_void { return }
+  if work.is_void {
+    expect stage is :to_trace | :no_imagery
+    return
+  }
+
   match outcome {
     :traced => @traced.extend(cells(tile))
     :rejected => for cell in cells(tile) { @traced.swap_remove(cell) }
     :no_imagery => @cloud_over(tile)
-    :approved | :crowded | :skipped => {}
+    :approved => for cell in cells(tile) { @unapproved.swap_remove(cell) }
+    :crowded => { @crowded.add(tile) }
+    :skipped => { @skipped.add((id, tile)) }
   }
+
+  if stage is :to_review { @unapproved.extend(cells(tile)) }
+  if stage is :finished { @finished.extend(cells(tile)) }
 }
 
+// A cloud over any of a square spoils all of it.
 fn Server.cloud_over(edit self, region: Address) {
-  for cell in cells(region) {
+  squares = @project.squares().map(view => cells(view.tile))
+  spoiled = squares.filter(square => cells(region).any(cell => square.has(cell)))
+  for cell in spoiled.flat_map(square => square) {
     @clouded.add(cell)
     @traced.swap_remove(cell)
+    @finished.swap_remove(cell)
     for id in @held.keys() {
       if cells(@held[id].ticket.tile).has(cell) { @held[id].is_void = true }
     }
   }
+}
+
+// Only the squares that lie wholly in the region are cleared.
+fn Server.clear_up(edit self, region: Address) {
+  for view in @project.squares() {
+    if cells(view.tile).all(cell => cells(region).has(cell)) {
+      for cell in cells(view.tile) { @clouded.swap_remove(cell) }
+    }
+  }
+
+  @project.regain_imagery(region)
+}
+
+fn Server.count_features(edit self) {
+  squares = @project.squares()
+  tile = squares[@rng.below(squares.size)].tile
+  count = @rng.below(600)
+  _ = @project.set_features(tile, u64(count))
+  if count > 200 { @crowded.add(tile) } else { @crowded.swap_remove(tile) }
 }
 
 fn Server.step(edit self) {
@@ -133,20 +174,14 @@ fn Server.step(edit self) {
       @project.lose_imagery(tile)
       @cloud_over(tile)
     }
-    4..=6 => {
-      @project.regain_imagery(tile)
-      for cell in cells(tile) { @clouded.swap_remove(cell) }
-    }
+    4..=6 => @clear_up(tile)
     7 => {
       @now += lease_time / 2
       now = @now
       @project.expire(now)
       @held.retain((_, work) => work.due > now)
     }
-    8 | 9 => {
-      squares = @project.squares()
-      _ = @project.set_features(squares[@rng.below(squares.size)].tile, u64(@rng.below(600)))
-    }
+    8 | 9 => @count_features()
     10..=17 => @ask(id)
     else => @report(id)
   }
@@ -159,9 +194,23 @@ fn Server.check(self) {
   expect Map.of(squares.filter_map(view => view.assignment), work => (work.ticket.volunteer, work))
     == @held
 
-  finished = squares.filter(view => view.stage is :finished).flat_map(view => cells(view.tile))
+  finished = cells_at(squares, :finished)
   expect finished.all(cell => @traced.has(cell) and not @clouded.has(cell))
-  expect @project.progress().finished == finished.size << 54
+  expect Set.of(finished) == @finished and not @finished.has_any(@unapproved)
+  expect Set.of(cells_at(squares, :no_imagery)) == @clouded
+  expect @project.progress()
+    == Progress { total: 48 << 54, finished: finished.size << 54, no_imagery: @clouded.size << 54 }
+
+  for view in squares {
+    is_waiting = view.stage is :to_trace and view.assignment is none
+    expect not (is_waiting and view.tile.zoom < 3 and @crowded.has(view.tile))
+    parent = Address { zoom: view.tile.zoom - 1, x: view.tile.x / 2, y: view.tile.y / 2 }
+    expect area.has(view.tile) or @crowded.has(parent)
+  }
+}
+
+fn cells_at(squares: [SquareView], stage: Stage) -> List<Cell> {
+  squares.filter(view => view.stage == stage).flat_map(view => cells(view.tile))
 }
 
 // Once the sky clears, two new experienced volunteers can finish whatever is left.
