@@ -16,7 +16,7 @@
 ## Other rules
 - The project area is any set of tiles of zoom 0 to 30. One that's listed twice counts once, and one that lies inside another is refused.
 - Squares that meet only at a corner share no edge. Squares on either side of the 180th meridian do.
-- Squares that overlap a priority area go first, the most urgent area's first, from its middle outward. The rest go by their distance from an area, divided by its urgency. Ties go from north to south, and then from west to east.
+- Squares that overlap a priority area go first, the most urgent area's first, from its middle outward. The rest go by the distance from their middle to an area, divided by its urgency. Ties go to the more urgent area, then to the square nearer its middle, then from north to south and from west to east.
 - Tracing and reviews share that one order, so an urgent square to trace goes before a distant review.
 - A volunteer holds one square at a time. A square that they skipped comes back to them only if there's nothing else.
 - An assignment runs out at the moment that it's due. A late or repeated report is refused.

@@ -1,3 +1,4 @@
+import random
 import ./helpers { at, street }
 
 fn columns(tiles: [Tile], places: [Place]) -> List<Int> {
@@ -42,4 +43,61 @@ test "quarters go where a fresh ranking would put them" (places: List<Place>, pi
   }
 
   expect ranking.tiles == Ranking(ranking.tiles.reversed(), places).tiles
+}
+
+// A plain version of the order, by measuring to every point of a map that's 16 half cells wide.
+type Point = (Int, Int)
+
+fn corner_and_side(tile: Tile) -> (Point, Int) {
+  side = 16 >> tile.zoom
+  ((tile.x * side, tile.y * side), side)
+}
+
+fn middle(tile: Tile) -> Point {
+  ((x, y), side) = corner_and_side(tile)
+  (x + side / 2, y + side / 2)
+}
+
+fn points(tile: Tile) -> List<Point> {
+  ((x, y), side) = corner_and_side(tile)
+  List.filled_by((side + 1) * (side + 1), i => (x + i % (side + 1), y + i / (side + 1)))
+}
+
+fn squared_distance(a: Point, b: Point) -> Int {
+  across = min((a.0 - b.0).floor_mod(16), (b.0 - a.0).floor_mod(16))
+  across.pow(2) + (a.1 - b.1).pow(2)
+}
+
+// Urgencies are 1 to 3 here, so 36 divides by the square of each.
+fn plain_rank(tile: Tile, place: Place) -> (Int, Int, Int) {
+  nearest = points(place.tile).map(point => squared_distance(middle(tile), point)).min()
+  distance = if tile.overlaps(place.tile) { 0 } else { nearest else panic("a tile has points") }
+  (
+    distance * 36 / place.urgency.pow(2),
+    -place.urgency,
+    squared_distance(middle(tile), middle(place.tile)),
+  )
+}
+
+fn plain_order(tiles: [Tile], places: [Place]) -> List<Tile> {
+  tiles.sorted_by(tile => {
+    ((west, north), _) = corner_and_side(tile)
+    (places.map(place => plain_rank(tile, place)).min() else (0, 0, 0), north, west)
+  })
+}
+
+test "squares and places of mixed sizes are ranked as the plain version ranks them" (seed: u64) {
+  var rng = random.new(seed), places = List<Place>()
+  for _ in 0..rng.below(4) {
+    zoom = rng.below(4)
+    places.push(place(at(zoom, rng.below(1 << zoom), rng.below(1 << zoom)), 1 + rng.below(3)))
+  }
+
+  var ranking = Ranking([at(0, 0, 0)], places)
+  for _ in 0..20 {
+    tile = ranking.tiles[rng.below(ranking.tiles.size)]
+    if tile.zoom < 3 { ranking.split(tile) }
+  }
+
+  expect ranking.tiles == plain_order(ranking.tiles.reversed(), places)
 }

@@ -60,6 +60,15 @@ func TestASquareIsTracedRejectedRepairedAndApproved(t *testing.T) {
 	expect(t, must(d.Progress()), Progress{Total: 2 << 32, Finished: 1 << 32})
 }
 
+func TestTheMoreUrgentAreaGoesFirst(t *testing.T) {
+	west, east := Tile{14, 1, 7}, Tile{14, 5, 7}
+	d := project(t, DefaultSettings(), west, east)
+	check(d.SetPriorities([]PriorityArea{{west, 2}, {east, 3}}))
+	expect(t, must(d.Squares())[0].Tile, east)
+	check(d.SetPriorities([]PriorityArea{{west, 4}, {east, 3}}))
+	expect(t, must(d.Squares())[0].Tile, west)
+}
+
 func TestSplitsAndImagery(t *testing.T) {
 	town := Tile{14, 1, 2}
 	d := project(t, DefaultSettings(), town)
