@@ -45,6 +45,11 @@ pub type Board {
       none => square.stage is not :to_review | :reviewing
     }
   }
+  claim every method except [finish_tracing, split] {
+    every tile, was in old @squares {
+      @squares.has(tile) and @squares[tile].traced_by == was.traced_by
+    }
+  }
   // No author of any spot is forgotten, even in a split.
   claim every method { @keeps_authors(old self) }
   // Ground without imagery stays that way, and so unfinished, until new imagery is reported.
@@ -391,6 +396,7 @@ pub fn Board.finish_tracing(edit self, tile: Tile, is_picked: Bool) {
   require @squares.has(tile), @squares[tile].stage is :tracing
   claim @differs_only_at(old self, tile)
   claim not @leases.has(tile)
+  claim @squares[tile].traced_by == (old @leases)[tile].volunteer
   claim @squares[tile].stage
     == if is_picked or (old @squares)[tile].is_owed_review { :to_review } else { :finished }
 

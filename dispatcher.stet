@@ -100,13 +100,14 @@ pub type Dispatcher {
     if (old self).has_split_all_crowded() { @has_split_all_crowded() }
   }
   claim every method except [set_features, report, apply] { @keeps_uncrowded(old self) }
+  // The priorities, the volunteers' records and the settings change only by the calls for that.
   claim every method except [set_priorities] { @ranking.places == old @ranking.places }
   claim every method except [set_volunteer, report, apply, finish_tracing, finish_review] {
     identical(@volunteers, old @volunteers)
   }
-  claim every method {
-    @settings == old @settings and @last_serial >= old @last_serial
-  }
+  claim every method { @settings == old @settings }
+  // No serial is used twice.
+  claim every method { @last_serial >= old @last_serial }
   // A call that's refused changes nothing.
   claim every pub method {
     if fails { identical(self, old self) }
@@ -117,7 +118,8 @@ pub type Dispatcher {
 // Starts a project whose first squares are the tiles of `area`.
 export fn Dispatcher.new(area: [Address], settings: Settings) -> Dispatcher fails Problem {
   claim if succeeds {
-    result.board.is_untouched()
+    result.settings == settings
+      and result.board.is_untouched()
       and result.has_split_all_crowded()
       and result.board.area.size == area.size
       and every i in 0..area.size { area[i].tile() == result.board.area[i] }
@@ -338,6 +340,11 @@ export fn Dispatcher.report(edit self, ticket: Ticket, outcome: Outcome, now: Mo
 
   claim outcome is :crowded or @keeps_uncrowded(old self)
 
+  // Nobody answers for anyone else's work.
+  claim if ticket.tile.tile() is some(tile) {
+    @keeps_shares(old self, (old self).judged_by(tile, outcome))
+  }
+
   // It finishes no square but its own, and that only for work that counts.
   claim every tile: Tile {
     if @board.is_finished(tile) and not (old @board).is_finished(tile) {
@@ -382,7 +389,6 @@ export fn Dispatcher.report(edit self, ticket: Ticket, outcome: Outcome, now: Mo
 
 fn Dispatcher.apply(edit self, tile: Tile, outcome: Outcome) {
   require @board.leases.has(tile), not @board.is_void(tile), outcome.fits(@board.leases[tile].task)
-  claim if outcome is :no_imagery { @board.squares.get(tile)?.stage == :no_imagery }
   claim if outcome is :rejected { @reviews_tracer_more(old self, tile) }
   claim @board.squares[tile].stage == (old self).stage_after(tile, outcome)
   claim if outcome is :rejected { @board.squares[tile].is_owed_review }
@@ -393,6 +399,7 @@ fn Dispatcher.apply(edit self, tile: Tile, outcome: Outcome) {
     @has_counted_tracing(old self, (old @board).leases[tile].volunteer)
   }
 
+  claim @keeps_shares(old self, (old self).judged_by(tile, outcome))
   claim outcome is :approved or @board.keeps_reviews_due(old @board)
   claim @board.differs_only_at(old @board, tile)
 
@@ -422,6 +429,7 @@ fn Dispatcher.finish_tracing(edit self, tile: Tile) {
   claim not @board.leases.has(tile)
   claim @board.squares[tile].stage == (old self).stage_after(tile, :traced)
   claim @has_counted_tracing(old self, (old @board).leases[tile].volunteer)
+  claim @keeps_shares(old self, none)
 
   is_picked = @volunteers[@board.leases[tile].volunteer].count_traced()
   @board.finish_tracing(tile, is_picked)
@@ -430,6 +438,7 @@ fn Dispatcher.finish_tracing(edit self, tile: Tile) {
 fn Dispatcher.finish_review(edit self, tile: Tile, is_approved: Bool) {
   require @board.squares.has(tile), @board.squares[tile].stage is :reviewing
   claim is_approved or @reviews_tracer_more(old self, tile)
+  claim @keeps_shares(old self, (old @board).squares[tile].traced_by)
   claim @board.differs_only_at(old @board, tile)
   claim not @board.leases.has(tile)
   claim @board.squares[tile].stage == if is_approved { :finished } else { :to_trace }

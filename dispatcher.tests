@@ -331,6 +331,7 @@ test "a save that's cut short is refused" {
 }
 
 type Damage =
+  | bad_settings
   | hole
   | overlap
   | outside
@@ -352,6 +353,7 @@ test "a save that breaks a rule is refused" {
   var saved = bytes.try_decode<Saved>(busy_project().save()) else panic("it was just saved")
   tiles = street(5)
   match each(Damage.all) {
+    :bad_settings => saved.settings.max_zoom = 31
     :hole => { saved.squares.swap_remove(tiles[3].quarters()[2]) }
     :overlap => saved.squares[tiles[3]] = Square {}
     :outside => saved.squares[tiles[4]] = Square {}

@@ -166,3 +166,20 @@ spec fn Dispatcher.has_counted_tracing(self, earlier: Dispatcher, id: VolunteerI
     and @volunteers.get(id) is some(tracer)
     and tracer.has_traced_one_more(was)
 }
+
+// Nobody's share of reviews has changed, except perhaps for one volunteer's.
+spec fn Dispatcher.keeps_shares(self, earlier: Dispatcher, but_for: VolunteerId?) -> Bool {
+  every id, was in earlier.volunteers {
+    id == but_for or @volunteers.get(id)?.review_percent() == was.review_percent()
+  }
+}
+
+// The volunteer whom a report on a square passes judgment on.
+spec fn Dispatcher.judged_by(self, tile: Tile, outcome: Outcome) -> VolunteerId? {
+  square = try @board.squares.get(tile)
+  if square.stage is :reviewing and outcome is :approved | :rejected {
+    square.traced_by
+  } else {
+    none
+  }
+}

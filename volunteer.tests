@@ -33,3 +33,10 @@ test "three approvals make up for a mistake, and more earn nothing" {
     expect newcomer.review_percent() == percent
   }
 }
+
+test "mistakes add at most 100 points, which ten approvals take back" {
+  var veteran = Volunteer(:experienced)
+  for _ in 0..9 { veteran.count_mistake() }
+  for _ in 0..9 { veteran.count_approval() }
+  expect veteran.review_percent() == 20
+}

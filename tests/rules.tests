@@ -34,11 +34,20 @@ fn touch(a: Address, b: Address) -> Bool {
   )
 }
 
+// A volunteer's share of reviews, as NOTES.md gives it. At 99 owed, any share picks the next
+// square.
+type Person { is_experienced: Bool = false, penalty: Int = 0, owed: Int = 99 }
+
+fn Person.share(self) -> Int {
+  min((if @is_experienced { 10 } else { 25 }) + @penalty, 100)
+}
+
 type Server {
   project: Dispatcher,
   rng: random.Rng,
   now: Moment = Moment.epoch(),
-  experienced: Map<Int, Bool> = Map(),
+  persons: Map<Int, Person> = Map(),
+  last_tracer: Map<Cell, Int> = Map(),
   held: Map<Int, Assignment> = Map(),
   edited: Set<(Int, Cell)> = Set(),
   clouded: Set<Cell> = Set(),
@@ -59,7 +68,7 @@ fn Server.any_tile(edit self) -> Address {
 
 fn Server.enroll(edit self, id: Int) {
   is_experienced = @rng.below(2) == 0
-  @experienced[id] = is_experienced
+  @persons.get_or_insert(id, Person {}).is_experienced = is_experienced
   @project.set_volunteer(id, if is_experienced { :experienced } else { :newcomer })
 }
 
@@ -68,7 +77,8 @@ fn Server.could_take(self, id: Int, tile: Address, stage: Stage) -> Bool {
   match stage {
     :to_trace =>
       not @held.any((_, other) => other.task is :trace and touch(tile, other.ticket.tile))
-    :to_review => @experienced[id] and not cells(tile).any(cell => @edited.has((id, cell)))
+    :to_review =>
+      @persons[id].is_experienced and not cells(tile).any(cell => @edited.has((id, cell)))
     else => false
   }
 }
@@ -114,16 +124,36 @@ fn Server.report(edit self, id: Int) {
   }
 
   match outcome {
-    :traced => @traced.extend(cells(tile))
-    :rejected => for cell in cells(tile) { @traced.swap_remove(cell) }
+    :traced => {
+      expect stage == if @count_traced(id, tile) { :to_review } else { :finished }
+      @traced.extend(cells(tile))
+    }
+    :rejected => {
+      edit tracer = @persons[@last_tracer[cells(tile)[0]]]
+      tracer.penalty = min(tracer.penalty + 30, 100)
+      tracer.owed = 99
+      for cell in cells(tile) { @traced.swap_remove(cell) }
+    }
     :no_imagery => @cloud_over(tile)
-    :approved => for cell in cells(tile) { @unapproved.swap_remove(cell) }
+    :approved => {
+      edit tracer = @persons[@last_tracer[cells(tile)[0]]]
+      tracer.penalty = max(tracer.penalty - 10, 0)
+      for cell in cells(tile) { @unapproved.swap_remove(cell) }
+    }
     :crowded => { @crowded.add(tile) }
     :skipped => { @skipped.add((id, tile)) }
   }
 
   if stage is :to_review { @unapproved.extend(cells(tile)) }
   if stage is :finished { @finished.extend(cells(tile)) }
+}
+
+// Returns whether the square has to be reviewed.
+fn Server.count_traced(edit self, id: Int, tile: Address) -> Bool {
+  for cell in cells(tile) { @last_tracer[cell] = id }
+  owed = @persons[id].owed + @persons[id].share()
+  @persons[id].owed = owed % 100
+  owed >= 100 or cells(tile).any(cell => @unapproved.has(cell))
 }
 
 // A cloud over any of a square spoils all of it.
@@ -201,6 +231,7 @@ fn Server.check(self) {
   expect @project.progress()
     == Progress { total: 48 << 54, finished: finished.size << 54, no_imagery: @clouded.size << 54 }
 
+  for id, person in @persons { expect @project.review_percent(id) == person.share() }
   for view in squares {
     is_waiting = view.stage is :to_trace and view.assignment is none
     expect not (is_waiting and view.tile.zoom < 3 and @crowded.has(view.tile))
