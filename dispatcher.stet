@@ -270,16 +270,22 @@ export fn Dispatcher.expire(edit self, now: Moment) {
       quarters_are_not_squares(old @board, done)
     }
 
-    if @board.leases.get(tile) is some(lease) and lease.due <= now {
-      spec before = self
-      @board.take_back(tile)
-      @split_if_crowded(tile)
-
-      // These two steps keep the search short.
-      prove @is_up_to_date(old self, tile, now)
-      prove @keeps_other_squares(before, tile)
-    }
+    if @board.leases.get(tile) is some(lease) and lease.due <= now { @take_back(tile) }
   }
+}
+
+fn Dispatcher.take_back(edit self, tile: Tile) {
+  require @board.leases.has(tile)
+  claim @keeps_other_squares(old self, tile)
+  claim @board.has_reached(tile, (old self).stage_after(tile, :skipped))
+  claim every other: Tile {
+    @board.leases.get(other) == if other == tile { none } else { (old @board.leases).get(other) }
+  }
+
+  claim if (old self).has_split_all_crowded() { @has_split_all_crowded() }
+
+  @board.take_back(tile)
+  @split_if_crowded(tile)
 }
 
 // Gives an assignment a full lease from now, and returns when it's due.
@@ -382,6 +388,9 @@ export fn Dispatcher.report(edit self, ticket: Ticket, outcome: Outcome, now: Mo
 
   if @board.is_void(tile) { @board.take_back(tile) } else { @apply(tile, outcome) }
 
+  // This step keeps the search short.
+  prove if (old self).has_split_all_crowded() { @has_split_all_crowded_but(tile) }
+
   stage = @board.squares[tile].stage
   @split_if_crowded(tile)
   stage
@@ -421,6 +430,9 @@ fn Dispatcher.apply(edit self, tile: Tile, outcome: Outcome) {
       @volunteers[id].skipped.add(tile)
     }
   }
+
+  // This step keeps the search short.
+  prove every other, lease in @board.leases { (old @board.leases).get(other) == lease }
 }
 
 fn Dispatcher.finish_tracing(edit self, tile: Tile) {
@@ -484,6 +496,8 @@ fn Dispatcher.split_if_crowded(edit self, tile: Tile) {
   require @board.squares.has(tile)
   claim @keeps_other_squares(old self, tile)
   claim @board.has_reached(tile, (old @board).squares[tile].stage)
+  claim if (old self).has_split_all_crowded_but(tile) { @has_split_all_crowded() }
+  claim identical(@board.leases, old @board.leases)
   claim if (old @board).squares[tile].is_crowded and (old self).is_ready_to_split(tile) {
     not @board.squares.has(tile) and every other, square in @board.squares {
       (old @board.squares).has(other) or not square.is_crowded
@@ -525,7 +539,6 @@ export fn Dispatcher.lose_imagery(edit self, region: Address) fails Problem {
   lost = checked_tile(region)
   tiles = @board.squares.keys()
   for at, tile in tiles {
-    invariant every other: Tile { @board.squares.has(other) == (old @board.squares).has(other) }
     invariant every other, was in old @board.squares {
       lost.overlaps(other) or @board.squares.get(other) == was
     }

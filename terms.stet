@@ -139,6 +139,12 @@ spec fn Dispatcher.has_split_all_crowded(self) -> Bool {
   every tile, square in @board.squares { not (square.is_crowded and @is_ready_to_split(tile)) }
 }
 
+spec fn Dispatcher.has_split_all_crowded_but(self, spared: Tile) -> Bool {
+  every tile, square in @board.squares {
+    tile == spared or not (square.is_crowded and @is_ready_to_split(tile))
+  }
+}
+
 // A square that isn't crowded stays whole, and isn't marked as crowded.
 spec fn Dispatcher.keeps_uncrowded(self, earlier: Dispatcher) -> Bool {
   every tile, was in earlier.board.squares {

@@ -41,7 +41,7 @@ pub fn Tile.bounds(self) -> Bounds {
 
 pub fn Tile.spot_count(self) -> Int {
   spec bounds = @bounds()
-  claim result == (bounds.east - bounds.west) * (bounds.south - bounds.north) by { cases @zoom }
+  claim result == (bounds.east - bounds.west) * (bounds.south - bounds.north)
 
   1 << (2 * (deepest_zoom - @zoom))
 }
