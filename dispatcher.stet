@@ -180,6 +180,11 @@ export fn Dispatcher.next(edit self, id: VolunteerId, now: Moment) -> Assignment
       and not work.is_void
   }
 
+  // Nobody whose time is up stands in their way.
+  claim if succeeds {
+    every _, lease in @board.leases { lease.volunteer == id or now < lease.due }
+  }
+
   claim @keeps_running_leases(old self, now)
 
   if not @volunteers.has(id) { fail :unknown_volunteer }
