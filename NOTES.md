@@ -4,6 +4,7 @@
 - **Who says that a square is crowded?** The spec doesn't say, and the library has no maps. So either the server reports how many roads and buildings it counts there, or the square's tracer says so.
 - **What if everyone who could review a square has worked on it?** It waits, unfinished, until another experienced volunteer comes. A very small team will notice this.
 - **Do an experienced volunteer's mistakes count too?** The spec names only newcomers. Here they count for everyone, and a newcomer starts from a higher share of reviews.
+- **Does a review stay due if the square loses its imagery first?** Here it does, so the fresh tracing is reviewed whoever does it. That can cost a review, but otherwise a newcomer's work could be finished unseen.
 
 ## Rules that must always hold
 1. Every spot of the project area is in exactly one square, however the squares are split, and no square reaches outside it.
@@ -11,19 +12,23 @@
 3. Nobody reviews their own work.
 4. A square without usable imagery is never counted as finished.
 5. After a mistake, more of a newcomer's work goes for review, unless all of it does already.
-6. Nobody is told that there's no work while there's a square that they could take.
+6. Nobody is told that there's no work while there's a square that they could take, and they're handed the most urgent one, with any that they skipped last.
+7. A square that was picked for review, or rejected, is finished only by an approval.
+8. Only lost imagery unfinishes a square.
+9. A crowded square never waits for tracing whole, unless it's too small to split.
+10. A volunteer holds one square at a time.
 
 ## Other rules
 - The project area is any set of tiles of zoom 0 to 30. One that's listed twice counts once, and one that lies inside another is refused.
 - Squares that meet only at a corner share no edge. Squares on either side of the 180th meridian do.
 - Squares that overlap a priority area go first, the most urgent area's first, from its middle outward. The rest go by the distance from their middle to an area, divided by its urgency. Ties go to the more urgent area, then to the square nearer its middle, then from north to south and from west to east.
 - Tracing and reviews share that one order, so an urgent square to trace goes before a distant review.
-- A volunteer holds one square at a time. A square that they skipped comes back to them only if there's nothing else.
+- A square that a volunteer skipped comes back to them only if there's nothing else.
 - An assignment runs out at the moment that it's due. A late or repeated report is refused.
 - Only experienced volunteers are given reviews. Reviewers don't edit, so a review holds back no neighbor.
 - Anyone who was handed a square to trace counts as an author of it and of its quarters, even if they skipped it or ran out of time.
-- Everyone's first square is reviewed, and then 25% of a newcomer's and 10% of an experienced volunteer's, evenly spaced. A square that isn't picked is finished at once.
+- Everyone's first square is reviewed, and then 25% of a newcomer's and 10% of an experienced volunteer's, evenly spaced. A square that isn't picked, and isn't owed a review, is finished at once.
 - A rejection adds 30 points to the share of whoever last traced the square, up to 100 extra, and their next square is reviewed. Each approval takes back 10.
 - A rejected square goes to anyone for repair, and it or its quarters are reviewed every time until they're approved. So is a square that lost its imagery after it was picked for review.
-- A split goes one level down. The quarters aren't crowded until someone says so.
+- A split goes one level down. The quarters aren't crowded until someone says so. A lower count takes back an earlier one, if the square hasn't been split yet.
 - A square whose imagery is lost while it's out stays with its holder, and still holds back its neighbors if it's being traced. The assignment is void, even if imagery comes back.

@@ -45,6 +45,7 @@ pub type Board {
       none => square.stage is not :to_review | :reviewing
     }
   }
+  // The last tracer goes on answering for a square until it's traced again.
   claim every method except [finish_tracing, split] {
     every tile, was in old @squares {
       @squares.has(tile) and @squares[tile].traced_by == was.traced_by

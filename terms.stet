@@ -33,7 +33,7 @@ spec fn Dispatcher.keeps_void(self, earlier: Dispatcher) -> Bool {
   }
 }
 
-// The square wasn't out, or still had time to run, and is as it was. Or else it was given back.
+// If the square's time was up it has been taken back, and otherwise it's as it was.
 spec fn Dispatcher.is_up_to_date(self, earlier: Dispatcher, tile: Tile, now: Moment) -> Bool {
   if earlier.board.leases.get(tile) is some(lease) and lease.due <= now {
     not @board.leases.has(tile) and @board.has_reached(tile, earlier.stage_after(tile, :skipped))
