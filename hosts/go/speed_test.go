@@ -18,19 +18,54 @@ func expectNoStall(t *testing.T, saved []byte, call func(d *Dispatcher)) {
 		call(d)
 		calls, rebuilds = append(calls, time.Since(rebuilt)), append(rebuilds, rebuilt.Sub(began))
 		d.Close()
-		if slices.Min(calls) <= 20*slices.Min(rebuilds) {
-			return
-		}
 	}
-	t.Errorf("the call took %v, and rebuilding the project only %v", slices.Min(calls), slices.Min(rebuilds))
+	t.Logf("the call took %v, and rebuilding the project %v", slices.Min(calls), slices.Min(rebuilds))
+	if slices.Min(calls) > 20*slices.Min(rebuilds) {
+		t.Fail()
+	}
 }
 
-func TestNewImageryForACrowdedCityStallsNobody(t *testing.T) {
-	area := grid(200)
-	d := project(t, DefaultSettings(), area...)
-	check(d.LoseImagery(Tile{}))
-	for _, tile := range area {
-		must(d.SetFeatures(tile, 500))
+// Each call that can reach many squares is tried on each kind of project that has much left to do.
+func TestNoCallStallsALargeProject(t *testing.T) {
+	const people = 1000
+	area, world, tomorrow := grid(200), Tile{}, start.AddDate(0, 0, 1)
+	crowd := func(d *Dispatcher) {
+		for _, square := range must(d.Squares()) {
+			if square.Stage != ToTrace {
+				must(d.SetFeatures(square.Tile, 500))
+			}
+		}
 	}
-	expectNoStall(t, must(d.Save()), func(d *Dispatcher) { check(d.RegainImagery(Tile{})) })
+	handOut := func(d *Dispatcher) {
+		for id := range VolunteerID(people) {
+			check(d.SetVolunteer(people+id, Newcomer))
+			must(d.Next(people+id, start))
+		}
+	}
+
+	projects := map[string]func(d *Dispatcher){
+		"waiting":             func(d *Dispatcher) {},
+		"out and crowded":     func(d *Dispatcher) { handOut(d); crowd(d) },
+		"clouded and crowded": func(d *Dispatcher) { check(d.LoseImagery(world)); crowd(d) },
+		"void and crowded":    func(d *Dispatcher) { handOut(d); check(d.LoseImagery(world)); crowd(d) },
+	}
+	calls := map[string]func(d *Dispatcher){
+		"SetPriorities": func(d *Dispatcher) { check(d.SetPriorities([]PriorityArea{{area[20_100], 1}})) },
+		"Next":          func(d *Dispatcher) { must(d.Next(1, start)) },
+		"Next, later":   func(d *Dispatcher) { must(d.Next(1, tomorrow)) },
+		"Expire":        func(d *Dispatcher) { check(d.Expire(tomorrow)) },
+		"LoseImagery":   func(d *Dispatcher) { check(d.LoseImagery(world)) },
+		"RegainImagery": func(d *Dispatcher) { check(d.RegainImagery(world)) },
+		"Squares":       func(d *Dispatcher) { must(d.Squares()) },
+		"Progress":      func(d *Dispatcher) { must(d.Progress()) },
+		"Save":          func(d *Dispatcher) { must(d.Save()) },
+	}
+	for kind, prepare := range projects {
+		d := project(t, DefaultSettings(), area...)
+		prepare(d)
+		saved := must(d.Save())
+		for name, call := range calls {
+			t.Run(kind+"/"+name, func(t *testing.T) { expectNoStall(t, saved, call) })
+		}
+	}
 }
