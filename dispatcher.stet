@@ -70,7 +70,7 @@ pub type Dispatcher {
   last_serial: Int = 0,
 } where settings.are_valid()
   // No square is left out of the search for work.
-  claim every tile: Tile { @ranking.tiles.has(tile) == @board.squares.has(tile) }
+  claim every tile: Tile { @ranking.has(tile) == @board.squares.has(tile) }
   // A volunteer holds one square at a time.
   claim every a, first in @board.leases {
     every b, second in @board.leases {
@@ -142,7 +142,7 @@ export fn Dispatcher.set_priorities(edit self, areas: [PriorityArea]) fails Prob
   }
 
   places = areas.map(area => checked_place(area))
-  @ranking = Ranking(@ranking.tiles, places)
+  @ranking = Ranking(@board.squares.keys(), places)
 }
 
 fn checked_place(area: PriorityArea) -> Place fails Problem {
@@ -223,8 +223,9 @@ fn Dispatcher.best_work(self, id: VolunteerId) -> (Tile, Task)? {
 
   volunteer = @volunteers[id]
   var last_resort: (Tile, Task)? = none
-  for at, tile in @ranking.tiles {
-    invariant every seen in @ranking.tiles[..at] {
+  for at, entry in @ranking.order.iter() {
+    invariant _rest.remaining() == @ranking.order.entries()[at..]
+    invariant every seen in @ranking.tiles()[..at] {
       if @could_take(id, seen, @board.squares[seen]) {
         volunteer.skipped.has(seen)
           and last_resort is some((first, _))
@@ -233,12 +234,13 @@ fn Dispatcher.best_work(self, id: VolunteerId) -> (Tile, Task)? {
     }
 
     invariant if last_resort is some((first, first_task)) {
-      @ranking.tiles[..at].has(first)
+      @ranking.tiles()[..at].has(first)
         and volunteer.skipped.has(first)
         and @board.task_for(id, first) == first_task
         and @could_take(id, first, @board.squares[first])
     }
 
+    tile = entry.key.tile
     task = @board.task_for(id, tile) else continue
     if task is :review and not volunteer.experience.may_review { continue }
     if not volunteer.skipped.has(tile) { return (tile, task) }
@@ -602,8 +604,8 @@ export fn Dispatcher.regain_imagery(edit self, region: Address) fails Problem {
 // Lists the squares, most urgent first.
 export fn Dispatcher.squares(self) -> List<SquareView> {
   // The ranking has each square once, in order.
-  claim result.size == @ranking.tiles.size
-  claim every i, view in result { @is_view_of(view, @ranking.tiles[i]) }
+  claim result.size == @ranking.tiles().size
+  claim every i, view in result { @is_view_of(view, @ranking.tiles()[i]) }
 
   // No spot without imagery, or that waits for an approval, is shown as finished.
   claim every view in result {
@@ -616,7 +618,7 @@ export fn Dispatcher.squares(self) -> List<SquareView> {
     }
   }
 
-  @ranking.tiles.map(tile => SquareView {
+  @ranking.list().map(tile => SquareView {
     tile: tile.address(),
     stage: @board.squares[tile].stage,
     assignment: if @board.leases.has(tile) { @assignment(tile) } else { none },

@@ -2,6 +2,7 @@
 
 must only panic explicitly
 
+import sorted { SortedMap }
 import ./tile { Bounds, Tile, deepest_zoom, world_side }
 
 // Coverage spreads twice as fast from a place that's twice as urgent.
@@ -19,50 +20,63 @@ data Rank {
 
 Rank is Ordered
 
-pub type Ranking { pub readonly places: List<Place>, pub readonly tiles: List<Tile> }
-  // Each square is listed once, and after all that are more urgent.
-  claim @tiles.all_distinct(tile => tile)
-  claim is_in_order(@tiles, @places)
+// Squares that tie go from north to south, and then from west to east.
+pub data SortKey { rank: Rank, north: Int, west: Int, tile: Tile }
+
+pub SortKey is Ordered
+
+// It's a sorted map so that a split needs no pass over the squares, since one call may split them
+// all.
+pub type Ranking { pub readonly places: List<Place>, pub readonly order: SortedMap<SortKey, ()> }
+  claim @order.is_valid()
+  claim every entry in @order.entries() { entry.key == sort_key(entry.key.tile, @places) }
   claim every method { @places == old @places }
 
 pub spec fn is_more_urgent(a: Tile, b: Tile, places: List<Place>) -> Bool {
   sort_key(a, places) < sort_key(b, places)
 }
 
-spec fn is_in_order(tiles: [Tile], places: List<Place>) -> Bool {
-  tiles.sorted((a, b) => is_more_urgent(a, b, places))
+pub spec fn Ranking.has(self, tile: Tile) -> Bool { @order.has(sort_key(tile, @places)) }
+
+pub spec fn Ranking.tiles(self) -> List<Tile> {
+  // Each square is listed once, and after all that are more urgent.
+  claim every tile: Tile { result.has(tile) == @has(tile) }
+  claim every i in 0..result.size {
+    every j in 0..i { is_more_urgent(result[j], result[i], @places) }
+  }
+
+  @order.entries().map(entry => entry.key.tile)
+}
+
+pub fn Ranking.list(self) -> List<Tile> {
+  claim result == @tiles()
+
+  @order.iter().map((key, _) => key.tile)
 }
 
 pub fn Ranking.new(tiles: [Tile], places: [Place]) -> Ranking {
-  proved require tiles.all_distinct(tile => tile)
   claim result.places == places
-  claim every tile: Tile { result.tiles.has(tile) == tiles.has(tile) }
+  claim every tile: Tile { result.has(tile) == tiles.has(tile) }
 
-  // A key costs a pass over the places, so each is worked out once.
-  var keyed = tiles.map(tile => (sort_key(tile, places), tile))
-  keyed.sort_by(entry => entry.0)
-  Ranking { places, tiles: keyed.map(entry => entry.1) }
+  var ranking = Ranking { places, order: SortedMap() }
+  for tile in tiles { ranking.insert(tile) }
+  ranking
 }
 
 pub fn Ranking.split(edit self, tile: Tile) {
   require tile.zoom < deepest_zoom
-  proved require every quarter in tile.quarters() { not @tiles.has(quarter) }
   claim every other: Tile {
-    @tiles.has(other) == (tile.quarters().has(other) or (other != tile and (old @tiles).has(other)))
+    @has(other) == (tile.quarters().has(other) or (other != tile and (old self).has(other)))
   }
 
-  @tiles.retain(other => other != tile)
+  _ = @order.remove(sort_key(tile, @places))
   for quarter in tile.quarters() { @insert(quarter) }
 }
 
 fn Ranking.insert(edit self, tile: Tile) {
-  proved require not @tiles.has(tile)
-  claim every other: Tile {
-    @tiles.has(other) == (other == tile or (old @tiles).has(other))
-  }
+  claim every other: Tile { @has(other) == (other == tile or (old self).has(other)) }
 
-  key = sort_key(tile, @places)
-  @tiles.insert(@tiles.partition_point(other => sort_key(other, @places) < key), tile)
+  _ = @order.put(sort_key(tile, @places), ())
 }
 
 spec fn is_urgent(tile: Tile, places: List<Place>, urgency: Int) -> Bool {
@@ -75,14 +89,14 @@ pub proof fn urgent_places_go_first(a: Tile, b: Tile, places: List<Place>, urgen
   claim is_more_urgent(a, b, places)
 }
 
-// Squares that tie go from north to south, and then from west to east.
-fn sort_key(tile: Tile, places: [Place]) -> (Rank, Int, Int) {
-  claim every place in places { result.0 <= rank(tile, place) }
-  claim places.is_empty() or any place in places { result.0 == rank(tile, place) }
+fn sort_key(tile: Tile, places: [Place]) -> SortKey {
+  claim result.tile == tile
+  claim every place in places { result.rank <= rank(tile, place) }
+  claim places.is_empty() or any place in places { result.rank == rank(tile, place) }
 
   ranks = places.map(place => rank(tile, place))
   bounds = tile.bounds()
-  (ranks.min() else Rank {}, bounds.north, bounds.west)
+  SortKey { rank: ranks.min() else Rank {}, north: bounds.north, west: bounds.west, tile }
 }
 
 fn rank(tile: Tile, place: Place) -> Rank {

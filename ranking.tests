@@ -2,13 +2,13 @@ import random
 import ./helpers { at, street }
 
 fn columns(tiles: [Tile], places: [Place]) -> List<Int> {
-  Ranking(tiles, places).tiles.map(tile => tile.x)
+  Ranking(tiles, places).list().map(tile => tile.x)
 }
 
 fn place(tile: Tile, urgency: Urgency = 1) -> Place { Place { tile, urgency } }
 
 test "with no urgent place, squares go in reading order" {
-  expect Ranking([at(3, 0, 1), at(3, 5, 0), at(3, 2, 0)], []).tiles
+  expect Ranking([at(3, 0, 1), at(3, 5, 0), at(3, 2, 0)], []).list()
     == [at(3, 2, 0), at(3, 5, 0), at(3, 0, 1)]
 }
 
@@ -38,11 +38,11 @@ test "distance is measured across the 180th meridian" {
 test "quarters go where a fresh ranking would put them" (places: List<Place>, picks: List<u8>) {
   var ranking = Ranking(at(0, 0, 0).quarters(), places)
   for pick in picks {
-    tile = ranking.tiles[pick % ranking.tiles.size]
+    tile = ranking.list()[pick % ranking.list().size]
     if tile.zoom < deepest_zoom { ranking.split(tile) }
   }
 
-  expect ranking.tiles == Ranking(ranking.tiles.reversed(), places).tiles
+  expect ranking.list() == Ranking(ranking.list().reversed(), places).list()
 }
 
 // A plain version of the order, by measuring to every point of a map that's 16 half cells wide.
@@ -95,9 +95,9 @@ test "squares and places of mixed sizes are ranked as the plain version ranks th
 
   var ranking = Ranking([at(0, 0, 0)], places)
   for _ in 0..20 {
-    tile = ranking.tiles[rng.below(ranking.tiles.size)]
+    tile = ranking.list()[rng.below(ranking.list().size)]
     if tile.zoom < 3 { ranking.split(tile) }
   }
 
-  expect ranking.tiles == plain_order(ranking.tiles.reversed(), places)
+  expect ranking.list() == plain_order(ranking.list().reversed(), places)
 }

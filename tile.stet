@@ -16,6 +16,9 @@ pub data Address { zoom: Int, x: Int, y: Int }
 
 pub data Tile { zoom: Zoom, x: Int, y: Int } where 0 <= x < (1 << zoom), 0 <= y < (1 << zoom)
 
+// This order only lets a tile be part of a sorted key.
+pub Tile is Ordered
+
 pub data Spot { x: Int, y: Int } where 0 <= x < world_side, 0 <= y < world_side
 
 // The spots that a tile takes up, not including `east` and `south`.
