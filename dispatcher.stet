@@ -105,6 +105,11 @@ pub type Dispatcher {
   claim every method except [set_volunteer, report, apply, finish_tracing, finish_review] {
     identical(@volunteers, old @volunteers)
   }
+  claim every method except [set_volunteer] {
+    every id: VolunteerId {
+      @volunteers.get(id)?.experience == (old @volunteers).get(id)?.experience
+    }
+  }
   claim every method { @settings == old @settings }
   // No serial is used twice.
   claim every method { @last_serial >= old @last_serial }
@@ -355,7 +360,12 @@ export fn Dispatcher.report(edit self, ticket: Ticket, outcome: Outcome, now: Mo
 
   // Nobody answers for anyone else's work.
   claim if ticket.tile.tile() is some(tile) {
-    @keeps_shares(old self, (old self).judged_by(tile, outcome))
+    @keeps_standings(old self, (old self).answers_for(tile, outcome))
+  }
+
+  // A skip is remembered, and none is forgotten or made up.
+  claim if succeeds and ticket.tile.tile() is some(tile) {
+    @adds_skip(old self, (old self).skip_by(tile, outcome))
   }
 
   // It finishes no square but its own, and that only for work that counts.
@@ -381,6 +391,7 @@ export fn Dispatcher.report(edit self, ticket: Ticket, outcome: Outcome, now: Mo
     (if outcome is :no_imagery { @board.squares.get(tile)?.stage == :no_imagery })
       and (if outcome is :traced { @has_counted_tracing(old self, ticket.volunteer) })
       and (if outcome is :crowded { not @board.squares.has(tile) })
+      and (if outcome is :approved { @trusts_tracer_more(old self, tile) })
       and (if outcome is :rejected { @reviews_tracer_more(old self, tile) })
       and (if result is :to_review or outcome is :rejected {
         every spot: Spot {
@@ -405,6 +416,7 @@ export fn Dispatcher.report(edit self, ticket: Ticket, outcome: Outcome, now: Mo
 
 fn Dispatcher.apply(edit self, tile: Tile, outcome: Outcome) {
   require @board.leases.has(tile), not @board.is_void(tile), outcome.fits(@board.leases[tile].task)
+  claim if outcome is :approved { @trusts_tracer_more(old self, tile) }
   claim if outcome is :rejected { @reviews_tracer_more(old self, tile) }
   claim @board.squares[tile].stage == (old self).stage_after(tile, outcome)
   claim if outcome is :rejected { @board.squares[tile].is_owed_review }
@@ -415,7 +427,8 @@ fn Dispatcher.apply(edit self, tile: Tile, outcome: Outcome) {
     @has_counted_tracing(old self, (old @board).leases[tile].volunteer)
   }
 
-  claim @keeps_shares(old self, (old self).judged_by(tile, outcome))
+  claim @keeps_standings(old self, (old self).answers_for(tile, outcome))
+  claim @adds_skip(old self, (old self).skip_by(tile, outcome))
   claim outcome is :approved or @board.keeps_reviews_due(old @board)
   claim @board.differs_only_at(old @board, tile)
 
@@ -448,7 +461,8 @@ fn Dispatcher.finish_tracing(edit self, tile: Tile) {
   claim not @board.leases.has(tile)
   claim @board.squares[tile].stage == (old self).stage_after(tile, :traced)
   claim @has_counted_tracing(old self, (old @board).leases[tile].volunteer)
-  claim @keeps_shares(old self, none)
+  claim @keeps_standings(old self, (old @board).leases[tile].volunteer)
+  claim @adds_skip(old self, none)
 
   is_picked = @volunteers[@board.leases[tile].volunteer].count_traced()
   @board.finish_tracing(tile, is_picked)
@@ -457,7 +471,9 @@ fn Dispatcher.finish_tracing(edit self, tile: Tile) {
 fn Dispatcher.finish_review(edit self, tile: Tile, is_approved: Bool) {
   require @board.squares.has(tile), @board.squares[tile].stage is :reviewing
   claim is_approved or @reviews_tracer_more(old self, tile)
-  claim @keeps_shares(old self, (old @board).squares[tile].traced_by)
+  claim if is_approved { @trusts_tracer_more(old self, tile) }
+  claim @adds_skip(old self, none)
+  claim @keeps_standings(old self, (old @board).squares[tile].traced_by)
   claim @board.differs_only_at(old @board, tile)
   claim not @board.leases.has(tile)
   claim @board.squares[tile].stage == if is_approved { :finished } else { :to_trace }

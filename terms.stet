@@ -173,19 +173,46 @@ spec fn Dispatcher.has_counted_tracing(self, earlier: Dispatcher, id: VolunteerI
     and tracer.has_traced_one_more(was)
 }
 
-// Nobody's share of reviews has changed, except perhaps for one volunteer's.
-spec fn Dispatcher.keeps_shares(self, earlier: Dispatcher, but_for: VolunteerId?) -> Bool {
+spec fn Dispatcher.trusts_tracer_more(self, earlier: Dispatcher, tile: Tile) -> Bool {
+  earlier.board.squares.get(tile) is some(square)
+    and square.traced_by is some(id)
+    and earlier.volunteers.get(id) is some(was)
+    and @volunteers.get(id) is some(tracer)
+    and tracer.has_earned_trust(was)
+}
+
+// Nobody's mistakes, or the reviews that they owe, have changed, except perhaps one volunteer's.
+spec fn Dispatcher.keeps_standings(self, earlier: Dispatcher, but_for: VolunteerId?) -> Bool {
   every id, was in earlier.volunteers {
-    id == but_for or @volunteers.get(id)?.review_percent() == was.review_percent()
+    id == but_for or (@volunteers.get(id) is some(volunteer) and volunteer.stands_as(was))
   }
 }
 
-// The volunteer whom a report on a square passes judgment on.
-spec fn Dispatcher.judged_by(self, tile: Tile, outcome: Outcome) -> VolunteerId? {
+// The volunteer whose work a report on a square hands in, or passes judgment on.
+spec fn Dispatcher.answers_for(self, tile: Tile, outcome: Outcome) -> VolunteerId? {
   square = try @board.squares.get(tile)
-  if square.stage is :reviewing and outcome is :approved | :rejected {
-    square.traced_by
-  } else {
-    none
+  match (square.stage, outcome) {
+    (:tracing, :traced) => @board.leases.get(tile)?.volunteer
+    (:reviewing, :approved | :rejected) => square.traced_by
+    else => none
   }
+}
+
+spec fn Dispatcher.has_skipped(self, id: VolunteerId, tile: Tile) -> Bool {
+  @volunteers.get(id) is some(volunteer) and volunteer.skipped.has(tile)
+}
+
+// Everyone has skipped just what they had before, and this square if one is given.
+spec fn Dispatcher.adds_skip(self, earlier: Dispatcher, skip: (VolunteerId, Tile)?) -> Bool {
+  every id: VolunteerId {
+    every tile: Tile {
+      @has_skipped(id, tile) == (earlier.has_skipped(id, tile) or skip == (id, tile))
+    }
+  }
+}
+
+// The skip that a report on a square counts as. Giving back a void assignment isn't one.
+spec fn Dispatcher.skip_by(self, tile: Tile, outcome: Outcome) -> (VolunteerId, Tile)? {
+  lease = try @board.leases.get(tile)
+  if outcome is :skipped and not @board.is_void(tile) { (lease.volunteer, tile) } else { none }
 }

@@ -56,6 +56,17 @@ pub spec fn Volunteer.has_traced_one_more(self, earlier: Volunteer) -> Bool {
   paid = if earlier.is_due_for_review() { 100 } else { 0 }
   @owed + paid == earlier.owed + earlier.review_percent()
     and @review_percent() == earlier.review_percent()
+    and @penalty == earlier.penalty
+}
+
+// The same squares of theirs will be picked for review as before.
+pub spec fn Volunteer.stands_as(self, earlier: Volunteer) -> Bool {
+  @penalty == earlier.penalty and @owed == earlier.owed
+}
+
+// They're some way back toward their usual share, and no review that they owed is let off.
+pub spec fn Volunteer.has_earned_trust(self, earlier: Volunteer) -> Bool {
+  (@penalty < earlier.penalty or @penalty == 0) and @owed == earlier.owed
 }
 
 // Counts a square that they traced, and returns whether it's picked for review.
@@ -78,6 +89,7 @@ pub fn Volunteer.count_mistake(edit self) {
 
 pub fn Volunteer.count_approval(edit self) {
   claim @review_percent() <= (old self).review_percent()
+  claim @has_earned_trust(old self)
 
   @penalty = max(@penalty - relief_for_approval, 0)
 }
