@@ -93,6 +93,8 @@ pub type Dispatcher {
   }
   claim every method except [lose_imagery] { @board.keeps_finished(old @board) }
   claim every method except [report, apply, finish_review] { @board.keeps_reviews_due(old @board) }
+  // Good pictures are given up only on the word of the server or a volunteer.
+  claim every method except [lose_imagery, report, apply] { @sets_nothing_aside(old self) }
   // Only these calls touch the squares that are out, and each says which ones it leaves alone.
   claim every pub method except [next, expire, renew, report] { @board.leases == old @board.leases }
   // Crowded squares are split as soon as they can be, and no others are.
@@ -100,6 +102,7 @@ pub type Dispatcher {
     if (old self).has_split_all_crowded() { @has_split_all_crowded() }
   }
   claim every method except [set_features, report, apply] { @keeps_uncrowded(old self) }
+  claim every method except [set_features] { @keeps_crowded(old self) }
   // The priorities, the volunteers' records and the settings change only by the calls for that.
   claim every method except [set_priorities] { @ranking.places == old @ranking.places }
   claim every method except [set_volunteer, report, apply, finish_tracing, finish_review] {
@@ -146,6 +149,8 @@ export fn Dispatcher.set_priorities(edit self, areas: [PriorityArea]) fails Prob
     }
   }
 
+  claim identical(@board, old @board)
+
   places = areas.map(area => checked_place(area))
   @ranking = Ranking(@board.squares.keys(), places)
 }
@@ -162,6 +167,8 @@ export fn Dispatcher.set_volunteer(edit self, id: VolunteerId, experience: Exper
   claim every other: VolunteerId {
     other == id or @volunteers.get(other) == (old @volunteers).get(other)
   }
+
+  claim identical(@board, old @board)
 
   @volunteers.get_or_insert(id, Volunteer(experience)).experience = experience
 }
@@ -191,6 +198,17 @@ export fn Dispatcher.next(edit self, id: VolunteerId, now: Moment) -> Assignment
   }
 
   claim @keeps_running_leases(old self, now)
+
+  // It hands nothing to anyone else, and changes no other square that wasn't overdue.
+  claim every tile, lease in @board.leases {
+    lease.volunteer == id or (old @board.leases).get(tile) == lease
+  }
+
+  claim every tile, was in old @board.squares {
+    @board.squares.get(tile) == was
+      or @board.leases.get(tile)?.volunteer == id
+      or ((old @board.leases).get(tile) is some(lease) and lease.due <= now)
+  }
 
   if not @volunteers.has(id) { fail :unknown_volunteer }
   @expire(now)
@@ -275,6 +293,9 @@ export fn Dispatcher.expire(edit self, now: Moment) {
 
     invariant if (old self).has_split_all_crowded() { @has_split_all_crowded() }
     invariant every done in tiles[..at] { @is_up_to_date(old self, done, now) }
+    invariant every done in tiles[..at] {
+      if (old @board.squares)[done].is_crowded { @is_crowded_or_split(done) }
+    }
 
     prove every done in tiles[..at] {
       if done.zoom < deepest_zoom { not done.quarters().has(tile) }
@@ -282,7 +303,13 @@ export fn Dispatcher.expire(edit self, now: Moment) {
       quarters_are_not_squares(old @board, done)
     }
 
+    prove not tiles[..at].has(tile)
+    prove @board.squares.get(tile) == (old @board.squares)[tile]
     if @board.leases.get(tile) is some(lease) and lease.due <= now { @take_back(tile) }
+    prove if (old @board.squares)[tile].is_crowded { @is_crowded_or_split(tile) }
+    prove every done in tiles[..at] {
+      if (old @board.squares)[done].is_crowded { @is_crowded_or_split(done) }
+    }
   }
 }
 
@@ -596,12 +623,17 @@ export fn Dispatcher.regain_imagery(edit self, region: Address) fails Problem {
   tiles = @board.squares.keys()
   for at, tile in tiles {
     invariant if (old self).has_split_all_crowded() { @has_split_all_crowded() }
+    invariant @keeps_void(old self)
     invariant every later in at..tiles.size {
       @board.squares.get(tiles[later]) == (old @board.squares)[tiles[later]]
     }
 
     invariant every done in tiles[..at] {
       @board.has_reached(done, stage_after_regaining(regained, done, (old @board.squares)[done]))
+    }
+
+    invariant every done in tiles[..at] {
+      if (old @board.squares)[done].is_crowded { @is_crowded_or_split(done) }
     }
 
     prove every done in tiles[..at] {

@@ -152,6 +152,26 @@ spec fn Dispatcher.keeps_uncrowded(self, earlier: Dispatcher) -> Bool {
   }
 }
 
+// A square that's marked as crowded stays so until it's split.
+spec fn Dispatcher.keeps_crowded(self, earlier: Dispatcher) -> Bool {
+  every tile, was in earlier.board.squares {
+    if was.is_crowded { @is_crowded_or_split(tile) }
+  }
+}
+
+spec fn Dispatcher.is_crowded_or_split(self, tile: Tile) -> Bool {
+  @board.squares.get(tile)?.is_crowded == true
+    or (tile.zoom < deepest_zoom
+      and every quarter in tile.quarters() { @board.squares.has(quarter) })
+}
+
+// Each square that lacks imagery lacked it before.
+spec fn Dispatcher.sets_nothing_aside(self, earlier: Dispatcher) -> Bool {
+  every tile, square in @board.squares {
+    if square.stage is :no_imagery { earlier.board.squares.get(tile)?.stage == :no_imagery }
+  }
+}
+
 spec fn Dispatcher.spots_in(self, stages: [Stage]) -> Int {
   @board.squares.entry_list()
     .sum(entry => if stages.has(entry.value.stage) { entry.key.spot_count() } else { 0 })
