@@ -26,6 +26,8 @@ pub data Bounds { west: Int, north: Int, east: Int, south: Int }
   where 0 <= west < east <= world_side, 0 <= north < south <= world_side
 
 pub fn Address.tile(self) -> Tile? {
+  claim if result is some(tile) { tile.zoom == @zoom and tile.x == @x and tile.y == @y }
+
   zoom = try Zoom.of(@zoom)
   if not (0 <= @x < (1 << zoom) and 0 <= @y < (1 << zoom)) { return none }
   Tile { zoom, x: @x, y: @y }
@@ -148,6 +150,35 @@ pub fn Tile.shares_edge(self, other: Tile) -> Bool {
 pub proof fn a_step_crosses_an_edge(a: Tile, b: Tile, from: Spot, to: Spot) {
   require a.covers(from), b.covers(to), is_step(from, to), not a.overlaps(b)
   claim a.shares_edge(b) and b.shares_edge(a)
+}
+
+// No border is made up either, which would keep volunteers from squares that they could trace.
+pub proof fn an_edge_is_crossed_by_a_step(a: Tile, b: Tile) {
+  require a.shares_edge(b)
+  claim is_a_step_from(a, b) or is_a_step_from(b, a)
+
+  step_over_border(a, b)
+  step_over_border(b, a)
+}
+
+spec fn is_a_step_from(a: Tile, b: Tile) -> Bool {
+  any from: Spot {
+    any to: Spot { a.covers(from) and b.covers(to) and is_step(from, to) }
+  }
+}
+
+proof fn step_over_border(a: Tile, b: Tile) {
+  claim if is_west_or_north_of(a.bounds(), b.bounds()) { is_a_step_from(a, b) }
+
+  spec (near, far) = (a.bounds(), b.bounds())
+  spec (x, y) = (max(near.west, far.west), max(near.north, far.north))
+  prove if near.east % world_side == far.west and share_rows(near, far) {
+    a.covers(Spot { x: near.east - 1, y }) and b.covers(Spot { x: far.west, y })
+  }
+
+  prove if near.south == far.north and share_columns(near, far) {
+    a.covers(Spot { x, y: near.south - 1 }) and b.covers(Spot { x, y: far.north })
+  }
 }
 
 fn is_west_or_north_of(a: Bounds, b: Bounds) -> Bool {
