@@ -169,11 +169,17 @@ pub proof fn quarters_are_not_squares(board: Board, tile: Tile) {
 
 // A tile that's listed twice counts once.
 pub fn Board.new(area: [Tile]) -> Board fails Problem {
+  claim succeeds
+    == (not area.is_empty() and every a in area {
+      every b in area { a == b or not a.overlaps(b) }
+    })
+
   claim if succeeds { result.area == area and result.is_untouched() }
 
   if area.is_empty() { fail :empty_area }
   var squares = Map<Tile, Square>()
   for tile in area { squares[tile] = Square {} }
+  prove every tile, _ in squares { area.has(tile) }
   if squares.any((tile, _) => is_inside_another(tile, squares)) { fail :overlapping_area }
 
   prove every spot: Spot {
@@ -192,6 +198,10 @@ pub fn Board.new(area: [Tile]) -> Board fails Problem {
 fn is_inside_another(tile: Tile, squares: Map<Tile, Square>) -> Bool {
   claim every other, _ in squares {
     if other.zoom < tile.zoom and tile.ancestor(other.zoom) == other { result }
+  }
+
+  claim if result {
+    any other, _ in squares { other != tile and other.overlaps(tile) }
   }
 
   for zoom in 0..tile.zoom {

@@ -125,6 +125,7 @@ pub type Dispatcher {
 
 // Starts a project whose first squares are the tiles of `area`.
 export fn Dispatcher.new(area: [Address], settings: Settings) -> Dispatcher fails Problem {
+  claim succeeds == (settings.are_valid() and is_an_area(area))
   claim if succeeds {
     result.settings == settings
       and result.board.is_untouched()

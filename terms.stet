@@ -2,6 +2,15 @@
 
 part of dispatcher
 
+// There's a tile, all are on the map, and no two overlap unless they're the same.
+spec fn is_an_area(addresses: [Address]) -> Bool {
+  not addresses.is_empty() and every address in addresses {
+    address.tile() is some(a) and every other in addresses {
+      if other.tile() is some(b) { a == b or not a.overlaps(b) }
+    }
+  }
+}
+
 // Nobody has lost a square before their time was up.
 spec fn Dispatcher.keeps_running_leases(self, earlier: Dispatcher, now: Moment) -> Bool {
   every tile, lease in earlier.board.leases { lease.due <= now or @board.leases.get(tile) == lease }
