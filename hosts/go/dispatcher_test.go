@@ -1,6 +1,7 @@
 package dispatcher
 
 import (
+	"errors"
 	"math"
 	"reflect"
 	"testing"
@@ -140,5 +141,27 @@ func TestTheLongestLeaseAtTheFarthestTimes(t *testing.T) {
 		now := time.Unix(0, 0).AddDate(years, 0, 0)
 		expect(t, must(d.Next(1, now)).Due.After(now), true)
 		must(Restore(must(d.Save()))).Close()
+	}
+}
+
+func TestRunningOutOfMemoryClosesTheProjectAndSparesItsSave(t *testing.T) {
+	for name, call := range map[string]func(d *Dispatcher) error{
+		"Squares":       func(d *Dispatcher) error { return errorOf(d.Squares()) },
+		"Save":          func(d *Dispatcher) error { return errorOf(d.Save()) },
+		"SetPriorities": func(d *Dispatcher) error { return d.SetPriorities([]PriorityArea{{Tile{}, 1}}) },
+	} {
+		t.Run(name, func(t *testing.T) {
+			d := project(t, DefaultSettings(), grid(100)...)
+			work := must(d.Next(1, start))
+			saved := must(d.Save())
+
+			d.state.heap.limit = d.state.heap.size
+			expect(t, errors.Is(call(d), ErrAborted), true)
+			expect(t, errorOf(d.Next(1, start)), ErrClosed)
+
+			restored := must(Restore(saved))
+			defer restored.Close()
+			expect(t, must(restored.Next(1, start)), work)
+		})
 	}
 }
