@@ -2,9 +2,13 @@
 
 ## Open questions
 - **Who says that a square is crowded?** The spec doesn't say, and the library has no maps. So either the server reports how many roads and buildings it counts there, or the square's tracer says so.
-- **What if everyone who could review a square has worked on it?** It waits, unfinished, until another experienced volunteer comes. A very small team will notice this.
+- **What if everyone who could review a square has worked on it?** It waits, unfinished, until another experienced volunteer comes. A small team will notice this, since a reviewer who rejects a square is often handed its repair next. The alternative is to keep the last possible reviewer off the repair, which can leave them idle.
 - **Do an experienced volunteer's mistakes count too?** The spec names only newcomers. Here they count for everyone, and a newcomer starts from a higher share of reviews.
 - **Does a review stay due if the square loses its imagery first?** Here it does, so the fresh tracing is reviewed whoever does it. That can cost a review, but otherwise a newcomer's work could be finished unseen.
+- **Should new pictures of part of a square count toward clearing it?** Here they don't. If a corner is lost and that corner is regained, or all four quarters are regained one by one, the square stays set aside until one call covers all of it. The alternative is to save which parts were lost, and clear the square when none is left.
+- **Should a void assignment's report of bad imagery count?** Here it doesn't, since it may be about the old pictures. If new ones have come, the square goes to the next tracer. The alternative sets it aside until the server speaks again.
+- **Should someone who's made a newcomer lose the review that they hold?** Here they keep it, may renew it, and their verdict counts. The alternative is to make it void.
+- **Should a save carry a checksum?** Here it doesn't, so damage that leaves a valid project is restored as if it were right. Earlier releases couldn't read a save that had one.
 
 ## Rules that must always hold
 1. Every spot of the project area is in exactly one square, however the squares are split, and no square reaches outside it.
@@ -23,7 +27,7 @@
 - Squares that meet only at a corner share no edge. Squares on either side of the 180th meridian do.
 - Squares that overlap a priority area go first, the most urgent area's first, from its middle outward. The rest go by the distance from their middle to an area, divided by its urgency. Ties go to the more urgent area, then to the square nearer its middle, then from north to south and from west to east.
 - Tracing and reviews share that one order, so an urgent square to trace goes before a distant review.
-- A square that a volunteer skipped comes back to them only if there's nothing else.
+- A square that a volunteer skipped comes back to them only if there's nothing else. Its quarters don't count as skipped, and nor does a void assignment.
 - An assignment runs out at the moment that it's due. A late or repeated report is refused.
 - Only experienced volunteers are given reviews. Reviewers don't edit, so a review holds back no neighbor.
 - Anyone who was handed a square to trace counts as an author of it and of its quarters, even if they skipped it or ran out of time.

@@ -44,46 +44,49 @@ if work != nil { // It's nil if there's nothing for them just now.
 | Show how it's going | `Squares`, `Progress`, `ReviewPercent` |
 | Survive a restart | `Save`, `Restore` |
 
-`go doc -all` in hosts/go describes each call, and [NOTES.md](NOTES.md) has the finer rules. With 100,000 squares and 1,000 volunteers, `Next` takes about a millisecond, and the project about 16 MB.
+`go doc -all` in hosts/go describes each call, and [NOTES.md](NOTES.md) has the finer rules. With 100,000 squares and 1,000 volunteers, the project takes about 25 MB, and `Next` takes from 0.2 ms at the start to a few milliseconds when little work is left. `SetPriorities` and `Restore` then take about 0.1 s for every 100 priority areas, so give an urgent place as a few large tiles.
 
 The rules reach the real map only if your server does its part:
 - Accept a volunteer's edits only in their square, and only until it's reported or `Due`.
-- Store what `Save` returns before you answer the volunteer. An older save doesn't know of later assignments.
+- Store what `Save` returns before you answer the volunteer. An older save doesn't know of later assignments. It has no checksum, so keep it where damage would be noticed.
+- When pictures come back, give `RegainImagery` a tile that holds the whole square. A smaller one does nothing, even if it's just what was lost.
 
 ## What's proved
 These hold for any sequence of calls on a project. The proofs stop at the Stet library's exports, so none covers the Go package that converts their values.
 
 **The area**
+- `New` accepts just valid settings with one or more valid tiles, none of which lies inside another.
 - Every spot of the project area is in exactly one square, and no square reaches outside it.
-- `SetFeatures` marks a square as crowded just if the count is over the limit. No marked square waits for tracing, unless it's too small to split. A square is split only if it's marked, or its tracer calls it crowded.
+- `SetFeatures` marks a square as crowded just if the count is over the limit, and no other call clears the mark without splitting the square. No marked square waits for tracing, unless it's too small to split. A square is split only if it's marked, or its tracer calls it crowded.
 
 **Assignments**
-- Squares that share an edge are never out for tracing together, whatever their sizes.
-- Nobody is given ground to review that they were ever given to trace, even before a split, and only experienced volunteers are given reviews.
+- Squares that share an edge are never out for tracing together, whatever their sizes. Two squares count as sharing one just if they really do.
+- Nobody is given ground to review that they were ever given to trace, even before a split, and only experienced volunteers are given reviews. Only `SetVolunteer` changes anyone's experience.
 - A volunteer holds one square at a time, and doesn't lose it before they report or their time is up. `Expire` takes back just the squares whose time is up, and `Renew` never shortens it.
-- `Next` hands out the most urgent square that the volunteer could take, with those they skipped last, and says that there's no work only if there's none. A square in a priority area is more urgent than any that's in no area as urgent. The rest of the order, which is by distance, is only tested, and so is that a skip is remembered.
+- `Next` hands out the most urgent square that the volunteer could take, with those they skipped last, and says that there's no work only if there's none. A square in a priority area is more urgent than any that's in no area as urgent. The rest of the order, which is by distance, is only tested. A skip is remembered, unless the assignment was void.
 - `Report` accepts just a ticket that's still good, with an outcome that fits. The stage that it returns is the one that the outcome calls for, and the one that the ground now has.
 
 **Finished work**
 - Only a report of tracing or an approval finishes a square, and only if the assignment isn't void. Only `LoseImagery` over some of it unfinishes one.
 - Ground that was picked for review, or rejected, is finished only by an approval, even after a split or lost imagery.
-- Once the server, or the holder of an assignment that isn't void, reports that a square has no usable imagery, it isn't finished before `RegainImagery` covers all of it. That call changes no other square's stage, and a void assignment stays void.
+- Once the server, or the holder of an assignment that isn't void, reports that a square has no usable imagery, it isn't finished before `RegainImagery` covers all of it. That call changes no other square's stage, and a void assignment stays void. Only `LoseImagery` and `Report` set a square aside.
 - `Squares` lists each square once, in order, with its own stage and assignment. `Progress` counts just the finished squares as finished, and just those without imagery as that.
 
 **Reviews**
 - Each traced square adds its tracer's share to what they owe, and goes for review when that reaches 100%.
-- A rejection that isn't void raises the share of whoever last traced the square, unless that's 100% already, and makes their next square due for review. A report changes nobody's share but that of the tracer whose work it approves or rejects. The percentages themselves are only tested, and so is that other reports leave what's owed alone.
+- A rejection that isn't void raises the share of whoever last traced the square, unless that's 100% already, and makes their next square due for review. An approval that isn't void takes back some of what their mistakes added, and leaves what they owe alone.
+- A report changes nobody else's share, or what they owe. The percentages themselves are only tested.
 
 **Refusals and restarts**
 - A call that's refused changes nothing.
 - If `Restore` accepts what `Save` returned, the project has the same settings, squares, history, assignments, priorities and volunteers.
 
 ## What's checked at run time
-`New` and `Restore` check that what they're given keeps the rules, and refuse it otherwise. It's proved that those checks are enough, but that they accept good input is only tested. `Restore` can't notice damage that leaves a valid project.
+`New` and `Restore` check that what they're given keeps the rules, and refuse it otherwise. It's proved that those checks are enough, but that `Restore` accepts every good save is only tested. `Restore` can't notice damage that leaves a valid project.
 
 Called from Go, the library can abort only if it runs out of memory or stack, or at three checks that only a bug should fail: that a reviewed square has a tracer, that the squares' areas fit in the world, and that the count of assignments doesn't overflow.
 
 ## What's only tested
-Besides what's named above: that a project can be finished, that `Progress.Total` is the project's area, that a save from the first release is still read, and all of the Go code, including calls from 300 goroutines at once. No test reaches Go's `ErrAborted`.
+Besides what's named above: that a project can be finished, that `Progress.Total` is the project's area, that a save from the first release is still read, and all of the Go code, including calls from 300 goroutines at once and running out of memory. So is speed: the calls that reach many squares are timed against rebuilding the project.
 
 tests/rules.tests runs random projects against a separate record of each cell and each volunteer, and ranking.tests compares the order with a plain version.

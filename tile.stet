@@ -158,6 +158,8 @@ pub proof fn an_edge_is_crossed_by_a_step(a: Tile, b: Tile) {
   claim is_a_step_from(a, b) or is_a_step_from(b, a)
 
   step_over_border(a, b)
+
+  // Or else it's b that lies to the west or north.
   step_over_border(b, a)
 }
 
