@@ -10,12 +10,19 @@ const eva = 3
 const eli = 4
 
 fn project(size: Size, settings: Settings = Settings {}) -> Dispatcher {
-  var dispatcher = Dispatcher(street(size).map(tile => tile.address()), settings)
+  project_of(street(size).map(tile => tile.address()), settings)
+}
+
+fn project_of(area: [Address], settings: Settings = Settings {}) -> Dispatcher {
+  var dispatcher = Dispatcher(area, settings)
   for id in [nia, ned] { dispatcher.set_volunteer(id, :newcomer) }
   for id in [eva, eli] { dispatcher.set_volunteer(id, :experienced) }
   dispatcher
 }
 
+const town = Address { zoom: 16, x: 8, y: 8 }
+
+fn address(zoom: Int, x: Int, y: Int) -> Address { Address { zoom, x, y } }
 fn column(x: Int) -> Address { at(10, x, 0).address() }
 fn quarters_of(x: Int) -> List<Address> { at(10, x, 0).quarters().map(tile => tile.address()) }
 
@@ -90,6 +97,47 @@ test "a mistake sends more of a newcomer's work for review, and the repair too" 
   expect flood.does(ned, :trace, column(0), :traced) == :to_review
   expect flood.does(ned, :trace, column(2), :traced) == :finished
   expect flood.does(nia, :trace, column(3), :traced) == :to_review
+}
+
+// Nia traces the town, and Eva rejects it.
+fn rejected_town(area: [Address] = [town]) -> Dispatcher {
+  var flood = project_of(area)
+  expect flood.does(nia, :trace, town, :traced) == :to_review
+  expect flood.does(eva, :review, town, :rejected) == :to_trace
+  flood
+}
+
+test "whoever rejected a square isn't handed its repair, and so can review that" {
+  var flood = rejected_town()
+  expect flood.next(eva, start) is none
+  expect flood.does(nia, :trace, town, :traced) == :to_review
+  expect flood.does(eva, :review, town, :approved) == :finished
+}
+
+test "whoever rejected a square gets other work" {
+  var flood = rejected_town([town, address(16, 10, 8)])
+  _ = flood.gets(eva, :trace, address(16, 10, 8))
+}
+
+test "whoever rejected a square isn't handed its quarters, even after a restart" {
+  var flood = rejected_town()
+  expect flood.does(nia, :trace, town, :crowded) == :to_trace
+  flood = Dispatcher.restore(flood.save())
+  expect flood.next(eva, start) is none
+  _ = flood.gets(eli, :trace, address(17, 16, 16))
+}
+
+test "a repair is closed just to the last reviewer who rejected it, until it's approved" {
+  var flood = rejected_town()
+  expect flood.does(nia, :trace, town, :traced) == :to_review
+  expect flood.does(eli, :review, town, :rejected) == :to_trace
+  expect flood.next(eli, start) is none
+  expect flood.does(eva, :trace, town, :traced) == :to_review
+  expect flood.does(eli, :review, town, :approved) == :finished
+
+  flood.lose_imagery(town)
+  flood.regain_imagery(town)
+  _ = flood.gets(eli, :trace, town)
 }
 
 test "an approved repair isn't held against the square later" {
