@@ -48,6 +48,8 @@ type Server {
   now: Moment = Moment.epoch(),
   persons: Map<Int, Person> = Map(),
   last_tracer: Map<Cell, Int> = Map(),
+  // Who last rejected each cell that hasn't been approved since.
+  rejecter: Map<Cell, Int> = Map(),
   held: Map<Int, Assignment> = Map(),
   edited: Set<(Int, Cell)> = Set(),
   clouded: Set<Cell> = Set(),
@@ -75,8 +77,9 @@ fn Server.enroll(edit self, id: Int) {
 fn Server.could_take(self, id: Int, tile: Address, stage: Stage) -> Bool {
   if @held.any((_, other) => other.ticket.tile == tile) { return false }
   match stage {
-    :to_trace =>
-      not @held.any((_, other) => other.task is :trace and touch(tile, other.ticket.tile))
+    :to_trace => not @held.any(
+      (_, other) => other.task is :trace and touch(tile, other.ticket.tile)
+    ) and not cells(tile).any(cell => @rejecter.get(cell) == id)
     :to_review =>
       @persons[id].is_experienced and not cells(tile).any(cell => @edited.has((id, cell)))
     else => false
@@ -132,13 +135,19 @@ fn Server.report(edit self, id: Int) {
       edit tracer = @persons[@last_tracer[cells(tile)[0]]]
       tracer.penalty = min(tracer.penalty + 30, 100)
       tracer.owed = 99
-      for cell in cells(tile) { @traced.swap_remove(cell) }
+      for cell in cells(tile) {
+        @traced.swap_remove(cell)
+        @rejecter[cell] = id
+      }
     }
     :no_imagery => @cloud_over(tile)
     :approved => {
       edit tracer = @persons[@last_tracer[cells(tile)[0]]]
       tracer.penalty = max(tracer.penalty - 10, 0)
-      for cell in cells(tile) { @unapproved.swap_remove(cell) }
+      for cell in cells(tile) {
+        @unapproved.swap_remove(cell)
+        @rejecter.swap_remove(cell)
+      }
     }
     :crowded => { @crowded.add(tile) }
     :skipped => { @skipped.add((id, tile)) }
@@ -230,6 +239,9 @@ fn Server.check(self) {
   expect Set.of(cells_at(squares, :no_imagery)) == @clouded
   expect @project.progress()
     == Progress { total: 48 << 54, finished: finished.size << 54, no_imagery: @clouded.size << 54 }
+
+  // Rejected ground always has someone left who never worked on it, and so can judge its repair.
+  for cell, id in @rejecter { expect not @edited.has((id, cell)) }
 
   for id, person in @persons { expect @project.review_percent(id) == person.share() }
   for view in squares {
