@@ -2,7 +2,6 @@
 
 ## Open questions
 - **Who says that a square is crowded?** The spec doesn't say, and the library has no maps. So either the server reports how many roads and buildings it counts there, or the square's tracer says so.
-- **What if everyone who could review a square has worked on it?** It waits, unfinished, until another experienced volunteer comes. A small team will notice this, since a reviewer who rejects a square is often handed its repair next. The alternative is to keep the last possible reviewer off the repair, which can leave them idle.
 - **Do an experienced volunteer's mistakes count too?** The spec names only newcomers. Here they count for everyone, and a newcomer starts from a higher share of reviews.
 - **Does a review stay due if the square loses its imagery first?** Here it does, so the fresh tracing is reviewed whoever does it. That can cost a review, but otherwise a newcomer's work could be finished unseen.
 - **Should new pictures of part of a square count toward clearing it?** Here they don't. If a corner is lost and that corner is regained, or all four quarters are regained one by one, the square stays set aside until one call covers all of it. The alternative is to save which parts were lost, and clear the square when none is left.
@@ -16,11 +15,12 @@
 3. Nobody reviews their own work.
 4. A square without usable imagery is never counted as finished.
 5. After a mistake, more of a newcomer's work goes for review, unless all of it does already.
-6. Nobody is told that there's no work while there's a square that they could take, and they're handed the most urgent one, with any that they skipped last.
+6. Nobody is told that there's no work while there's a square that they could take, and they're handed the most urgent one, with any that they skipped last. A repair that's closed to them isn't a square that they could take.
 7. A square that was picked for review, or rejected, is finished only by an approval.
 8. Only lost imagery unfinishes a square.
 9. A crowded square never waits for tracing whole, unless it's too small to split.
 10. A volunteer holds one square at a time.
+11. Nobody is handed ground to trace that they were the last to reject, until it's approved.
 
 ## Other rules
 - The project area is any set of tiles of zoom 0 to 30. One that's listed twice counts once, and one that lies inside another is refused.
@@ -33,6 +33,9 @@
 - Anyone who was handed a square to trace counts as an author of it and of its quarters, even if they skipped it or ran out of time.
 - Everyone's first square is reviewed, and then 25% of a newcomer's and 10% of an experienced volunteer's, evenly spaced. A square that isn't picked, and isn't owed a review, is finished at once.
 - A rejection adds 30 points to the share of whoever last traced the square, up to 100 extra, and their next square is reviewed. Each approval takes back 10.
-- A rejected square goes to anyone for repair, and it or its quarters are reviewed every time until they're approved. So is a square that lost its imagery after it was picked for review.
+- If every experienced volunteer is an author of a square, its review waits for another.
+- A rejected square, and any square split from it, goes for repair to anyone but whoever last rejected it, who may still review it. That lasts through skips, expiry, lost imagery and changes of experience. It ends for a square when that square is approved, or passes to the next reviewer who rejects it. A void rejection doesn't count.
+- A rejected square or its quarters are reviewed every time until they're approved. So is a square that lost its imagery after it was picked for review.
 - A split goes one level down. The quarters aren't crowded until someone says so. A lower count takes back an earlier one, if the square hasn't been split yet.
 - A square whose imagery is lost while it's out stays with its holder, and still holds back its neighbors if it's being traced. The assignment is void, even if imagery comes back.
+- In a save that doesn't say who rejected a square, as older ones don't, anyone may repair it.

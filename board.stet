@@ -45,6 +45,10 @@ pub type Board {
       none => square.stage is not :to_review | :reviewing
     }
   }
+  // Whoever last rejected a square is no author of it, so they aren't tracing it and may review it.
+  claim every _, square in @squares {
+    if square.rejected_by is some(id) { square.is_owed_review and not square.authors.has(id) }
+  }
   // The last tracer goes on answering for a square until it's traced again.
   claim every method except [finish_tracing, split] {
     every tile, was in old @squares {
@@ -269,6 +273,10 @@ fn is_attended(square: Square, lease: Lease?) -> Bool {
 
 fn has_sound_history(square: Square) -> Bool {
   if square.is_owed_review and square.stage is :finished { return false }
+  if square.rejected_by is some(id) and (square.authors.has(id) or not square.is_owed_review) {
+    return false
+  }
+
   match square.traced_by {
     some(tracer) => square.authors.has(tracer)
     none => square.stage is not :to_review | :reviewing
@@ -342,6 +350,7 @@ pub fn Board.task_for(self, volunteer: VolunteerId, tile: Tile) -> Task? {
 
   square = try @squares.get(tile)
   match square.stage {
+    :to_trace if square.rejected_by == volunteer => none
     :to_trace if not @leases.has(tile) and not borders_tracing(tile, @leases) => :trace
     :to_review if not @leases.has(tile) and not square.authors.has(volunteer) => :review
     else => none
@@ -428,6 +437,7 @@ pub fn Board.finish_review(edit self, tile: Tile, is_approved: Bool) {
   edit square = @squares[tile]
   square.stage = if is_approved { :finished } else { :to_trace }
   square.is_owed_review = not is_approved
+  square.rejected_by = if is_approved { none } else { @leases[tile].volunteer }
   @leases.swap_remove(tile)
 }
 

@@ -140,6 +140,28 @@ test "a repair is closed just to the last reviewer who rejected it, until it's a
   _ = flood.gets(eli, :trace, town)
 }
 
+type Setback = skip | expiry | cloud | demotion | void_verdict
+
+test "a repair stays closed to its rejecter, and open to others, whatever befalls it" {
+  var flood = rejected_town()
+  match each(Setback.all) {
+    :skip => _ = flood.does(nia, :trace, town, :skipped)
+    :expiry => _ = flood.gets(nia, :trace, town)
+    :cloud => flood.lose_imagery(town)
+    :demotion => flood.set_volunteer(eva, :newcomer)
+    :void_verdict => {
+      _ = flood.does(nia, :trace, town, :traced)
+      ticket = flood.gets(eli, :review, town)
+      flood.lose_imagery(town)
+      _ = flood.report(ticket, each(:rejected, :approved), start)
+    }
+  }
+
+  flood.regain_imagery(town)
+  expect flood.next(eva, start + 2h) is none
+  _ = flood.gets(each(nia, ned, eli), :trace, town, start + 2h)
+}
+
 test "an approved repair isn't held against the square later" {
   var flood = project(1)
   expect flood.does(nia, :trace, column(0), :traced) == :to_review
@@ -355,6 +377,14 @@ test "a saved project comes back as it was" {
   expect Dispatcher.restore(flood.save()) == flood
 }
 
+fn Dispatcher.saved(self) -> Saved {
+  bytes.try_decode<Saved>(@save()) else panic("it was just saved")
+}
+
+fn restore_hex(lines: Str) -> Dispatcher {
+  Dispatcher.restore(codec.from_hex(lines.replace("\n", "")) else panic("it's hex"))
+}
+
 const first_release_save = """
   87f1060e13822e2c2fc3534bbaf4e86483a03d8badf8b20a00008577120c4bba4ca255c9dfc00c4142010200010183a0
   3d8badf8b20a01008577120c4bba4ca255c9dfc042db4101000001830c3b895867f91c004827ad011418c8680184d861
@@ -369,8 +399,23 @@ test "a save from the first release is still read" {
   _ = flood.does(eva, :review, column(0), :rejected)
   _ = flood.gets(ned, :trace, column(0))
 
-  saved = codec.from_hex(first_release_save.replace("\n", "")) else panic("it's hex")
-  expect Dispatcher.restore(saved) == flood
+  // That release didn't record who rejected a square.
+  var known = flood.saved()
+  known.squares[at(10, 0, 0)].rejected_by = none
+  expect restore_hex(first_release_save) == Dispatcher.restore(bytes.encode(known))
+}
+
+// Eva has rejected column 0, and the north-west quarter of column 1 has lost its imagery.
+const save_without_rejecters_or_lost_ground = """
+  87f1060e13822e2c2fc3534bbaf4e86483a03d8badf8b20a00008577120c4bba4ca255c9dfc0fc8b410100010183a03d
+  8badf8b20a01008577120c4bba4ca255c9dfc0b97f400000e0830c3b895867f91c004827ad011418c8680184d8618a91
+  99cbb3fcc05132181e6018630284d8618a9199cbb3fcc05132006018630384d8618a9199cbb3fcc0d59d006018630484
+  d8618a9199cbb3fcc0d59d006018636060a203a03d8badf8b20a00000a010002
+  """
+
+test "anyone may repair a square that was rejected in an older save" {
+  var flood = restore_hex(save_without_rejecters_or_lost_ground)
+  expect flood.does(each(nia, eva), :trace, column(0), :traced) == :to_review
 }
 
 test "a save that's cut short is refused" {
@@ -390,6 +435,8 @@ type Damage =
   | finished_while_out
   | tracer_not_an_author
   | review_of_nobody
+  | repair_by_rejecter
+  | rejected_but_not_owed_review
   | left_crowded
   | lost_lease
   | lost_tracer
@@ -398,7 +445,7 @@ type Damage =
   | last_possible_serial
 
 test "a save that breaks a rule is refused" {
-  var saved = bytes.try_decode<Saved>(busy_project().save()) else panic("it was just saved")
+  var saved = busy_project().saved()
   tiles = street(5)
   match each(Damage.all) {
     :bad_settings => saved.settings.max_zoom = 31
@@ -418,6 +465,11 @@ test "a save that breaks a rule is refused" {
     :finished_while_out => saved.squares[tiles[1]].stage = :finished
     :tracer_not_an_author => saved.squares[tiles[0]].traced_by = eva
     :review_of_nobody => saved.squares[tiles[0]].traced_by = none
+    :repair_by_rejecter => {
+      saved.squares[tiles[1]].rejected_by = ned
+      saved.squares[tiles[1]].is_owed_review = true
+    }
+    :rejected_but_not_owed_review => saved.squares[tiles[2]].rejected_by = eva
     :left_crowded => saved.squares[tiles[2]].is_crowded = true
     :lost_lease => saved.leases.clear()
     :lost_tracer => { saved.volunteers.swap_remove(nia) }

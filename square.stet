@@ -17,6 +17,8 @@ pub data Square {
   // It was rejected, or lost its imagery before its review, so whatever is traced next is reviewed.
   is_owed_review: Bool = false,
   is_crowded: Bool = false,
+  // Who last rejected it, until it's approved. They're kept off the repair, so they can review it.
+  rejected_by: VolunteerId? = none,
 }
 
 pub Square is Bytes { is_owed_review as "was_rejected" }

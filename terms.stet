@@ -58,7 +58,7 @@ spec fn Dispatcher.is_busy(self, id: VolunteerId, now: Moment) -> Bool {
 // The square was free for them. If they've just been handed its neighbor, that doesn't count.
 spec fn Dispatcher.could_take(self, id: VolunteerId, tile: Tile, square: Square) -> Bool {
   not @board.leases.has(tile) and match square.stage {
-    :to_trace => every other, lease in @board.leases {
+    :to_trace => square.rejected_by != id and every other, lease in @board.leases {
       lease.task is :review or lease.volunteer == id or not other.shares_edge(tile)
     }
     :to_review => @volunteers.get(id) is some(volunteer)

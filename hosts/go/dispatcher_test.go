@@ -54,6 +54,9 @@ func TestASquareIsTracedRejectedRepairedAndApproved(t *testing.T) {
 	expect(t, must(d.Squares())[0].Stage, Reviewing)
 	expect(t, must(d.Report(work.Ticket, Rejected, start)), ToTrace)
 	expect(t, must(d.ReviewPercent(1)), 55)
+	work = must(d.Next(2, start))
+	expect(t, work.Tile, far)
+	must(d.Report(work.Ticket, Skipped, start))
 
 	expect(t, must(d.Report(must(d.Next(1, start)).Ticket, Traced, start)), ToReview)
 	expect(t, must(d.Report(must(d.Next(2, start)).Ticket, Approved, start)), Finished)

@@ -71,7 +71,7 @@ const (
 	Traced     Outcome = "traced"      // From a tracer.
 	Crowded    Outcome = "crowded"     // From a tracer. It splits the square.
 	Approved   Outcome = "approved"    // From a reviewer.
-	Rejected   Outcome = "rejected"    // From a reviewer. It counts as the tracer's mistake.
+	Rejected   Outcome = "rejected"    // From a reviewer, who is kept off the repair. It counts as the tracer's mistake.
 	BadImagery Outcome = "bad_imagery" // From either. It sets the square aside.
 	Skipped    Outcome = "skipped"     // From either. It gives the square back.
 )
