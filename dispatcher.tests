@@ -299,6 +299,51 @@ test "a cloud over part of a finished square unfinishes it, until all of it is c
   expect flood.stages() == [:to_review, :to_trace]
 }
 
+test "a square comes back when just the ground that was lost is regained" {
+  var flood = project_of([town])
+  flood.lose_imagery(address(18, 32, 32))
+  flood.regain_imagery(address(18, 33, 32))
+  expect flood.stages() == [:no_imagery]
+  flood.regain_imagery(address(18, 32, 32))
+  expect flood.stages() == [:to_trace]
+}
+
+test "a square that a volunteer can't see comes back a quarter at a time, across a restart" {
+  var flood = project_of([town])
+  expect flood.does(nia, :trace, town, :no_imagery) == :no_imagery
+  for (x, y) in [(16, 16), (17, 16), (16, 17)] { flood.regain_imagery(address(17, x, y)) }
+  expect flood.stages() == [:no_imagery] and flood.progress().no_imagery == 268435456
+
+  flood = Dispatcher.restore(flood.save())
+  flood.regain_imagery(address(17, 17, 17))
+  expect flood.stages() == [:to_trace] and flood.progress().no_imagery == 0
+}
+
+test "ground that's lost again has to be regained again" {
+  var flood = project_of([town])
+  flood.lose_imagery(address(17, 16, 16))
+  flood.lose_imagery(address(17, 17, 17))
+  flood.regain_imagery(address(17, 16, 16))
+  flood.lose_imagery(address(18, 32, 32))
+  flood.regain_imagery(address(17, 17, 17))
+  expect flood.stages() == [:no_imagery]
+  flood.regain_imagery(address(17, 16, 16))
+  expect flood.stages() == [:to_trace]
+}
+
+test "a crowded square whose corner comes back is split once its void assignment ends" {
+  var flood = project_of([town])
+  ticket = flood.gets(nia, :trace, town)
+  expect flood.set_features(town, 201) == []
+  flood.lose_imagery(address(18, 32, 32))
+  flood.regain_imagery(address(18, 32, 32))
+  expect flood.squares().map(view => (view.tile, view.assignment?.is_void)) == [(town, true)]
+
+  expect flood.report(ticket, :traced, start) == :to_trace
+  expect flood.squares().map(view => (view.tile, view.stage))
+    == at(16, 8, 8).quarters().map(quarter => (quarter.address(), Stage.to_trace))
+}
+
 test "new pictures leave alone the squares that had good ones" {
   var flood = project(6)
   for x in 0..2 { _ = flood.does(nia, :trace, column(x), :traced) }
