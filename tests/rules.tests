@@ -52,6 +52,7 @@ type Server {
   rejecter: Map<Cell, Int> = Map(),
   held: Map<Int, Assignment> = Map(),
   edited: Set<(Int, Cell)> = Set(),
+  // Lost, and not regained since. It may be outside the project.
   clouded: Set<Cell> = Set(),
   // Traced from good pictures, and not rejected or clouded since.
   traced: Set<Cell> = Set(),
@@ -167,10 +168,10 @@ fn Server.count_traced(edit self, id: Int, tile: Address) -> Bool {
 
 // A cloud over any of a square spoils all of it.
 fn Server.cloud_over(edit self, region: Address) {
+  @clouded.extend(cells(region))
   squares = @project.squares().map(view => cells(view.tile))
   spoiled = squares.filter(square => cells(region).any(cell => square.has(cell)))
   for cell in spoiled.flat_map(square => square) {
-    @clouded.add(cell)
     @traced.swap_remove(cell)
     @finished.swap_remove(cell)
     for id in @held.keys() {
@@ -179,14 +180,8 @@ fn Server.cloud_over(edit self, region: Address) {
   }
 }
 
-// Only the squares that lie wholly in the region are cleared.
 fn Server.clear_up(edit self, region: Address) {
-  for view in @project.squares() {
-    if cells(view.tile).all(cell => cells(region).has(cell)) {
-      for cell in cells(view.tile) { @clouded.swap_remove(cell) }
-    }
-  }
-
+  for cell in cells(region) { @clouded.swap_remove(cell) }
   @project.regain_imagery(region)
 }
 
@@ -236,9 +231,13 @@ fn Server.check(self) {
   finished = cells_at(squares, :finished)
   expect finished.all(cell => @traced.has(cell) and not @clouded.has(cell))
   expect Set.of(finished) == @finished and not @finished.has_any(@unapproved)
-  expect Set.of(cells_at(squares, :no_imagery)) == @clouded
+  for view in squares {
+    expect (view.stage is :no_imagery) == cells(view.tile).any(cell => @clouded.has(cell))
+  }
+
+  set_aside = cells_at(squares, :no_imagery)
   expect @project.progress()
-    == Progress { total: 48 << 54, finished: finished.size << 54, no_imagery: @clouded.size << 54 }
+    == Progress { total: 48 << 54, finished: finished.size << 54, no_imagery: set_aside.size << 54 }
 
   // Rejected ground always has someone left who never worked on it, and so can judge its repair.
   for cell, id in @rejecter { expect not @edited.has((id, cell)) }
