@@ -4,7 +4,6 @@
 - **Who says that a square is crowded?** The spec doesn't say, and the library has no maps. So either the server reports how many roads and buildings it counts there, or the square's tracer says so.
 - **Do an experienced volunteer's mistakes count too?** The spec names only newcomers. Here they count for everyone, and a newcomer starts from a higher share of reviews.
 - **Does a review stay due if the square loses its imagery first?** Here it does, so the fresh tracing is reviewed whoever does it. That can cost a review, but otherwise a newcomer's work could be finished unseen.
-- **Should new pictures of part of a square count toward clearing it?** Here they don't. If a corner is lost and that corner is regained, or all four quarters are regained one by one, the square stays set aside until one call covers all of it. The alternative is to save which parts were lost, and clear the square when none is left.
 - **Should a void assignment's report of bad imagery count?** Here it doesn't, since it may be about the old pictures. If new ones have come, the square goes to the next tracer. The alternative sets it aside until the server speaks again.
 - **Should someone who's made a newcomer lose the review that they hold?** Here they keep it, may renew it, and their verdict counts. The alternative is to make it void.
 - **Should a save carry a checksum?** Here it doesn't, so damage that leaves a valid project is restored as if it were right. Earlier releases couldn't read a save that had one.
@@ -21,6 +20,7 @@
 9. A crowded square never waits for tracing whole, unless it's too small to split.
 10. A volunteer holds one square at a time.
 11. Nobody is handed ground to trace that they were the last to reject, until it's approved.
+12. A square is set aside exactly while some of its ground has been lost and not regained since, and so is never finished then.
 
 ## Other rules
 - The project area is any set of tiles of zoom 0 to 30. One that's listed twice counts once, and one that lies inside another is refused.
@@ -37,5 +37,8 @@
 - A rejected square, and any square split from it, goes for repair to anyone but whoever last rejected it, who may still review it. That lasts through skips, expiry, lost imagery and changes of experience. It ends for a square when that square is approved, or passes to the next reviewer who rejects it. A void rejection doesn't count.
 - A rejected square or its quarters are reviewed every time until they're approved. So is a square that lost its imagery after it was picked for review.
 - A split goes one level down. The quarters aren't crowded until someone says so. A lower count takes back an earlier one, if the square hasn't been split yet.
+- A square that's set aside lacks pictures for just the ground that was lost. `LoseImagery` adds the part of it that the region covers, and a volunteer's report of bad imagery adds all of it.
+- `RegainImagery` clears the ground that its region covers, whatever the sizes and the order of the pieces. Ground that's lost again has to be regained again. Regaining ground that isn't lost does nothing, now or later.
+- When no lost ground is left, the square is traced afresh. Until then, all of it is set aside, and `Progress` counts all of it as without imagery.
 - A square whose imagery is lost while it's out stays with its holder, and still holds back its neighbors if it's being traced. The assignment is void, even if imagery comes back.
-- In a save that doesn't say who rejected a square, as older ones don't, anyone may repair it.
+- Older saves don't say who rejected a square, or which ground was lost. In them, anyone may repair a square that was already rejected, and a square that's set aside lacks pictures everywhere.

@@ -49,7 +49,6 @@ if work != nil { // It's nil if there's nothing for them just now.
 The rules reach the real map only if your server does its part:
 - Accept a volunteer's edits only in their square, and only until it's reported or `Due`.
 - Store what `Save` returns before you answer the volunteer. An older save doesn't know of later assignments. It has no checksum, so keep it where damage would be noticed.
-- When pictures come back, give `RegainImagery` a tile that holds the whole square. A smaller one does nothing, even if it's just what was lost.
 
 ## What's proved
 These hold for any sequence of calls on a project. The proofs stop at the Stet library's exports, so none covers the Go package that converts their values.

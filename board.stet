@@ -57,6 +57,10 @@ pub type Board {
   }
   // No author of any spot is forgotten, even in a split.
   claim every method { @keeps_authors(old self) }
+  // A square is set aside exactly while some of its own ground is lost.
+  claim every tile, square in @squares {
+    (square.stage is :no_imagery) != square.lost.is_empty() and square.lost.lies_in(tile)
+  }
   // Ground without imagery stays that way, and so unfinished, until new imagery is reported.
   claim every method except [regain_imagery] { @keeps_missing_imagery(old self) }
   // Only tracing or a review finishes a square, and only lost imagery undoes that.
@@ -90,7 +94,7 @@ pub spec fn Board.is_author(self, volunteer: VolunteerId, spot: Spot) -> Bool {
 }
 
 pub spec fn Board.lacks_imagery(self, spot: Spot) -> Bool {
-  any tile, square in @squares { tile.covers(spot) and square.stage is :no_imagery }
+  any tile, square in @squares { tile.covers(spot) and square.lost.covers(spot) }
 }
 
 pub spec fn Board.awaits_approval(self, spot: Spot) -> Bool {
@@ -234,6 +238,7 @@ pub fn Board.restore(
   if not leases.all((tile, lease) => is_allowed(tile, lease, squares, leases)) { return none }
   if not squares.all((tile, square) => is_attended(square, leases.get(tile))) { return none }
   if not squares.all((_, square) => has_sound_history(square)) { return none }
+  if not squares.all((tile, square) => has_sound_imagery(tile, square)) { return none }
   Board { area, squares, leases }
 }
 
@@ -281,6 +286,10 @@ fn has_sound_history(square: Square) -> Bool {
     some(tracer) => square.authors.has(tracer)
     none => square.stage is not :to_review | :reviewing
   }
+}
+
+fn has_sound_imagery(tile: Tile, square: Square) -> Bool {
+  (square.stage is :no_imagery) != square.lost.is_empty() and square.lost.lies_in(tile)
 }
 
 pub fn Board.set_crowded(edit self, tile: Tile, is_crowded: Bool) {
@@ -443,24 +452,24 @@ pub fn Board.finish_review(edit self, tile: Tile, is_approved: Bool) {
 
 // Any lease stays, though its work can no longer count. Its volunteer is still editing, so the
 // squares beside it have to wait.
-pub fn Board.lose_imagery(edit self, tile: Tile) {
-  require @squares.has(tile)
+pub fn Board.lose_imagery(edit self, tile: Tile, region: Tile) {
+  require @squares.has(tile), region.overlaps(tile)
   claim @differs_only_at(old self, tile)
   claim @squares[tile].stage is :no_imagery
 
   edit square = @squares[tile]
   square.is_owed_review = square.needs_approval()
   square.stage = :no_imagery
+  square.lost.add(if region.contains(tile) { tile } else { region })
 }
 
-// Whatever was drawn from the bad pictures has to be traced again.
-pub fn Board.regain_imagery(edit self, tile: Tile) {
+// Once no lost ground is left, whatever was drawn from the bad pictures has to be traced again.
+pub fn Board.regain_imagery(edit self, tile: Tile, region: Tile) {
   require @squares.has(tile)
   claim @differs_only_at(old self, tile)
-  claim @squares[tile].stage == match (old @squares)[tile].stage {
-    :no_imagery => :to_trace
-    stage => stage
-  }
+  claim @squares[tile].stage == (old @squares)[tile].stage_after_regaining(region)
 
-  if @squares[tile].stage is :no_imagery { @squares[tile].stage = :to_trace }
+  edit square = @squares[tile]
+  square.lost.remove(region)
+  if square.stage is :no_imagery and square.lost.is_empty() { square.stage = :to_trace }
 }

@@ -68,10 +68,10 @@ test "a review finishes a square or sends it back" {
 test "a tracer keeps the square and its borders while imagery goes and comes back" {
   var board = Board([west, east])
   board.give(1, west)
-  board.lose_imagery(west)
+  board.lose_imagery(west, west)
   expect board.task_for(2, east) is none
 
-  board.regain_imagery(west)
+  board.regain_imagery(west, west)
   expect board.task_for(2, west) is none
   board.take_back(west)
   expect board.task_for(2, west) == :trace

@@ -471,7 +471,7 @@ fn Dispatcher.apply(edit self, tile: Tile, outcome: Outcome) {
     }
     :no_imagery => {
       @board.take_back(tile)
-      @board.lose_imagery(tile)
+      @board.lose_imagery(tile, tile)
     }
     :skipped => {
       @board.take_back(tile)
@@ -598,16 +598,16 @@ export fn Dispatcher.lose_imagery(edit self, region: Address) fails Problem {
       if lost.overlaps(tiles[done]) { @board.squares[tiles[done]].stage is :no_imagery }
     }
 
-    if lost.overlaps(tile) { @board.lose_imagery(tile) }
+    if lost.overlaps(tile) { @board.lose_imagery(tile, lost) }
   }
 }
 
-// Says that a region has usable pictures. The squares that were set aside, and lie wholly in it,
-// are traced afresh.
+// Says that a region has usable pictures. A square that was set aside is traced afresh once all the
+// ground that it lost has been regained, in pieces of any size.
 export fn Dispatcher.regain_imagery(edit self, region: Address) fails Problem {
   claim if region.tile() is some(regained) {
     every tile, was in old @board.squares {
-      @board.has_reached(tile, stage_after_regaining(regained, tile, was))
+      @board.has_reached(tile, was.stage_after_regaining(regained))
     }
   }
 
@@ -630,7 +630,7 @@ export fn Dispatcher.regain_imagery(edit self, region: Address) fails Problem {
     }
 
     invariant every done in tiles[..at] {
-      @board.has_reached(done, stage_after_regaining(regained, done, (old @board.squares)[done]))
+      @board.has_reached(done, (old @board.squares)[done].stage_after_regaining(regained))
     }
 
     invariant every done in tiles[..at] {
@@ -643,8 +643,8 @@ export fn Dispatcher.regain_imagery(edit self, region: Address) fails Problem {
       quarters_are_not_squares(old @board, done)
     }
 
-    if regained.contains(tile) {
-      @board.regain_imagery(tile)
+    if regained.overlaps(tile) {
+      @board.regain_imagery(tile, regained)
       @split_if_crowded(tile)
     }
   }

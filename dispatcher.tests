@@ -331,6 +331,24 @@ test "ground that's lost again has to be regained again" {
   expect flood.stages() == [:to_trace]
 }
 
+test "pictures of ground that isn't lost count for nothing later" {
+  var flood = project_of([town])
+  flood.lose_imagery(address(17, 16, 16))
+  flood.regain_imagery(address(17, 17, 17))
+  flood.lose_imagery(address(17, 17, 17))
+  flood.regain_imagery(address(17, 16, 16))
+  expect flood.stages() == [:no_imagery]
+}
+
+test "a void assignment's report of bad imagery adds nothing to what's lost" {
+  var flood = project_of([town])
+  ticket = flood.gets(nia, :trace, town)
+  flood.lose_imagery(address(18, 32, 32))
+  expect flood.report(ticket, :no_imagery, start) == :no_imagery
+  flood.regain_imagery(address(18, 32, 32))
+  expect flood.stages() == [:to_trace]
+}
+
 test "a crowded square whose corner comes back is split once its void assignment ends" {
   var flood = project_of([town])
   ticket = flood.gets(nia, :trace, town)
@@ -463,6 +481,16 @@ test "anyone may repair a square that was rejected in an older save" {
   expect flood.does(each(nia, eva), :trace, column(0), :traced) == :to_review
 }
 
+test "a square that's set aside in an older save lacks pictures everywhere" {
+  var flood = restore_hex(save_without_rejecters_or_lost_ground)
+  for quarter in quarters_of(1) {
+    expect flood.stages() == [:to_trace, :no_imagery]
+    flood.regain_imagery(quarter)
+  }
+
+  expect flood.stages() == [:to_trace, :to_trace]
+}
+
 test "a save that's cut short is refused" {
   saved = busy_project().save()
   for size in 0..saved.size { expect Dispatcher.restore(saved[..size]) fails :damaged_save }
@@ -482,6 +510,8 @@ type Damage =
   | review_of_nobody
   | repair_by_rejecter
   | rejected_but_not_owed_review
+  | lost_ground_not_set_aside
+  | lost_ground_outside_square
   | left_crowded
   | lost_lease
   | lost_tracer
@@ -515,6 +545,11 @@ test "a save that breaks a rule is refused" {
       saved.squares[tiles[1]].is_owed_review = true
     }
     :rejected_but_not_owed_review => saved.squares[tiles[2]].rejected_by = eva
+    :lost_ground_not_set_aside => saved.squares[tiles[2]].lost.add(tiles[2].quarters()[0])
+    :lost_ground_outside_square => {
+      saved.squares[tiles[2]].stage = :no_imagery
+      saved.squares[tiles[2]].lost.add(tiles[4])
+    }
     :left_crowded => saved.squares[tiles[2]].is_crowded = true
     :lost_lease => saved.leases.clear()
     :lost_tracer => { saved.volunteers.swap_remove(nia) }

@@ -10,7 +10,20 @@ pub spec fn Ground.covers(self, spot: Spot) -> Bool {
   any tile in @tiles { tile.covers(spot) }
 }
 
-pub fn Ground.is_empty(self) -> Bool { @tiles.is_empty() }
+pub fn Ground.is_empty(self) -> Bool {
+  claim result == every spot: Spot { not @covers(spot) }
+
+  prove every tile in @tiles { @covers(tile.corner()) }
+  @tiles.is_empty()
+}
+
+pub fn Ground.lies_in(self, region: Tile) -> Bool {
+  claim result == every spot: Spot {
+    if @covers(spot) { region.covers(spot) }
+  }
+
+  @tiles.all(tile => region.contains(tile))
+}
 
 // No tile is kept inside another, so adding the same ground again takes no more room.
 pub fn Ground.add(edit self, added: Tile) {

@@ -30,7 +30,7 @@ export fn Dispatcher.save(self) -> List<u8> {
 export fn Dispatcher.restore(contents: [u8]) -> Dispatcher fails Problem {
   claim if succeeds { result.has_split_all_crowded() }
 
-  saved = bytes.try_decode<Saved>(contents) else fail :damaged_save
+  var saved = bytes.try_decode<Saved>(contents) else fail :damaged_save
   if not saved.settings.are_valid()
       or saved.last_serial > largest_saved_serial
       or not saved.has_every_tracer()
@@ -38,6 +38,7 @@ export fn Dispatcher.restore(contents: [u8]) -> Dispatcher fails Problem {
     fail :damaged_save
   }
 
+  fill_in_lost_ground(edit saved.squares)
   board = Board.restore(saved.area, saved.squares, saved.leases) else fail :damaged_save
   restored = Dispatcher {
     settings: saved.settings,
@@ -59,6 +60,13 @@ pub proof fn a_restart_changes_nothing(project: Dispatcher) {
       and restored.ranking.places == project.ranking.places
       and restored.volunteers == project.volunteers
       and restored.last_serial == project.last_serial
+  }
+}
+
+// Older saves don't say which ground was lost, so a square that's set aside lacks all of it.
+fn fill_in_lost_ground(edit squares: Map<Tile, Square>) {
+  for tile, edit square in squares {
+    if square.stage is :no_imagery and square.lost.is_empty() { square.lost.add(tile) }
   }
 }
 

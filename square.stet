@@ -1,6 +1,8 @@
 // What's known about one square, and about the volunteer who has it out.
 
 import bytes { Bytes }
+import ./ground { Ground }
+import ./tile { Tile }
 
 // The id of one of the server's accounts.
 pub type VolunteerId = Int
@@ -19,11 +21,18 @@ pub data Square {
   is_crowded: Bool = false,
   // Who last rejected it, until it's approved. They're kept off the repair, so they can review it.
   rejected_by: VolunteerId? = none,
+  // The part of it whose imagery was lost, and hasn't been regained since.
+  lost: Ground = Ground {},
 }
 
 pub Square is Bytes { is_owed_review as "was_rejected" }
 
 // Whether it was picked for review or rejected, and hasn't been approved since.
 pub fn Square.needs_approval(self) -> Bool { @is_owed_review or @stage is :to_review | :reviewing }
+
+// Where new pictures of a region leave it.
+pub spec fn Square.stage_after_regaining(self, region: Tile) -> Stage {
+  if @stage is :no_imagery and @lost.lies_in(region) { :to_trace } else { @stage }
+}
 
 pub data Lease { volunteer: VolunteerId, task: Task, serial: Int, due: Moment }

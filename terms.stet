@@ -132,11 +132,6 @@ spec fn Dispatcher.keeps_other_squares(self, earlier: Dispatcher, tile: Tile) ->
   }
 }
 
-// Where new pictures of a region leave a square.
-spec fn stage_after_regaining(region: Tile, tile: Tile, square: Square) -> Stage {
-  if square.stage is :no_imagery and region.contains(tile) { :to_trace } else { square.stage }
-}
-
 spec fn Dispatcher.is_ready_to_split(self, tile: Tile) -> Bool {
   @board.squares.get(tile)?.stage == :to_trace
     and not @board.leases.has(tile)

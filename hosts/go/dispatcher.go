@@ -168,8 +168,8 @@ func (d *Dispatcher) LoseImagery(region Tile) error {
 	})
 }
 
-// RegainImagery says that a region has usable pictures. The squares that were set aside, and lie
-// wholly in it, are traced afresh.
+// RegainImagery says that a region has usable pictures. A square that was set aside is traced
+// afresh once all the ground that it lost has been regained, in pieces of any size.
 func (d *Dispatcher) RegainImagery(region Tile) error {
 	address := toAddress(region)
 	return d.change(func(s *C.State, result *C.dispatcher_NothingOrProblem) C.dispatcher_TryStatus {
