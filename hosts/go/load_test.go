@@ -1,6 +1,7 @@
 package dispatcher
 
 import (
+	"math/rand"
 	"runtime"
 	"sync"
 	"testing"
@@ -122,4 +123,26 @@ func TestALargeProject(t *testing.T) {
 	timed("Next, with no work", 10, func(int) { expect(t, must(d.Next(1, start)), nil) })
 	timed("RegainImagery", 1, func(int) { check(d.RegainImagery(Tile{})) })
 	timed("Progress", 1, func(int) { expect(t, must(d.Progress()), Progress{Total: side * side << 28}) })
+}
+
+// With -v, this prints what a piece costs.
+func TestPicturesComeBackInThousandsOfPieces(t *testing.T) {
+	const side = 128
+	square := Tile{9, 0, 0} // It holds just the grid.
+	d := project(t, DefaultSettings(), square)
+	check(d.LoseImagery(square))
+
+	pieces := grid(side)
+	rand.New(rand.NewSource(1)).Shuffle(len(pieces), func(i, j int) { pieces[i], pieces[j] = pieces[j], pieces[i] })
+	began := time.Now()
+	for i, piece := range pieces {
+		if i == len(pieces)/2 {
+			d = must(Restore(must(d.Save())))
+			defer d.Close()
+		}
+		expect(t, must(d.Progress()).NoImagery, side*side<<28)
+		check(d.RegainImagery(piece))
+	}
+	t.Logf("%v for each of %d pieces", time.Since(began)/time.Duration(len(pieces)), len(pieces))
+	expect(t, must(d.Squares()), []Square{{square, ToTrace, nil}})
 }

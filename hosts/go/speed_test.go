@@ -47,7 +47,13 @@ func TestNoCallStallsALargeProject(t *testing.T) {
 		"waiting":             func(d *Dispatcher) {},
 		"out and crowded":     func(d *Dispatcher) { handOut(d); crowd(d) },
 		"clouded and crowded": func(d *Dispatcher) { check(d.LoseImagery(world)); crowd(d) },
-		"void and crowded":    func(d *Dispatcher) { handOut(d); check(d.LoseImagery(world)); crowd(d) },
+		"clouded, with holes": func(d *Dispatcher) {
+			check(d.LoseImagery(world))
+			for _, tile := range area[:people] {
+				check(d.RegainImagery(Tile{30, tile.X << 14, tile.Y << 14}))
+			}
+		},
+		"void and crowded": func(d *Dispatcher) { handOut(d); check(d.LoseImagery(world)); crowd(d) },
 	}
 	calls := map[string]func(d *Dispatcher){
 		"SetPriorities": func(d *Dispatcher) { check(d.SetPriorities([]PriorityArea{{area[20_100], 1}})) },
