@@ -63,6 +63,9 @@ pub type Board {
   }
   // Ground without imagery stays that way, and so unfinished, until new imagery is reported.
   claim every method except [regain_imagery] { @keeps_missing_imagery(old self) }
+  claim every method except [lose_imagery] { @loses_no_imagery(old self) }
+  // Only a review changes who last rejected any spot, so a split doesn't.
+  claim every method except [finish_review] { @keeps_rejecters(old self) }
   // Only tracing or a review finishes a square, and only lost imagery undoes that.
   claim every method except [finish_tracing, finish_review] { @finishes_nothing(old self) }
   claim every method except [lose_imagery] { @keeps_finished(old self) }
@@ -85,12 +88,17 @@ pub type Board {
   // Nor does it count as traced or finished while someone still has it out.
   claim every tile, _ in @leases { @squares[tile].stage is not :to_review | :finished }
 
-spec fn is_in(area: [Tile], spot: Spot) -> Bool {
+pub spec fn is_in(area: [Tile], spot: Spot) -> Bool {
   any tile in area { tile.covers(spot) }
 }
 
 pub spec fn Board.is_author(self, volunteer: VolunteerId, spot: Spot) -> Bool {
   any tile, square in @squares { tile.covers(spot) and square.authors.has(volunteer) }
+}
+
+// They were the last to reject the spot, and it hasn't been approved since.
+pub spec fn Board.is_rejecter(self, volunteer: VolunteerId, spot: Spot) -> Bool {
+  any tile, square in @squares { tile.covers(spot) and square.rejected_by == volunteer }
 }
 
 pub spec fn Board.lacks_imagery(self, spot: Spot) -> Bool {
@@ -112,6 +120,16 @@ pub spec fn Board.keeps_authors(self, earlier: Board) -> Bool {
 pub spec fn Board.keeps_missing_imagery(self, earlier: Board) -> Bool {
   every spot: Spot {
     if earlier.lacks_imagery(spot) { @lacks_imagery(spot) }
+  }
+}
+
+pub spec fn Board.loses_no_imagery(self, earlier: Board) -> Bool {
+  earlier.keeps_missing_imagery(self)
+}
+
+pub spec fn Board.keeps_rejecters(self, earlier: Board) -> Bool {
+  every spot: Spot {
+    every id: VolunteerId { @is_rejecter(id, spot) == earlier.is_rejecter(id, spot) }
   }
 }
 
@@ -165,6 +183,21 @@ pub proof fn ground_is_never_self_reviewed_or_finished_unseen(
 
   claim if board.lacks_imagery(spot) { board.squares[tile].stage is not :finished }
   claim if board.awaits_approval(spot) { board.squares[tile].stage is not :finished }
+}
+
+// Whoever last rejected a spot has never traced it, and so is left to review its repair.
+pub proof fn ground_is_never_repaired_by_its_rejecter(board: Board, id: VolunteerId, spot: Spot) {
+  require board.is_rejecter(id, spot)
+  claim not board.is_author(id, spot)
+  claim every tile, lease in board.leases {
+    if tile.covers(spot) and lease.volunteer == id { lease.task is :review }
+  }
+}
+
+pub proof fn a_square_is_set_aside_just_for_lost_ground(board: Board, tile: Tile) {
+  require board.squares.has(tile)
+  claim (board.squares[tile].stage is :no_imagery)
+    == any spot: Spot { tile.covers(spot) and board.lacks_imagery(spot) }
 }
 
 // No quarter of a square is a square too, since its corner would be covered twice.
@@ -339,6 +372,12 @@ pub fn Board.split(edit self, tile: Tile) {
   }
 
   prove every spot: Spot {
+    every id: VolunteerId { @is_rejecter(id, spot) == (old self).is_rejecter(id, spot) }
+  } by {
+    cases tile.covers(spot)
+  }
+
+  prove every spot: Spot {
     if (old self).lacks_imagery(spot) { @lacks_imagery(spot) }
   } by {
     cases tile.covers(spot)
@@ -441,6 +480,7 @@ pub fn Board.finish_review(edit self, tile: Tile, is_approved: Bool) {
   claim not @leases.has(tile)
   claim @squares[tile].stage == if is_approved { :finished } else { :to_trace }
   claim @squares[tile].is_owed_review != is_approved
+  claim @squares[tile].rejected_by == if is_approved { none } else { (old @leases)[tile].volunteer }
   claim is_approved or @keeps_reviews_due(old self)
 
   edit square = @squares[tile]
@@ -456,11 +496,15 @@ pub fn Board.lose_imagery(edit self, tile: Tile, region: Tile) {
   require @squares.has(tile), region.overlaps(tile)
   claim @differs_only_at(old self, tile)
   claim @squares[tile].stage is :no_imagery
+  claim every spot: Spot {
+    @lacks_imagery(spot)
+      == ((old self).lacks_imagery(spot) or (tile.covers(spot) and region.covers(spot)))
+  }
 
   edit square = @squares[tile]
   square.is_owed_review = square.needs_approval()
   square.stage = :no_imagery
-  square.lost.add(if region.contains(tile) { tile } else { region })
+  square.lost.add(region.intersection(tile))
 }
 
 // Once no lost ground is left, whatever was drawn from the bad pictures has to be traced again.
@@ -468,6 +512,10 @@ pub fn Board.regain_imagery(edit self, tile: Tile, region: Tile) {
   require @squares.has(tile)
   claim @differs_only_at(old self, tile)
   claim @squares[tile].stage == (old @squares)[tile].stage_after_regaining(region)
+  claim every spot: Spot {
+    @lacks_imagery(spot)
+      == ((old self).lacks_imagery(spot) and not (tile.covers(spot) and region.covers(spot)))
+  }
 
   edit square = @squares[tile]
   square.lost.remove(region)

@@ -8,7 +8,7 @@ part saving, terms
 must only panic explicitly
 
 import bytes { Bytes }
-import ./board { Board, quarters_are_not_squares }
+import ./board { Board, is_in, quarters_are_not_squares }
 import ./problem { Problem }
 import ./ranking { Place, Ranking, Urgency, is_more_urgent }
 import ./square { Lease, Square, Stage, Task, VolunteerId }
@@ -93,7 +93,9 @@ pub type Dispatcher {
   }
   claim every method except [lose_imagery] { @board.keeps_finished(old @board) }
   claim every method except [report, apply, finish_review] { @board.keeps_reviews_due(old @board) }
+  claim every method except [report, apply, finish_review] { @board.keeps_rejecters(old @board) }
   // Good pictures are given up only on the word of the server or a volunteer.
+  claim every method except [lose_imagery, report, apply] { @board.loses_no_imagery(old @board) }
   claim every method except [lose_imagery, report, apply] { @sets_nothing_aside(old self) }
   // Only these calls touch the squares that are out, and each says which ones it leaves alone.
   claim every pub method except [next, expire, renew, report] { @board.leases == old @board.leases }
@@ -405,6 +407,16 @@ export fn Dispatcher.report(edit self, ticket: Ticket, outcome: Outcome, now: Mo
     }
   }
 
+  // A verdict that counts sets or clears the rejecter of its own ground, and nothing else does.
+  claim if succeeds and ticket.tile.tile() is some(tile) {
+    @records_verdict(old self, tile, outcome)
+  }
+
+  // A report of bad imagery that counts loses all of its square, and no other report loses any.
+  claim if succeeds and ticket.tile.tile() is some(tile) {
+    @records_bad_imagery(old self, tile, outcome)
+  }
+
   // Only an approval that counts settles a review, and only on its own ground.
   claim every spot: Spot {
     if (old @board).awaits_approval(spot) and not @board.awaits_approval(spot) {
@@ -458,6 +470,8 @@ fn Dispatcher.apply(edit self, tile: Tile, outcome: Outcome) {
   claim @keeps_standings(old self, (old self).answers_for(tile, outcome))
   claim @adds_skip(old self, (old self).skip_by(tile, outcome))
   claim outcome is :approved or @board.keeps_reviews_due(old @board)
+  claim @records_verdict(old self, tile, outcome)
+  claim @records_bad_imagery(old self, tile, outcome)
   claim @board.differs_only_at(old @board, tile)
 
   id = @board.leases[tile].volunteer
@@ -507,6 +521,7 @@ fn Dispatcher.finish_review(edit self, tile: Tile, is_approved: Bool) {
   claim @board.squares[tile].stage == if is_approved { :finished } else { :to_trace }
   claim is_approved
     or (@board.squares[tile].is_owed_review and @board.keeps_reviews_due(old @board))
+  claim @records_verdict(old self, tile, if is_approved { :approved } else { :rejected })
 
   id = @board.squares[tile].traced_by else panic("a square is traced before it's reviewed")
   edit tracer = @volunteers[id]
@@ -585,6 +600,14 @@ export fn Dispatcher.lose_imagery(edit self, region: Address) fails Problem {
     every tile, was in old @board.squares { lost.overlaps(tile) or @board.squares.get(tile) == was }
   }
 
+  // Just the project's ground in the region is added to what's lost.
+  claim if region.tile() is some(lost) {
+    every spot: Spot {
+      @board.lacks_imagery(spot)
+        == ((old @board).lacks_imagery(spot) or (lost.covers(spot) and is_in(@board.area, spot)))
+    }
+  }
+
   claim succeeds == (region.tile() is not none)
 
   lost = checked_tile(region)
@@ -596,6 +619,11 @@ export fn Dispatcher.lose_imagery(edit self, region: Address) fails Problem {
 
     invariant every done in 0..at {
       if lost.overlaps(tiles[done]) { @board.squares[tiles[done]].stage is :no_imagery }
+    }
+
+    invariant every spot: Spot {
+      @board.lacks_imagery(spot)
+        == ((old @board).lacks_imagery(spot) or (lost.covers(spot) and is_in(tiles[..at], spot)))
     }
 
     if lost.overlaps(tile) { @board.lose_imagery(tile, lost) }
@@ -611,10 +639,10 @@ export fn Dispatcher.regain_imagery(edit self, region: Address) fails Problem {
     }
   }
 
-  // The same, said of the ground: no spot outside the region is cleared.
-  claim every spot: Spot {
-    if (old @board).lacks_imagery(spot) and not @board.lacks_imagery(spot) {
-      region.tile() is some(regained) and regained.covers(spot)
+  // The same, said of the ground: every spot in the region is cleared, and none outside it.
+  claim if region.tile() is some(regained) {
+    every spot: Spot {
+      @board.lacks_imagery(spot) == ((old @board).lacks_imagery(spot) and not regained.covers(spot))
     }
   }
 
@@ -625,6 +653,12 @@ export fn Dispatcher.regain_imagery(edit self, region: Address) fails Problem {
   for at, tile in tiles {
     invariant if (old self).has_split_all_crowded() { @has_split_all_crowded() }
     invariant @keeps_void(old self)
+    invariant every spot: Spot {
+      @board.lacks_imagery(spot)
+        == ((old @board).lacks_imagery(spot)
+          and not (regained.covers(spot) and is_in(tiles[..at], spot)))
+    }
+
     invariant every later in at..tiles.size {
       @board.squares.get(tiles[later]) == (old @board.squares)[tiles[later]]
     }

@@ -65,9 +65,19 @@ pub proof fn a_restart_changes_nothing(project: Dispatcher) {
 
 // Older saves don't say which ground was lost, so a square that's set aside lacks all of it.
 fn fill_in_lost_ground(edit squares: Map<Tile, Square>) {
-  for tile, edit square in squares {
-    if square.stage is :no_imagery and square.lost.is_empty() { square.lost.add(tile) }
+  claim identical(squares, old squares)
+    or any _, square in old squares { omits_lost_ground(square) }
+
+  for tile in squares.keys() {
+    invariant identical(squares, old squares)
+      or any _, square in old squares { omits_lost_ground(square) }
+
+    if omits_lost_ground(squares[tile]) { squares[tile].lost.add(tile) }
   }
+}
+
+fn omits_lost_ground(square: Square) -> Bool {
+  square.stage is :no_imagery and square.lost.is_empty()
 }
 
 fn Saved.has_every_tracer(self) -> Bool {

@@ -240,3 +240,38 @@ spec fn Dispatcher.skip_by(self, tile: Tile, outcome: Outcome) -> (VolunteerId, 
   lease = try @board.leases.get(tile)
   if outcome is :skipped and not @board.is_void(tile) { (lease.volunteer, tile) } else { none }
 }
+
+// Who last rejected each spot, after a report on a square that's out.
+spec fn Dispatcher.records_verdict(
+  self,
+  earlier: Dispatcher,
+  tile: Tile,
+  outcome: Outcome,
+) -> Bool {
+  earlier.board.leases.get(tile) is some(lease) and every spot: Spot {
+    every id: VolunteerId {
+      @board.is_rejecter(id, spot)
+        == if tile.covers(spot)
+            and outcome is :approved | :rejected
+            and not earlier.board.is_void(tile) {
+              outcome is :rejected and id == lease.volunteer
+            } else {
+              earlier.board.is_rejecter(id, spot)
+            }
+    }
+  }
+}
+
+// Which spots lack imagery, after a report on a square that's out.
+spec fn Dispatcher.records_bad_imagery(
+  self,
+  earlier: Dispatcher,
+  tile: Tile,
+  outcome: Outcome,
+) -> Bool {
+  earlier.board.leases.has(tile) and every spot: Spot {
+    @board.lacks_imagery(spot)
+      == (earlier.board.lacks_imagery(spot)
+        or (tile.covers(spot) and outcome is :no_imagery and not earlier.board.is_void(tile)))
+  }
+}

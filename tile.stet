@@ -134,6 +134,28 @@ pub fn Tile.overlaps(self, other: Tile) -> Bool {
   share_columns(a, b) and share_rows(a, b)
 }
 
+// Returns the ground that two tiles have in common, which is the smaller of them.
+pub fn Tile.intersection(self, other: Tile) -> Tile {
+  require @overlaps(other)
+  claim every spot: Spot {
+    result.covers(spot) == (@covers(spot) and other.covers(spot))
+  }
+
+  prove every spot: Spot {
+    if @covers(spot) and other.covers(spot) and @zoom <= other.zoom { @contains(other) }
+  } by {
+    tiles_nest(self, other, spot)
+  }
+
+  prove every spot: Spot {
+    if @covers(spot) and other.covers(spot) and other.zoom <= @zoom { other.contains(self) }
+  } by {
+    tiles_nest(other, self, spot)
+  }
+
+  if @zoom <= other.zoom { other } else { self }
+}
+
 // Whether one step east or south leads from one spot to the other. The map's east side joins its
 // west side, at the 180th meridian.
 spec fn is_step(from: Spot, to: Spot) -> Bool {
