@@ -1,12 +1,7 @@
 # Notes
 
 ## Open questions
-- **Who says that a square is crowded?** The spec doesn't say, and the library has no maps. So either the server reports how many roads and buildings it counts there, or the square's tracer says so.
-- **Do an experienced volunteer's mistakes count too?** The spec names only newcomers. Here they count for everyone, and a newcomer starts from a higher share of reviews.
-- **Does a review stay due if the square loses its imagery first?** Here it does, so the fresh tracing is reviewed whoever does it. That can cost a review, but otherwise a newcomer's work could be finished unseen.
-- **Should a void assignment's report of bad imagery count?** Here it doesn't, since it may be about the old pictures. If new ones have come, the square goes to the next tracer. The alternative sets it aside until the server speaks again.
-- **Should someone who's made a newcomer lose the review that they hold?** Here they keep it, may renew it, and their verdict counts. The alternative is to make it void.
-- **Should a save carry a checksum?** Here it doesn't, so damage that leaves a valid project is restored as if it were right. Earlier releases couldn't read a save that had one.
+None.
 
 ## Rules that must always hold
 1. Every spot of the project area is in exactly one square, however the squares are split, and no square reaches outside it.
@@ -30,15 +25,20 @@
 - A square that a volunteer skipped comes back to them only if there's nothing else. Its quarters don't count as skipped, and nor does a void assignment.
 - An assignment runs out at the moment that it's due. A late or repeated report is refused.
 - Only experienced volunteers are given reviews. Reviewers don't edit, so a review holds back no neighbor.
+- Someone who's made a newcomer keeps the review that they hold. They may renew it, and their verdict counts.
 - Anyone who was handed a square to trace counts as an author of it and of its quarters, even if they skipped it or ran out of time.
 - Everyone's first square is reviewed, and then 25% of a newcomer's and 10% of an experienced volunteer's, evenly spaced. A square that isn't picked, and isn't owed a review, is finished at once.
-- A rejection adds 30 points to the share of whoever last traced the square, up to 100 extra, and their next square is reviewed. Each approval takes back 10.
+- A rejection adds 30 points to the share of whoever last traced the square, up to 100 extra, and their next square is reviewed. Each approval takes back 10. Experienced volunteers' mistakes count too.
 - If every experienced volunteer is an author of a square, its review waits for another.
 - A rejected square, and any square split from it, goes for repair to anyone but whoever last rejected it, who may still review it. That lasts through skips, expiry, lost imagery and changes of experience. It ends for a square when that square is approved, or passes to the next reviewer who rejects it. A void rejection doesn't count.
-- A rejected square or its quarters are reviewed every time until they're approved. So is a square that lost its imagery after it was picked for review.
+- A rejected square or its quarters are reviewed every time until they're approved.
+- A review stays due after lost imagery, so the fresh tracing is reviewed whoever does it.
+- Either the server or the tracer may say that a square is crowded. The server does so by its count of roads and buildings.
 - A split goes one level down. The quarters aren't crowded until someone says so. A lower count takes back an earlier one, if the square hasn't been split yet.
 - A square that's set aside lacks pictures for just the ground that was lost. `LoseImagery` adds the part of it that the region covers, and a volunteer's report of bad imagery adds all of it.
 - `RegainImagery` clears the ground that its region covers, whatever the sizes and the order of the pieces. Ground that's lost again has to be regained again. Regaining ground that isn't lost does nothing, now or later.
 - When no lost ground is left, the square is traced afresh. Until then, all of it is set aside, and `Progress` counts all of it as without imagery.
 - A square whose imagery is lost while it's out stays with its holder, and still holds back its neighbors if it's being traced. The assignment is void, even if imagery comes back.
+- A void assignment's report of bad imagery doesn't count, since it may be about the old pictures.
+- Saves have no checksum, so damage that leaves a valid project is restored as if it were right.
 - Older saves don't say who rejected a square, or which ground was lost. In them, anyone may repair a square that was already rejected, and a square that's set aside lacks pictures everywhere.
