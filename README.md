@@ -44,11 +44,11 @@ if work != nil { // It's nil if there's nothing for them just now.
 | Show how it's going | `Squares`, `Progress`, `ReviewPercent` |
 | Survive a restart | `Save`, `Restore` |
 
-`go doc -all` in hosts/go describes each call, and [NOTES.md](NOTES.md) has the finer rules. With 100,000 squares and 1,000 volunteers, the project takes about 25 MB, and `Next` takes from 0.2 ms at the start to a few milliseconds when little work is left. `SetPriorities` and `Restore` then take about 0.1 s for every 100 priority areas, so give an urgent place as a few large tiles.
+`go doc -all` in hosts/go describes each call, and [NOTES.md](NOTES.md) has the finer rules. With 100,000 squares and 1,000 volunteers, the project takes about 30 MB, or 10 MB more if every square is set aside, and `Next` takes from 0.2 ms at the start to a few milliseconds when little work is left. `SetPriorities` and `Restore` then take about 0.1 s for every 100 priority areas, so give an urgent place as a few large tiles. Each call of `RegainImagery` takes at least 0.2 ms at that size. It also goes through the pieces that a square still lacks, which adds 0.02 ms if the square comes back in 16,000 shuffled pieces, and 0.4 ms if in 260,000.
 
 The rules reach the real map only if your server does its part:
 - Accept a volunteer's edits only in their square, and only until it's reported or `Due`.
-- Store what `Save` returns before you answer the volunteer. An older save doesn't know of later assignments. It has no checksum, so keep it where damage would be noticed.
+- Store what `Save` returns before you answer the volunteer. An older save doesn't know of later assignments. It has no checksum, so keep it where damage would be noticed. Saves from earlier releases still open, but those releases can't read this one's.
 
 ## What's proved
 These hold for any sequence of calls on a project. The proofs stop at the Stet library's exports, so none covers the Go package that converts their values.
@@ -61,15 +61,17 @@ These hold for any sequence of calls on a project. The proofs stop at the Stet l
 **Assignments**
 - Squares that share an edge are never out for tracing together, whatever their sizes. Two squares count as sharing one just if they really do.
 - Nobody is given ground to review that they were ever given to trace, even before a split, and only experienced volunteers are given reviews. Only `SetVolunteer` changes anyone's experience.
+- Nobody is handed ground to trace that they were the last to reject, until it's approved, and that doesn't keep them from reviewing it. Only an approval or a rejection that isn't void changes who that is, and only on its own ground.
 - A volunteer holds one square at a time, and doesn't lose it before they report or their time is up. `Expire` takes back just the squares whose time is up, and `Renew` never shortens it.
-- `Next` hands out the most urgent square that the volunteer could take, with those they skipped last, and says that there's no work only if there's none. A square in a priority area is more urgent than any that's in no area as urgent. The rest of the order, which is by distance, is only tested. A skip is remembered, unless the assignment was void.
+- `Next` hands out the most urgent square that the volunteer could take, with those they skipped last, and says that there's no work only if there's none. A rejection closes a square to nobody but its rejecter. A square in a priority area is more urgent than any that's in no area as urgent. The rest of the order, which is by distance, is only tested. A skip is remembered, unless the assignment was void.
 - `Report` accepts just a ticket that's still good, with an outcome that fits. The stage that it returns is the one that the outcome calls for, and the one that the ground now has.
 
 **Finished work**
 - Only a report of tracing or an approval finishes a square, and only if the assignment isn't void. Only `LoseImagery` over some of it unfinishes one.
 - Ground that was picked for review, or rejected, is finished only by an approval, even after a split or lost imagery.
-- Once the server, or the holder of an assignment that isn't void, reports that a square has no usable imagery, it isn't finished before `RegainImagery` covers all of it. That call changes no other square's stage, and a void assignment stays void. Only `LoseImagery` and `Report` set a square aside.
-- `Squares` lists each square once, in order, with its own stage and assignment. `Progress` counts just the finished squares as finished, and just those without imagery as that.
+- A square is set aside exactly while some of its ground is lost, and so isn't finished then. `LoseImagery` adds just the project's ground in its region to what's lost, a report of bad imagery that isn't void adds just its square, and `RegainImagery` clears just its region. No other call changes what's lost.
+- `RegainImagery` sends a square back for tracing when it clears the last of its lost ground. It changes no other square's stage, and a void assignment stays void.
+- `Squares` lists each square once, in order, with its own stage and assignment. `Progress` counts just the finished squares as finished, and the whole of just those that are set aside as without imagery.
 
 **Reviews**
 - Each traced square adds its tracer's share to what they owe, and goes for review when that reaches 100%.
@@ -78,7 +80,7 @@ These hold for any sequence of calls on a project. The proofs stop at the Stet l
 
 **Refusals and restarts**
 - A call that's refused changes nothing.
-- If `Restore` accepts what `Save` returned, the project has the same settings, squares, history, assignments, priorities and volunteers.
+- If `Restore` accepts what `Save` returned, the project has the same settings, squares, history, lost ground, assignments, priorities and volunteers.
 
 ## What's checked at run time
 `New` and `Restore` check that what they're given keeps the rules, and refuse it otherwise. It's proved that those checks are enough, but that `Restore` accepts every good save is only tested. `Restore` can't notice damage that leaves a valid project.
@@ -86,6 +88,6 @@ These hold for any sequence of calls on a project. The proofs stop at the Stet l
 Called from Go, the library can abort only if it runs out of memory or stack, or at three checks that only a bug should fail: that a reviewed square has a tracer, that the squares' areas fit in the world, and that the count of assignments doesn't overflow.
 
 ## What's only tested
-Besides what's named above: that a project can be finished, that `Progress.Total` is the project's area, that a save from the first release is still read, and all of the Go code, including calls from 300 goroutines at once and running out of memory. So is speed: the calls that reach many squares are timed against rebuilding the project.
+Besides what's named above: that a project can be finished, that `Progress.Total` is the project's area, that older saves open as NOTES.md says, and all of the Go code, including calls from 300 goroutines at once and running out of memory. So is speed: the calls that reach many squares are timed against rebuilding the project.
 
 tests/rules.tests runs random projects against a separate record of each cell and each volunteer, and ranking.tests compares the order with a plain version.
