@@ -248,16 +248,16 @@ spec fn Dispatcher.records_verdict(
   tile: Tile,
   outcome: Outcome,
 ) -> Bool {
-  earlier.board.leases.get(tile) is some(lease) and every spot: Spot {
+  lease = earlier.board.leases.get(tile) else return false
+  is_verdict = outcome is :approved | :rejected and not earlier.board.is_void(tile)
+  every spot: Spot {
     every id: VolunteerId {
       @board.is_rejecter(id, spot)
-        == if tile.covers(spot)
-            and outcome is :approved | :rejected
-            and not earlier.board.is_void(tile) {
-              outcome is :rejected and id == lease.volunteer
-            } else {
-              earlier.board.is_rejecter(id, spot)
-            }
+        == if is_verdict and tile.covers(spot) {
+          outcome is :rejected and id == lease.volunteer
+        } else {
+          earlier.board.is_rejecter(id, spot)
+        }
     }
   }
 }
