@@ -9,13 +9,15 @@ None.
 3. Nobody reviews their own work.
 4. A square without usable imagery is never counted as finished.
 5. After a mistake, more of a newcomer's work goes for review, unless all of it does already.
-6. Nobody is told that there's no work while there's a square that they could take, and they're handed the most urgent one, with any that they skipped last. A repair that's closed to them isn't a square that they could take.
-7. A square that was picked for review, or rejected, is finished only by an approval.
-8. Only lost imagery unfinishes a square.
+6. Nobody is told that there's no work while there's a square that they could take, and they're handed the most urgent one, with any that they skipped last. A repair or a review that's closed to them isn't a square that they could take.
+7. A square that was picked for review, rejected or recalled is finished only by an approval.
+8. Only lost imagery or a recall unfinishes a square.
 9. A crowded square never waits for tracing whole, unless it's too small to split.
 10. A volunteer holds one square at a time.
 11. Nobody is handed ground to trace that they were the last to reject, until it's approved.
 12. A square is set aside exactly while some of its ground has been lost and not regained since, and so is never finished then.
+13. Right after a rejection that counts, no square with that tracer is finished without an approval.
+14. Nobody is handed ground to review where a recall of their work took away their approval.
 
 ## Other rules
 - The project area is any set of tiles of zoom 0 to 30. One that's listed twice counts once, and one that lies inside another is refused.
@@ -29,10 +31,17 @@ None.
 - Anyone who was handed a square to trace counts as an author of it and of its quarters, even if they skipped it or ran out of time.
 - Everyone's first square is reviewed, and then 25% of a newcomer's and 10% of an experienced volunteer's, evenly spaced. A square that isn't picked, and isn't owed a review, is finished at once.
 - A rejection adds 30 points to the share of whoever last traced the square, up to 100 extra, and their next square is reviewed. Each approval takes back 10. Experienced volunteers' mistakes count too.
-- If every experienced volunteer is an author of a square, its review waits for another.
+- If every experienced volunteer is an author of a square, or barred from reviewing it, its review waits for another.
 - A rejected square, and any square split from it, goes for repair to anyone but whoever last rejected it, who may still review it. That lasts through skips, expiry, lost imagery and changes of experience. It ends for a square when that square is approved, or passes to the next reviewer who rejects it. A void rejection doesn't count.
 - A rejected square or its quarters are reviewed every time until they're approved.
 - A review stays due after lost imagery, so the fresh tracing is reviewed whoever does it.
+- A square's tracer is whoever last reported it traced, not counting void reports. That lasts through rejection and lost imagery, and quarters inherit it.
+- A square that an approval finished has an approver for as long as it stays finished. `Progress` counts those squares as approved, and as finished too.
+- Only finished squares are recalled. One loses any approval, and is then like any square that was picked for review, so it isn't split and its tracer answers for the verdict. A recall changes no assignment, nobody's share, and nobody's next review.
+- A rejection that isn't void recalls every finished square that has the same tracer and no approver, even if the tracer is experienced or the rejected square was itself recalled.
+- `RecallRegion` recalls every finished square that its region overlaps, approved or not. The earlier approver may review it again.
+- `RecallWork` recalls every finished square that has the volunteer as its tracer and no approver, or has them as its approver. On just the squares where it takes away their approval, and their quarters, they're barred from reviewing for good. They may still trace there.
+- `RecallRegion` and `RecallWork` return the squares that they recalled, most urgent first. Recalling nothing is no error.
 - Either the server or the tracer may say that a square is crowded. The server does so by its count of roads and buildings.
 - A split goes one level down. The quarters aren't crowded until someone says so. A lower count takes back an earlier one, if the square hasn't been split yet.
 - A square that's set aside lacks pictures for just the ground that was lost. `LoseImagery` adds the part of it that the region covers, and a volunteer's report of bad imagery adds all of it.
@@ -42,3 +51,4 @@ None.
 - A void assignment's report of bad imagery doesn't count, since it may be about the old pictures.
 - Saves have no checksum, so damage that leaves a valid project is restored as if it were right.
 - Older saves don't say who rejected a square, or which ground was lost. In them, anyone may repair a square that was already rejected, and a square that's set aside lacks pictures everywhere.
+- Older saves don't say who approved a square. Their finished squares have no approver, and so are recalled as if nobody had reviewed them.
