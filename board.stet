@@ -49,6 +49,10 @@ pub type Board {
   claim every _, square in @squares {
     if square.rejected_by is some(id) { square.is_owed_review and not square.authors.has(id) }
   }
+  // Only a finished square has an approver, who is no author of it.
+  claim every _, square in @squares {
+    if square.approved_by is some(id) { square.stage is :finished and not square.authors.has(id) }
+  }
   // The last tracer goes on answering for a square until it's traced again.
   claim every method except [finish_tracing, split] {
     every tile, was in old @squares {
@@ -315,6 +319,10 @@ fn has_sound_history(square: Square) -> Bool {
     return false
   }
 
+  if square.approved_by is some(id) and (square.authors.has(id) or square.stage is not :finished) {
+    return false
+  }
+
   match square.traced_by {
     some(tracer) => square.authors.has(tracer)
     none => square.stage is not :to_review | :reviewing
@@ -487,6 +495,7 @@ pub fn Board.finish_review(edit self, tile: Tile, is_approved: Bool) {
   square.stage = if is_approved { :finished } else { :to_trace }
   square.is_owed_review = not is_approved
   square.rejected_by = if is_approved { none } else { @leases[tile].volunteer }
+  square.approved_by = if is_approved { @leases[tile].volunteer } else { none }
   @leases.swap_remove(tile)
 }
 
@@ -504,6 +513,7 @@ pub fn Board.lose_imagery(edit self, tile: Tile, region: Tile) {
   edit square = @squares[tile]
   square.is_owed_review = square.needs_approval()
   square.stage = :no_imagery
+  square.approved_by = none
   square.lost.add(region.intersection(tile))
 }
 

@@ -57,7 +57,15 @@ pub table Outcome | only_for: Task? {
 
 fn Outcome.fits(self, task: Task) -> Bool { @only_for is none or @only_for == task }
 
-pub data SquareView { tile: Address, stage: Stage, assignment: Assignment? }
+pub data SquareView {
+  tile: Address,
+  stage: Stage,
+  assignment: Assignment?,
+  // Who last reported it traced, not counting void reports.
+  tracer: VolunteerId?,
+  // Whose approval finished it, for as long as it stays finished.
+  approver: VolunteerId?,
+}
 
 // Areas of the map, in tiles of zoom 30, so that a split changes none of them.
 pub data Progress { total: Int = 0, finished: Int = 0, no_imagery: Int = 0 }
@@ -701,11 +709,20 @@ export fn Dispatcher.squares(self) -> List<SquareView> {
     }
   }
 
-  @ranking.list().map(tile => SquareView {
+  @ranking.list().map(tile => @view(tile))
+}
+
+fn Dispatcher.view(self, tile: Tile) -> SquareView {
+  require @board.squares.has(tile)
+
+  square = @board.squares[tile]
+  SquareView {
     tile: tile.address(),
-    stage: @board.squares[tile].stage,
+    stage: square.stage,
     assignment: if @board.leases.has(tile) { @assignment(tile) } else { none },
-  })
+    tracer: square.traced_by,
+    approver: square.approved_by,
+  }
 }
 
 export fn Dispatcher.progress(self) -> Progress {

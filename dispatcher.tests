@@ -424,6 +424,52 @@ test "the whole world's area is counted, and a split leaves it alone" {
   expect flood.progress().total == 1 << 60
 }
 
+// These lie east of the town, in this order, and no two share an edge.
+const farm = Address { zoom: 16, x: 10, y: 8 }
+const mill = Address { zoom: 16, x: 12, y: 8 }
+const wood = Address { zoom: 16, x: 14, y: 8 }
+
+// Nia has traced all but the wood, and just the town was picked for review.
+fn valley() -> Dispatcher {
+  var flood = project_of([town, farm, mill, wood])
+  for tile in [town, farm, mill] { _ = flood.does(nia, :trace, tile, :traced) }
+  expect flood.stages() == [:to_review, :finished, :finished, :to_trace]
+  flood
+}
+
+// The same, once Eva has approved the town.
+fn approved_valley() -> Dispatcher {
+  var flood = valley()
+  expect flood.does(eva, :review, town, :approved) == :finished
+  flood
+}
+
+fn Dispatcher.tracers(self) -> List<VolunteerId?> { @squares().map(view => view.tracer) }
+fn Dispatcher.approvers(self) -> List<VolunteerId?> { @squares().map(view => view.approver) }
+
+test "the list gives each square's tracer and approver, even after a restart" {
+  var flood = approved_valley()
+  if each(true, false) { flood = Dispatcher.restore(flood.save()) }
+  expect flood.tracers() == [nia, nia, nia, none]
+  expect flood.approvers() == [eva, none, none, none]
+}
+
+test "lost imagery ends an approval, and the tracer lasts until a report that isn't void" {
+  var flood = approved_valley()
+  flood.lose_imagery(town)
+  expect flood.tracers()[0] == nia and flood.approvers()[0] is none
+
+  flood.regain_imagery(town)
+  ticket = flood.gets(ned, :trace, town)
+  flood.lose_imagery(town)
+  flood.regain_imagery(town)
+  _ = flood.report(ticket, :traced, start)
+  expect flood.tracers()[0] == nia
+
+  _ = flood.does(ned, :trace, town, :traced)
+  expect flood.tracers()[0] == ned
+}
+
 // Column 0 is being reviewed, 1 is being traced, 2 is waiting and 3 is split.
 fn busy_project() -> Dispatcher {
   var flood = project(4)
@@ -491,6 +537,23 @@ test "a square that's set aside in an older save lacks pictures everywhere" {
   expect flood.stages() == [:to_trace, :to_trace]
 }
 
+// This is approved_valley(), as the release before approvers saved it.
+const save_without_approvers = """
+  87f1060e13822e2c2fc3534bbaf4e86883a03d8badf8b2100808877712c7160c4bba4ca2550f91c9dfc042dbe0410100
+  0081dca1600183a03d8badf8b2100a08877712c7160c4bba4ca2550f91c9dfc042dbe04101000081dca1600183a03d8b
+  adf8b2100c08877712c7160c4bba4ca2550f91c9dfc042dbe04101000081dca1600183a03d8badf8b2100e08877712c7
+  160c4bba4ca2550f91c9dfc0fc8be040000081dca160e0830c3b895867f91c004827ad011418c8680184d8618a9199cb
+  b3fcc051320060184a0284d8618a9199cbb3fcc05132006018630384d8618a9199cbb3fcc0d59d006018630484d8618a
+  9199cbb3fcc0d59d006018636060a403a03d8badf8b2100808100a08100c08100e0804
+  """
+
+test "an older save's finished squares have their tracers, and no approver" {
+  flood = restore_hex(save_without_approvers)
+  expect flood.tracers() == [nia, nia, nia, none]
+  expect flood.approvers() == [none, none, none, none]
+  expect flood.progress() == Progress { total: 1073741824, finished: 805306368 }
+}
+
 test "a save that's cut short is refused" {
   saved = busy_project().save()
   for size in 0..saved.size { expect Dispatcher.restore(saved[..size]) fails :damaged_save }
@@ -510,6 +573,8 @@ type Damage =
   | review_of_nobody
   | repair_by_rejecter
   | rejected_but_not_owed_review
+  | approved_but_unfinished
+  | approved_by_author
   | lost_ground_not_set_aside
   | lost_ground_outside_square
   | left_crowded
@@ -545,6 +610,13 @@ test "a save that breaks a rule is refused" {
       saved.squares[tiles[1]].is_owed_review = true
     }
     :rejected_but_not_owed_review => saved.squares[tiles[2]].rejected_by = eva
+    :approved_but_unfinished => saved.squares[tiles[2]].approved_by = eva
+    :approved_by_author => saved.squares[tiles[2]] = Square {
+      stage: :finished,
+      authors: [eva],
+      traced_by: eva,
+      approved_by: eva,
+    }
     :lost_ground_not_set_aside => saved.squares[tiles[2]].lost.add(tiles[2].quarters()[0])
     :lost_ground_outside_square => {
       saved.squares[tiles[2]].stage = :no_imagery

@@ -23,6 +23,8 @@ pub data Square {
   rejected_by: VolunteerId? = none,
   // The part of it whose imagery was lost, and hasn't been regained since.
   lost: Ground = Ground {},
+  // Whose approval finished it, for as long as it stays finished.
+  approved_by: VolunteerId? = none,
 }
 
 pub Square is Bytes { is_owed_review as "was_rejected" }

@@ -181,10 +181,13 @@ spec fn Dispatcher.spots_in(self, stages: [Stage]) -> Int {
     .sum(entry => if stages.has(entry.value.stage) { entry.key.spot_count() } else { 0 })
 }
 
-// The view has a square's own stage, and its assignment if it's out.
+// The view has a square's own stage, tracer and approver, and its assignment if it's out.
 spec fn Dispatcher.is_view_of(self, view: SquareView, tile: Tile) -> Bool {
   view.tile.tile() == tile
-    and @board.squares.get(tile)?.stage == view.stage
+    and @board.squares.get(tile) is some(square)
+    and square.stage == view.stage
+    and square.traced_by == view.tracer
+    and square.approved_by == view.approver
     and match view.assignment {
       some(work) => work.ticket.tile == view.tile and @is_on_board(work)
       none => not @board.leases.has(tile)

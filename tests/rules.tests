@@ -50,6 +50,8 @@ type Server {
   last_tracer: Map<Cell, Int> = Map(),
   // Who last rejected each cell that hasn't been approved since.
   rejecter: Map<Cell, Int> = Map(),
+  // Whose approval finished each cell that's still finished.
+  approver: Map<Cell, Int> = Map(),
   held: Map<Int, Assignment> = Map(),
   edited: Set<(Int, Cell)> = Set(),
   // Lost, and not regained since. It may be outside the project.
@@ -148,6 +150,7 @@ fn Server.report(edit self, id: Int) {
       for cell in cells(tile) {
         @unapproved.swap_remove(cell)
         @rejecter.swap_remove(cell)
+        @approver[cell] = id
       }
     }
     :crowded => { @crowded.add(tile) }
@@ -174,6 +177,7 @@ fn Server.cloud_over(edit self, region: Address) {
   for cell in spoiled.flat_map(square => square) {
     @traced.swap_remove(cell)
     @finished.swap_remove(cell)
+    @approver.swap_remove(cell)
     for id in @held.keys() {
       if cells(@held[id].ticket.tile).has(cell) { @held[id].is_void = true }
     }
@@ -233,6 +237,9 @@ fn Server.check(self) {
   expect Set.of(finished) == @finished and not @finished.has_any(@unapproved)
   for view in squares {
     expect (view.stage is :no_imagery) == cells(view.tile).any(cell => @clouded.has(cell))
+    for cell in cells(view.tile) {
+      expect view.tracer == @last_tracer.get(cell) and view.approver == @approver.get(cell)
+    }
   }
 
   set_aside = cells_at(squares, :no_imagery)

@@ -92,8 +92,16 @@ func fromAssignment(a C.dispatcher_AssignmentOrNone) *Assignment {
 	}
 }
 
+func fromVolunteer(v C.dispatcher_IntOrNone) *VolunteerID {
+	if !v.is_some {
+		return nil
+	}
+	id := VolunteerID(v.value)
+	return &id
+}
+
 func fromSquareView(s C.dispatcher_SquareView) Square {
-	return Square{fromAddress(s.tile), stages[s.stage], fromAssignment(s.assignment)}
+	return Square{fromAddress(s.tile), stages[s.stage], fromAssignment(s.assignment), fromVolunteer(s.tracer), fromVolunteer(s.approver)}
 }
 
 func convertAll[From, To any](items []From, convert func(From) To) []To {

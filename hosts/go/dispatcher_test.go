@@ -46,7 +46,7 @@ func TestASquareIsTracedRejectedRepairedAndApproved(t *testing.T) {
 
 	work := must(d.Next(1, start))
 	expect(t, work, &Assignment{Ticket{1, near, 1}, Trace, start.Add(2 * time.Hour), false})
-	expect(t, must(d.Squares()), []Square{{near, Tracing, work}, {far, ToTrace, nil}})
+	expect(t, must(d.Squares()), []Square{{near, Tracing, work, nil, nil}, {Tile: far, Stage: ToTrace}})
 	expect(t, must(d.Report(work.Ticket, Traced, start)), ToReview)
 
 	work = must(d.Next(2, start))
@@ -62,6 +62,26 @@ func TestASquareIsTracedRejectedRepairedAndApproved(t *testing.T) {
 	expect(t, must(d.Report(must(d.Next(2, start)).Ticket, Approved, start)), Finished)
 	expect(t, must(d.ReviewPercent(1)), 45)
 	expect(t, must(d.Progress()), Progress{Total: 2 << 32, Finished: 1 << 32})
+}
+
+// does has a volunteer take their next assignment and report it.
+func does(d *Dispatcher, id VolunteerID, outcome Outcome) Stage {
+	return must(d.Report(must(d.Next(id, start)).Ticket, outcome, start))
+}
+
+func TestNobodyDiffersFromVolunteerZero(t *testing.T) {
+	town := Tile{14, 1, 2}
+	for _, ids := range [][2]VolunteerID{{0, math.MinInt64}, {math.MaxInt64, 0}} {
+		tracer, approver := ids[0], ids[1]
+		d := project(t, DefaultSettings(), town)
+		check(d.SetVolunteer(tracer, Newcomer))
+		check(d.SetVolunteer(approver, Experienced))
+		expect(t, must(d.Squares()), []Square{{town, ToTrace, nil, nil, nil}})
+		does(d, tracer, Traced)
+		expect(t, must(d.Squares()), []Square{{town, ToReview, nil, &tracer, nil}})
+		does(d, approver, Approved)
+		expect(t, must(d.Squares()), []Square{{town, Finished, nil, &tracer, &approver}})
+	}
 }
 
 func TestTheMoreUrgentAreaGoesFirst(t *testing.T) {
@@ -106,7 +126,7 @@ func TestALeaseOutlivesARestart(t *testing.T) {
 	due := must(restored.Renew(work.Ticket, start.Add(time.Hour)))
 	expect(t, due, start.Add(3*time.Hour))
 	check(restored.Expire(due))
-	expect(t, must(restored.Squares()), []Square{{work.Tile, ToTrace, nil}})
+	expect(t, must(restored.Squares()), []Square{{Tile: work.Tile, Stage: ToTrace}})
 }
 
 func TestBadInputIsRefusedAndChangesNothing(t *testing.T) {

@@ -144,5 +144,5 @@ func TestPicturesComeBackInThousandsOfPieces(t *testing.T) {
 		check(d.RegainImagery(piece))
 	}
 	t.Logf("%v for each of %d pieces", time.Since(began)/time.Duration(len(pieces)), len(pieces))
-	expect(t, must(d.Squares()), []Square{{square, ToTrace, nil}})
+	expect(t, must(d.Squares()), []Square{{Tile: square, Stage: ToTrace}})
 }

@@ -93,6 +93,8 @@ type Square struct {
 	Tile       Tile
 	Stage      Stage
 	Assignment *Assignment
+	Tracer     *VolunteerID // Who last reported it traced, not counting void reports, or nil.
+	Approver   *VolunteerID // Whose approval finished it, for as long as it stays finished, or nil.
 }
 
 // Progress has areas of the map, in tiles of zoom 30, so that a split changes none of them.
