@@ -68,7 +68,13 @@ pub data SquareView {
 }
 
 // Areas of the map, in tiles of zoom 30, so that a split changes none of them.
-pub data Progress { total: Int = 0, finished: Int = 0, no_imagery: Int = 0 }
+pub data Progress {
+  total: Int = 0,
+  finished: Int = 0,
+  no_imagery: Int = 0,
+  // The part of the finished area that has an approver.
+  approved: Int = 0,
+}
 
 pub type Dispatcher {
   settings: Settings,
@@ -729,28 +735,22 @@ export fn Dispatcher.progress(self) -> Progress {
   claim result.total == @spots_in(Stage.all)
   claim result.finished == @spots_in([:finished])
   claim result.no_imagery == @spots_in([:no_imagery])
+  claim result.approved == @approved_spots()
 
-  // What lacks imagery is never counted as finished too.
+  // What lacks imagery is never counted as finished too, and what's approved always is.
   claim result.finished + result.no_imagery <= result.total
+  claim result.approved <= result.finished
 
-  Progress {
-    total: @area_in(Stage.all),
-    finished: @area_in([:finished]),
-    no_imagery: @area_in([:no_imagery]),
-  }
-}
-
-fn Dispatcher.area_in(self, stages: [Stage]) -> Int {
-  claim result == @spots_in(stages)
-
-  var area = 0
+  var total = 0, finished = 0, no_imagery = 0, approved = 0
   for tile, square in @board.squares {
-    if stages.has(square.stage) {
-      area = area.checked_add(tile.spot_count()) else panic("the squares fit in the world")
-    }
+    area = tile.spot_count()
+    total = total.checked_add(area) else panic("the squares fit in the world")
+    if square.stage is :finished { finished += area }
+    if square.stage is :no_imagery { no_imagery += area }
+    if square.approved_by is not none { approved += area }
   }
 
-  area
+  Progress { total, finished, no_imagery, approved }
 }
 
 // The share of a volunteer's squares that now go for review.

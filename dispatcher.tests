@@ -452,12 +452,15 @@ test "the list gives each square's tracer and approver, even after a restart" {
   if each(true, false) { flood = Dispatcher.restore(flood.save()) }
   expect flood.tracers() == [nia, nia, nia, none]
   expect flood.approvers() == [eva, none, none, none]
+  expect flood.progress()
+    == Progress { total: 1073741824, finished: 805306368, approved: 268435456 }
 }
 
 test "lost imagery ends an approval, and the tracer lasts until a report that isn't void" {
   var flood = approved_valley()
   flood.lose_imagery(town)
   expect flood.tracers()[0] == nia and flood.approvers()[0] is none
+  expect flood.progress().approved == 0
 
   flood.regain_imagery(town)
   ticket = flood.gets(ned, :trace, town)

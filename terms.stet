@@ -181,6 +181,11 @@ spec fn Dispatcher.spots_in(self, stages: [Stage]) -> Int {
     .sum(entry => if stages.has(entry.value.stage) { entry.key.spot_count() } else { 0 })
 }
 
+spec fn Dispatcher.approved_spots(self) -> Int {
+  @board.squares.entry_list()
+    .sum(entry => if entry.value.approved_by is none { 0 } else { entry.key.spot_count() })
+}
+
 // The view has a square's own stage, tracer and approver, and its assignment if it's out.
 spec fn Dispatcher.is_view_of(self, view: SquareView, tile: Tile) -> Bool {
   view.tile.tile() == tile

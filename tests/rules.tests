@@ -243,8 +243,12 @@ fn Server.check(self) {
   }
 
   set_aside = cells_at(squares, :no_imagery)
-  expect @project.progress()
-    == Progress { total: 48 << 54, finished: finished.size << 54, no_imagery: set_aside.size << 54 }
+  expect @project.progress() == Progress {
+    total: 48 << 54,
+    finished: finished.size << 54,
+    no_imagery: set_aside.size << 54,
+    approved: @approver.size << 54,
+  }
 
   // Rejected ground always has someone left who never worked on it, and so can judge its repair.
   for cell, id in @rejecter { expect not @edited.has((id, cell)) }

@@ -190,13 +190,14 @@ func (d *Dispatcher) Squares() (squares []Square, err error) {
 	return squares, err
 }
 
-// Progress says how much of the project area is finished, and how much lacks imagery.
+// Progress says how much of the project area is finished, how much of that is approved, and how
+// much lacks imagery.
 func (d *Dispatcher) Progress() (Progress, error) {
 	var result C.dispatcher_Progress
 	err := d.call(func(s *C.State) C.dispatcher_TryStatus {
 		return C.dispatcher_try_Dispatcher_progress(&s.heap, &s.project, &result)
 	})
-	return Progress{int64(result.total), int64(result.finished), int64(result.no_imagery)}, err
+	return Progress{int64(result.total), int64(result.finished), int64(result.no_imagery), int64(result.approved)}, err
 }
 
 // ReviewPercent is the share of a volunteer's squares that now go for review.

@@ -61,7 +61,7 @@ func TestASquareIsTracedRejectedRepairedAndApproved(t *testing.T) {
 	expect(t, must(d.Report(must(d.Next(1, start)).Ticket, Traced, start)), ToReview)
 	expect(t, must(d.Report(must(d.Next(2, start)).Ticket, Approved, start)), Finished)
 	expect(t, must(d.ReviewPercent(1)), 45)
-	expect(t, must(d.Progress()), Progress{Total: 2 << 32, Finished: 1 << 32})
+	expect(t, must(d.Progress()), Progress{Total: 2 << 32, Finished: 1 << 32, Approved: 1 << 32})
 }
 
 // does has a volunteer take their next assignment and report it.

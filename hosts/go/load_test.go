@@ -17,9 +17,10 @@ func grid(side int) (area []Tile) {
 
 // editors is a server's own record of who is editing where.
 type editors struct {
-	mutex   sync.Mutex
-	tracing map[Tile]bool
-	tracer  map[Tile]VolunteerID
+	mutex     sync.Mutex
+	tracing   map[Tile]bool
+	tracer    map[Tile]VolunteerID
+	approvals int64
 }
 
 func (e *editors) begin(t *testing.T, work *Assignment) Outcome {
@@ -30,6 +31,7 @@ func (e *editors) begin(t *testing.T, work *Assignment) Outcome {
 		if !isTraced || tracer == work.Volunteer {
 			t.Errorf("%v isn't a review of someone else's work", work)
 		}
+		e.approvals++
 		return Approved
 	}
 
@@ -76,7 +78,7 @@ func TestHundredsOfVolunteersAtOnce(t *testing.T) {
 
 	// The last tracers may have left squares that only someone else can review.
 	workUntilIdle(300, Experienced)
-	expect(t, must(d.Progress()), Progress{Total: 900 << 28, Finished: 900 << 28})
+	expect(t, must(d.Progress()), Progress{Total: 900 << 28, Finished: 900 << 28, Approved: record.approvals << 28})
 }
 
 // With -v, this prints how long each kind of call takes.

@@ -98,7 +98,8 @@ type Square struct {
 }
 
 // Progress has areas of the map, in tiles of zoom 30, so that a split changes none of them.
-type Progress struct{ Total, Finished, NoImagery int64 }
+// Approved is the part of Finished that has an approver.
+type Progress struct{ Total, Finished, NoImagery, Approved int64 }
 
 // A call that returns one of these has changed nothing.
 var (
