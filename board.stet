@@ -4,6 +4,7 @@
 must only panic explicitly
 
 import ./problem { Problem }
+import ./recall { Recall }
 import ./square { Lease, Square, Stage, Task, VolunteerId }
 import ./tile { Spot, Tile, deepest_zoom, tiles_nest }
 
@@ -38,11 +39,11 @@ pub type Board {
     @squares.get(tile) is some(square)
       and square.authors.has(lease.volunteer) == (lease.task is :trace)
   }
-  // Work that's up for review has a tracer, who is one of the authors and so can't review it.
+  // Work that's finished or up for review has a tracer, who is an author and so can't review it.
   claim every _, square in @squares {
     match square.traced_by {
       some(tracer) => square.authors.has(tracer)
-      none => square.stage is not :to_review | :reviewing
+      none => square.stage is not :to_review | :reviewing | :finished
     }
   }
   // Whoever last rejected a square is no author of it, so they aren't tracing it and may review it.
@@ -70,9 +71,9 @@ pub type Board {
   claim every method except [lose_imagery] { @loses_no_imagery(old self) }
   // Only a review changes who last rejected any spot, so a split doesn't.
   claim every method except [finish_review] { @keeps_rejecters(old self) }
-  // Only tracing or a review finishes a square, and only lost imagery undoes that.
+  // Only tracing or a review finishes a square, and only lost imagery or a recall undoes that.
   claim every method except [finish_tracing, finish_review] { @finishes_nothing(old self) }
-  claim every method except [lose_imagery] { @keeps_finished(old self) }
+  claim every method except [lose_imagery, recall] { @keeps_finished(old self) }
   // Ground that was picked for review, or rejected, stays unfinished until a review approves it.
   claim every method except [finish_review] { @keeps_reviews_due(old self) }
   claim every _, square in @squares {
@@ -325,7 +326,7 @@ fn has_sound_history(square: Square) -> Bool {
 
   match square.traced_by {
     some(tracer) => square.authors.has(tracer)
-    none => square.stage is not :to_review | :reviewing
+    none => square.stage is not :to_review | :reviewing | :finished
   }
 }
 
@@ -497,6 +498,19 @@ pub fn Board.finish_review(edit self, tile: Tile, is_approved: Bool) {
   square.rejected_by = if is_approved { none } else { @leases[tile].volunteer }
   square.approved_by = if is_approved { @leases[tile].volunteer } else { none }
   @leases.swap_remove(tile)
+}
+
+// Sends finished squares back for review, and returns them in no particular order.
+pub fn Board.recall(edit self, recall: Recall) -> List<Tile> {
+  tiles =
+    @squares.filter_map((tile, square) => if recall.reaches(tile, square) { tile } else { none })
+  for tile in tiles {
+    edit square = @squares[tile]
+    square.stage = :to_review
+    square.approved_by = none
+  }
+
+  tiles
 }
 
 // Any lease stays, though its work can no longer count. Its volunteer is still editing, so the

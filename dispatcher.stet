@@ -105,7 +105,7 @@ pub type Dispatcher {
   claim every method except [report, apply, finish_tracing, finish_review] {
     @board.finishes_nothing(old @board)
   }
-  claim every method except [lose_imagery] { @board.keeps_finished(old @board) }
+  claim every method except [lose_imagery, recall_region] { @board.keeps_finished(old @board) }
   claim every method except [report, apply, finish_review] { @board.keeps_reviews_due(old @board) }
   claim every method except [report, apply, finish_review] { @board.keeps_rejecters(old @board) }
   // Good pictures are given up only on the word of the server or a volunteer.
@@ -696,6 +696,13 @@ export fn Dispatcher.regain_imagery(edit self, region: Address) fails Problem {
       @split_if_crowded(tile)
     }
   }
+}
+
+// Sends every finished square that a region overlaps back for review, approved or not. Returns
+// those squares, most urgent first.
+export fn Dispatcher.recall_region(edit self, region: Address) -> List<Address> fails Problem {
+  recalled = @board.recall(:region(checked_tile(region)))
+  @ranking.sorted(recalled).map(tile => tile.address())
 }
 
 // Lists the squares, most urgent first.

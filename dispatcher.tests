@@ -473,6 +473,41 @@ test "lost imagery ends an approval, and the tracer lasts until a report that is
   expect flood.tracers()[0] == ned
 }
 
+test "recalling a region sends its finished squares for review, and lists the most urgent first" {
+  var flood = approved_valley()
+  flood.set_priorities([PriorityArea { tile: mill, urgency: 1 }])
+  expect flood.recall_region(address(0, 0, 0)) == [mill, farm, town]
+  expect flood.progress() == Progress { total: 1073741824 }
+  expect flood.recall_region(address(0, 0, 0)) == []
+
+  flood.set_priorities([])
+  _ = flood.gets(eva, :review, town)
+}
+
+test "a region recalls all of a square that it's part of, and none that it only borders" {
+  var flood = approved_valley()
+  expect flood.recall_region(address(16, 9, 8)) == []
+  expect flood.recall_region(address(18, 40, 32)) == [farm]
+  expect flood.stages() == [:finished, :to_review, :finished, :to_trace]
+  expect flood.review_percent(nia) == 25
+  expect flood.does(nia, :trace, wood, :traced) == :finished
+}
+
+test "a recall leaves assignments alone" {
+  var flood = valley()
+  review = flood.gets(eva, :review, town)
+  tracing = flood.gets(nia, :trace, wood)
+  expect flood.recall_region(address(0, 0, 0)) == [farm, mill]
+  expect flood.report(review, :approved, start) == :finished
+  expect flood.report(tracing, :traced, start) == :finished
+}
+
+test "a recall that's refused changes nothing" {
+  var flood = valley()
+  expect flood.recall_region(address(31, 0, 0)) fails :invalid_tile
+  expect flood == valley()
+}
+
 // Column 0 is being reviewed, 1 is being traced, 2 is waiting and 3 is split.
 fn busy_project() -> Dispatcher {
   var flood = project(4)
@@ -574,6 +609,7 @@ type Damage =
   | finished_while_out
   | tracer_not_an_author
   | review_of_nobody
+  | finished_by_nobody
   | repair_by_rejecter
   | rejected_but_not_owed_review
   | approved_but_unfinished
@@ -608,6 +644,7 @@ test "a save that breaks a rule is refused" {
     :finished_while_out => saved.squares[tiles[1]].stage = :finished
     :tracer_not_an_author => saved.squares[tiles[0]].traced_by = eva
     :review_of_nobody => saved.squares[tiles[0]].traced_by = none
+    :finished_by_nobody => saved.squares[tiles[2]].stage = :finished
     :repair_by_rejecter => {
       saved.squares[tiles[1]].rejected_by = ned
       saved.squares[tiles[1]].is_owed_review = true

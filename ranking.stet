@@ -54,6 +54,11 @@ pub fn Ranking.list(self) -> List<Tile> {
   @order.iter().map((key, _) => key.tile)
 }
 
+// Puts some of the squares in order, without a pass over the rest.
+pub fn Ranking.sorted(self, tiles: [Tile]) -> List<Tile> {
+  tiles.map(tile => sort_key(tile, @places)).sorted().map(key => key.tile)
+}
+
 pub fn Ranking.new(tiles: [Tile], places: [Place]) -> Ranking {
   claim result.places == places
   claim every tile: Tile { result.has(tile) == tiles.has(tile) }

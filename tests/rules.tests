@@ -58,9 +58,9 @@ type Server {
   clouded: Set<Cell> = Set(),
   // Traced from good pictures, and not rejected or clouded since.
   traced: Set<Cell> = Set(),
-  // Picked for review or rejected, and not approved since.
+  // Picked for review, rejected or recalled, and not approved since.
   unapproved: Set<Cell> = Set(),
-  // Reported as finished, and not clouded since.
+  // Reported as finished, and not clouded or recalled since.
   finished: Set<Cell> = Set(),
   crowded: Set<Address> = Set(),
   skipped: Set<(Int, Address)> = Set(),
@@ -189,6 +189,25 @@ fn Server.clear_up(edit self, region: Address) {
   @project.regain_imagery(region)
 }
 
+// Sends back each finished square that has a doubted cell, and returns them in the list's order.
+fn Server.send_back(edit self, doubted: [Cell]) -> List<Address> {
+  tiles = @project.squares().map(view => view.tile)
+  recalled =
+    tiles.filter(tile => cells(tile).any(cell => @finished.has(cell) and doubted.has(cell)))
+  for cell in recalled.flat_map(tile => cells(tile)) {
+    @finished.swap_remove(cell)
+    @approver.swap_remove(cell)
+    @unapproved.add(cell)
+  }
+
+  recalled
+}
+
+fn Server.recall_region(edit self, region: Address) {
+  recalled = @send_back(cells(region))
+  expect @project.recall_region(region) == recalled
+}
+
 fn Server.count_features(edit self) {
   squares = @project.squares()
   tile = squares[@rng.below(squares.size)].tile
@@ -200,7 +219,7 @@ fn Server.count_features(edit self) {
 fn Server.step(edit self) {
   id = @rng.below(people)
   tile = @any_tile()
-  match @rng.below(24) {
+  match @rng.below(25) {
     0 => @enroll(id)
     1 => @project.set_priorities([PriorityArea { tile, urgency: 1 }])
     2 => {
@@ -221,6 +240,7 @@ fn Server.step(edit self) {
     }
     8 | 9 => @count_features()
     10..=17 => @ask(id)
+    18 => @recall_region(tile)
     else => @report(id)
   }
 }

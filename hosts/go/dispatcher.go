@@ -140,23 +140,9 @@ func (d *Dispatcher) Expire(now time.Time) error {
 // traced, is split when it next waits for tracing.
 func (d *Dispatcher) SetFeatures(square Tile, count uint) ([]Tile, error) {
 	address := toAddress(square)
-	var result C.dispatcher_AddressListOrProblem
-	var quarters []Tile
-	if err := d.call(func(s *C.State) C.dispatcher_TryStatus {
-		status := C.dispatcher_try_Dispatcher_set_features(&s.heap, &s.project, &address, C.uint64_t(count), &result)
-		if status != C.dispatcher_RETURNED || result.kind == C.dispatcher_AddressListOrProblem_failed {
-			return status
-		}
-		list := member[C.dispatcher_AddressList](&result.anon0)
-		quarters = convertAll(unsafe.Slice(list.data, list.size), fromAddress)
-		return C.dispatcher_try_drop_AddressList(&s.heap, list)
-	}); err != nil {
-		return nil, err
-	}
-	if result.kind == C.dispatcher_AddressListOrProblem_failed {
-		return nil, problem(&result.anon0)
-	}
-	return quarters, nil
+	return d.listTiles(func(s *C.State, result *C.dispatcher_AddressListOrProblem) C.dispatcher_TryStatus {
+		return C.dispatcher_try_Dispatcher_set_features(&s.heap, &s.project, &address, C.uint64_t(count), result)
+	})
 }
 
 // LoseImagery says that a region's pictures are unusable. That sets aside every square that it
@@ -174,6 +160,15 @@ func (d *Dispatcher) RegainImagery(region Tile) error {
 	address := toAddress(region)
 	return d.change(func(s *C.State, result *C.dispatcher_NothingOrProblem) C.dispatcher_TryStatus {
 		return C.dispatcher_try_Dispatcher_regain_imagery(&s.heap, &s.project, &address, result)
+	})
+}
+
+// RecallRegion sends every finished square that a region overlaps back for review, approved or not.
+// It returns those squares, most urgent first.
+func (d *Dispatcher) RecallRegion(region Tile) ([]Tile, error) {
+	address := toAddress(region)
+	return d.listTiles(func(s *C.State, result *C.dispatcher_AddressListOrProblem) C.dispatcher_TryStatus {
+		return C.dispatcher_try_Dispatcher_recall_region(&s.heap, &s.project, &address, result)
 	})
 }
 
@@ -282,6 +277,27 @@ func (d *Dispatcher) change(run func(*C.State, *C.dispatcher_NothingOrProblem) C
 		return problem(&result.anon0)
 	}
 	return nil
+}
+
+// listTiles runs a call that returns tiles, or is refused.
+func (d *Dispatcher) listTiles(run func(*C.State, *C.dispatcher_AddressListOrProblem) C.dispatcher_TryStatus) ([]Tile, error) {
+	var result C.dispatcher_AddressListOrProblem
+	var tiles []Tile
+	if err := d.call(func(s *C.State) C.dispatcher_TryStatus {
+		status := run(s, &result)
+		if status != C.dispatcher_RETURNED || result.kind == C.dispatcher_AddressListOrProblem_failed {
+			return status
+		}
+		list := member[C.dispatcher_AddressList](&result.anon0)
+		tiles = convertAll(unsafe.Slice(list.data, list.size), fromAddress)
+		return C.dispatcher_try_drop_AddressList(&s.heap, list)
+	}); err != nil {
+		return nil, err
+	}
+	if result.kind == C.dispatcher_AddressListOrProblem_failed {
+		return nil, problem(&result.anon0)
+	}
+	return tiles, nil
 }
 
 // free releases the heap, which holds all of the project's memory.

@@ -84,6 +84,23 @@ func TestNobodyDiffersFromVolunteerZero(t *testing.T) {
 	}
 }
 
+func TestFinishedWorkIsRecalled(t *testing.T) {
+	town, farm, mill := Tile{16, 8, 8}, Tile{16, 10, 8}, Tile{16, 12, 8}
+	finished := func() *Dispatcher { // Only the town is approved.
+		d := project(t, DefaultSettings(), town, farm, mill)
+		for range 3 {
+			does(d, 1, Traced)
+		}
+		does(d, 2, Approved)
+		check(d.SetPriorities([]PriorityArea{{mill, 1}}))
+		return d
+	}
+
+	d := finished()
+	expect(t, must(d.RecallRegion(Tile{})), []Tile{mill, farm, town})
+	expect(t, must(d.RecallRegion(Tile{})), []Tile{})
+}
+
 func TestTheMoreUrgentAreaGoesFirst(t *testing.T) {
 	west, east := Tile{14, 1, 7}, Tile{14, 5, 7}
 	d := project(t, DefaultSettings(), west, east)
@@ -143,6 +160,7 @@ func TestBadInputIsRefusedAndChangesNothing(t *testing.T) {
 		expect(t, d.SetPriorities([]PriorityArea{{small, 1}, {bad, 1}}), ErrInvalidTile)
 		expect(t, d.LoseImagery(bad), ErrInvalidTile)
 		expect(t, d.RegainImagery(bad), ErrInvalidTile)
+		expect(t, errorOf(d.RecallRegion(bad)), ErrInvalidTile)
 		expect(t, errorOf(d.SetFeatures(bad, 1)), ErrInvalidTile)
 		expect(t, errorOf(d.Report(Ticket{1, bad, 1}, Traced, start)), ErrInvalidTile)
 	}
