@@ -175,6 +175,13 @@ pub spec fn Board.differs_only_at(self, earlier: Board, tile: Tile) -> Bool {
   }
 }
 
+pub spec fn Board.has_same_tiles_and_other_leases(self, earlier: Board, tile: Tile) -> Bool {
+  every other: Tile {
+    @squares.has(other) == earlier.squares.has(other)
+      and (other == tile or @leases.get(other) == earlier.leases.get(other))
+  }
+}
+
 // The harms that the claims on Board rule out, said of the ground and not of the squares.
 pub proof fn ground_is_never_self_reviewed_or_finished_unseen(
   board: Board,

@@ -105,7 +105,9 @@ pub type Dispatcher {
   claim every method except [report, apply, finish_tracing, finish_review] {
     @board.finishes_nothing(old @board)
   }
-  claim every method except [lose_imagery, recall_region] { @board.keeps_finished(old @board) }
+  claim every method except [lose_imagery, recall_region, report, apply, finish_review] {
+    @board.keeps_finished(old @board)
+  }
   claim every method except [report, apply, finish_review] { @board.keeps_reviews_due(old @board) }
   claim every method except [report, apply, finish_review] { @board.keeps_rejecters(old @board) }
   // Good pictures are given up only on the word of the server or a volunteer.
@@ -383,7 +385,7 @@ fn Dispatcher.held_tile(self, ticket: Ticket, now: Moment) -> Tile fails Problem
 }
 
 // Ends an assignment, and returns the stage that its ground has reached. The outcome of a void
-// assignment doesn't count.
+// assignment doesn't count. A rejection recalls what the tracer finished without an approval.
 export fn Dispatcher.report(edit self, ticket: Ticket, outcome: Outcome, now: Moment) -> Stage
     fails Problem {
   claim succeeds
@@ -397,7 +399,11 @@ export fn Dispatcher.report(edit self, ticket: Ticket, outcome: Outcome, now: Mo
     result == (old self).stage_after(tile, outcome)
       and @board.has_reached(tile, result)
       and not @board.leases.has(tile)
-      and @keeps_other_squares(old self, tile)
+  }
+
+  // A rejection that counts recalls its tracer's unapproved work, and no other square changes.
+  claim if succeeds and ticket.tile.tile() is some(tile) {
+    @recalls_for_mistake(old self, tile, outcome)
   }
 
   claim outcome is :crowded or @keeps_uncrowded(old self)
@@ -486,7 +492,8 @@ fn Dispatcher.apply(edit self, tile: Tile, outcome: Outcome) {
   claim outcome is :approved or @board.keeps_reviews_due(old @board)
   claim @records_verdict(old self, tile, outcome)
   claim @records_bad_imagery(old self, tile, outcome)
-  claim @board.differs_only_at(old @board, tile)
+  claim @recalls_for_mistake(old self, tile, outcome)
+  claim @board.has_same_tiles_and_other_leases(old @board, tile)
 
   id = @board.leases[tile].volunteer
   match outcome {
@@ -530,7 +537,8 @@ fn Dispatcher.finish_review(edit self, tile: Tile, is_approved: Bool) {
   claim if is_approved { @trusts_tracer_more(old self, tile) }
   claim @adds_skip(old self, none)
   claim @keeps_standings(old self, (old @board).squares[tile].traced_by)
-  claim @board.differs_only_at(old @board, tile)
+  claim @recalls_for_mistake(old self, tile, if is_approved { :approved } else { :rejected })
+  claim @board.has_same_tiles_and_other_leases(old @board, tile)
   claim not @board.leases.has(tile)
   claim @board.squares[tile].stage == if is_approved { :finished } else { :to_trace }
   claim is_approved
@@ -541,6 +549,7 @@ fn Dispatcher.finish_review(edit self, tile: Tile, is_approved: Bool) {
   edit tracer = @volunteers[id]
   if is_approved { tracer.count_approval() } else { tracer.count_mistake() }
   @board.finish_review(tile, is_approved)
+  if not is_approved { _ = @board.recall(:unapproved(id)) }
 }
 
 // Records how many roads and buildings the server counts in a square. If that splits it, this

@@ -493,6 +493,53 @@ test "a region recalls all of a square that it's part of, and none that it only 
   expect flood.does(nia, :trace, wood, :traced) == :finished
 }
 
+test "a rejection recalls the tracer's unapproved work, and they answer for its review" {
+  var flood = valley()
+  expect flood.does(eva, :review, town, :rejected) == :to_trace
+  expect flood.stages() == [:to_trace, :to_review, :to_review, :to_trace]
+  expect flood.progress().finished == 0 and flood.review_percent(nia) == 55
+
+  expect flood.does(eva, :review, farm, :approved) == :finished
+  expect flood.approvers() == [none, eva, none, none] and flood.review_percent(nia) == 45
+}
+
+test "a rejection recalls an experienced tracer's work too" {
+  var flood = valley()
+  flood.set_volunteer(nia, :experienced)
+  _ = flood.does(eva, :review, town, :rejected)
+  expect flood.stages() == [:to_trace, :to_review, :to_review, :to_trace]
+}
+
+test "a void rejection recalls nothing" {
+  var flood = valley()
+  ticket = flood.gets(eva, :review, town)
+  flood.lose_imagery(town)
+  _ = flood.report(ticket, :rejected, start)
+  expect flood.stages() == [:no_imagery, :finished, :finished, :to_trace]
+}
+
+test "a rejection spares a square that someone else has traced since" {
+  var flood = valley()
+  for tile in [farm, mill] {
+    flood.lose_imagery(tile)
+    flood.regain_imagery(tile)
+  }
+
+  ticket = flood.gets(eva, :review, town)
+  expect flood.does(eli, :trace, farm, :traced) == :to_review
+  expect flood.does(eli, :trace, mill, :traced) == :finished
+  _ = flood.report(ticket, :rejected, start)
+  expect flood.stages()[2] == :finished and flood.tracers() == [nia, eli, eli, none]
+}
+
+test "rejecting a recalled square recalls more, but nothing that's approved" {
+  var flood = approved_valley()
+  expect flood.recall_region(address(18, 40, 32)) == [farm]
+  _ = flood.does(eva, :review, farm, :rejected)
+  expect flood.stages() == [:finished, :to_trace, :to_review, :to_trace]
+  expect flood.approvers() == [eva, none, none, none]
+}
+
 test "a recall leaves assignments alone" {
   var flood = valley()
   review = flood.gets(eva, :review, town)
@@ -546,9 +593,10 @@ test "a save from the first release is still read" {
   _ = flood.does(eva, :review, column(0), :rejected)
   _ = flood.gets(ned, :trace, column(0))
 
-  // That release didn't record who rejected a square.
+  // That release didn't record who rejected a square, or recall the tracer's other work.
   var known = flood.saved()
   known.squares[at(10, 0, 0)].rejected_by = none
+  known.squares[at(10, 1, 0)].stage = :finished
   expect restore_hex(first_release_save) == Dispatcher.restore(bytes.encode(known))
 }
 

@@ -2,15 +2,18 @@
 
 must only panic explicitly
 
-import ./square { Square }
+import ./square { Square, VolunteerId }
 import ./tile { Tile }
 
 pub type Recall =
   // All that a region overlaps, approved or not.
   | region(Tile)
+  // What a volunteer traced and nobody approved.
+  | unapproved(VolunteerId)
 
 pub fn Recall.reaches(self, tile: Tile, square: Square) -> Bool {
   square.stage is :finished and match self {
     :region(region) => region.overlaps(tile)
+    :unapproved(id) => square.traced_by == id and square.approved_by is none
   }
 }

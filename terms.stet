@@ -283,3 +283,26 @@ spec fn Dispatcher.records_bad_imagery(
         or (tile.covers(spot) and outcome is :no_imagery and not earlier.board.is_void(tile)))
   }
 }
+
+spec fn is_finished_unapproved(square: Square, tracer: VolunteerId?) -> Bool {
+  square.stage is :finished and square.approved_by is none and square.traced_by == tracer
+}
+
+// What has become of the other squares, after a report on this one.
+spec fn Dispatcher.recalls_for_mistake(
+  self,
+  earlier: Dispatcher,
+  tile: Tile,
+  outcome: Outcome,
+) -> Bool {
+  reported = earlier.board.squares.get(tile) else return false
+  is_mistake = outcome is :rejected and reported.stage is :reviewing
+  every other, was in earlier.board.squares {
+    other == tile
+      or if is_mistake and is_finished_unapproved(was, reported.traced_by) {
+        @board.squares.get(other) == was.after_recall()
+      } else {
+        @board.squares.get(other) == was
+      }
+  }
+}

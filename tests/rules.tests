@@ -135,7 +135,12 @@ fn Server.report(edit self, id: Int) {
       @traced.extend(cells(tile))
     }
     :rejected => {
-      edit tracer = @persons[@last_tracer[cells(tile)[0]]]
+      tracer_id = @last_tracer[cells(tile)[0]]
+      _ = @send_back(@unchecked_cells(tracer_id))
+      expect not @project.squares()
+        .any(view => view.stage is :finished and view.tracer == tracer_id and view.approver is none)
+
+      edit tracer = @persons[tracer_id]
       tracer.penalty = min(tracer.penalty + 30, 100)
       tracer.owed = 99
       for cell in cells(tile) {
@@ -201,6 +206,10 @@ fn Server.send_back(edit self, doubted: [Cell]) -> List<Address> {
   }
 
   recalled
+}
+
+fn Server.unchecked_cells(self, id: Int) -> List<Cell> {
+  @last_tracer.keys().filter(cell => @last_tracer[cell] == id and not @approver.has(cell))
 }
 
 fn Server.recall_region(edit self, region: Address) {

@@ -96,7 +96,8 @@ func (d *Dispatcher) Next(id VolunteerID, now time.Time) (*Assignment, error) {
 }
 
 // Report ends an assignment, and returns the stage that its ground has reached. The outcome of a
-// void assignment doesn't count.
+// void assignment doesn't count. A rejection also sends back for review every finished square that
+// has the same tracer and no approver.
 func (d *Dispatcher) Report(ticket Ticket, outcome Outcome, now time.Time) (Stage, error) {
 	converted, ok := outcomes[outcome]
 	if !ok {

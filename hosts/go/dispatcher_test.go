@@ -99,6 +99,11 @@ func TestFinishedWorkIsRecalled(t *testing.T) {
 	d := finished()
 	expect(t, must(d.RecallRegion(Tile{})), []Tile{mill, farm, town})
 	expect(t, must(d.RecallRegion(Tile{})), []Tile{})
+
+	d = finished()
+	expect(t, must(d.RecallRegion(farm)), []Tile{farm})
+	expect(t, does(d, 2, Rejected), ToTrace)
+	expect(t, must(d.Progress()), Progress{Total: 3 << 28, Finished: 1 << 28, Approved: 1 << 28})
 }
 
 func TestTheMoreUrgentAreaGoesFirst(t *testing.T) {
