@@ -54,6 +54,15 @@ pub type Board {
   claim every _, square in @squares {
     if square.approved_by is some(id) { square.stage is :finished and not square.authors.has(id) }
   }
+  // Nobody who's barred from a square is reviewing it, or has a verdict that stands there.
+  claim every tile, lease in @leases {
+    if lease.task is :review {
+      @squares.get(tile) is some(square) and not square.barred.has(lease.volunteer)
+    }
+  }
+  claim every _, square in @squares {
+    every id in square.barred { square.approved_by != id and square.rejected_by != id }
+  }
   // The last tracer goes on answering for a square until it's traced again.
   claim every method except [finish_tracing, split] {
     every tile, was in old @squares {
@@ -307,7 +316,7 @@ fn is_allowed(
   square = squares.get(tile) else return false
   match lease.task {
     :trace => square.authors.has(lease.volunteer) and not borders_tracing(tile, leases)
-    :review => not square.authors.has(lease.volunteer)
+    :review => not square.authors.has(lease.volunteer) and not square.barred.has(lease.volunteer)
   }
 }
 
@@ -331,6 +340,7 @@ fn has_sound_history(square: Square) -> Bool {
     return false
   }
 
+  if square.barred.any(id => square.approved_by == id or square.rejected_by == id) { return false }
   match square.traced_by {
     some(tracer) => square.authors.has(tracer)
     none => square.stage is not :to_review | :reviewing | :finished
@@ -416,6 +426,7 @@ pub fn Board.task_for(self, volunteer: VolunteerId, tile: Tile) -> Task? {
   match square.stage {
     :to_trace if square.rejected_by == volunteer => none
     :to_trace if not @leases.has(tile) and not borders_tracing(tile, @leases) => :trace
+    :to_review if square.barred.has(volunteer) => none
     :to_review if not @leases.has(tile) and not square.authors.has(volunteer) => :review
     else => none
   }
@@ -513,6 +524,7 @@ pub fn Board.recall(edit self, recall: Recall) -> List<Tile> {
     @squares.filter_map((tile, square) => if recall.reaches(tile, square) { tile } else { none })
   for tile in tiles {
     edit square = @squares[tile]
+    if recall is :work(id) and square.approved_by == id { square.barred.push(id) }
     square.stage = :to_review
     square.approved_by = none
   }

@@ -105,9 +105,14 @@ pub type Dispatcher {
   claim every method except [report, apply, finish_tracing, finish_review] {
     @board.finishes_nothing(old @board)
   }
-  claim every method except [lose_imagery, recall_region, report, apply, finish_review] {
-    @board.keeps_finished(old @board)
-  }
+  claim every method except [
+    lose_imagery,
+    recall_region,
+    recall_work,
+    report,
+    apply,
+    finish_review,
+  ] { @board.keeps_finished(old @board) }
   claim every method except [report, apply, finish_review] { @board.keeps_reviews_due(old @board) }
   claim every method except [report, apply, finish_review] { @board.keeps_rejecters(old @board) }
   // Good pictures are given up only on the word of the server or a volunteer.
@@ -711,6 +716,15 @@ export fn Dispatcher.regain_imagery(edit self, region: Address) fails Problem {
 // those squares, most urgent first.
 export fn Dispatcher.recall_region(edit self, region: Address) -> List<Address> fails Problem {
   recalled = @board.recall(:region(checked_tile(region)))
+  @ranking.sorted(recalled).map(tile => tile.address())
+}
+
+// Sends back for review every finished square that a volunteer approved, or traced and nobody
+// approved. They never again review the ground that they'd approved. Returns the squares, most
+// urgent first.
+export fn Dispatcher.recall_work(edit self, id: VolunteerId) -> List<Address> fails Problem {
+  if not @volunteers.has(id) { fail :unknown_volunteer }
+  recalled = @board.recall(:work(id))
   @ranking.sorted(recalled).map(tile => tile.address())
 }
 

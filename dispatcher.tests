@@ -552,7 +552,74 @@ test "a recall leaves assignments alone" {
 test "a recall that's refused changes nothing" {
   var flood = valley()
   expect flood.recall_region(address(31, 0, 0)) fails :invalid_tile
+  expect flood.recall_work(9) fails :unknown_volunteer
   expect flood == valley()
+}
+
+test "recalling a volunteer's work spares what someone else approved" {
+  var flood = approved_valley()
+  expect flood.recall_work(eli) == []
+  expect flood.recall_work(nia) == [farm, mill]
+  expect flood.approvers() == [eva, none, none, none] and flood.review_percent(nia) == 25
+}
+
+test "whoever's approval was recalled may trace its quarters, but not review them" {
+  var flood = approved_valley()
+  expect flood.recall_work(eva) == [town]
+  flood = Dispatcher.restore(flood.save())
+  _ = flood.does(eva, :trace, wood, :traced)
+  _ = flood.does(eli, :review, town, :rejected)
+  _ = flood.does(nia, :trace, town, :crowded)
+  _ = flood.does(nia, :trace, address(17, 16, 16), :traced)
+  _ = flood.gets(eva, :trace, address(17, 17, 16))
+  _ = flood.gets(eli, :review, address(17, 16, 16))
+}
+
+test "a bar outlasts another's approval, lost imagery and a change of experience" {
+  var flood = approved_valley()
+  _ = flood.recall_work(eva)
+  _ = flood.does(eli, :review, town, :approved)
+  flood.lose_imagery(town)
+  flood.regain_imagery(town)
+  for experience in Experience.all { flood.set_volunteer(eva, experience) }
+  expect flood.does(ned, :trace, town, :traced) == :to_review
+
+  _ = flood.recall_region(farm)
+  _ = flood.gets(eva, :review, farm)
+}
+
+test "a square waits if every reviewer is barred from it" {
+  var flood = project_of([town])
+  _ = flood.does(nia, :trace, town, :traced)
+  for id in [eva, eli] {
+    _ = flood.does(id, :review, town, :approved)
+    expect flood.recall_work(id) == [town]
+  }
+
+  for id in [nia, ned, eva, eli] { expect flood.next(id, start) is none }
+  flood.set_volunteer(ned, :experienced)
+  _ = flood.gets(ned, :review, town)
+}
+
+test "a recall of someone's work doesn't bar them where their approval had gone already" {
+  var flood = approved_valley()
+  expect flood.recall_region(town) == [town]
+  expect flood.recall_work(eva) == []
+  _ = flood.gets(eva, :review, town)
+}
+
+test "a crowded square is recalled whole, and its quarters are still owed their reviews" {
+  var flood = valley()
+  expect flood.set_features(farm, 201) == []
+  expect flood.recall_work(nia) == [farm, mill]
+  expect flood.stages() == [:to_review, :to_review, :to_review, :to_trace]
+
+  flood.lose_imagery(farm)
+  flood.regain_imagery(farm)
+  quarters = flood.squares().filter(view => view.tile.zoom == 17)
+  expect quarters.map(view => view.tile) == at(16, 10, 8).quarters().map(tile => tile.address())
+  expect quarters.all(view => view.stage is :to_trace and view.tracer == nia)
+  expect flood.does(nia, :trace, address(17, 20, 16), :traced) == :to_review
 }
 
 // Column 0 is being reviewed, 1 is being traced, 2 is waiting and 3 is split.
@@ -634,10 +701,11 @@ const save_without_approvers = """
   """
 
 test "an older save's finished squares have their tracers, and no approver" {
-  flood = restore_hex(save_without_approvers)
+  var flood = restore_hex(save_without_approvers)
   expect flood.tracers() == [nia, nia, nia, none]
   expect flood.approvers() == [none, none, none, none]
   expect flood.progress() == Progress { total: 1073741824, finished: 805306368 }
+  expect flood.recall_work(eva) == [] and flood.recall_work(nia) == [town, farm, mill]
 }
 
 test "a save that's cut short is refused" {
@@ -662,6 +730,9 @@ type Damage =
   | rejected_but_not_owed_review
   | approved_but_unfinished
   | approved_by_author
+  | review_by_barred
+  | approved_by_barred
+  | rejected_by_barred
   | lost_ground_not_set_aside
   | lost_ground_outside_square
   | left_crowded
@@ -704,6 +775,19 @@ test "a save that breaks a rule is refused" {
       authors: [eva],
       traced_by: eva,
       approved_by: eva,
+    }
+    :review_by_barred => saved.squares[tiles[0]].barred.push(eva)
+    :approved_by_barred => saved.squares[tiles[2]] = Square {
+      stage: :finished,
+      authors: [nia],
+      traced_by: nia,
+      approved_by: eva,
+      barred: [eva],
+    }
+    :rejected_by_barred => saved.squares[tiles[2]] = Square {
+      is_owed_review: true,
+      rejected_by: eva,
+      barred: [eva],
     }
     :lost_ground_not_set_aside => saved.squares[tiles[2]].lost.add(tiles[2].quarters()[0])
     :lost_ground_outside_square => {

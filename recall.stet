@@ -10,10 +10,13 @@ pub type Recall =
   | region(Tile)
   // What a volunteer traced and nobody approved.
   | unapproved(VolunteerId)
+  // The same, and what they approved.
+  | work(VolunteerId)
 
 pub fn Recall.reaches(self, tile: Tile, square: Square) -> Bool {
   square.stage is :finished and match self {
     :region(region) => region.overlaps(tile)
     :unapproved(id) => square.traced_by == id and square.approved_by is none
+    :work(id) => (square.approved_by else square.traced_by) == id
   }
 }

@@ -25,6 +25,8 @@ pub data Square {
   lost: Ground = Ground {},
   // Whose approval finished it, for as long as it stays finished.
   approved_by: VolunteerId? = none,
+  // Those who may never review this ground, since a recall of their work took away their approval.
+  barred: List<VolunteerId> = [],
 }
 
 pub Square is Bytes { is_owed_review as "was_rejected" }

@@ -54,6 +54,8 @@ type Server {
   approver: Map<Cell, Int> = Map(),
   held: Map<Int, Assignment> = Map(),
   edited: Set<(Int, Cell)> = Set(),
+  // A recall of their work took away their approval of the cell.
+  barred: Set<(Int, Cell)> = Set(),
   // Lost, and not regained since. It may be outside the project.
   clouded: Set<Cell> = Set(),
   // Traced from good pictures, and not rejected or clouded since.
@@ -83,8 +85,8 @@ fn Server.could_take(self, id: Int, tile: Address, stage: Stage) -> Bool {
     :to_trace => not @held.any(
       (_, other) => other.task is :trace and touch(tile, other.ticket.tile)
     ) and not cells(tile).any(cell => @rejecter.get(cell) == id)
-    :to_review =>
-      @persons[id].is_experienced and not cells(tile).any(cell => @edited.has((id, cell)))
+    :to_review => @persons[id].is_experienced
+      and not cells(tile).any(cell => @edited.has((id, cell)) or @barred.has((id, cell)))
     else => false
   }
 }
@@ -217,6 +219,13 @@ fn Server.recall_region(edit self, region: Address) {
   expect @project.recall_region(region) == recalled
 }
 
+fn Server.recall_work(edit self, id: Int) {
+  approved = @approver.keys().filter(cell => @approver[cell] == id)
+  @barred.extend(approved.map(cell => (id, cell)))
+  recalled = @send_back(approved + @unchecked_cells(id))
+  expect @project.recall_work(id) == recalled
+}
+
 fn Server.count_features(edit self) {
   squares = @project.squares()
   tile = squares[@rng.below(squares.size)].tile
@@ -228,7 +237,7 @@ fn Server.count_features(edit self) {
 fn Server.step(edit self) {
   id = @rng.below(people)
   tile = @any_tile()
-  match @rng.below(25) {
+  match @rng.below(26) {
     0 => @enroll(id)
     1 => @project.set_priorities([PriorityArea { tile, urgency: 1 }])
     2 => {
@@ -250,6 +259,7 @@ fn Server.step(edit self) {
     8 | 9 => @count_features()
     10..=17 => @ask(id)
     18 => @recall_region(tile)
+    19 => @recall_work(id)
     else => @report(id)
   }
 }

@@ -173,6 +173,15 @@ func (d *Dispatcher) RecallRegion(region Tile) ([]Tile, error) {
 	})
 }
 
+// RecallWork sends back for review every finished square that a volunteer approved, or traced and
+// nobody approved. They never again review the ground that they'd approved. It returns the squares,
+// most urgent first.
+func (d *Dispatcher) RecallWork(id VolunteerID) ([]Tile, error) {
+	return d.listTiles(func(s *C.State, result *C.dispatcher_AddressListOrProblem) C.dispatcher_TryStatus {
+		return C.dispatcher_try_Dispatcher_recall_work(&s.heap, &s.project, C.int64_t(id), result)
+	})
+}
+
 // Squares lists the squares, most urgent first.
 func (d *Dispatcher) Squares() (squares []Square, err error) {
 	err = d.call(func(s *C.State) C.dispatcher_TryStatus {

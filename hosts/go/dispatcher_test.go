@@ -101,6 +101,11 @@ func TestFinishedWorkIsRecalled(t *testing.T) {
 	expect(t, must(d.RecallRegion(Tile{})), []Tile{})
 
 	d = finished()
+	expect(t, must(d.RecallWork(2)), []Tile{town})
+	expect(t, must(d.Next(2, start)), nil)
+	expect(t, must(d.RecallWork(1)), []Tile{mill, farm})
+
+	d = finished()
 	expect(t, must(d.RecallRegion(farm)), []Tile{farm})
 	expect(t, does(d, 2, Rejected), ToTrace)
 	expect(t, must(d.Progress()), Progress{Total: 3 << 28, Finished: 1 << 28, Approved: 1 << 28})
@@ -173,6 +178,7 @@ func TestBadInputIsRefusedAndChangesNothing(t *testing.T) {
 	expect(t, d.SetVolunteer(3, "wizard"), ErrInvalidExperience)
 	expect(t, d.Expire(start.AddDate(20_000, 0, 0)), ErrInvalidTime)
 	expect(t, errorOf(d.Next(3, start)), ErrUnknownVolunteer)
+	expect(t, errorOf(d.RecallWork(3)), ErrUnknownVolunteer)
 	expect(t, errorOf(d.SetFeatures(Tile{}, 1)), ErrUnknownSquare)
 	expect(t, errorOf(d.Renew(ticket, start.AddDate(0, 0, 1))), ErrNotHeld)
 	expect(t, errorOf(d.Report(ticket, "", start)), ErrWrongOutcome)
