@@ -3,6 +3,7 @@ package dispatcher
 import (
 	"math/rand"
 	"runtime"
+	"slices"
 	"sync"
 	"testing"
 	"time"
@@ -79,6 +80,37 @@ func TestHundredsOfVolunteersAtOnce(t *testing.T) {
 	// The last tracers may have left squares that only someone else can review.
 	workUntilIdle(300, Experienced)
 	expect(t, must(d.Progress()), Progress{Total: 900 << 28, Finished: 900 << 28, Approved: record.approvals << 28})
+}
+
+// However the calls interleave, each finished square is recalled by just one of them.
+func TestRecallsAtOnce(t *testing.T) {
+	const people = 30
+	area := grid(30)
+	d := project(t, DefaultSettings(), area...)
+	traceAll(d, area, func(i int) VolunteerID { return VolunteerID(10 + i%people) })
+	finished := map[Tile]int{}
+	for _, square := range must(d.Squares()) {
+		if square.Stage == Finished {
+			finished[square.Tile] = 1
+		}
+	}
+
+	var group sync.WaitGroup
+	answers := make([][]Tile, people)
+	for i := range people {
+		group.Add(1)
+		go func() {
+			defer group.Done()
+			answers[i] = append(must(d.RecallRegion(Tile{13, i % 4, i / 4})), must(d.RecallWork(VolunteerID(10+i)))...)
+		}()
+	}
+	group.Wait()
+
+	recalled := map[Tile]int{}
+	for _, tile := range slices.Concat(answers...) {
+		recalled[tile]++
+	}
+	expect(t, recalled, finished)
 }
 
 // With -v, this prints how long each kind of call takes.

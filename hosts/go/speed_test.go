@@ -25,6 +25,60 @@ func expectNoStall(t *testing.T, saved []byte, call func(d *Dispatcher)) {
 	}
 }
 
+// traceAll has newcomers trace a grid, with tracer(i) on the ith square. Next passes over the
+// squares that are done, so this saves time by making one block urgent after another.
+func traceAll(d *Dispatcher, area []Tile, tracer func(i int) VolunteerID) {
+	var blocks []Tile
+	sizes := map[Tile]int{}
+	for _, tile := range area {
+		block := Tile{10, tile.X >> 6, tile.Y >> 6}
+		if sizes[block]++; sizes[block] == 1 {
+			blocks = append(blocks, block)
+		}
+	}
+	traced := 0
+	for _, block := range blocks {
+		check(d.SetPriorities([]PriorityArea{{block, 1}}))
+		for range sizes[block] {
+			id := tracer(traced)
+			check(d.SetVolunteer(id, Newcomer))
+			does(d, id, Traced)
+			traced++
+		}
+	}
+	check(d.SetPriorities(nil))
+}
+
+// Progress makes one pass over the squares, which takes about a millisecond.
+func TestASmallRecallInALargeProjectIsQuick(t *testing.T) {
+	area := grid(316)
+	d := project(t, DefaultSettings(), area...)
+	traceAll(d, area, func(i int) VolunteerID { return VolunteerID(10 + i/48) })
+
+	for name, recall := range map[string]func(i int){
+		"a rejection":  func(int) { does(d, 2, Rejected) },
+		"RecallRegion": func(i int) { must(d.RecallRegion(Tile{13, i, 20})) },
+		"RecallWork":   func(i int) { must(d.RecallWork(VolunteerID(1000 + i))) },
+	} {
+		var recalls, passes []time.Duration
+		before := must(d.Progress()).Finished
+		for i := range 11 {
+			began := time.Now()
+			recall(i)
+			recalled := time.Now()
+			must(d.Progress())
+			recalls, passes = append(recalls, recalled.Sub(began)), append(passes, time.Since(recalled))
+		}
+		slices.Sort(recalls)
+		slices.Sort(passes)
+		squares := (before - must(d.Progress()).Finished) >> 28 / 11
+		t.Logf("%s took %v for %d squares, and Progress %v", name, recalls[5], squares, passes[5])
+		if squares < 12 || recalls[5] > 10*passes[5] {
+			t.Fail()
+		}
+	}
+}
+
 // Each call that can reach many squares is tried on each kind of project that has much left to do.
 func TestNoCallStallsALargeProject(t *testing.T) {
 	const people = 1000
@@ -53,6 +107,7 @@ func TestNoCallStallsALargeProject(t *testing.T) {
 				check(d.RegainImagery(Tile{30, tile.X << 14, tile.Y << 14}))
 			}
 		},
+		"traced by one":    func(d *Dispatcher) { traceAll(d, area, func(int) VolunteerID { return 1 }) },
 		"void and crowded": func(d *Dispatcher) { handOut(d); check(d.LoseImagery(world)); crowd(d) },
 	}
 	calls := map[string]func(d *Dispatcher){
@@ -62,6 +117,8 @@ func TestNoCallStallsALargeProject(t *testing.T) {
 		"Expire":        func(d *Dispatcher) { check(d.Expire(tomorrow)) },
 		"LoseImagery":   func(d *Dispatcher) { check(d.LoseImagery(world)) },
 		"RegainImagery": func(d *Dispatcher) { check(d.RegainImagery(world)) },
+		"RecallRegion":  func(d *Dispatcher) { must(d.RecallRegion(world)) },
+		"RecallWork":    func(d *Dispatcher) { must(d.RecallWork(1)) },
 		"Squares":       func(d *Dispatcher) { must(d.Squares()) },
 		"Progress":      func(d *Dispatcher) { must(d.Progress()) },
 		"Save":          func(d *Dispatcher) { must(d.Save()) },
