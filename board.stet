@@ -518,18 +518,36 @@ pub fn Board.finish_review(edit self, tile: Tile, is_approved: Bool) {
   @leases.swap_remove(tile)
 }
 
-// Sends finished squares back for review, and returns them in no particular order.
-pub fn Board.recall(edit self, recall: Recall) -> List<Tile> {
+// Sends finished squares back for review, and returns them.
+pub fn Board.recall(edit self, recall: Recall) -> Set<Tile> {
+  claim every tile: Tile {
+    result.has(tile) == ((old @squares).get(tile) is some(was) and recall.reaches(tile, was))
+  }
+
+  claim every tile: Tile { @squares.has(tile) == (old @squares).has(tile) }
+  claim every tile, was in old @squares {
+    if result.has(tile) { recall.turns(was, @squares[tile]) } else { @squares[tile] == was }
+  }
+
   tiles =
     @squares.filter_map((tile, square) => if recall.reaches(tile, square) { tile } else { none })
-  for tile in tiles {
+  for at, tile in tiles {
+    invariant every other: Tile { @squares.has(other) == (old @squares).has(other) }
+    invariant every other, was in old @squares {
+      if tiles[..at].has(other) {
+        recall.turns(was, @squares[other])
+      } else {
+        @squares[other] == was
+      }
+    }
+
     edit square = @squares[tile]
     if recall is :work(id) and square.approved_by == id { square.barred.push(id) }
     square.stage = :to_review
     square.approved_by = none
   }
 
-  tiles
+  Set.of(tiles)
 }
 
 // Any lease stays, though its work can no longer count. Its volunteer is still editing, so the

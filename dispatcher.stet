@@ -715,6 +715,15 @@ export fn Dispatcher.regain_imagery(edit self, region: Address) fails Problem {
 // Sends every finished square that a region overlaps back for review, approved or not. Returns
 // those squares, most urgent first.
 export fn Dispatcher.recall_region(edit self, region: Address) -> List<Address> fails Problem {
+  claim succeeds == (region.tile() is not none)
+  claim if succeeds { @lists_recalled(old self, result) }
+  claim if region.tile() is some(doubted) {
+    every tile, was in old @board.squares {
+      is_recalled = was.stage is :finished and doubted.overlaps(tile)
+      @board.squares.get(tile) == if is_recalled { was.after_recall() } else { was }
+    }
+  }
+
   recalled = @board.recall(:region(checked_tile(region)))
   @ranking.sorted(recalled).map(tile => tile.address())
 }
@@ -723,6 +732,11 @@ export fn Dispatcher.recall_region(edit self, region: Address) -> List<Address> 
 // approved. They never again review the ground that they'd approved. Returns the squares, most
 // urgent first.
 export fn Dispatcher.recall_work(edit self, id: VolunteerId) -> List<Address> fails Problem {
+  claim succeeds == (old @volunteers).has(id)
+  claim if succeeds {
+    @lists_recalled(old self, result) and @recalls_work_of(old self, id)
+  }
+
   if not @volunteers.has(id) { fail :unknown_volunteer }
   recalled = @board.recall(:work(id))
   @ranking.sorted(recalled).map(tile => tile.address())

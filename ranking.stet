@@ -55,8 +55,13 @@ pub fn Ranking.list(self) -> List<Tile> {
 }
 
 // Puts some of the squares in order, without a pass over the rest.
-pub fn Ranking.sorted(self, tiles: [Tile]) -> List<Tile> {
-  tiles.map(tile => sort_key(tile, @places)).sorted().map(key => key.tile)
+pub fn Ranking.sorted(self, tiles: Set<Tile>) -> List<Tile> {
+  claim every tile: Tile { result.has(tile) == tiles.has(tile) }
+  claim every i in 0..result.size {
+    every j in 0..i { is_more_urgent(result[j], result[i], @places) }
+  }
+
+  tiles.keys().map(tile => sort_key(tile, @places)).sorted().map(key => key.tile)
 }
 
 pub fn Ranking.new(tiles: [Tile], places: [Place]) -> Ranking {

@@ -20,3 +20,10 @@ pub fn Recall.reaches(self, tile: Tile, square: Square) -> Bool {
     :work(id) => (square.approved_by else square.traced_by) == id
   }
 }
+
+// What becomes of a square that it reaches.
+pub spec fn Recall.turns(self, was: Square, into: Square) -> Bool {
+  into == Square { ..was.after_recall(), barred: into.barred }
+    and into.barred
+      == if self is :work(id) and was.approved_by == id { was.barred + [id] } else { was.barred }
+}

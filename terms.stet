@@ -64,6 +64,7 @@ spec fn Dispatcher.could_take(self, id: VolunteerId, tile: Tile, square: Square)
     :to_review => @volunteers.get(id) is some(volunteer)
       and volunteer.experience is :experienced
       and not square.authors.has(id)
+      and not square.barred.has(id)
     else => false
   }
 }
@@ -305,4 +306,31 @@ spec fn Dispatcher.recalls_for_mistake(
         @board.squares.get(other) == was
       }
   }
+}
+
+// What has become of each square, after a recall of a volunteer's work.
+spec fn Dispatcher.recalls_work_of(self, earlier: Dispatcher, id: VolunteerId) -> Bool {
+  every tile, was in earlier.board.squares {
+    @board.squares.get(tile) is some(square)
+      and if was.approved_by == id {
+        square == Square { ..was.after_recall(), barred: square.barred }
+          and square.barred == was.barred + [id]
+      } else if is_finished_unapproved(was, id) {
+        square == was.after_recall()
+      } else {
+        square == was
+      }
+  }
+}
+
+// The list has each square that's no longer finished once, and after all that are more urgent.
+spec fn Dispatcher.lists_recalled(self, earlier: Dispatcher, list: [Address]) -> Bool {
+  (every tile: Tile {
+    list.has(tile.address()) == (earlier.board.is_finished(tile) and not @board.is_finished(tile))
+  })
+    and every i in 0..list.size {
+      list[i].tile() is some(later) and every j in 0..i {
+        list[j].tile() is some(sooner) and is_more_urgent(sooner, later, @ranking.places)
+      }
+    }
 }
