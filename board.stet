@@ -80,10 +80,12 @@ pub type Board {
   claim every method except [lose_imagery] { @loses_no_imagery(old self) }
   // Only a review changes who last rejected any spot, so a split doesn't.
   claim every method except [finish_review] { @keeps_rejecters(old self) }
+  // Only a recall changes who's barred from any spot, so a split doesn't.
+  claim every method except [recall] { @keeps_bars(old self) }
   // Only tracing or a review finishes a square, and only lost imagery or a recall undoes that.
   claim every method except [finish_tracing, finish_review] { @finishes_nothing(old self) }
   claim every method except [lose_imagery, recall] { @keeps_finished(old self) }
-  // Ground that was picked for review, or rejected, stays unfinished until a review approves it.
+  // Ground that was picked for review, rejected or recalled stays unfinished until it's approved.
   claim every method except [finish_review] { @keeps_reviews_due(old self) }
   claim every _, square in @squares {
     if square.is_owed_review { square.stage is not :finished }
@@ -113,6 +115,16 @@ pub spec fn Board.is_author(self, volunteer: VolunteerId, spot: Spot) -> Bool {
 // They were the last to reject the spot, and it hasn't been approved since.
 pub spec fn Board.is_rejecter(self, volunteer: VolunteerId, spot: Spot) -> Bool {
   any tile, square in @squares { tile.covers(spot) and square.rejected_by == volunteer }
+}
+
+pub spec fn Board.is_approver(self, volunteer: VolunteerId, spot: Spot) -> Bool {
+  any tile, square in @squares { tile.covers(spot) and square.approved_by == volunteer }
+}
+
+pub spec fn Board.is_barred(self, volunteer: VolunteerId, spot: Spot) -> Bool {
+  opaque
+
+  any tile, square in @squares { tile.covers(spot) and square.barred.has(volunteer) }
 }
 
 pub spec fn Board.lacks_imagery(self, spot: Spot) -> Bool {
@@ -147,6 +159,12 @@ pub spec fn Board.keeps_rejecters(self, earlier: Board) -> Bool {
   }
 }
 
+pub spec fn Board.keeps_bars(self, earlier: Board) -> Bool {
+  every spot: Spot {
+    every id: VolunteerId { @is_barred(id, spot) == earlier.is_barred(id, spot) }
+  }
+}
+
 pub spec fn Board.keeps_reviews_due(self, earlier: Board) -> Bool {
   every spot: Spot {
     if earlier.awaits_approval(spot) { @awaits_approval(spot) }
@@ -155,9 +173,12 @@ pub spec fn Board.keeps_reviews_due(self, earlier: Board) -> Bool {
 
 pub spec fn Board.is_finished(self, tile: Tile) -> Bool { @squares.get(tile)?.stage == :finished }
 
+// Each square that was finished still is, with the same approver or lack of one.
 pub spec fn Board.keeps_finished(self, earlier: Board) -> Bool {
   every tile: Tile {
-    if earlier.is_finished(tile) { @is_finished(tile) }
+    if earlier.is_finished(tile) {
+      @is_finished(tile) and @squares[tile].approved_by == earlier.squares[tile].approved_by
+    }
   }
 }
 
@@ -213,6 +234,15 @@ pub proof fn ground_is_never_repaired_by_its_rejecter(board: Board, id: Voluntee
   claim every tile, lease in board.leases {
     if tile.covers(spot) and lease.volunteer == id { lease.task is :review }
   }
+}
+
+pub proof fn ground_is_never_reviewed_by_the_barred(board: Board, id: VolunteerId, spot: Spot) {
+  require board.is_barred(id, spot)
+  claim every tile, lease in board.leases {
+    if tile.covers(spot) and lease.volunteer == id { lease.task is :trace }
+  }
+
+  claim not board.is_approver(id, spot)
 }
 
 pub proof fn a_square_is_set_aside_just_for_lost_ground(board: Board, tile: Tile) {
@@ -404,6 +434,12 @@ pub fn Board.split(edit self, tile: Tile) {
   }
 
   prove every spot: Spot {
+    every id: VolunteerId { @is_barred(id, spot) == (old self).is_barred(id, spot) }
+  } by {
+    cases tile.covers(spot)
+  }
+
+  prove every spot: Spot {
     if (old self).lacks_imagery(spot) { @lacks_imagery(spot) }
   } by {
     cases tile.covers(spot)
@@ -508,6 +544,7 @@ pub fn Board.finish_review(edit self, tile: Tile, is_approved: Bool) {
   claim @squares[tile].stage == if is_approved { :finished } else { :to_trace }
   claim @squares[tile].is_owed_review != is_approved
   claim @squares[tile].rejected_by == if is_approved { none } else { (old @leases)[tile].volunteer }
+  claim @squares[tile].approved_by == if is_approved { (old @leases)[tile].volunteer } else { none }
   claim is_approved or @keeps_reviews_due(old self)
 
   edit square = @squares[tile]
@@ -524,6 +561,7 @@ pub fn Board.recall(edit self, recall: Recall) -> Set<Tile> {
     result.has(tile) == ((old @squares).get(tile) is some(was) and recall.reaches(tile, was))
   }
 
+  claim recall is :work(_) or @keeps_bars(old self)
   claim every tile: Tile { @squares.has(tile) == (old @squares).has(tile) }
   claim every tile, was in old @squares {
     if result.has(tile) { recall.turns(was, @squares[tile]) } else { @squares[tile] == was }

@@ -101,7 +101,7 @@ pub type Dispatcher {
   // What Board promises of each change holds of each whole call too.
   claim every method { @board.area == old @board.area }
   claim every method { @board.keeps_authors(old @board) }
-  claim every method except [regain_imagery] { @board.keeps_missing_imagery(old @board) }
+  claim every method except [regain_imagery, regain_in] { @board.keeps_missing_imagery(old @board) }
   claim every method except [report, apply, finish_tracing, finish_review] {
     @board.finishes_nothing(old @board)
   }
@@ -115,6 +115,7 @@ pub type Dispatcher {
   ] { @board.keeps_finished(old @board) }
   claim every method except [report, apply, finish_review] { @board.keeps_reviews_due(old @board) }
   claim every method except [report, apply, finish_review] { @board.keeps_rejecters(old @board) }
+  claim every method except [recall_work] { @board.keeps_bars(old @board) }
   // Good pictures are given up only on the word of the server or a volunteer.
   claim every method except [lose_imagery, report, apply] { @board.loses_no_imagery(old @board) }
   claim every method except [lose_imagery, report, apply] { @sets_nothing_aside(old self) }
@@ -411,6 +412,16 @@ export fn Dispatcher.report(edit self, ticket: Ticket, outcome: Outcome, now: Mo
     @recalls_for_mistake(old self, tile, outcome)
   }
 
+  // Afterward, none of that tracer's work is left finished without an approval.
+  claim if succeeds and outcome is :rejected and ticket.tile.tile() is some(tile) {
+    (old @board).is_void(tile) or @leaves_nothing_unapproved((old @board.squares)[tile].traced_by)
+  }
+
+  // A report that counts names its volunteer as the tracer or the approver, and no other does.
+  claim if succeeds and ticket.tile.tile() is some(tile) {
+    @records_credit(old self, tile, outcome)
+  }
+
   claim outcome is :crowded or @keeps_uncrowded(old self)
 
   // Nobody answers for anyone else's work.
@@ -496,9 +507,15 @@ fn Dispatcher.apply(edit self, tile: Tile, outcome: Outcome) {
   claim @adds_skip(old self, (old self).skip_by(tile, outcome))
   claim outcome is :approved or @board.keeps_reviews_due(old @board)
   claim @records_verdict(old self, tile, outcome)
+  claim if outcome is :rejected {
+    @leaves_nothing_unapproved((old @board.squares)[tile].traced_by)
+  }
+
   claim @records_bad_imagery(old self, tile, outcome)
   claim @recalls_for_mistake(old self, tile, outcome)
+  claim @records_credit(old self, tile, outcome)
   claim @board.has_same_tiles_and_other_leases(old @board, tile)
+  claim outcome is :rejected or @board.differs_only_at(old @board, tile)
 
   id = @board.leases[tile].volunteer
   match outcome {
@@ -531,6 +548,7 @@ fn Dispatcher.finish_tracing(edit self, tile: Tile) {
   claim @has_counted_tracing(old self, (old @board).leases[tile].volunteer)
   claim @keeps_standings(old self, (old @board).leases[tile].volunteer)
   claim @adds_skip(old self, none)
+  claim @records_credit(old self, tile, :traced)
 
   is_picked = @volunteers[@board.leases[tile].volunteer].count_traced()
   @board.finish_tracing(tile, is_picked)
@@ -543,6 +561,7 @@ fn Dispatcher.finish_review(edit self, tile: Tile, is_approved: Bool) {
   claim @adds_skip(old self, none)
   claim @keeps_standings(old self, (old @board).squares[tile].traced_by)
   claim @recalls_for_mistake(old self, tile, if is_approved { :approved } else { :rejected })
+  claim @records_credit(old self, tile, if is_approved { :approved } else { :rejected })
   claim @board.has_same_tiles_and_other_leases(old @board, tile)
   claim not @board.leases.has(tile)
   claim @board.squares[tile].stage == if is_approved { :finished } else { :to_trace }
@@ -554,6 +573,8 @@ fn Dispatcher.finish_review(edit self, tile: Tile, is_approved: Bool) {
   edit tracer = @volunteers[id]
   if is_approved { tracer.count_approval() } else { tracer.count_mistake() }
   @board.finish_review(tile, is_approved)
+  prove @records_verdict(old self, tile, if is_approved { :approved } else { :rejected })
+  prove @sets_nothing_aside(old self)
   if not is_approved { _ = @board.recall(:unapproved(id)) }
 }
 
@@ -680,6 +701,9 @@ export fn Dispatcher.regain_imagery(edit self, region: Address) fails Problem {
   tiles = @board.squares.keys()
   for at, tile in tiles {
     invariant if (old self).has_split_all_crowded() { @has_split_all_crowded() }
+    invariant identical(@board.leases, old @board.leases)
+    invariant @sets_nothing_aside(old self)
+    invariant @keeps_uncrowded(old self)
     invariant @keeps_void(old self)
     invariant every spot: Spot {
       @board.lacks_imagery(spot)
@@ -705,11 +729,24 @@ export fn Dispatcher.regain_imagery(edit self, region: Address) fails Problem {
       quarters_are_not_squares(old @board, done)
     }
 
-    if regained.overlaps(tile) {
-      @board.regain_imagery(tile, regained)
-      @split_if_crowded(tile)
-    }
+    if regained.overlaps(tile) { @regain_in(tile, regained) }
   }
+}
+
+fn Dispatcher.regain_in(edit self, tile: Tile, region: Tile) {
+  require @board.squares.has(tile)
+  claim @keeps_other_squares(old self, tile)
+  claim @board.has_reached(tile, (old @board.squares)[tile].stage_after_regaining(region))
+  claim every spot: Spot {
+    @board.lacks_imagery(spot)
+      == ((old @board).lacks_imagery(spot) and not (tile.covers(spot) and region.covers(spot)))
+  }
+
+  claim identical(@board.leases, old @board.leases) and @keeps_void(old self)
+  claim if (old self).has_split_all_crowded() { @has_split_all_crowded() }
+
+  @board.regain_imagery(tile, region)
+  @split_if_crowded(tile)
 }
 
 // Sends every finished square that a region overlaps back for review, approved or not. Returns
@@ -735,6 +772,17 @@ export fn Dispatcher.recall_work(edit self, id: VolunteerId) -> List<Address> fa
   claim succeeds == (old @volunteers).has(id)
   claim if succeeds {
     @lists_recalled(old self, result) and @recalls_work_of(old self, id)
+  }
+
+  // They're barred from just the ground that they'd approved, and no bar is lifted.
+  claim if succeeds {
+    every spot: Spot {
+      every other: VolunteerId {
+        @board.is_barred(other, spot)
+          == ((old @board).is_barred(other, spot)
+            or (other == id and (old @board).is_approver(id, spot)))
+      }
+    }
   }
 
   if not @volunteers.has(id) { fail :unknown_volunteer }

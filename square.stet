@@ -31,7 +31,7 @@ pub data Square {
 
 pub Square is Bytes { is_owed_review as "was_rejected" }
 
-// Whether it was picked for review or rejected, and hasn't been approved since.
+// Whether it was picked for review, rejected or recalled, and hasn't been approved since.
 pub fn Square.needs_approval(self) -> Bool { @is_owed_review or @stage is :to_review | :reviewing }
 
 // Where new pictures of a region leave it.

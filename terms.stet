@@ -289,6 +289,10 @@ spec fn is_finished_unapproved(square: Square, tracer: VolunteerId?) -> Bool {
   square.stage is :finished and square.approved_by is none and square.traced_by == tracer
 }
 
+spec fn Dispatcher.leaves_nothing_unapproved(self, tracer: VolunteerId?) -> Bool {
+  every _, square in @board.squares { not is_finished_unapproved(square, tracer) }
+}
+
 // What has become of the other squares, after a report on this one.
 spec fn Dispatcher.recalls_for_mistake(
   self,
@@ -333,4 +337,18 @@ spec fn Dispatcher.lists_recalled(self, earlier: Dispatcher, list: [Address]) ->
         list[j].tile() is some(sooner) and is_more_urgent(sooner, later, @ranking.places)
       }
     }
+}
+
+// A square's tracer and approver, after a report on it that doesn't split it.
+spec fn Dispatcher.records_credit(self, earlier: Dispatcher, tile: Tile, outcome: Outcome) -> Bool {
+  lease = earlier.board.leases.get(tile) else return false
+  was = earlier.board.squares.get(tile) else return false
+  if @board.squares.get(tile) is some(square) {
+    match (was.stage, outcome) {
+      (:tracing, :traced) => square.traced_by == lease.volunteer and square.approved_by is none
+      (:reviewing, :approved) =>
+        square.traced_by == was.traced_by and square.approved_by == lease.volunteer
+      else => square.traced_by == was.traced_by and square.approved_by is none
+    }
+  }
 }
