@@ -666,10 +666,6 @@ export fn Dispatcher.lose_imagery(edit self, region: Address) fails Problem {
       lost.overlaps(other) or @board.squares.get(other) == was
     }
 
-    invariant every done in 0..at {
-      if lost.overlaps(tiles[done]) { @board.squares[tiles[done]].stage is :no_imagery }
-    }
-
     invariant every spot: Spot {
       @board.lacks_imagery(spot)
         == ((old @board).lacks_imagery(spot) or (lost.covers(spot) and is_in(tiles[..at], spot)))
