@@ -40,7 +40,7 @@ None.
 - Only finished squares are recalled. One loses any approval, and is then like any square that was picked for review, so it isn't split and its tracer answers for the verdict. A recall changes no assignment, nobody's share, and nobody's next review.
 - A rejection that isn't void recalls every finished square that has the same tracer and no approver, even if the tracer is experienced or the rejected square was itself recalled.
 - `RecallRegion` recalls every finished square that its region overlaps, approved or not. The earlier approver may review it again.
-- `RecallWork` recalls every finished square that has the volunteer as its tracer and no approver, or has them as its approver. On just the squares where it takes away their approval, and their quarters, they're barred from reviewing for good. They may still trace there.
+- `RecallWork` recalls every finished square that has the volunteer as its tracer and no approver, or has them as its approver. On just the squares where it takes away their approval, and their quarters, they're barred from reviewing for good. They may still trace there and review elsewhere, and they keep any assignment that they hold.
 - `RecallRegion` and `RecallWork` return the squares that they recalled, most urgent first. Recalling nothing is no error.
 - Either the server or the tracer may say that a square is crowded. The server does so by its count of roads and buildings.
 - A split goes one level down. The quarters aren't crowded until someone says so. A lower count takes back an earlier one, if the square hasn't been split yet.
@@ -51,4 +51,4 @@ None.
 - A void assignment's report of bad imagery doesn't count, since it may be about the old pictures.
 - Saves have no checksum, so damage that leaves a valid project is restored as if it were right.
 - Older saves don't say who rejected a square, or which ground was lost. In them, anyone may repair a square that was already rejected, and a square that's set aside lacks pictures everywhere.
-- Older saves don't say who approved a square. Their finished squares have no approver, and so are recalled as if nobody had reviewed them.
+- Older saves don't say who approved a square. Their finished squares have no approver, and so are recalled as if nobody had reviewed them. Opening one recalls nothing for its earlier rejections.

@@ -1,6 +1,6 @@
 # Map Square Dispatcher
 
-A library, written in Stet and called from Go, that hands volunteers squares of a disaster area to trace or review. It grows coverage outward from urgent places, splits crowded squares into quarters, keeps tracers off each other's borders, and reviews more of someone's work after their mistakes. Your server keeps the maps, the accounts and the clock. Squares are web map tiles, numbered by zoom, x and y.
+A library, written in Stet and called from Go, that hands volunteers squares of a disaster area to trace or review. It grows coverage outward from urgent places, splits crowded squares into quarters, keeps tracers off each other's borders, reviews more of someone's work after their mistakes, and recalls finished work for a second look. Your server keeps the maps, the accounts and the clock. Squares are web map tiles, numbered by zoom, x and y.
 
 ## Running it
 You need Stet, a C compiler and Go 1.22 or later.
@@ -41,10 +41,11 @@ if work != nil { // It's nil if there's nothing for them just now.
 | Say what's urgent, and who's helping | `SetPriorities`, `SetVolunteer` |
 | Say what's crowded, or clouded | `SetFeatures`, `LoseImagery`, `RegainImagery` |
 | Hand out work, and get it back | `Next`, `Report`, `Renew`, `Expire` |
+| Send finished work back for review, as a rejection also does | `RecallRegion`, `RecallWork` |
 | Show how it's going | `Squares`, `Progress`, `ReviewPercent` |
 | Survive a restart | `Save`, `Restore` |
 
-`go doc -all` in hosts/go describes each call, and [NOTES.md](NOTES.md) has the finer rules. With 100,000 squares and 1,000 volunteers, the project takes about 30 MB, or 10 MB more if every square is set aside, and `Next` takes from 0.2 ms at the start to a few milliseconds when little work is left. `SetPriorities` and `Restore` then take about 0.1 s for every 100 priority areas, so give an urgent place as a few large tiles. Each call of `RegainImagery` takes at least 0.2 ms at that size. It also goes through the pieces that a square still lacks, which adds 0.02 ms if the square comes back in 16,000 shuffled pieces, and 0.4 ms if in 260,000.
+`go doc -all` in hosts/go describes each call, and [NOTES.md](NOTES.md) has the finer rules. With 100,000 squares and 1,000 volunteers, the project takes about 35 MB, or 10 MB more if every square is set aside, and `Next` takes from 0.2 ms at the start to a few milliseconds when little work is left. `SetPriorities` and `Restore` then take about 0.1 s for every 100 priority areas, so give an urgent place as a few large tiles. Each call of `RegainImagery` takes at least 0.2 ms at that size. It also goes through the pieces that a square still lacks, which adds 0.02 ms if the square comes back in 16,000 shuffled pieces, and 0.4 ms if in 260,000. A rejection or a recall that reaches a few dozen squares takes about 1 ms. Recalling the whole project takes about 10 ms, and putting that answer in order adds 0.1 s for every 100 priority areas.
 
 The rules reach the real map only if your server does its part:
 - Accept a volunteer's edits only in their square, and only until it's reported or `Due`.
@@ -61,22 +62,30 @@ These hold for any sequence of calls on a project. The proofs stop at the Stet l
 **Assignments**
 - Squares that share an edge are never out for tracing together, whatever their sizes. Two squares count as sharing one just if they really do.
 - Nobody is given ground to review that they were ever given to trace, even before a split, and only experienced volunteers are given reviews. Only `SetVolunteer` changes anyone's experience.
+- Nobody is handed ground to review where a recall of their work took away their approval. Nothing lifts that bar, even a split, and nothing else sets one. It doesn't keep them from tracing there.
 - Nobody is handed ground to trace that they were the last to reject, until it's approved, and that doesn't keep them from reviewing it. Only an approval or a rejection that isn't void changes who that is, and only on its own ground.
 - A volunteer holds one square at a time, and doesn't lose it before they report or their time is up. `Expire` takes back just the squares whose time is up, and `Renew` never shortens it.
 - `Next` hands out the most urgent square that the volunteer could take, with those they skipped last, and says that there's no work only if there's none. A rejection closes a square to nobody but its rejecter. A square in a priority area is more urgent than any that's in no area as urgent. The rest of the order, which is by distance, is only tested. A skip is remembered, unless the assignment was void.
 - `Report` accepts just a ticket that's still good, with an outcome that fits. The stage that it returns is the one that the outcome calls for, and the one that the ground now has.
 
 **Finished work**
-- Only a report of tracing or an approval finishes a square, and only if the assignment isn't void. Only `LoseImagery` over some of it unfinishes one.
-- Ground that was picked for review, or rejected, is finished only by an approval, even after a split or lost imagery.
+- Only a report of tracing or an approval finishes a square, and only if the assignment isn't void. Only a recall, or `LoseImagery` over some of it, unfinishes one.
+- Ground that was picked for review, rejected or recalled is finished only by an approval, even after a split or lost imagery.
 - A square is set aside exactly while some of its ground is lost, and so isn't finished then. `LoseImagery` adds just the project's ground in its region to what's lost, a report of bad imagery that isn't void adds just its square, and `RegainImagery` clears just its region. No other call changes what's lost.
 - `RegainImagery` sends a square back for tracing when it clears the last of its lost ground. It changes no other square's stage, and a void assignment stays void.
-- `Squares` lists each square once, in order, with its own stage and assignment. `Progress` counts just the finished squares as finished, and the whole of just those that are set aside as without imagery.
+- A report of tracing that isn't void makes its volunteer the square's tracer, and an approval that isn't void makes its volunteer the approver. Nothing else gives a square an approver, and it keeps one just while it stays finished. Splits and lost imagery pass the tracer on, but that no other call changes it is only tested.
+- `Squares` lists each square once, in order, with its own stage, assignment, tracer and approver. `Progress` counts just the finished squares as finished, just those of them that have an approver as approved, and the whole of just those that are set aside as without imagery.
 
 **Reviews**
 - Each traced square adds its tracer's share to what they owe, and goes for review when that reaches 100%.
 - A rejection that isn't void raises the share of whoever last traced the square, unless that's 100% already, and makes their next square due for review. An approval that isn't void takes back some of what their mistakes added, and leaves what they owe alone.
 - A report changes nobody else's share, or what they owe. The percentages themselves are only tested.
+
+**Recalls**
+- A rejection that isn't void recalls just the finished squares that have the same tracer and no approver, so that none is left. No other report recalls any.
+- `RecallRegion` recalls just the finished squares that its region overlaps. `RecallWork` recalls just those that the volunteer approved, or traced and nobody approved.
+- Both return just the squares that they recalled, once each and most urgent first. They refuse only a tile that isn't on the map, or an unknown volunteer.
+- A recalled square loses its approver, keeps its tracer and waits for review whole. Neither call changes any other square, any assignment, or anyone's share or what they owe.
 
 **Refusals and restarts**
 - A call that's refused changes nothing.
@@ -88,6 +97,6 @@ These hold for any sequence of calls on a project. The proofs stop at the Stet l
 Called from Go, the library can abort only if it runs out of memory or stack, or at three checks that only a bug should fail: that a reviewed square has a tracer, that the squares' areas fit in the world, and that the count of assignments doesn't overflow.
 
 ## What's only tested
-Besides what's named above: that a project can be finished, that `Progress.Total` is the project's area, that older saves open as NOTES.md says, and all of the Go code, including calls from 300 goroutines at once and running out of memory. So is speed: the calls that reach many squares are timed against rebuilding the project.
+Besides what's named above: that a project can be finished, that `Progress.Total` is the project's area, that older saves open as NOTES.md says, and all of the Go code, including calls from 300 goroutines at once and running out of memory. So is speed: the calls that reach many squares are timed against rebuilding the project, and small recalls against one pass over its squares.
 
 tests/rules.tests runs random projects against a separate record of each cell and each volunteer, and ranking.tests compares the order with a plain version.
