@@ -9,7 +9,7 @@ None.
 3. Nobody reviews their own work.
 4. A square without usable imagery is never counted as finished.
 5. After a mistake, more of a newcomer's work goes for review, unless all of it does already.
-6. Nobody is told that there's no work while there's a square that they could take, and they're handed the most urgent one, with any that they skipped last. A repair or a review that's closed to them isn't a square that they could take.
+6. Nobody who asks for the next square is told that there's no work while there's a square that they could take, and they're handed the most urgent one, with any that they skipped last. A repair or a review that's closed to them isn't a square that they could take.
 7. A square that was picked for review, rejected or recalled is finished only by an approval.
 8. Only lost imagery or a recall unfinishes a square.
 9. A crowded square never waits for tracing whole, unless it's too small to split.
@@ -18,13 +18,19 @@ None.
 12. A square is set aside exactly while some of its ground has been lost and not regained since, and so is never finished then.
 13. Right after a rejection that counts, no square with that tracer is finished without an approval.
 14. Nobody is handed ground to review where a recall of their work took away their approval.
+15. A volunteer who chooses a square is handed that one or nothing.
+16. Choosing never takes a square from someone whose time isn't up.
 
 ## Other rules
 - The project area is any set of tiles of zoom 0 to 30. One that's listed twice counts once, and one that lies inside another is refused.
 - Squares that meet only at a corner share no edge. Squares on either side of the 180th meridian do.
 - Squares that overlap a priority area go first, the most urgent area's first, from its middle outward. The rest go by the distance from their middle to an area, divided by its urgency. Ties go to the more urgent area, then to the square nearer its middle, then from north to south and from west to east.
 - Tracing and reviews share that one order, so an urgent square to trace goes before a distant review.
-- A square that a volunteer skipped comes back to them only if there's nothing else. Its quarters don't count as skipped, and nor does a void assignment.
+- `Next` hands a volunteer a square that they skipped only if there's nothing else, even if they've chosen it since. Its quarters don't count as skipped, and nor does a void assignment.
+- `Choose` ignores urgency and skips, and no other rule. So it gives no assignment for tracing beside a square that's being traced, or for a repair or a review that's closed to the volunteer. That's no error, and the choice isn't remembered.
+- A chosen square is an ordinary assignment, of whichever task the square is waiting for. Someone who holds that square already gets the same assignment back with no more time, even if it's void. Someone who holds another keeps it, and gets no assignment.
+- `Choose` refuses an unknown volunteer, a tile that isn't on the map, and a tile that isn't a square when the call is made, in that order, and then takes nothing back.
+- Otherwise it first takes back every square whose time is up, the chooser's too, who may be handed it again with a new ticket. If that splits the chosen square, the answer is no assignment.
 - An assignment runs out at the moment that it's due. A late or repeated report is refused.
 - Only experienced volunteers are given reviews. Reviewers don't edit, so a review holds back no neighbor.
 - Someone who's made a newcomer keeps the review that they hold. They may renew it, and their verdict counts.
