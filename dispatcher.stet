@@ -120,7 +120,9 @@ pub type Dispatcher {
   claim every method except [lose_imagery, report, apply] { @board.loses_no_imagery(old @board) }
   claim every method except [lose_imagery, report, apply] { @sets_nothing_aside(old self) }
   // Only these calls touch the squares that are out, and each says which ones it leaves alone.
-  claim every pub method except [next, expire, renew, report] { @board.leases == old @board.leases }
+  claim every pub method except [next, choose, expire, renew, report] {
+    @board.leases == old @board.leases
+  }
   // Crowded squares are split as soon as they can be, and no others are.
   claim every pub method {
     if (old self).has_split_all_crowded() { @has_split_all_crowded() }
@@ -237,11 +239,49 @@ export fn Dispatcher.next(edit self, id: VolunteerId, now: Moment) -> Assignment
 
   if not @volunteers.has(id) { fail :unknown_volunteer }
   @expire(now)
-  for tile, lease in @board.leases {
-    if lease.volunteer == id { return @assignment(tile) }
-  }
+  if @square_held_by(id) is some(held) { return @assignment(held) }
 
   (tile, task) = try @best_work(id)
+  @hand_out(id, tile, task, now)
+}
+
+// Hands a volunteer the square that they chose, or returns its assignment if they hold it already.
+// Returns none if they hold another, or may not take this one now.
+export fn Dispatcher.choose(edit self, id: VolunteerId, square: Address, now: Moment) -> Assignment?
+    fails Problem {
+  if not @volunteers.has(id) { fail :unknown_volunteer }
+  tile = checked_tile(square)
+  if not @board.squares.has(tile) { fail :unknown_square }
+
+  // This may split the chosen square, which then has no task.
+  @expire(now)
+  if @square_held_by(id) is some(held) {
+    return if held == tile { @assignment(held) } else { none }
+  }
+
+  task = try @board.task_for(id, tile)
+  if task is :review and not @volunteers[id].experience.may_review { return none }
+  @hand_out(id, tile, task, now)
+}
+
+fn Dispatcher.square_held_by(self, id: VolunteerId) -> Tile? {
+  for tile, lease in @board.leases {
+    if lease.volunteer == id { return tile }
+  }
+
+  none
+}
+
+fn Dispatcher.hand_out(
+  edit self,
+  id: VolunteerId,
+  tile: Tile,
+  task: Task,
+  now: Moment,
+) -> Assignment {
+  proved require @volunteers.has(id) and @board.task_for(id, tile) == task
+  proved require every _, lease in @board.leases { lease.volunteer != id }
+
   @last_serial += 1
   lease = Lease { volunteer: id, task, serial: @last_serial, due: now + @settings.lease_time }
   @board.hand_out(tile, lease)
@@ -298,7 +338,7 @@ fn Dispatcher.best_work(self, id: VolunteerId) -> (Tile, Task)? {
   last_resort
 }
 
-// Takes back every square whose time is up. `next` does this too.
+// Takes back every square whose time is up. `next` and `choose` do this too.
 export fn Dispatcher.expire(edit self, now: Moment) {
   claim @keeps_running_leases(old self, now)
   claim every tile, lease in @board.leases {

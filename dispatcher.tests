@@ -622,6 +622,158 @@ test "a crowded square is recalled whole, and its quarters are still owed their 
   expect flood.does(nia, :trace, address(17, 20, 16), :traced) == :to_review
 }
 
+// Nothing is traced yet, and the town is urgent, so the wood would be handed out last.
+fn untouched_valley() -> Dispatcher {
+  var flood = project_of([town, farm, mill, wood])
+  flood.set_priorities([PriorityArea { tile: town, urgency: 1 }])
+  flood
+}
+
+// Chooses a square, and expects to be handed it for this task, with the usual time.
+fn Dispatcher.picks(
+  edit self,
+  id: VolunteerId,
+  task: Task,
+  tile: Address,
+  now: Moment = start,
+) -> Assignment {
+  given = @choose(id, tile, now) else panic("the square should be free")
+  expect (given.ticket.volunteer, given.task, given.ticket.tile) == (id, task, tile)
+  expect given.due == now + 2h and not given.is_void
+  given
+}
+
+test "a volunteer may choose the least urgent square, and others still get the most urgent" {
+  var flood = untouched_valley()
+  work = flood.picks(nia, :trace, wood)
+  _ = flood.gets(ned, :trace, town)
+  expect flood.next(nia, start) == work
+}
+
+test "a chosen square is traced or reviewed, whichever it's waiting for" {
+  var flood = untouched_valley()
+  tracing = flood.picks(nia, :trace, wood)
+  expect flood.report(tracing.ticket, :traced, start) == :to_review
+  expect flood.choose(ned, wood, start) is none
+
+  review = flood.picks(eva, :review, wood)
+  expect flood.report(review.ticket, :approved, start) == :finished
+  expect flood.squares()[3]
+    == SquareView { tile: wood, stage: :finished, assignment: none, tracer: nia, approver: eva }
+  expect flood.choose(ned, wood, start) is none
+}
+
+test "choosing again gives no more time, and no second square" {
+  var flood = untouched_valley()
+  work = flood.picks(nia, :trace, wood)
+  expect flood.choose(nia, wood, start + 1h) == work
+  expect flood.choose(nia, farm, start + 1h) is none
+  expect flood.stages() == [:to_trace, :to_trace, :to_trace, :tracing]
+  expect flood.squares()[3].assignment == work
+}
+
+test "someone else's square can be chosen only once their time is up, even after a restart" {
+  var flood = untouched_valley()
+  work = flood.picks(nia, :trace, wood)
+  flood = Dispatcher.restore(flood.save())
+  expect flood.choose(ned, wood, start + 2h - each(1m, 1us)) is none
+  _ = flood.picks(ned, :trace, wood, start + 2h)
+  expect flood.report(work.ticket, :traced, start + 2h) fails :not_held
+}
+
+test "a skipped square can be chosen, with a new ticket, and still counts as skipped" {
+  var flood = untouched_valley()
+  first = flood.gets(nia, :trace, town)
+  _ = flood.report(first, :skipped, start)
+  expect flood.picks(nia, :trace, town).ticket != first
+  expect flood.report(first, :traced, start) fails :not_held
+  _ = flood.gets(nia, :trace, farm, start + 2h)
+}
+
+test "choosing a square that's set aside doesn't queue for it" {
+  var flood = untouched_valley()
+  flood.lose_imagery(wood)
+  expect flood.choose(nia, wood, start) is none
+  flood.regain_imagery(wood)
+  _ = flood.gets(nia, :trace, town)
+  _ = flood.picks(ned, :trace, wood)
+}
+
+test "a choice that's refused takes nothing back" {
+  var flood = untouched_valley()
+  _ = flood.set_features(wood, 201)
+  quarter = address(17, 29, 17)
+  _ = flood.picks(nia, :trace, quarter)
+
+  later = start + 2h
+  for tile in [wood, address(17, 16, 16), address(16, 20, 8)] {
+    expect flood.choose(ned, tile, later) fails :unknown_square
+  }
+
+  expect flood.choose(ned, address(31, 0, 0), later) fails :invalid_tile
+  expect flood.choose(9, address(31, 0, 0), later) fails :unknown_volunteer
+  expect flood.squares().any(view => view.tile == quarter and view.stage is :tracing)
+
+  _ = flood.picks(ned, :trace, farm, later)
+  expect flood.squares().any(view => view.tile == quarter and view.stage is :to_trace)
+}
+
+test "a chosen square that's split as it's taken back gives no assignment, and no error" {
+  var flood = project_of([town])
+  _ = flood.picks(nia, :trace, town)
+  expect flood.set_features(town, 201) == []
+  expect flood.choose(each(nia, ned), town, start + 2h) is none
+  expect flood.stages() == [:to_trace, :to_trace, :to_trace, :to_trace]
+  expect flood.choose(ned, town, start + 2h) fails :unknown_square
+}
+
+test "a chosen square can be renewed, and its holder may choose afresh once it runs out" {
+  var flood = untouched_valley()
+  work = flood.picks(nia, :trace, wood)
+  expect flood.renew(work.ticket, start + 1h) == start + 3h
+  expect flood.choose(ned, wood, start + 2h) is none
+  _ = flood.picks(nia, :trace, each(wood, farm), start + 3h)
+  expect flood.report(work.ticket, :traced, start + 3h) fails :not_held
+}
+
+test "a square can't be chosen beside one that's being traced, even in a void assignment" {
+  var flood = project(2)
+  work = flood.picks(nia, :trace, column(0))
+  expect flood.choose(ned, column(1), start) is none
+
+  flood.lose_imagery(column(0))
+  flood.regain_imagery(column(0))
+  expect flood.choose(nia, column(0), start) == Assignment { ..work, is_void: true }
+  expect flood.choose(ned, column(each(0, 1)), start) is none
+  _ = flood.picks(ned, :trace, column(1), start + 2h)
+}
+
+test "nobody can choose to review their own work" {
+  var flood = valley()
+  flood.set_volunteer(nia, :experienced)
+  expect flood.choose(nia, town, start) is none
+}
+
+test "whoever rejected a square can't choose its repair" {
+  var flood = rejected_town()
+  expect flood.choose(eva, town, start) is none
+  _ = flood.picks(eli, :trace, town)
+}
+
+test "whoever's approval was recalled can't choose that review" {
+  var flood = approved_valley()
+  expect flood.recall_work(eva) == [town]
+  expect flood.choose(eva, town, start) is none
+  _ = flood.picks(eli, :review, town)
+}
+
+test "someone who's made a newcomer gets back the review that they hold by choosing it" {
+  var flood = valley()
+  work = flood.picks(eva, :review, town)
+  flood.set_volunteer(eva, :newcomer)
+  expect flood.choose(eva, town, start) == work
+}
+
 // Column 0 is being reviewed, 1 is being traced, 2 is waiting and 3 is split.
 fn busy_project() -> Dispatcher {
   var flood = project(4)
