@@ -104,7 +104,41 @@ fn Server.ask(edit self, id: Int) {
   stage = if work.task is :trace { Stage.to_trace } else { Stage.to_review }
   best = choices.first_where(view => not @skipped.has((id, view.tile))) else choices[0]
   expect (best.tile, best.stage) == (work.ticket.tile, stage)
+  @begin(id, work)
+}
 
+// The volunteer may take a while over the map, so that squares run out before they click.
+fn Server.choose(edit self, id: Int) {
+  squares = @project.squares()
+  tile = if @rng.below(4) == 0 { @any_tile() } else { squares[@rng.below(squares.size)].tile }
+  if not squares.any(view => view.tile == tile) {
+    expect @project.choose(id, tile, @now + lease_time) fails :unknown_square
+    return
+  }
+
+  if @rng.below(4) == 0 { @pass_time() }
+  var expired = copy @project
+  expired.expire(@now)
+  stage = expired.squares().first_where(view => view.tile == tile)?.stage
+  given = @project.choose(id, tile, @now)
+  if not @held.has(id) and stage is some(waiting) and @could_take(id, tile, waiting) {
+    work = given else panic("the square should be free")
+    expect work.ticket.tile == tile and work.due == @now + lease_time
+    expect work.task == if waiting is :to_trace { :trace } else { :review }
+    @begin(id, work)
+  } else {
+    expect given == if @held.get(id)?.ticket.tile == tile { @held[id] } else { none }
+    expect @project == expired
+  }
+}
+
+fn Server.pass_time(edit self) {
+  @now += lease_time / 2
+  now = @now
+  @held.retain((_, work) => work.due > now)
+}
+
+fn Server.begin(edit self, id: Int, work: Assignment) {
   @held[id] = work
   expect not work.is_void
   if work.task is :trace {
@@ -237,7 +271,7 @@ fn Server.count_features(edit self) {
 fn Server.step(edit self) {
   id = @rng.below(people)
   tile = @any_tile()
-  match @rng.below(26) {
+  match @rng.below(30) {
     0 => @enroll(id)
     1 => @project.set_priorities([PriorityArea { tile, urgency: 1 }])
     2 => {
@@ -251,15 +285,14 @@ fn Server.step(edit self) {
     }
     4..=6 => @clear_up(tile)
     7 => {
-      @now += lease_time / 2
-      now = @now
-      @project.expire(now)
-      @held.retain((_, work) => work.due > now)
+      @pass_time()
+      @project.expire(@now)
     }
     8 | 9 => @count_features()
     10..=17 => @ask(id)
     18 => @recall_region(tile)
     19 => @recall_work(id)
+    20..=22 => @choose(id)
     else => @report(id)
   }
 }
