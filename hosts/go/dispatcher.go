@@ -83,16 +83,19 @@ func (d *Dispatcher) SetVolunteer(id VolunteerID, experience Experience) error {
 // Next returns the assignment that a volunteer holds, or else hands them the most urgent square
 // that they may take. It returns nil if there's nothing for them just now.
 func (d *Dispatcher) Next(id VolunteerID, now time.Time) (*Assignment, error) {
-	var result C.dispatcher_AssignmentOrNoneOrProblem
-	if err := d.callAt(now, func(s *C.State, moment C.dispatcher_Moment) C.dispatcher_TryStatus {
-		return C.dispatcher_try_Dispatcher_next(&s.heap, &s.project, C.int64_t(id), moment, &result)
-	}); err != nil {
-		return nil, err
-	}
-	if result.kind == C.dispatcher_AssignmentOrNoneOrProblem_failed {
-		return nil, problem(&result.anon0)
-	}
-	return fromAssignment(*member[C.dispatcher_AssignmentOrNone](&result.anon0)), nil
+	return d.assign(now, func(s *C.State, moment C.dispatcher_Moment, result *C.dispatcher_AssignmentOrNoneOrProblem) C.dispatcher_TryStatus {
+		return C.dispatcher_try_Dispatcher_next(&s.heap, &s.project, C.int64_t(id), moment, result)
+	})
+}
+
+// Choose hands a volunteer the square that they chose, to trace or review, however far from urgent
+// it is and even if they skipped it. If they hold it already, it returns that assignment with no
+// more time. It returns nil if they hold another square, or may not take this one just now.
+func (d *Dispatcher) Choose(id VolunteerID, square Tile, now time.Time) (*Assignment, error) {
+	address := toAddress(square)
+	return d.assign(now, func(s *C.State, moment C.dispatcher_Moment, result *C.dispatcher_AssignmentOrNoneOrProblem) C.dispatcher_TryStatus {
+		return C.dispatcher_try_Dispatcher_choose(&s.heap, &s.project, C.int64_t(id), &address, moment, result)
+	})
 }
 
 // Report ends an assignment, and returns the stage that its ground has reached. The outcome of a
@@ -129,7 +132,7 @@ func (d *Dispatcher) Renew(ticket Ticket, now time.Time) (time.Time, error) {
 	return fromMoment(*member[C.dispatcher_Moment](&result.anon0)), nil
 }
 
-// Expire takes back every square whose time is up. Next does this too.
+// Expire takes back every square whose time is up. Next and Choose do this too.
 func (d *Dispatcher) Expire(now time.Time) error {
 	return d.callAt(now, func(s *C.State, moment C.dispatcher_Moment) C.dispatcher_TryStatus {
 		return C.dispatcher_try_Dispatcher_expire(&s.heap, &s.project, moment)
@@ -275,6 +278,20 @@ func (d *Dispatcher) callAt(now time.Time, run func(*C.State, C.dispatcher_Momen
 		return err
 	}
 	return d.call(func(s *C.State) C.dispatcher_TryStatus { return run(s, moment) })
+}
+
+// assign runs a call that returns an assignment or none, or is refused.
+func (d *Dispatcher) assign(now time.Time, run func(*C.State, C.dispatcher_Moment, *C.dispatcher_AssignmentOrNoneOrProblem) C.dispatcher_TryStatus) (*Assignment, error) {
+	var result C.dispatcher_AssignmentOrNoneOrProblem
+	if err := d.callAt(now, func(s *C.State, moment C.dispatcher_Moment) C.dispatcher_TryStatus {
+		return run(s, moment, &result)
+	}); err != nil {
+		return nil, err
+	}
+	if result.kind == C.dispatcher_AssignmentOrNoneOrProblem_failed {
+		return nil, problem(&result.anon0)
+	}
+	return fromAssignment(*member[C.dispatcher_AssignmentOrNone](&result.anon0)), nil
 }
 
 // change runs a call that returns nothing, but may be refused.

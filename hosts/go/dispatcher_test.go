@@ -120,6 +120,22 @@ func TestTheMoreUrgentAreaGoesFirst(t *testing.T) {
 	expect(t, must(d.Squares())[0].Tile, west)
 }
 
+func TestAVolunteerChoosesASquare(t *testing.T) {
+	town, village := Tile{16, 8, 8}, Tile{16, 14, 8}
+	d := project(t, DefaultSettings(), town, village)
+	check(d.SetPriorities([]PriorityArea{{town, 1}}))
+
+	work := must(d.Choose(1, village, start))
+	expect(t, work, &Assignment{Ticket{1, village, 1}, Trace, start.Add(2 * time.Hour), false})
+	later := start.Add(time.Hour)
+	expect(t, must(d.Choose(1, village, later)), work)
+	expect(t, must(d.Choose(1, town, later)), nil)
+	expect(t, must(d.Choose(2, village, later)), nil)
+
+	expect(t, must(d.Report(work.Ticket, Traced, later)), ToReview)
+	expect(t, must(d.Choose(2, village, later)), &Assignment{Ticket{2, village, 2}, Review, later.Add(2 * time.Hour), false})
+}
+
 func TestSplitsAndImagery(t *testing.T) {
 	town := Tile{14, 1, 2}
 	d := project(t, DefaultSettings(), town)
@@ -172,14 +188,18 @@ func TestBadInputIsRefusedAndChangesNothing(t *testing.T) {
 		expect(t, d.RegainImagery(bad), ErrInvalidTile)
 		expect(t, errorOf(d.RecallRegion(bad)), ErrInvalidTile)
 		expect(t, errorOf(d.SetFeatures(bad, 1)), ErrInvalidTile)
+		expect(t, errorOf(d.Choose(2, bad, start)), ErrInvalidTile)
+		expect(t, errorOf(d.Choose(3, bad, start)), ErrUnknownVolunteer)
 		expect(t, errorOf(d.Report(Ticket{1, bad, 1}, Traced, start)), ErrInvalidTile)
 	}
 	expect(t, d.SetPriorities([]PriorityArea{{small, 0}}), ErrInvalidUrgency)
 	expect(t, d.SetVolunteer(3, "wizard"), ErrInvalidExperience)
 	expect(t, d.Expire(start.AddDate(20_000, 0, 0)), ErrInvalidTime)
+	expect(t, errorOf(d.Choose(2, small, start.AddDate(20_000, 0, 0))), ErrInvalidTime)
 	expect(t, errorOf(d.Next(3, start)), ErrUnknownVolunteer)
 	expect(t, errorOf(d.RecallWork(3)), ErrUnknownVolunteer)
 	expect(t, errorOf(d.SetFeatures(Tile{}, 1)), ErrUnknownSquare)
+	expect(t, errorOf(d.Choose(2, Tile{}, start.AddDate(0, 0, 1))), ErrUnknownSquare)
 	expect(t, errorOf(d.Renew(ticket, start.AddDate(0, 0, 1))), ErrNotHeld)
 	expect(t, errorOf(d.Report(ticket, "", start)), ErrWrongOutcome)
 	expect(t, errorOf(d.Report(ticket, Approved, start)), ErrWrongOutcome)
