@@ -82,6 +82,29 @@ func TestHundredsOfVolunteersAtOnce(t *testing.T) {
 	expect(t, must(d.Progress()), Progress{Total: 900 << 28, Finished: 900 << 28, Approved: record.approvals << 28})
 }
 
+// Everyone clicks on one of two squares that share an edge, so just one of them may start.
+func TestChoicesAtOnce(t *testing.T) {
+	const people = 300
+	village := []Tile{{16, 8, 8}, {16, 9, 8}}
+	d := project(t, DefaultSettings(), village...)
+
+	var group sync.WaitGroup
+	answers := make([]*Assignment, people)
+	for id := range VolunteerID(people) {
+		group.Add(1)
+		go func() {
+			defer group.Done()
+			check(d.SetVolunteer(id, Newcomer))
+			answers[id] = must(d.Choose(id, village[id%2], start))
+		}()
+	}
+	group.Wait()
+
+	handed := slices.DeleteFunc(answers, func(work *Assignment) bool { return work == nil })
+	expect(t, len(handed), 1)
+	expect(t, must(d.Squares())[handed[0].Volunteer%2].Assignment, handed[0])
+}
+
 // However the calls interleave, each finished square is recalled by just one of them.
 func TestRecallsAtOnce(t *testing.T) {
 	const people = 30

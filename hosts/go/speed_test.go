@@ -79,6 +79,33 @@ func TestASmallRecallInALargeProjectIsQuick(t *testing.T) {
 	}
 }
 
+// Choosing has about a millisecond, so it has to beat the one pass that Progress makes.
+func TestChoosingInALargeProjectIsQuick(t *testing.T) {
+	const people = 1000
+	area := grid(317) // The side is odd, so every other square makes a checkerboard.
+	d := project(t, DefaultSettings(), area...)
+
+	var choices, passes []time.Duration
+	for i := range people {
+		id, far := VolunteerID(i), area[len(area)-1-2*i]
+		check(d.SetVolunteer(id, Newcomer))
+		began := time.Now()
+		work := must(d.Choose(id, far, start))
+		chosen := time.Now()
+		if i >= people-11 {
+			must(d.Progress())
+			choices, passes = append(choices, chosen.Sub(began)), append(passes, time.Since(chosen))
+		}
+		expect(t, work.Tile, far)
+	}
+	slices.Sort(choices)
+	slices.Sort(passes)
+	t.Logf("Choose took %v with %d squares out, and Progress %v", choices[5], people, passes[5])
+	if choices[5] > passes[5] {
+		t.Fail()
+	}
+}
+
 // Each call that can reach many squares is tried on each kind of project that has much left to do.
 func TestNoCallStallsALargeProject(t *testing.T) {
 	const people = 1000
@@ -114,6 +141,7 @@ func TestNoCallStallsALargeProject(t *testing.T) {
 		"SetPriorities": func(d *Dispatcher) { check(d.SetPriorities([]PriorityArea{{area[20_100], 1}})) },
 		"Next":          func(d *Dispatcher) { must(d.Next(1, start)) },
 		"Next, later":   func(d *Dispatcher) { must(d.Next(1, tomorrow)) },
+		"Choose, later": func(d *Dispatcher) { must(d.Choose(1, area[len(area)-1], tomorrow)) },
 		"Expire":        func(d *Dispatcher) { check(d.Expire(tomorrow)) },
 		"LoseImagery":   func(d *Dispatcher) { check(d.LoseImagery(world)) },
 		"RegainImagery": func(d *Dispatcher) { check(d.RegainImagery(world)) },
