@@ -249,6 +249,52 @@ export fn Dispatcher.next(edit self, id: VolunteerId, now: Moment) -> Assignment
 // Returns none if they hold another, or may not take this one now.
 export fn Dispatcher.choose(edit self, id: VolunteerId, square: Address, now: Moment) -> Assignment?
     fails Problem {
+  claim if not (old @volunteers).has(id) {
+    fails :unknown_volunteer
+  } else if square.tile() is some(tile) {
+    if (old @board.squares).has(tile) { succeeds } else { fails :unknown_square }
+  } else {
+    fails :invalid_tile
+  }
+
+  // They're handed that square or nothing, and nobody loses one before their time is up.
+  claim if succeeds and result is some(work) {
+    work.ticket.tile == square and work.ticket.volunteer == id and @is_on_board(work)
+  }
+
+  claim @keeps_running_leases(old self, now)
+
+  // Someone who holds a square is given nothing but that assignment, and only if they chose it.
+  claim every held, lease in old @board.leases {
+    if succeeds and lease.volunteer == id and now < lease.due {
+      (result is not none) == (square.tile() == held)
+        and (if result is some(work) { (old self).is_on_board(work) })
+    }
+  }
+
+  // Anyone else is turned away only if they couldn't take it, before or after squares ran out.
+  claim if succeeds and square.tile() is some(tile) and not (old self).is_busy(id, now) {
+    match result {
+      some(work) => @is_fresh(old self, work, now)
+        and (old self).is_due_for(tile, work.task)
+        and (work.task is :trace or @volunteers[id].experience is :experienced)
+      none => not (old self).is_open_to(id, tile) and not @is_open_to(id, tile)
+    }
+  }
+
+  // Every square whose time was up is taken back, and no other is handed out or changed.
+  claim if succeeds {
+    every tile, lease in @board.leases {
+      is_for(result, tile) or (now < lease.due and (old @board.leases).get(tile) == lease)
+    }
+  }
+
+  claim if succeeds {
+    every tile, _ in old @board.squares {
+      is_for(result, tile) or @is_up_to_date(old self, tile, now)
+    }
+  }
+
   if not @volunteers.has(id) { fail :unknown_volunteer }
   tile = checked_tile(square)
   if not @board.squares.has(tile) { fail :unknown_square }
@@ -260,11 +306,20 @@ export fn Dispatcher.choose(edit self, id: VolunteerId, square: Address, now: Mo
   }
 
   task = try @board.task_for(id, tile)
+  prove (old self).is_due_for(tile, task) by {
+    if tile.zoom < deepest_zoom { quarters_are_not_squares(@board, tile) }
+  }
+
   if task is :review and not @volunteers[id].experience.may_review { return none }
   @hand_out(id, tile, task, now)
 }
 
 fn Dispatcher.square_held_by(self, id: VolunteerId) -> Tile? {
+  claim match result {
+    some(tile) => @board.leases.has(tile) and @board.leases[tile].volunteer == id
+    none => every _, lease in @board.leases { lease.volunteer != id }
+  }
+
   for tile, lease in @board.leases {
     if lease.volunteer == id { return tile }
   }
@@ -281,10 +336,20 @@ fn Dispatcher.hand_out(
 ) -> Assignment {
   proved require @volunteers.has(id) and @board.task_for(id, tile) == task
   proved require every _, lease in @board.leases { lease.volunteer != id }
+  claim result.ticket.tile == tile.address() and result.ticket.volunteer == id
+  claim result.task == task and @is_on_board(result) and @is_fresh(old self, result, now)
+  claim @board.differs_only_at(old @board, tile)
+  claim if (old self).is_best_for(id, tile) { @is_best_for(id, tile) }
 
   @last_serial += 1
   lease = Lease { volunteer: id, task, serial: @last_serial, due: now + @settings.lease_time }
   @board.hand_out(tile, lease)
+
+  // This step keeps the search short.
+  prove every other, square in @board.squares {
+    if @could_take(id, other, square) { (old self).is_open_to(id, other) }
+  }
+
   @assignment(tile)
 }
 

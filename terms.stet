@@ -69,6 +69,29 @@ spec fn Dispatcher.could_take(self, id: VolunteerId, tile: Tile, square: Square)
   }
 }
 
+spec fn Dispatcher.is_open_to(self, id: VolunteerId, tile: Tile) -> Bool {
+  @board.squares.get(tile) is some(square) and @could_take(id, tile, square)
+}
+
+// The square waits for this task, or would if it were taken back.
+spec fn Dispatcher.is_due_for(self, tile: Tile, task: Task) -> Bool {
+  @board.squares.get(tile) is some(square) and match task {
+    :trace => square.stage is :to_trace | :tracing
+    :review => square.stage is :to_review | :reviewing
+  }
+}
+
+// An assignment has a new ticket and the usual time, and isn't void.
+spec fn Dispatcher.is_fresh(self, earlier: Dispatcher, work: Assignment, now: Moment) -> Bool {
+  work.ticket.serial > earlier.last_serial
+    and work.due == now + @settings.lease_time
+    and not work.is_void
+}
+
+spec fn is_for(answer: Assignment?, tile: Tile) -> Bool {
+  answer is some(work) and work.ticket.tile.tile() == tile
+}
+
 // No square that they could take is more urgent, except that those they skipped go last.
 spec fn Dispatcher.is_best_for(self, id: VolunteerId, tile: Tile) -> Bool {
   @volunteers.get(id) is some(volunteer) and every other, square in @board.squares {
