@@ -1,6 +1,6 @@
 # Map Square Dispatcher
 
-A library, written in Stet and called from Go, that hands volunteers squares of a disaster area to trace or review. It grows coverage outward from urgent places, splits crowded squares into quarters, keeps tracers off each other's borders, reviews more of someone's work after their mistakes, and recalls finished work for a second look. Your server keeps the maps, the accounts and the clock. Squares are web map tiles, numbered by zoom, x and y.
+A library, written in Stet and called from Go, that hands volunteers squares of a disaster area to trace or review. It grows coverage outward from urgent places, lets volunteers choose a square that they know, splits crowded squares into quarters, keeps tracers off each other's borders, reviews more of someone's work after their mistakes, and recalls finished work for a second look. Your server keeps the maps, the accounts and the clock. Squares are web map tiles, numbered by zoom, x and y.
 
 ## Running it
 You need Stet, a C compiler and Go 1.22 or later.
@@ -40,12 +40,14 @@ if work != nil { // It's nil if there's nothing for them just now.
 |-|-|
 | Say what's urgent, and who's helping | `SetPriorities`, `SetVolunteer` |
 | Say what's crowded, or clouded | `SetFeatures`, `LoseImagery`, `RegainImagery` |
-| Hand out work, and get it back | `Next`, `Report`, `Renew`, `Expire` |
+| Hand out work, and get it back | `Next`, `Choose`, `Report`, `Renew`, `Expire` |
 | Send finished work back for review, as a rejection also does | `RecallRegion`, `RecallWork` |
 | Show how it's going | `Squares`, `Progress`, `ReviewPercent` |
 | Survive a restart | `Save`, `Restore` |
 
 `go doc -all` in hosts/go describes each call, and [NOTES.md](NOTES.md) has the finer rules. With 100,000 squares and 1,000 volunteers, the project takes about 35 MB, or 10 MB more if every square is set aside, and `Next` takes from 0.2 ms at the start to a few milliseconds when little work is left. `SetPriorities` and `Restore` then take about 0.1 s for every 100 priority areas, so give an urgent place as a few large tiles. Each call of `RegainImagery` takes at least 0.2 ms at that size. It also goes through the pieces that a square still lacks, which adds 0.02 ms if the square comes back in 16,000 shuffled pieces, and 0.4 ms if in 260,000. A rejection or a recall that reaches a few dozen squares takes about 1 ms. Recalling the whole project takes about 10 ms, and putting that answer in order adds 0.1 s for every 100 priority areas.
+
+`Choose` costs by the squares that are out, and not by the size of the project: 0.02 ms with 1,000 out, and 0.8 ms with 49,000. Like `Next`, it also pays for the squares that it takes back. That's 0.2 ms for 1,000 at once, or 10 ms if all of them have to be split and there are 100 priority areas. Call `Expire` on a timer to keep that from building up.
 
 The rules reach the real map only if your server does its part:
 - Accept a volunteer's edits only in their square, and only until it's reported or `Due`.
@@ -66,6 +68,8 @@ These hold for any sequence of calls on a project. The proofs stop at the Stet l
 - Nobody is handed ground to trace that they were the last to reject, until it's approved, and that doesn't keep them from reviewing it. Only an approval or a rejection that isn't void changes who that is, and only on its own ground.
 - A volunteer holds one square at a time, and doesn't lose it before they report or their time is up. `Expire` takes back just the squares whose time is up, and `Renew` never shortens it.
 - `Next` hands out the most urgent square that the volunteer could take, with those they skipped last, and says that there's no work only if there's none. A rejection closes a square to nobody but its rejecter. A square in a priority area is more urgent than any that's in no area as urgent. The rest of the order, which is by distance, is only tested. A skip is remembered, unless the assignment was void.
+- `Choose` hands a volunteer the square that they chose or nothing, and takes back just the squares whose time is up. Someone whose own time isn't up gets the same assignment back if they chose its square, and otherwise nothing.
+- Anyone else is turned away only if they couldn't take that square, whatever its urgency and their skips. They're given the task that it was waiting for, with a new ticket and the usual time. `Choose` refuses just an unknown volunteer, a tile that isn't on the map, and one that isn't a square when the call is made, in that order.
 - `Report` accepts just a ticket that's still good, with an outcome that fits. The stage that it returns is the one that the outcome calls for, and the one that the ground now has.
 
 **Finished work**
@@ -97,6 +101,6 @@ These hold for any sequence of calls on a project. The proofs stop at the Stet l
 Called from Go, the library can abort only if it runs out of memory or stack, or at three checks that only a bug should fail: that a reviewed square has a tracer, that the squares' areas fit in the world, and that the count of assignments doesn't overflow.
 
 ## What's only tested
-Besides what's named above: that a project can be finished, that `Progress.Total` is the project's area, that older saves open as NOTES.md says, and all of the Go code, including calls from 300 goroutines at once and running out of memory. So is speed: the calls that reach many squares are timed against rebuilding the project, and small recalls against one pass over its squares.
+Besides what's named above: that a project can be finished, that `Progress.Total` is the project's area, that older saves open as NOTES.md says, and all of the Go code, including calls from 300 goroutines at once and running out of memory. So is speed: the calls that reach many squares are timed against rebuilding the project, and choices and small recalls against one pass over its squares.
 
 tests/rules.tests runs random projects against a separate record of each cell and each volunteer, and ranking.tests compares the order with a plain version.
