@@ -56,6 +56,10 @@ The rules reach the real map only if your server does its part:
 ## What's proved
 These hold for any sequence of calls on a project. The proofs stop at the Stet library's exports, so none covers the Go package that converts their values.
 
+An assignment is *void* if its square's imagery was lost while it was out.
+
+Several rules say "most urgent first". It's proved that squares in priority areas go before all others, the most urgent area's first. The rest of the order, which is by distance, is only tested, and is known to be wrong when urgencies are in the thousands or more ([REVIEWS.md](REVIEWS.md)).
+
 **The area**
 - `New` accepts just valid settings with one or more valid tiles, none of which lies inside another.
 - Every spot of the project area is in exactly one square, and no square reaches outside it.
@@ -64,12 +68,15 @@ These hold for any sequence of calls on a project. The proofs stop at the Stet l
 **Assignments**
 - Squares that share an edge are never out for tracing together, whatever their sizes. Two squares count as sharing one just if they really do.
 - Nobody is given ground to review that they were ever given to trace, even before a split, and only experienced volunteers are given reviews. Only `SetVolunteer` changes anyone's experience.
-- Nobody is handed ground to review where a recall of their work took away their approval. Nothing lifts that bar, even a split, and nothing else sets one. It doesn't keep them from tracing there.
-- Nobody is handed ground to trace that they were the last to reject, until it's approved, and that doesn't keep them from reviewing it. Only an approval or a rejection that isn't void changes who that is, and only on its own ground.
+- If a recall of someone's work takes away their approval, they're barred from reviewing that ground for good, even after a split. Nothing else bars them, and they may still trace there.
+- Whoever last rejected some ground isn't handed it to trace until it's approved, but may review it. Only an approval or another rejection of that ground ends this, and not if it's void.
 - A volunteer holds one square at a time, and doesn't lose it before they report or their time is up. `Expire` takes back just the squares whose time is up, and `Renew` never shortens it.
-- `Next` hands out the most urgent square that the volunteer could take, with those they skipped last, and says that there's no work only if there's none. A rejection closes a square to nobody but its rejecter. A square in a priority area is more urgent than any that's in no area as urgent. The rest of the order, which is by distance, is only tested. A skip is remembered, unless the assignment was void.
-- `Choose` hands a volunteer the square that they chose or nothing, and takes back just the squares whose time is up. Someone whose own time isn't up gets the same assignment back if they chose its square, and otherwise nothing.
-- Anyone else is turned away only if they couldn't take that square, whatever its urgency and their skips. They're given the task that it was waiting for, with a new ticket and the usual time. `Choose` refuses just an unknown volunteer, a tile that isn't on the map, and one that isn't a square when the call is made, in that order.
+- A volunteer can take any square that's waiting and isn't out, unless one of the rules above closes it to them. One part of this is only tested: that nobody is kept from a review by being wrongly recorded as having been given that ground to trace.
+- `Next` hands out the most urgent square that the volunteer can take, with those they skipped last, and says that there's no work only if there's none. A skip is remembered, unless the assignment was void.
+- `Choose` hands a volunteer the square that they chose or nothing, and takes back just the squares whose time is up.
+- A volunteer who still holds a square gets the same assignment back if they choose that square, and nothing if they choose another.
+- A volunteer who holds no square is handed the one that they choose if they can take it, whatever its urgency and their skips. They get the task that it was waiting for, with a new ticket and the usual time.
+- `Choose` refuses just an unknown volunteer, a tile that isn't on the map, and one that isn't a square when the call is made, in that order.
 - `Report` accepts just a ticket that's still good, with an outcome that fits. The stage that it returns is the one that the outcome calls for, and the one that the ground now has.
 
 **Finished work**
@@ -77,12 +84,14 @@ These hold for any sequence of calls on a project. The proofs stop at the Stet l
 - Ground that was picked for review, rejected or recalled is finished only by an approval, even after a split or lost imagery.
 - A square is set aside exactly while some of its ground is lost, and so isn't finished then. `LoseImagery` adds just the project's ground in its region to what's lost, a report of bad imagery that isn't void adds just its square, and `RegainImagery` clears just its region. No other call changes what's lost.
 - `RegainImagery` sends a square back for tracing when it clears the last of its lost ground. It changes no other square's stage, and a void assignment stays void.
-- A report of tracing that isn't void makes its volunteer the square's tracer, and an approval that isn't void makes its volunteer the approver. Nothing else gives a square an approver, and it keeps one just while it stays finished. Splits and lost imagery pass the tracer on, but that no other call changes it is only tested.
+- Whoever reports a square traced becomes its tracer, and whoever approves it becomes its approver, unless the assignment is void. Nothing else gives a square an approver, and it keeps one just while it stays finished.
+- A square keeps its tracer through lost imagery, and its quarters inherit it. That no other call changes the tracer is only tested.
 - `Squares` lists each square once, in order, with its own stage, assignment, tracer and approver. `Progress` counts just the finished squares as finished, just those of them that have an approver as approved, and the whole of just those that are set aside as without imagery.
 
 **Reviews**
-- Each traced square adds its tracer's share to what they owe, and goes for review when that reaches 100%.
-- A rejection that isn't void raises the share of whoever last traced the square, unless that's 100% already, and makes their next square due for review. An approval that isn't void takes back some of what their mistakes added, and leaves what they owe alone.
+- Each volunteer has a share, which is the percentage of their work that's reviewed. Each square that they trace adds that share to what they owe, and the square goes for review when that reaches 100%.
+- A rejection that isn't void raises the share of whoever last traced the square, unless that's 100% already, and makes their next square due for review. That it stays due if their share falls before they trace it is only tested.
+- An approval that isn't void takes back some of what mistakes added to the tracer's share, and leaves what they owe alone.
 - A report changes nobody else's share, or what they owe. The percentages themselves are only tested.
 
 **Recalls**
