@@ -1,0 +1,49 @@
+// The order of work, as a server sees it.
+
+import ../dispatcher { Dispatcher, PriorityArea, Settings }
+import ../tile { Address }
+
+fn address(zoom: Int, x: Int, y: Int) -> Address { Address { zoom, x, y } }
+
+fn grid(zoom: Int, width: Size, height: Size) -> List<Address> {
+  List.filled_by(width * height, i => address(zoom, i % width, i / width))
+}
+
+fn project(area: [Address], priorities: [(Address, Int)]) -> Dispatcher {
+  var flood = Dispatcher(area, Settings {})
+  flood.set_priorities(priorities.map(((tile, urgency)) => PriorityArea { tile, urgency }))
+  flood
+}
+
+fn columns(flood: Dispatcher) -> List<Int> { flood.squares().map(view => view.tile.x) }
+
+fn welcome(edit flood: Dispatcher, id: Int) -> Address {
+  flood.set_volunteer(id, :newcomer)
+  work = flood.next(id, Moment.epoch()) else panic("there should be work")
+  work.ticket.tile
+}
+
+const quintillion = 1_000_000_000_000_000_000
+
+fn two_towns(unit: Int) -> List<(Address, Int)> {
+  [(address(18, 50, 50), 10 * unit), (address(18, 150, 50), 9 * unit)]
+}
+
+test "a square beside one town goes before one far from another, however large the towns" {
+  towns = two_towns(each(1, 10_000, quintillion / 10))
+  var flood = project([address(18, 62, 50), address(18, 151, 50)], towns)
+  expect welcome(edit flood, 1) == address(18, 151, 50)
+}
+
+test "two towns share the volunteers by the ratio of their urgencies" {
+  set_time_limit(120s)
+  var flood = project(grid(18, 200, 100), two_towns(each(1, 10_000, quintillion / 10)))
+  handed = List.filled_by(300, id => welcome(edit flood, id))
+  expect handed.count(tile => tile.x < 100) == 163
+}
+
+test "the last digit of a huge urgency breaks a tie" {
+  (urgency, order) = each((3 * quintillion, [12, 21]), (3 * quintillion - 1, [21, 12]))
+  places = [(address(16, 10, 8), urgency), (address(16, 20, 8), quintillion)]
+  expect columns(project([address(16, 12, 8), address(16, 21, 8)], places)) == order
+}
