@@ -99,6 +99,22 @@ pub proof fn urgent_places_go_first(a: Tile, b: Tile, places: List<Place>, urgen
   claim is_more_urgent(a, b, places)
 }
 
+// Only the ratios of the urgencies matter, so a server may count them in any unit.
+pub proof fn urgencies_have_no_unit(
+  a: Tile,
+  b: Tile,
+  places: List<Place>,
+  multiplied: List<Place>,
+  factor: Urgency,
+) {
+  require multiplied.size == places.size
+  require every i, place in places {
+    multiplied[i].tile == place.tile and multiplied[i].urgency == place.urgency * factor
+  }
+
+  claim is_more_urgent(a, b, multiplied) == is_more_urgent(a, b, places)
+}
+
 fn sort_key(tile: Tile, places: [Place]) -> SortKey {
   claim result.tile == tile
   claim every place in places { result.rank <= rank(tile, place) }

@@ -1,3 +1,4 @@
+import big { Integer }
 import random
 import ./helpers { at, street }
 
@@ -46,58 +47,77 @@ test "quarters go where a fresh ranking would put them" (places: List<Place>, pi
 }
 
 // A plain version of the order, by measuring to every point of a map that's 16 half cells wide.
+// The map is the north-west tile of some zoom, so at zoom 0 it's the world.
+type Model { zoom: Int, places: List<Place> = [] }
 type Point = (Int, Int)
 
-fn corner_and_side(tile: Tile) -> (Point, Int) {
-  side = 16 >> tile.zoom
+fn Model.corner_and_side(self, tile: Tile) -> (Point, Int) {
+  side = 16 >> (tile.zoom - @zoom)
   ((tile.x * side, tile.y * side), side)
 }
 
-fn middle(tile: Tile) -> Point {
-  ((x, y), side) = corner_and_side(tile)
+fn Model.middle(self, tile: Tile) -> Point {
+  ((x, y), side) = @corner_and_side(tile)
   (x + side / 2, y + side / 2)
 }
 
-fn points(tile: Tile) -> List<Point> {
-  ((x, y), side) = corner_and_side(tile)
+fn Model.points(self, tile: Tile) -> List<Point> {
+  ((x, y), side) = @corner_and_side(tile)
   List.filled_by((side + 1) * (side + 1), i => (x + i % (side + 1), y + i / (side + 1)))
 }
 
-fn squared_distance(a: Point, b: Point) -> Int {
-  across = min((a.0 - b.0).floor_mod(16), (b.0 - a.0).floor_mod(16))
+fn Model.squared_distance(self, a: Point, b: Point) -> Int {
+  world = 16 << @zoom
+  across = min((a.0 - b.0).floor_mod(world), (b.0 - a.0).floor_mod(world))
   across.pow(2) + (a.1 - b.1).pow(2)
 }
 
-// Urgencies are 1 to 3 here, so 36 divides by the square of each.
-fn plain_rank(tile: Tile, place: Place) -> (Int, Int, Int) {
-  nearest = points(place.tile).map(point => squared_distance(middle(tile), point)).min()
+// The numerator over the product of all the urgencies, squared, as digits that sort like it.
+fn Model.divided(self, squared_distance: Int, urgency: Int) -> Text {
+  var numerator = Integer.from_int(squared_distance)
+  for other in Set.of(@places.map(place => place.urgency)) {
+    if other != urgency { numerator = numerator.mul_int(other).mul_int(other) }
+  }
+
+  numerator.decimal().pad_start(200, '0')
+}
+
+fn Model.rank(self, tile: Tile, place: Place) -> (Text, Int, Int) {
+  nearest = @points(place.tile).map(point => @squared_distance(@middle(tile), point)).min()
   distance = if tile.overlaps(place.tile) { 0 } else { nearest else panic("a tile has points") }
   (
-    distance * 36 / place.urgency.pow(2),
+    @divided(distance, place.urgency),
     -place.urgency,
-    squared_distance(middle(tile), middle(place.tile)),
+    @squared_distance(@middle(tile), @middle(place.tile)),
   )
 }
 
-fn plain_order(tiles: [Tile], places: [Place]) -> List<Tile> {
-  tiles.sorted_by(tile => {
-    ((west, north), _) = corner_and_side(tile)
-    (places.map(place => plain_rank(tile, place)).min() else (0, 0, 0), north, west)
+fn Model.order(self, tiles: [Tile]) -> List<Tile> {
+  keys = tiles.map(tile => {
+    ((west, north), _) = @corner_and_side(tile)
+    (@places.map(place => @rank(tile, place)).min() else ("", 0, 0), north, west, tile)
   })
+
+  keys.sorted().map(key => key.3)
 }
 
-test "squares and places of mixed sizes are ranked as the plain version ranks them" (seed: u64) {
-  var rng = random.new(seed), places = List<Place>()
-  for _ in 0..rng.below(4) {
-    zoom = rng.below(4)
-    places.push(place(at(zoom, rng.below(1 << zoom), rng.below(1 << zoom)), 1 + rng.below(3)))
+// Urgencies are multiples of one unit, or next to those, so that squares tie or very nearly do.
+test "squares and urgencies of every size are ranked as the plain version ranks them" (seed: u64) {
+  var rng = random.new(seed)
+  var model = Model { zoom: [0, rng.below(28), 27][rng.below(3)] }
+  largest = Int.max_value() / 3
+  unit = [1, 1 + rng.below(largest >> rng.below(61)), largest][rng.below(3)]
+  for _ in 0..rng.below(5) {
+    depth = rng.below(4)
+    tile = at(model.zoom + depth, rng.below(1 << depth), rng.below(1 << depth))
+    model.places.push(place(tile, unit * (1 + rng.below(3)) + rng.below(2)))
   }
 
-  var ranking = Ranking([at(0, 0, 0)], places)
+  var ranking = Ranking([at(model.zoom, 0, 0)], model.places)
   for _ in 0..20 {
     tile = ranking.list()[rng.below(ranking.list().size)]
-    if tile.zoom < 3 { ranking.split(tile) }
+    if tile.zoom < model.zoom + 3 { ranking.split(tile) }
   }
 
-  expect ranking.list() == plain_order(ranking.list().reversed(), places)
+  expect ranking.list() == model.order(ranking.list().reversed())
 }
