@@ -20,6 +20,7 @@ None.
 14. Nobody is handed ground to review where a recall of their work took away their approval.
 15. A volunteer who chooses a square is handed that one or nothing.
 16. Choosing never takes a square from someone whose time isn't up.
+17. Squares go in exactly the order that the rules give, so multiplying every urgency by the same number never changes it.
 
 ## Other rules
 - The project area is any set of tiles of zoom 0 to 30. One that's listed twice counts once, and one that lies inside another is refused.

@@ -58,7 +58,7 @@ These hold for any sequence of calls on a project. The proofs stop at the Stet l
 
 An assignment is *void* if its square's imagery was lost while it was out.
 
-Several rules say "most urgent first". It's proved that squares in priority areas go before all others, the most urgent area's first. The rest of the order, which is by distance, is only tested, and is known to be wrong when urgencies are in the thousands or more ([REVIEWS.md](REVIEWS.md)).
+Several rules say "most urgent first". It's proved that squares in priority areas go before all others, the most urgent area's first. It's also proved that multiplying every urgency by the same number changes nothing. The rest of the order, which is by distance, is only tested.
 
 **The area**
 - `New` accepts just valid settings with one or more valid tiles, none of which lies inside another.

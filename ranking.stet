@@ -1,8 +1,11 @@
 // The order in which squares are offered: outward from the urgent places.
 
+part proofs/ranking
+
 must only panic explicitly
 
 import sorted { SortedMap }
+import ./distance { Digits, Distance, digits_keep_the_order }
 import ./tile { Bounds, Tile, deepest_zoom, world_side }
 
 // Coverage spreads twice as fast from a place that's twice as urgent.
@@ -10,13 +13,23 @@ pub type Urgency = Int where it >= 1
 
 pub data Place { tile: Tile, urgency: Urgency }
 
-// Lower ranks go first. Distances are squared, and in half spots, so that centers are exact.
-data Rank {
-  // From the square's center to the place, scaled down by its urgency. It's 0 only if they overlap.
-  distance: Int = 0,
-  negated_urgency: Int = 0,
-  distance_to_center: Int = 0,
+// How a place draws a square. Lengths are in half spots, so that centers are exact.
+data Pull {
+  // From the square's center to the place, divided by its urgency. It's 0 only if they overlap.
+  distance: Distance,
+  squared_distance_to_center: Int,
 }
+
+// The nearer goes first, then the more urgent, then the one nearer its place's center.
+spec fn Pull.is_stronger_than(self, other: Pull) -> Bool {
+  @distance.is_less_than(other.distance)
+    or (not other.distance.is_less_than(@distance) and @tie_break() < other.tie_break())
+}
+
+fn Pull.tie_break(self) -> (Int, Int) { (-@distance.divisor, @squared_distance_to_center) }
+
+// A pull in a form that sorts, strongest first.
+data Rank { distance: Digits = [0; 5], tie_break: (Int, Int) = (0, 0) }
 
 Rank is Ordered
 
@@ -33,16 +46,22 @@ pub type Ranking { pub readonly places: List<Place>, pub readonly order: SortedM
   claim every method { @places == old @places }
 
 pub spec fn is_more_urgent(a: Tile, b: Tile, places: List<Place>) -> Bool {
+  opaque
+
   sort_key(a, places) < sort_key(b, places)
 }
 
 pub spec fn Ranking.has(self, tile: Tile) -> Bool { @order.has(sort_key(tile, @places)) }
 
 pub spec fn Ranking.tiles(self) -> List<Tile> {
-  // Each square is listed once, and after all that are more urgent.
+  // Each square is listed once, after all that are more urgent, and before none of them.
   claim every tile: Tile { result.has(tile) == @has(tile) }
   claim every i in 0..result.size {
     every j in 0..i { is_more_urgent(result[j], result[i], @places) }
+  }
+
+  claim every i in 0..result.size {
+    every j in 0..=i { not is_more_urgent(result[i], result[j], @places) }
   }
 
   @order.entries().map(entry => entry.key.tile)
@@ -61,7 +80,21 @@ pub fn Ranking.sorted(self, tiles: Set<Tile>) -> List<Tile> {
     every j in 0..i { is_more_urgent(result[j], result[i], @places) }
   }
 
-  tiles.keys().map(tile => sort_key(tile, @places)).sorted().map(key => key.tile)
+  spec unsorted = tiles.keys().map(tile => sort_key(tile, @places))
+  prove every i, tile in tiles.keys() { unsorted[i].tile == tile }
+  keys = tiles.keys().map(tile => sort_key(tile, @places)).sorted()
+  prove every key in unsorted { tiles.has(key.tile) and key == sort_key(key.tile, @places) }
+  prove every key in keys { unsorted.has(key) }
+  prove every key in unsorted { keys.has(key) }
+  prove every i in 0..keys.size {
+    every j in 0..i { keys[j] <= keys[i] }
+  }
+
+  prove every i in 0..keys.size {
+    every j in 0..i { keys[j] != keys[i] }
+  }
+
+  keys.map(key => key.tile)
 }
 
 pub fn Ranking.new(tiles: [Tile], places: [Place]) -> Ranking {
@@ -97,6 +130,12 @@ spec fn is_urgent(tile: Tile, places: List<Place>, urgency: Int) -> Bool {
 pub proof fn urgent_places_go_first(a: Tile, b: Tile, places: List<Place>, urgency: Int) {
   require is_urgent(a, places, urgency), not is_urgent(b, places, urgency)
   claim is_more_urgent(a, b, places)
+
+  if strongest_pull(a, places) is some(ours) and strongest_pull(b, places) is some(theirs) {
+    prove ours.distance.squared == 0 and ours.distance.divisor >= urgency
+    prove ours.is_stronger_than(theirs)
+    ranks_are_exact(ours, theirs)
+  }
 }
 
 // Only the ratios of the urgencies matter, so a server may count them in any unit.
@@ -113,34 +152,85 @@ pub proof fn urgencies_have_no_unit(
   }
 
   claim is_more_urgent(a, b, multiplied) == is_more_urgent(a, b, places)
+
+  the_same_place_pulls_hardest(a, places, multiplied, factor)
+  the_same_place_pulls_hardest(b, places, multiplied, factor)
+  if strongest_pull(a, places) is some(a1)
+      and strongest_pull(b, places) is some(b1)
+      and strongest_pull(a, multiplied) is some(a2)
+      and strongest_pull(b, multiplied) is some(b2) {
+    multiples_compare_alike(a1, b1, a2, b2, factor)
+    multiples_compare_alike(b1, a1, b2, a2, factor)
+    ranks_are_exact(a1, b1)
+    ranks_are_exact(b1, a1)
+    ranks_are_exact(a2, b2)
+    ranks_are_exact(b2, a2)
+  }
 }
 
 fn sort_key(tile: Tile, places: [Place]) -> SortKey {
   claim result.tile == tile
-  claim every place in places { result.rank <= rank(tile, place) }
-  claim places.is_empty() or any place in places { result.rank == rank(tile, place) }
 
-  ranks = places.map(place => rank(tile, place))
+  rank = strongest_pull(tile, places).map(pull => pull.rank()) else Rank {}
   bounds = tile.bounds()
-  SortKey { rank: ranks.min() else Rank {}, north: bounds.north, west: bounds.west, tile }
+  SortKey { rank, north: bounds.north, west: bounds.west, tile }
 }
 
-fn rank(tile: Tile, place: Place) -> Rank {
-  claim result.distance >= 0 and (result.distance == 0) == tile.overlaps(place.tile)
-  claim result.negated_urgency == -place.urgency
+fn strongest_pull(tile: Tile, places: [Place]) -> Pull? {
+  claim match result {
+    some(best) => (any place in places { pull(tile, place) == best })
+      and every place in places { not pull(tile, place).is_stronger_than(best) }
+    none => places.is_empty()
+  }
+
+  var strongest: Pull? = none
+  for at, place in places {
+    invariant match strongest {
+      some(best) => (any seen in places[..at] { pull(tile, seen) == best })
+        and every seen in places[..at] { not pull(tile, seen).is_stronger_than(best) }
+      none => at == 0
+    }
+
+    next = pull(tile, place)
+    prove every seen in places[..at] {
+      if strongest is some(best) and next.is_stronger_than(best) {
+        not pull(tile, seen).is_stronger_than(next)
+      }
+    } by {
+      if strongest is some(best) { pulls_are_ordered(pull(tile, seen), next, best) }
+    }
+
+    if strongest is not some(best) or next.outranks(best) { strongest = next }
+  }
+
+  strongest
+}
+
+fn Pull.rank(self) -> Rank {
+  Rank { distance: @distance.digits(), tie_break: @tie_break() }
+}
+
+fn Pull.outranks(self, other: Pull) -> Bool {
+  claim result == @is_stronger_than(other)
+
+  not other.distance.is_shorter(@distance)
+    and (@distance.is_shorter(other.distance) or @tie_break() < other.tie_break())
+}
+
+inline fn pull(tile: Tile, place: Place) -> Pull {
+  claim (result.distance.squared == 0) == tile.overlaps(place.tile)
+  claim result.distance.divisor == place.urgency
 
   bounds = place.tile.bounds()
   (across, down) = between_centers(tile.bounds(), bounds)
   radius = bounds.east - bounds.west
   to_edge = squared_length(max(across - radius, 0), max(down - radius, 0))
-  Rank {
-    distance: if tile.overlaps(place.tile) {
-      0
-    } else {
-      to_edge.ceil_div(place.urgency).ceil_div(place.urgency)
+  Pull {
+    distance: Distance {
+      squared: if tile.overlaps(place.tile) { 0 } else { to_edge },
+      divisor: place.urgency,
     },
-    negated_urgency: -place.urgency,
-    distance_to_center: squared_length(across, down),
+    squared_distance_to_center: squared_length(across, down),
   }
 }
 
