@@ -47,3 +47,23 @@ test "the last digit of a huge urgency breaks a tie" {
   places = [(address(16, 10, 8), urgency), (address(16, 20, 8), quintillion)]
   expect columns(project([address(16, 12, 8), address(16, 21, 8)], places)) == order
 }
+
+test "coverage grows from a hospital inside a flood zone, even after a restart" {
+  flood = project(grid(16, 64, 64), [(address(10, 0, 0), 1), (address(16, 5, 5), 100)])
+  order = each(flood, Dispatcher.restore(flood.save())).squares().map(view => view.tile)
+  expect order[..5].map(tile => (tile.x, tile.y)) == [(5, 5), (5, 4), (4, 5), (6, 5), (5, 6)]
+}
+
+fn row(from: Int, to: Int) -> List<Address> {
+  List.filled_by(to - from + 1, i => address(16, from + i, 11))
+}
+
+test "an area is covered from both its middle and a more urgent place, before what's outside" {
+  flood = project(row(7, 16), [(address(13, 1, 1), 1), (address(16, 8, 11), 2)])
+  expect columns(flood) == [8, 9, 11, 12, 10, 13, 14, 15, 7, 16]
+}
+
+test "a more urgent place that's far away leaves an area's order alone" {
+  flood = project(row(8, 15), [(address(13, 1, 1), 1), (address(16, 100, 11), 2)])
+  expect columns(flood) == [11, 12, 10, 13, 9, 14, 8, 15]
+}
