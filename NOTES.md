@@ -21,11 +21,15 @@ None.
 15. A volunteer who chooses a square is handed that one or nothing.
 16. Choosing never takes a square from someone whose time isn't up.
 17. Squares go in exactly the order that the rules give, so multiplying every urgency by the same number never changes it.
+18. A square in a priority area goes before every square that's in no area as urgent.
 
 ## Other rules
 - The project area is any set of tiles of zoom 0 to 30. One that's listed twice counts once, and one that lies inside another is refused.
 - Squares that meet only at a corner share no edge. Squares on either side of the 180th meridian do.
-- Squares that overlap a priority area go first, the most urgent area's first, from its middle outward. The rest go by the distance from their middle to an area, divided by its urgency. Ties go to the more urgent area, then to the square nearer its middle, then from north to south and from west to east.
+- Squares that overlap a priority area go first, by the most urgent area that they overlap. Where that's the same, they go by the least of these, from the square's middle: the distance to the middle of an area of that urgency that it overlaps, and the distance to the nearest point of any more urgent area. Each distance is divided by its own area's urgency.
+- Squares outside every area go by the least distance from their middle to the nearest point of an area, divided by its urgency.
+- Ties are settled by the area that gave the least value. They go to the more urgent area, then to the square nearer its middle, then from north to south and from west to east. If several areas give a square its least value, the one that does best in a tie counts.
+- That order holds wherever squares are handed out or listed, and in projects opened from older saves.
 - Tracing and reviews share that one order, so an urgent square to trace goes before a distant review.
 - `Next` hands a volunteer a square that they skipped only if there's nothing else, even if they've chosen it since. Its quarters don't count as skipped, and nor does a void assignment.
 - `Choose` ignores urgency and skips, and no other rule. So it gives no assignment for tracing beside a square that's being traced, or for a repair or a review that's closed to the volunteer. That's no error, and the choice isn't remembered.

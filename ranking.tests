@@ -82,23 +82,30 @@ fn Model.divided(self, squared_distance: Int, urgency: Int) -> Text {
   numerator.decimal().pad_start(200, '0')
 }
 
-fn Model.rank(self, tile: Tile, place: Place) -> (Text, Int, Int) {
-  nearest = @points(place.tile).map(point => @squared_distance(@middle(tile), point)).min()
-  distance = if tile.overlaps(place.tile) { 0 } else { nearest else panic("a tile has points") }
-  (
-    @divided(distance, place.urgency),
-    -place.urgency,
-    @squared_distance(@middle(tile), @middle(place.tile)),
-  )
+// The value that a place gives a square of this urgency, if any, and what settles a tie.
+fn Model.value(self, tile: Tile, urgency: Int, place: Place) -> (Text, Int, Int)? {
+  to_middle = @squared_distance(@middle(tile), @middle(place.tile))
+  distance = if place.urgency > urgency {
+    try @points(place.tile).map(point => @squared_distance(@middle(tile), point)).min()
+  } else if place.urgency == urgency and tile.overlaps(place.tile) {
+    to_middle
+  } else {
+    return none
+  }
+
+  (@divided(distance, place.urgency), -place.urgency, to_middle)
 }
 
 fn Model.order(self, tiles: [Tile]) -> List<Tile> {
   keys = tiles.map(tile => {
     ((west, north), _) = @corner_and_side(tile)
-    (@places.map(place => @rank(tile, place)).min() else ("", 0, 0), north, west, tile)
+    overlapped = @places.filter(place => tile.overlaps(place.tile))
+    urgency = overlapped.map(place => Int(place.urgency)).max() else 0
+    least = @places.filter_map(place => @value(tile, urgency, place)).min() else ("", 0, 0)
+    (-urgency, least, north, west, tile)
   })
 
-  keys.sorted().map(key => key.3)
+  keys.sorted().map(key => key.4)
 }
 
 // Urgencies are multiples of one unit, or next to those, so that squares tie or very nearly do.
