@@ -15,7 +15,8 @@ pub data Place { tile: Tile, urgency: Urgency }
 
 // How a place draws a square. Lengths are in half spots, so that centers are exact.
 data Pull {
-  // From the square's center to the place, divided by its urgency. It's 0 only if they overlap.
+  // From the square's center to the place's center if they overlap, and otherwise to the place's
+  // nearest point. It's divided by the place's urgency.
   distance: Distance,
   squared_distance_to_center: Int,
 }
@@ -34,7 +35,7 @@ data Rank { distance: Digits = [0; 5], tie_break: (Int, Int) = (0, 0) }
 Rank is Ordered
 
 // Squares that tie go from north to south, and then from west to east.
-pub data SortKey { rank: Rank, north: Int, west: Int, tile: Tile }
+pub data SortKey { negated_urgency: Int, rank: Rank, north: Int, west: Int, tile: Tile }
 
 pub SortKey is Ordered
 
@@ -62,6 +63,19 @@ pub spec fn Ranking.tiles(self) -> List<Tile> {
 
   claim every i in 0..result.size {
     every j in 0..=i { not is_more_urgent(result[i], result[j], @places) }
+  }
+
+  prove every i, later in @order.entries() {
+    every j in 0..i {
+      is_more_urgent(@order.entries()[j].key.tile, later.key.tile, @places)
+        and not is_more_urgent(later.key.tile, @order.entries()[j].key.tile, @places)
+    }
+  } by {
+    keys_give_the_order(@order.entries()[j].key, later.key, @places)
+  }
+
+  prove every entry in @order.entries() {
+    not is_more_urgent(entry.key.tile, entry.key.tile, @places)
   }
 
   @order.entries().map(entry => entry.key.tile)
@@ -130,11 +144,31 @@ spec fn is_urgent(tile: Tile, places: List<Place>, urgency: Int) -> Bool {
 pub proof fn urgent_places_go_first(a: Tile, b: Tile, places: List<Place>, urgency: Int) {
   require is_urgent(a, places, urgency), not is_urgent(b, places, urgency)
   claim is_more_urgent(a, b, places)
+}
+
+// Squares of the same urgency go by their strongest pulls, with nothing rounded.
+pub proof fn the_strongest_pull_goes_first(a: Tile, b: Tile, places: List<Place>) {
+  require urgency_of(a, places) == urgency_of(b, places)
+  claim if strongest_pull(a, places) is some(ours) and strongest_pull(b, places) is some(theirs) {
+    (here, there) = (a.bounds(), b.bounds())
+    is_more_urgent(a, b, places)
+      == if ours == theirs {
+        (here.north, here.west, a) < (there.north, there.west, b)
+      } else {
+        ours.is_stronger_than(theirs)
+      }
+  }
 
   if strongest_pull(a, places) is some(ours) and strongest_pull(b, places) is some(theirs) {
-    prove ours.distance.squared == 0 and ours.distance.divisor >= urgency
-    prove ours.is_stronger_than(theirs)
     ranks_are_exact(ours, theirs)
+    ranks_are_exact(theirs, ours)
+    only_equal_pulls_tie(ours, theirs)
+  }
+}
+
+spec fn are_multiplied(multiplied: [Place], places: [Place], factor: Int) -> Bool {
+  multiplied.size == places.size and every i, place in places {
+    multiplied[i].tile == place.tile and multiplied[i].urgency == place.urgency * factor
   }
 }
 
@@ -146,12 +180,16 @@ pub proof fn urgencies_have_no_unit(
   multiplied: List<Place>,
   factor: Urgency,
 ) {
-  require multiplied.size == places.size
-  require every i, place in places {
-    multiplied[i].tile == place.tile and multiplied[i].urgency == place.urgency * factor
-  }
-
+  require are_multiplied(multiplied, places, factor)
   claim is_more_urgent(a, b, multiplied) == is_more_urgent(a, b, places)
+
+  prove (urgency_of(a, multiplied) < urgency_of(b, multiplied))
+        == (urgency_of(a, places) < urgency_of(b, places))
+      and (urgency_of(a, multiplied) > urgency_of(b, multiplied))
+        == (urgency_of(a, places) > urgency_of(b, places)) by {
+    urgency_is_multiplied(a, places, multiplied, factor)
+    urgency_is_multiplied(b, places, multiplied, factor)
+  }
 
   the_same_place_pulls_hardest(a, places, multiplied, factor)
   the_same_place_pulls_hardest(b, places, multiplied, factor)
@@ -171,29 +209,56 @@ pub proof fn urgencies_have_no_unit(
 fn sort_key(tile: Tile, places: [Place]) -> SortKey {
   claim result.tile == tile
 
+  urgency = urgency_of(tile, places)
   rank = strongest_pull(tile, places).map(pull => pull.rank()) else Rank {}
   bounds = tile.bounds()
-  SortKey { rank, north: bounds.north, west: bounds.west, tile }
+  SortKey { negated_urgency: -urgency, rank, north: bounds.north, west: bounds.west, tile }
+}
+
+// That of the most urgent place that a square overlaps, or 0 if there's none.
+fn urgency_of(tile: Tile, places: [Place]) -> Int {
+  claim result >= 0
+    and every place in places { not tile.overlaps(place.tile) or place.urgency <= result }
+  claim result == 0 or any place in places { tile.overlaps(place.tile) and place.urgency == result }
+
+  var urgency = 0
+  for place in places {
+    if place.urgency > urgency and tile.overlaps(place.tile) { urgency = place.urgency }
+  }
+
+  urgency
+}
+
+// A square is drawn by the most urgent places that it overlaps, and by all that are more urgent.
+fn Place.draws(self, tile: Tile, its_urgency: Int) -> Bool {
+  @urgency > its_urgency or (@urgency == its_urgency and @tile.overlaps(tile))
+}
+
+spec fn is_strongest(best: Pull, tile: Tile, urgency: Int, places: [Place]) -> Bool {
+  (any place in places { place.draws(tile, urgency) and pull(tile, place) == best })
+    and every place in places {
+      not (place.draws(tile, urgency) and pull(tile, place).is_stronger_than(best))
+    }
 }
 
 fn strongest_pull(tile: Tile, places: [Place]) -> Pull? {
   claim match result {
-    some(best) => (any place in places { pull(tile, place) == best })
-      and every place in places { not pull(tile, place).is_stronger_than(best) }
+    some(best) => is_strongest(best, tile, urgency_of(tile, places), places)
     none => places.is_empty()
   }
 
+  urgency = urgency_of(tile, places)
   var strongest: Pull? = none
   for at, place in places {
     invariant match strongest {
-      some(best) => (any seen in places[..at] { pull(tile, seen) == best })
-        and every seen in places[..at] { not pull(tile, seen).is_stronger_than(best) }
-      none => at == 0
+      some(best) => is_strongest(best, tile, urgency, places[..at])
+      none => every seen in places[..at] { not seen.draws(tile, urgency) }
     }
 
+    if not place.draws(tile, urgency) { continue }
     next = pull(tile, place)
     prove every seen in places[..at] {
-      if strongest is some(best) and next.is_stronger_than(best) {
+      if strongest is some(best) and next.is_stronger_than(best) and seen.draws(tile, urgency) {
         not pull(tile, seen).is_stronger_than(next)
       }
     } by {
@@ -218,19 +283,17 @@ fn Pull.outranks(self, other: Pull) -> Bool {
 }
 
 inline fn pull(tile: Tile, place: Place) -> Pull {
-  claim (result.distance.squared == 0) == tile.overlaps(place.tile)
-  claim result.distance.divisor == place.urgency
-
   bounds = place.tile.bounds()
   (across, down) = between_centers(tile.bounds(), bounds)
   radius = bounds.east - bounds.west
+  to_center = squared_length(across, down)
   to_edge = squared_length(max(across - radius, 0), max(down - radius, 0))
   Pull {
     distance: Distance {
-      squared: if tile.overlaps(place.tile) { 0 } else { to_edge },
+      squared: if tile.overlaps(place.tile) { to_center } else { to_edge },
       divisor: place.urgency,
     },
-    squared_distance_to_center: squared_length(across, down),
+    squared_distance_to_center: to_center,
   }
 }
 

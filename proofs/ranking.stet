@@ -2,6 +2,11 @@
 
 part of ranking
 
+proof fn keys_give_the_order(a: SortKey, b: SortKey, places: List<Place>) {
+  require a == sort_key(a.tile, places), b == sort_key(b.tile, places), a < b
+  claim is_more_urgent(a.tile, b.tile, places) and not is_more_urgent(b.tile, a.tile, places)
+}
+
 proof fn ranks_are_exact(a: Pull, b: Pull) {
   claim (a.rank() < b.rank()) == a.is_stronger_than(b)
 
@@ -41,20 +46,32 @@ proof fn multiples_compare_alike(a: Pull, b: Pull, more_a: Pull, more_b: Pull, f
   prove more_b.distance.is_less_than(more_a.distance) == b.distance.is_less_than(a.distance)
 }
 
+proof fn urgency_is_multiplied(
+  tile: Tile,
+  places: List<Place>,
+  multiplied: List<Place>,
+  factor: Urgency,
+) {
+  require are_multiplied(multiplied, places, factor)
+  claim urgency_of(tile, multiplied) == urgency_of(tile, places) * factor
+}
+
 proof fn the_same_place_pulls_hardest(
   tile: Tile,
   places: List<Place>,
   multiplied: List<Place>,
   factor: Urgency,
 ) {
-  require multiplied.size == places.size
-  require every i, place in places {
-    multiplied[i].tile == place.tile and multiplied[i].urgency == place.urgency * factor
-  }
-
+  require are_multiplied(multiplied, places, factor)
   claim match strongest_pull(tile, multiplied) {
     some(more) => strongest_pull(tile, places) is some(best) and more.is_multiple_of(best, factor)
     none => strongest_pull(tile, places) is none
+  }
+
+  urgency_is_multiplied(tile, places, multiplied, factor)
+  spec urgency = urgency_of(tile, places)
+  prove every i, place in places {
+    multiplied[i].draws(tile, urgency_of(tile, multiplied)) == place.draws(tile, urgency)
   }
 
   prove every i, place in places {
@@ -64,7 +81,10 @@ proof fn the_same_place_pulls_hardest(
   if strongest_pull(tile, multiplied) is some(more) and strongest_pull(tile, places) is some(best) {
     prove every i in 0..places.size {
       every j in 0..places.size {
-        if pull(tile, places[i]) == best and pull(tile, multiplied[j]) == more {
+        if places[i].draws(tile, urgency)
+            and places[j].draws(tile, urgency)
+            and pull(tile, places[i]) == best
+            and pull(tile, multiplied[j]) == more {
           pull(tile, places[j]) == best
         }
       }
