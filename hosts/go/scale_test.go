@@ -1,6 +1,8 @@
 package dispatcher
 
 import (
+	"math/rand"
+	"slices"
 	"testing"
 	"time"
 )
@@ -53,4 +55,57 @@ func TestSmallPicturesInALargeProject(t *testing.T) {
 		inTenSeconds(t, len(pictures), func(i int) { check(d.LoseImagery(pictures[i])) })
 		expect(t, countStages(d), map[Stage]int{NoImagery: 10_000, ToTrace: 89_856})
 	})
+}
+
+// expectSameCost fails if a job takes much longer at the large size than at the small one. Each is
+// the best of three, since a pause of the machine's shouldn't count.
+func expectSameCost(t *testing.T, small, large func()) {
+	t.Helper()
+	best := func(job func()) time.Duration {
+		var times []time.Duration
+		for range 3 {
+			began := time.Now()
+			job()
+			times = append(times, time.Since(began))
+		}
+		return slices.Min(times)
+	}
+	usual, taken := best(small), best(large)
+	t.Logf("it took %v at the small size, and %v at the large", usual, taken)
+	if taken > 10*usual {
+		t.Fail()
+	}
+}
+
+// The large project is 400 times the small one, and each region reaches the same squares in both.
+func TestARegionCostsByWhatItReaches(t *testing.T) {
+	small, large := project(t, DefaultSettings(), grid(16)...), project(t, DefaultSettings(), grid(320)...)
+	regions := map[string]func(rng *rand.Rand) Tile{
+		"part of a square": func(rng *rand.Rand) Tile {
+			zoom := 17 + rng.Intn(14)
+			return Tile{zoom, rng.Intn(16 << (zoom - 16)), rng.Intn(16 << (zoom - 16))}
+		},
+		"a square":      func(rng *rand.Rand) Tile { return Tile{16, rng.Intn(16), rng.Intn(16)} },
+		"a few squares": func(rng *rand.Rand) Tile { return Tile{14, rng.Intn(4), rng.Intn(4)} },
+		"no square": func(rng *rand.Rand) Tile {
+			zoom := 1 + rng.Intn(30)
+			return Tile{zoom, rng.Intn(1 << zoom), 1 << (zoom - 1)}
+		},
+	}
+	calls := map[string]func(d *Dispatcher, region Tile){
+		"LoseImagery":   func(d *Dispatcher, region Tile) { check(d.LoseImagery(region)) },
+		"RegainImagery": func(d *Dispatcher, region Tile) { check(d.RegainImagery(region)) },
+		"RecallRegion":  func(d *Dispatcher, region Tile) { must(d.RecallRegion(region)) },
+	}
+	for kind, draw := range regions {
+		for name, call := range calls {
+			job := func(d *Dispatcher) {
+				rng := rand.New(rand.NewSource(1))
+				for range 500 {
+					call(d, draw(rng))
+				}
+			}
+			t.Run(kind+"/"+name, func(t *testing.T) { expectSameCost(t, func() { job(small) }, func() { job(large) }) })
+		}
+	}
 }
