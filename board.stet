@@ -3,6 +3,7 @@
 
 must only panic explicitly
 
+import ./branches { Branches }
 import ./problem { Problem }
 import ./recall { Recall }
 import ./square { Lease, Square, Stage, Task, VolunteerId }
@@ -14,7 +15,10 @@ pub type Board {
   pub readonly squares: Map<Tile, Square>,
   // The squares that are out.
   pub readonly leases: Map<Tile, Lease> = Map(),
+  branches: Branches,
 }
+  // No square is missed in a search by place.
+  claim every tile, _ in @squares { @branches.lead_to(tile) }
   // The squares cover the area, and nothing else.
   claim every spot: Spot {
     is_in(@area, spot) == any tile, _ in @squares { tile.covers(spot) }
@@ -284,7 +288,7 @@ pub fn Board.new(area: [Tile]) -> Board fails Problem {
     tiles_nest(a, b, spot)
   }
 
-  Board { area, squares }
+  Board { area, squares, branches: Branches(area) }
 }
 
 fn is_inside_another(tile: Tile, squares: Map<Tile, Square>) -> Bool {
@@ -323,7 +327,7 @@ pub fn Board.restore(
   if not squares.all((tile, square) => is_attended(square, leases.get(tile))) { return none }
   if not squares.all((_, square) => has_sound_history(square)) { return none }
   if not squares.all((tile, square) => has_sound_imagery(tile, square)) { return none }
-  Board { area, squares, leases }
+  Board { area, squares, leases, branches: cut.branches }
 }
 
 fn split_down_to(edit board: Board, tile: Tile) {
@@ -381,6 +385,18 @@ fn has_sound_imagery(tile: Tile, square: Square) -> Bool {
   (square.stage is :no_imagery) != square.lost.is_empty() and square.lost.lies_in(tile)
 }
 
+pub fn Board.overlapping(self, region: Tile) -> List<Tile> {
+  claim every tile: Tile {
+    result.has(tile) == (@squares.has(tile) and region.overlaps(tile))
+  }
+
+  claim every i in 0..result.size {
+    every j in 0..i { result[i] != result[j] }
+  }
+
+  @branches.find(@squares, region)
+}
+
 pub fn Board.set_crowded(edit self, tile: Tile, is_crowded: Bool) {
   require @squares.has(tile)
   claim @differs_only_at(old self, tile)
@@ -413,6 +429,7 @@ pub fn Board.split(edit self, tile: Tile) {
   @squares[north_east] = square
   @squares[south_west] = square
   @squares[south_east] = square
+  for quarter in tile.quarters() { @branches.grow_to(quarter) }
 
   prove every quarter in tile.quarters() {
     @squares.get(quarter) == Square { ..(old @squares)[tile], is_crowded: false }
@@ -567,8 +584,7 @@ pub fn Board.recall(edit self, recall: Recall) -> Set<Tile> {
     if result.has(tile) { recall.turns(was, @squares[tile]) } else { @squares[tile] == was }
   }
 
-  tiles =
-    @squares.filter_map((tile, square) => if recall.reaches(tile, square) { tile } else { none })
+  tiles = @reached_by(recall)
   for at, tile in tiles {
     invariant every other: Tile { @squares.has(other) == (old @squares).has(other) }
     invariant every other, was in old @squares {
@@ -586,6 +602,22 @@ pub fn Board.recall(edit self, recall: Recall) -> Set<Tile> {
   }
 
   Set.of(tiles)
+}
+
+fn Board.reached_by(self, recall: Recall) -> List<Tile> {
+  claim every tile: Tile {
+    result.has(tile) == (@squares.get(tile) is some(square) and recall.reaches(tile, square))
+  }
+
+  claim every i in 0..result.size {
+    every j in 0..i { result[i] != result[j] }
+  }
+
+  if recall is :region(region) {
+    return @overlapping(region).filter(tile => recall.reaches(tile, @squares[tile]))
+  }
+
+  @squares.filter_map((tile, square) => if recall.reaches(tile, square) { tile } else { none })
 }
 
 // Any lease stays, though its work can no longer count. Its volunteer is still editing, so the

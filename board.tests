@@ -1,3 +1,4 @@
+import random
 import ./helpers { at }
 import ./square { Stage }
 
@@ -15,6 +16,19 @@ test "a split replaces a square with its quarters" {
   board.split(at(1, 0, 0))
   expect Set.of(board.squares.keys())
     == Set.of([at(1, 1, 0), at(2, 0, 0), at(2, 1, 0), at(2, 0, 1), at(2, 1, 1)])
+}
+
+test "a region finds just the squares that it overlaps, whatever their sizes" (seed: u64) {
+  var rng = random.new(seed)
+  var board = Board([at(1, 0, 0), at(2, 3, 1), at(4, 9, 9), at(30, 0, 1 << 29)])
+  for _ in 0..40 {
+    tile = board.squares.keys()[rng.below(board.squares.size)]
+    if tile.zoom < deepest_zoom { board.split(tile) }
+    zoom = rng.below(8)
+    region = at(zoom, rng.below(1 << zoom), rng.below(1 << zoom))
+    expect board.overlapping(region).sorted()
+      == board.squares.keys().filter(other => region.overlaps(other)).sorted()
+  }
 }
 
 const west = Tile { zoom: 4, x: 4, y: 4 }

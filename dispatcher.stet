@@ -765,7 +765,7 @@ export fn Dispatcher.lose_imagery(edit self, region: Address) fails Problem {
   claim succeeds == (region.tile() is not none)
 
   lost = checked_tile(region)
-  tiles = @board.squares.keys()
+  tiles = @board.overlapping(lost)
   for at, tile in tiles {
     invariant every other, was in old @board.squares {
       lost.overlaps(other) or @board.squares.get(other) == was
@@ -776,7 +776,7 @@ export fn Dispatcher.lose_imagery(edit self, region: Address) fails Problem {
         == ((old @board).lacks_imagery(spot) or (lost.covers(spot) and is_in(tiles[..at], spot)))
     }
 
-    if lost.overlaps(tile) { @board.lose_imagery(tile, lost) }
+    @board.lose_imagery(tile, lost)
   }
 }
 
@@ -799,7 +799,7 @@ export fn Dispatcher.regain_imagery(edit self, region: Address) fails Problem {
   claim succeeds == (region.tile() is not none)
 
   regained = checked_tile(region)
-  tiles = @board.squares.keys()
+  tiles = @board.overlapping(regained)
   for at, tile in tiles {
     invariant if (old self).has_split_all_crowded() { @has_split_all_crowded() }
     invariant identical(@board.leases, old @board.leases)
@@ -810,6 +810,10 @@ export fn Dispatcher.regain_imagery(edit self, region: Address) fails Problem {
       @board.lacks_imagery(spot)
         == ((old @board).lacks_imagery(spot)
           and not (regained.covers(spot) and is_in(tiles[..at], spot)))
+    }
+
+    invariant every other, was in old @board.squares {
+      regained.overlaps(other) or @board.squares.get(other) == was
     }
 
     invariant every later in at..tiles.size {
@@ -830,7 +834,7 @@ export fn Dispatcher.regain_imagery(edit self, region: Address) fails Problem {
       quarters_are_not_squares(old @board, done)
     }
 
-    if regained.overlaps(tile) { @regain_in(tile, regained) }
+    @regain_in(tile, regained)
   }
 }
 

@@ -1,8 +1,6 @@
 import random
 import ./helpers { at }
-import ./tile { world_side }
-
-const world = Tile { zoom: 0, x: 0, y: 0 }
+import ./tile { world, world_side }
 
 // The cells that a tile takes up on a map of 16 by 16.
 fn cells(tile: Tile) -> List<(Int, Int)> {

@@ -56,7 +56,9 @@ export fn Dispatcher.restore(contents: [u8]) -> Dispatcher fails Problem {
 pub proof fn a_restart_changes_nothing(project: Dispatcher) {
   claim if Dispatcher.restore(project.save()) returns restored {
     restored.settings == project.settings
-      and restored.board == project.board
+      and restored.board.area == project.board.area
+      and restored.board.squares == project.board.squares
+      and restored.board.leases == project.board.leases
       and restored.ranking.places == project.ranking.places
       and restored.volunteers == project.volunteers
       and restored.last_serial == project.last_serial

@@ -19,6 +19,8 @@ pub data Tile { zoom: Zoom, x: Int, y: Int } where 0 <= x < (1 << zoom), 0 <= y 
 // This order only lets a tile be part of a sorted key.
 pub Tile is Ordered
 
+pub const world = Tile { zoom: 0, x: 0, y: 0 }
+
 pub data Spot { x: Int, y: Int } where 0 <= x < world_side, 0 <= y < world_side
 
 // The spots that a tile takes up, not including `east` and `south`.
@@ -110,6 +112,36 @@ pub proof fn tiles_nest(large: Tile, small: Tile, spot: Spot) {
 
   spec ancestor = small.ancestor(large.zoom)
   prove ancestor.covers(spot)
+}
+
+pub proof fn quarters_divide_what_is_inside(outer: Tile, tile: Tile) {
+  claim if outer.contains(tile) and tile != outer {
+    outer.zoom < tile.zoom and any quarter in outer.quarters() { quarter.contains(tile) }
+  }
+
+  claim if outer.zoom < deepest_zoom {
+    every i, quarter in outer.quarters() {
+      if quarter.contains(tile) {
+        outer.contains(tile)
+          and tile != outer
+          and every j in 0..i { not outer.quarters()[j].contains(tile) }
+      }
+    }
+  }
+
+  prove tile.covers(tile.corner())
+
+  if outer.contains(tile) {
+    if tile.zoom <= outer.zoom {
+      tiles_nest(tile, outer, tile.corner())
+    } else {
+      prove every quarter in outer.quarters() {
+        if quarter.covers(tile.corner()) { quarter.contains(tile) }
+      } by {
+        tiles_nest(quarter, tile, tile.corner())
+      }
+    }
+  }
 }
 
 pub fn Tile.contains(self, other: Tile) -> Bool {

@@ -1,0 +1,137 @@
+// The tiles that have squares inside them. They make a tree that leads from the world down to each
+// square, so the squares in some place can be found without a pass over the rest.
+
+must only panic explicitly
+
+import ./square { Square }
+import ./tile { Tile, deepest_zoom, quarters_divide_what_is_inside, tiles_nest, world }
+
+pub type Branches { tiles: Set<Tile> = Set() }
+  claim every tile in @tiles { @lead_to(tile) }
+
+// Every larger tile around this one is a branch.
+pub spec fn Branches.lead_to(self, tile: Tile) -> Bool {
+  opaque
+
+  every outer: Tile {
+    if outer.zoom < tile.zoom and outer.contains(tile) { @tiles.has(outer) }
+  }
+}
+
+pub fn Branches.new(squares: [Tile]) -> Branches {
+  claim every tile in squares { result.lead_to(tile) }
+
+  var branches = Branches {}
+  for tile in squares { branches.grow_to(tile) }
+  branches
+}
+
+pub fn Branches.grow_to(edit self, tile: Tile) {
+  claim @lead_to(tile)
+  claim every other: Tile {
+    if (old self).lead_to(other) { @lead_to(other) }
+  }
+
+  if tile.zoom == 0 { return }
+  parent = tile.ancestor(tile.zoom - 1)
+  prove every outer: Tile {
+    if outer.zoom < tile.zoom and outer.contains(tile) {
+      outer == parent or (outer.zoom < parent.zoom and outer.contains(parent))
+    }
+  } by {
+    tiles_nest(outer, parent, tile.corner())
+  }
+
+  if not @tiles.has(parent) {
+    @grow_to(parent)
+    @tiles.add(parent)
+  }
+}
+
+spec fn are_distinct(tiles: [Tile]) -> Bool {
+  every i in 0..tiles.size {
+    every j in 0..i { tiles[i] != tiles[j] }
+  }
+}
+
+// Returns the squares that a region overlaps, once each.
+pub fn Branches.find(self, squares: Map<Tile, Square>, region: Tile) -> List<Tile> {
+  proved require every tile, _ in squares { @lead_to(tile) }
+  claim every tile: Tile {
+    result.has(tile) == (squares.has(tile) and region.overlaps(tile))
+  }
+
+  claim are_distinct(result)
+
+  var found = List<Tile>()
+  @find_in(world, squares, region, edit found)
+  if are_many(found, squares) {
+    squares.keys().filter(tile => region.overlaps(tile))
+  } else {
+    found
+  }
+}
+
+// With this many, it's quicker to go through all the squares than to follow the branches.
+fn are_many(found: [Tile], squares: Map<Tile, Square>) -> Bool { found.size > squares.size / 32 }
+
+// Adds the squares in `outer` that the region overlaps, and gives up if there are many.
+fn Branches.find_in(
+  self,
+  outer: Tile,
+  squares: Map<Tile, Square>,
+  region: Tile,
+  edit found: List<Tile>,
+) {
+  proved require every tile, _ in squares { @lead_to(tile) }
+  proved require are_many(found, squares)
+    or (are_distinct(found) and every tile in found { not outer.contains(tile) })
+  claim found.size >= (old found).size
+  claim are_many(found, squares)
+    or (are_distinct(found) and every tile: Tile {
+      found.has(tile)
+        == ((old found).has(tile)
+          or (squares.has(tile) and outer.contains(tile) and region.overlaps(tile)))
+    })
+
+  if are_many(found, squares) or not region.overlaps(outer) { return }
+  if squares.has(outer) { found.push(outer) }
+  prove every tile, _ in squares {
+    if outer.contains(tile) and tile != outer { outer.zoom < deepest_zoom and @tiles.has(outer) }
+  } by {
+    quarters_divide_what_is_inside(outer, tile)
+  }
+
+  if outer.zoom == deepest_zoom or not @tiles.has(outer) { return }
+  quarters = outer.quarters()
+  prove every tile: Tile {
+    outer.contains(tile) == (tile == outer or any quarter in quarters { quarter.contains(tile) })
+  } by {
+    quarters_divide_what_is_inside(outer, tile)
+  }
+
+  prove every tile: Tile {
+    every i in 0..4 {
+      if quarters[i].contains(tile) {
+        tile != outer and every j in 0..i { not quarters[j].contains(tile) }
+      }
+    }
+  } by {
+    quarters_divide_what_is_inside(outer, tile)
+  }
+
+  spec before = found
+  for at, quarter in quarters {
+    invariant found.size >= before.size
+    invariant are_many(found, squares)
+      or (are_distinct(found) and every tile: Tile {
+        found.has(tile)
+          == (before.has(tile)
+            or (squares.has(tile)
+              and region.overlaps(tile)
+              and any i in 0..at { quarters[i].contains(tile) }))
+      })
+
+    @find_in(quarter, squares, region, edit found)
+  }
+}
