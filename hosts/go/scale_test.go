@@ -109,3 +109,28 @@ func TestARegionCostsByWhatItReaches(t *testing.T) {
 		}
 	}
 }
+
+func TestThousandsAskForTheNextSquare(t *testing.T) {
+	const people = 5000
+	middle := Tile{16, 158, 158}
+	d := project(t, DefaultSettings(), grid(316)...)
+	check(d.SetPriorities([]PriorityArea{{middle, 1}}))
+
+	var handed []Tile
+	inTenSeconds(t, people, func(i int) {
+		check(d.SetVolunteer(VolunteerID(i), Newcomer))
+		work := must(d.Next(VolunteerID(i), start))
+		expect(t, work.Task, Trace)
+		handed = append(handed, work.Tile)
+	})
+
+	expect(t, handed[0], middle)
+	out := map[Tile]bool{}
+	for _, tile := range handed {
+		out[tile] = true
+	}
+	expect(t, len(out), people)
+	for tile := range out {
+		expect(t, out[Tile{16, tile.X + 1, tile.Y}] || out[Tile{16, tile.X, tile.Y + 1}], false)
+	}
+}
