@@ -57,22 +57,22 @@ func TestSmallPicturesInALargeProject(t *testing.T) {
 	})
 }
 
-// expectSameCost fails if a job takes much longer at the large size than at the small one. Each is
-// the best of three, since a pause of the machine's shouldn't count.
-func expectSameCost(t *testing.T, small, large func()) {
+// expectSameCost fails if the hard job takes over `times` as long as the easy one. Each is the best
+// of three, since a pause of the machine's shouldn't count.
+func expectSameCost(t *testing.T, times time.Duration, easy, hard func()) {
 	t.Helper()
 	best := func(job func()) time.Duration {
-		var times []time.Duration
+		var runs []time.Duration
 		for range 3 {
 			began := time.Now()
 			job()
-			times = append(times, time.Since(began))
+			runs = append(runs, time.Since(began))
 		}
-		return slices.Min(times)
+		return slices.Min(runs)
 	}
-	usual, taken := best(small), best(large)
-	t.Logf("it took %v at the small size, and %v at the large", usual, taken)
-	if taken > 10*usual {
+	usual, taken := best(easy), best(hard)
+	t.Logf("the easy job took %v, and the hard one %v", usual, taken)
+	if taken > times*usual {
 		t.Fail()
 	}
 }
@@ -105,7 +105,7 @@ func TestARegionCostsByWhatItReaches(t *testing.T) {
 					call(d, draw(rng))
 				}
 			}
-			t.Run(kind+"/"+name, func(t *testing.T) { expectSameCost(t, func() { job(small) }, func() { job(large) }) })
+			t.Run(kind+"/"+name, func(t *testing.T) { expectSameCost(t, 10, func() { job(small) }, func() { job(large) }) })
 		}
 	}
 }
@@ -132,5 +132,36 @@ func TestThousandsAskForTheNextSquare(t *testing.T) {
 	expect(t, len(out), people)
 	for tile := range out {
 		expect(t, out[Tile{16, tile.X + 1, tile.Y}] || out[Tile{16, tile.X, tile.Y + 1}], false)
+	}
+}
+
+// Every square is out or held back, so Next passes over them all, as it does if all are set aside.
+func TestSquaresThatAreOutCostNoMoreThanOthers(t *testing.T) {
+	layouts := map[string]struct {
+		side  int
+		zooms []int // Each tile of the grid is cut to one of these.
+	}{"one size": {150, []int{16}}, "mixed sizes": {64, []int{16, 16, 17, 18}}, "a few huge": {7, []int{16, 21}}}
+	for kind, layout := range layouts {
+		rng := rand.New(rand.NewSource(1))
+		var area []Tile
+		for _, tile := range grid(layout.side) {
+			area = append(area, pieces(tile, layout.zooms[rng.Intn(len(layout.zooms))])...)
+		}
+		idle, busy := project(t, DefaultSettings(), area...), project(t, DefaultSettings(), area...)
+		check(idle.LoseImagery(Tile{}))
+		for i, at := range rng.Perm(len(area)) {
+			check(busy.SetVolunteer(VolunteerID(10+i), Newcomer))
+			must(busy.Choose(VolunteerID(10+i), area[at], start))
+		}
+
+		next := func(d *Dispatcher) func() {
+			return func() { expect(t, must(d.Next(1, start)), nil) }
+		}
+		restore := func(d *Dispatcher) func() {
+			saved := must(d.Save())
+			return func() { must(Restore(saved)).Close() }
+		}
+		t.Run(kind+"/Next", func(t *testing.T) { expectSameCost(t, 30, next(idle), next(busy)) })
+		t.Run(kind+"/Restore", func(t *testing.T) { expectSameCost(t, 5, restore(idle), restore(busy)) })
 	}
 }
