@@ -323,7 +323,13 @@ pub fn Board.restore(
   if not squares.all((tile, _) => cut.squares.has(tile)) { return none }
   if not cut.squares.all((tile, _) => squares.has(tile)) { return none }
 
-  if not leases.all((tile, lease) => is_allowed(tile, lease, squares, leases)) { return none }
+  if not leases.all((tile, lease) => is_allowed(lease, squares.get(tile))) { return none }
+  if leases.any(
+    (tile, lease) => lease.task is :trace and cut.branches.borders_tracing(tile, leases)
+  ) {
+    return none
+  }
+
   if not squares.all((tile, square) => is_attended(square, leases.get(tile))) { return none }
   if not squares.all((_, square) => has_sound_history(square)) { return none }
   if not squares.all((tile, square) => has_sound_imagery(tile, square)) { return none }
@@ -341,15 +347,10 @@ fn split_down_to(edit board: Board, tile: Tile) {
   }
 }
 
-fn is_allowed(
-  tile: Tile,
-  lease: Lease,
-  squares: Map<Tile, Square>,
-  leases: Map<Tile, Lease>,
-) -> Bool {
-  square = squares.get(tile) else return false
+fn is_allowed(lease: Lease, held: Square?) -> Bool {
+  square = held else return false
   match lease.task {
-    :trace => square.authors.has(lease.volunteer) and not borders_tracing(tile, leases)
+    :trace => square.authors.has(lease.volunteer)
     :review => not square.authors.has(lease.volunteer) and not square.barred.has(lease.volunteer)
   }
 }
@@ -478,15 +479,11 @@ pub fn Board.task_for(self, volunteer: VolunteerId, tile: Tile) -> Task? {
   square = try @squares.get(tile)
   match square.stage {
     :to_trace if square.rejected_by == volunteer => none
-    :to_trace if not @leases.has(tile) and not borders_tracing(tile, @leases) => :trace
+    :to_trace if not @leases.has(tile) and not @branches.borders_tracing(tile, @leases) => :trace
     :to_review if square.barred.has(volunteer) => none
     :to_review if not @leases.has(tile) and not square.authors.has(volunteer) => :review
     else => none
   }
-}
-
-fn borders_tracing(tile: Tile, leases: Map<Tile, Lease>) -> Bool {
-  leases.any((other, lease) => lease.task is :trace and other.shares_edge(tile))
 }
 
 pub fn Board.hand_out(edit self, tile: Tile, lease: Lease) {

@@ -3,8 +3,11 @@
 
 must only panic explicitly
 
-import ./square { Square }
-import ./tile { Tile, deepest_zoom, quarters_divide_what_is_inside, tiles_nest, world }
+import ./square { Lease, Square }
+import ./tile {
+  Tile, a_larger_tile_shares_the_edge, an_edge_is_shared_through_a_neighbor, deepest_zoom,
+  quarters_divide_what_is_inside, tiles_nest, world,
+}
 
 pub type Branches { tiles: Set<Tile> = Set() }
   claim every tile in @tiles { @lead_to(tile) }
@@ -134,4 +137,96 @@ fn Branches.find_in(
 
     @find_in(quarter, squares, region, edit found)
   }
+}
+
+// Whether a square that shares an edge with this tile is out for tracing. It looks only along the
+// tile's edges, so it costs no more when thousands are out.
+pub fn Branches.borders_tracing(self, tile: Tile, leases: Map<Tile, Lease>) -> Bool {
+  proved require every other, _ in leases { @lead_to(other) }
+  claim result == any other, lease in leases { lease.task is :trace and other.shares_edge(tile) }
+
+  prove every other, _ in leases {
+    if other.shares_edge(tile) {
+      any next in tile.neighbors() {
+        next.shares_edge(tile) and (next.contains(other) or other.contains(next))
+      }
+    }
+  } by {
+    an_edge_is_shared_through_a_neighbor(tile, other)
+  }
+
+  tile.neighbors()
+    .any(next => @has_tracer_in(next, tile, leases) or has_tracer_around(next, tile, leases))
+}
+
+spec fn is_traced_beside(other: Tile, tile: Tile, leases: Map<Tile, Lease>) -> Bool {
+  leases.get(other)?.task == :trace and other.shares_edge(tile)
+}
+
+// Looks at `outer`, and the smaller squares inside it.
+fn Branches.has_tracer_in(self, outer: Tile, tile: Tile, leases: Map<Tile, Lease>) -> Bool {
+  proved require every other, _ in leases { @lead_to(other) }
+  claim if result {
+    any other, _ in leases { is_traced_beside(other, tile, leases) }
+  }
+
+  claim result or outer.overlaps(tile) or every other, _ in leases {
+    not (outer.contains(other) and is_traced_beside(other, tile, leases))
+  }
+
+  prove every other, _ in leases {
+    if outer.contains(other) and other.shares_edge(tile) and not outer.overlaps(tile) {
+      outer.shares_edge(tile)
+    }
+  } by {
+    a_larger_tile_shares_the_edge(outer, other, tile)
+  }
+
+  prove every other, _ in leases {
+    if outer.contains(other) and other != outer {
+      outer.zoom < deepest_zoom
+        and @tiles.has(outer)
+        and any quarter in outer.quarters() { quarter.contains(other) }
+    }
+  } by {
+    quarters_divide_what_is_inside(outer, other)
+  }
+
+  if not outer.shares_edge(tile) { return false }
+  if leases.get(outer)?.task == :trace { return true }
+  if outer.zoom == deepest_zoom or not @tiles.has(outer) { return false }
+  for quarter in outer.quarters() {
+    if @has_tracer_in(quarter, tile, leases) { return true }
+  }
+
+  false
+}
+
+// Looks at the larger squares around `inner`.
+fn has_tracer_around(inner: Tile, tile: Tile, leases: Map<Tile, Lease>) -> Bool {
+  claim if result {
+    any other, _ in leases { is_traced_beside(other, tile, leases) }
+  }
+
+  claim result or not inner.shares_edge(tile) or every other, _ in leases {
+    not (other != inner and other.contains(inner) and is_traced_beside(other, tile, leases))
+  }
+
+  prove every other, _ in leases {
+    if other != inner and other.contains(inner) { other.zoom < inner.zoom }
+  } by {
+    quarters_divide_what_is_inside(other, inner)
+  }
+
+  if inner.zoom == 0 { return false }
+  parent = inner.ancestor(inner.zoom - 1)
+  prove every other, _ in leases {
+    if other != inner and other.contains(inner) { other.contains(parent) }
+  } by {
+    tiles_nest(other, parent, inner.corner())
+  }
+
+  proof a_larger_tile_shares_the_edge(parent, inner, tile)
+  parent.shares_edge(tile)
+    and (leases.get(parent)?.task == :trace or has_tracer_around(parent, tile, leases))
 }

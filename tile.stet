@@ -1,6 +1,8 @@
 // The geometry of map tiles, numbered as on web maps: at zoom z the world is 2^z tiles each way,
 // with x growing eastward and y southward.
 
+part proofs/tile
+
 must only panic explicitly
 
 // A tile at this zoom is under 4 cm wide.
@@ -114,36 +116,6 @@ pub proof fn tiles_nest(large: Tile, small: Tile, spot: Spot) {
   prove ancestor.covers(spot)
 }
 
-pub proof fn quarters_divide_what_is_inside(outer: Tile, tile: Tile) {
-  claim if outer.contains(tile) and tile != outer {
-    outer.zoom < tile.zoom and any quarter in outer.quarters() { quarter.contains(tile) }
-  }
-
-  claim if outer.zoom < deepest_zoom {
-    every i, quarter in outer.quarters() {
-      if quarter.contains(tile) {
-        outer.contains(tile)
-          and tile != outer
-          and every j in 0..i { not outer.quarters()[j].contains(tile) }
-      }
-    }
-  }
-
-  prove tile.covers(tile.corner())
-
-  if outer.contains(tile) {
-    if tile.zoom <= outer.zoom {
-      tiles_nest(tile, outer, tile.corner())
-    } else {
-      prove every quarter in outer.quarters() {
-        if quarter.covers(tile.corner()) { quarter.contains(tile) }
-      } by {
-        tiles_nest(quarter, tile, tile.corner())
-      }
-    }
-  }
-}
-
 pub fn Tile.contains(self, other: Tile) -> Bool {
   claim result == every spot: Spot {
     if other.covers(spot) { @covers(spot) }
@@ -215,6 +187,18 @@ pub proof fn an_edge_is_crossed_by_a_step(a: Tile, b: Tile) {
 
   // Or else it's b that lies to the west or north.
   step_over_border(b, a)
+}
+
+// The tiles of the same size to its west, east, north and south. Both ways wrap around, so at a
+// pole one of them shares no edge with it.
+pub fn Tile.neighbors(self) -> [Tile; 4] {
+  last = (1 << @zoom) - 1
+  [
+    Tile { ..self, x: if @x == 0 { last } else { @x - 1 } },
+    Tile { ..self, x: if @x == last { 0 } else { @x + 1 } },
+    Tile { ..self, y: if @y == 0 { last } else { @y - 1 } },
+    Tile { ..self, y: if @y == last { 0 } else { @y + 1 } },
+  ]
 }
 
 spec fn is_a_step_from(a: Tile, b: Tile) -> Bool {
