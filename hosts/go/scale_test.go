@@ -165,3 +165,29 @@ func TestSquaresThatAreOutCostNoMoreThanOthers(t *testing.T) {
 		t.Run(kind+"/Restore", func(t *testing.T) { expectSameCost(t, 5, restore(idle), restore(busy)) })
 	}
 }
+
+func shuffled(tiles []Tile) []Tile {
+	tiles = slices.Clone(tiles)
+	rand.New(rand.NewSource(1)).Shuffle(len(tiles), func(i, j int) { tiles[i], tiles[j] = tiles[j], tiles[i] })
+	return tiles
+}
+
+func TestALargeSquareInSmallPictures(t *testing.T) {
+	square := Tile{11, 0, 0}
+	rows := pieces(square, 20)
+	for order, pictures := range map[string][]Tile{"row by row": rows, "shuffled": shuffled(rows)} {
+		t.Run(order, func(t *testing.T) {
+			d := project(t, DefaultSettings(), square)
+			inTenSeconds(t, len(pictures), func(i int) { check(d.LoseImagery(pictures[i])) })
+			expect(t, countStages(d), map[Stage]int{NoImagery: 1})
+
+			d = must(Restore(must(d.Save())))
+			defer d.Close()
+			last := len(pictures) - 1
+			inTenSeconds(t, last, func(i int) { check(d.RegainImagery(pictures[i])) })
+			expect(t, countStages(d), map[Stage]int{NoImagery: 1})
+			check(d.RegainImagery(pictures[last]))
+			expect(t, countStages(d), map[Stage]int{ToTrace: 1})
+		})
+	}
+}
