@@ -191,3 +191,35 @@ func TestALargeSquareInSmallPictures(t *testing.T) {
 		})
 	}
 }
+
+// The same calls are made on some ground that's cut into 1,024 squares, and on it as one square.
+func TestAPictureCostsTheSameHoweverManyItsSquareHas(t *testing.T) {
+	square := Tile{11, 0, 0}
+	rows := pieces(square, 19)
+	rng := rand.New(rand.NewSource(1))
+	var mixed []Tile
+	for range rows {
+		zoom := 19 + rng.Intn(12)
+		mixed = append(mixed, Tile{zoom, rng.Intn(1 << (zoom - 11)), rng.Intn(1 << (zoom - 11))})
+	}
+	checkered := slices.DeleteFunc(slices.Clone(rows), func(tile Tile) bool { return (tile.X+tile.Y)%2 == 0 })
+
+	for kind, pictures := range map[string]struct{ lost, regained []Tile }{
+		"rows":          {rows, rows},
+		"shuffled":      {shuffled(rows), shuffled(rows)},
+		"checkered":     {checkered, shuffled(checkered)},
+		"small holes":   {[]Tile{square}, mixed},
+		"larger clouds": {slices.Concat(mixed, pieces(square, 18)), rows},
+		"larger mends":  {mixed, pieces(square, 18)},
+	} {
+		t.Run(kind, func(t *testing.T) {
+			job := func(area ...Tile) {
+				d := must(New(area, DefaultSettings()))
+				defer d.Close()
+				inTenSeconds(t, len(pictures.lost), func(i int) { check(d.LoseImagery(pictures.lost[i])) })
+				inTenSeconds(t, len(pictures.regained), func(i int) { check(d.RegainImagery(pictures.regained[i])) })
+			}
+			expectSameCost(t, 5, func() { job(pieces(square, 16)...) }, func() { job(square) })
+		})
+	}
+}
