@@ -860,6 +860,24 @@ test "an older save's finished squares have their tracers, and no approver" {
   expect flood.recall_work(eva) == [] and flood.recall_work(nia) == [town, farm, mill]
 }
 
+// As the release that kept lost ground in a list saved it. Column 0 lacks all but 12/1/1, and
+// column 1 lost its quarters one by one, out of order.
+const save_with_listed_ground = """
+  87f1060e13822e2c2fc3534bbaf4e86483a03d8badf8b20a0000897712c7160c4bba4ca25505830f911dc3c9dfc0b97f
+  e04000004081dca1a603a03d8badf8b20c00000c01000c00010b01000b00010b0101e0e083a03d8badf8b20a01008977
+  12c7160c4bba4ca25505830f911dc3c9dfc0b97fe04000004081dca1a403a03d8badf8b20b03010b02000b02010b0300
+  e0e0830c3b895867f91c004827ad011418c8680184d8618a9199cbb3fcc05132006018630284d8618a9199cbb3fcc051
+  32006018630384d8618a9199cbb3fcc0d59d006018630484d8618a9199cbb3fcc0d59d006018636060a203a03d8badf8
+  b20a00000a010000
+  """
+
+test "an older save lacks just the pictures that it listed" {
+  var flood = project(2)
+  for x in 0..2 { flood.lose_imagery(column(x)) }
+  flood.regain_imagery(address(12, 1, 1))
+  expect restore_hex(save_with_listed_ground) == flood
+}
+
 test "a save that's cut short is refused" {
   saved = busy_project().save()
   for size in 0..saved.size { expect Dispatcher.restore(saved[..size]) fails :damaged_save }

@@ -1,20 +1,52 @@
-// A part of the map of any shape, which grows and shrinks by tiles of any size.
+// A part of the map of any shape, which grows and shrinks by tiles of any size. It's a tree of
+// quarters, so a change follows one path down, however many pieces there are.
+
+part proofs/ground
 
 must only panic explicitly
 
-import ./tile { Spot, Tile }
+import ./tile { Spot, Tile, deepest_zoom, tiles_nest, world }
 
-pub data Ground { tiles: List<Tile> = [] }
+// The root is the smallest tile that holds the ground, so a whole tile takes no tree at all.
+pub type Ground { root: Tile = world, shape: Shape = :bare }
+  claim @shape.is_tidy(@root)
+  claim if @shape is :bare { @root == world } else { @shape.only_quarter() is none }
 
-pub spec fn Ground.covers(self, spot: Spot) -> Bool {
-  any tile in @tiles { tile.covers(spot) }
+pub const no_ground = Ground {}
+
+// How much of a tile is ground. The parts are in the order of its quarters.
+type Shape = bare | whole | mixed(Box<[Shape; 4]>)
+
+pub spec fn Ground.covers(self, spot: Spot) -> Bool { @shape.covers(@root, spot) }
+
+spec fn Shape.covers(self, tile: Tile, spot: Spot) -> Bool {
+  claim if result { tile.covers(spot) }
+  decreases deepest_zoom - tile.zoom
+
+  match self {
+    :bare => false
+    :whole => tile.covers(spot)
+    :mixed(parts) => tile.zoom < deepest_zoom
+      and any i in 0..4 { parts[i].covers(tile.quarters()[i], spot) }
+  }
+}
+
+// Only a tile that's partly ground is cut into quarters.
+spec fn Shape.is_tidy(self, tile: Tile) -> Bool {
+  decreases deepest_zoom - tile.zoom
+
+  :mixed(parts) = self else return true
+  tile.zoom < deepest_zoom
+    and (any i in 0..4 { parts[i] is not :bare })
+    and (any i in 0..4 { parts[i] is not :whole })
+    and every i in 0..4 { parts[i].is_tidy(tile.quarters()[i]) }
 }
 
 pub fn Ground.is_empty(self) -> Bool {
   claim result == every spot: Spot { not @covers(spot) }
 
-  prove every tile in @tiles { @covers(tile.corner()) }
-  @tiles.is_empty()
+  proof is_what_it_seems(@shape, @root)
+  @shape is :bare
 }
 
 pub fn Ground.lies_in(self, region: Tile) -> Bool {
@@ -22,18 +54,25 @@ pub fn Ground.lies_in(self, region: Tile) -> Bool {
     if @covers(spot) { region.covers(spot) }
   }
 
-  @tiles.all(tile => region.contains(tile))
+  proof the_root_is_smallest(self, region)
+  @shape is :bare or region.contains(@root)
 }
 
-// No tile is kept inside another, so adding the same ground again takes no more room.
 pub fn Ground.add(edit self, added: Tile) {
   claim every spot: Spot {
     @covers(spot) == ((old self).covers(spot) or added.covers(spot))
   }
 
-  if @tiles.any(tile => tile.contains(added)) { return }
-  @tiles.retain(tile => not added.contains(tile))
-  @tiles.push(added)
+  var root = if @shape is :bare { added } else { @root }, shape = replace(edit @shape, :bare)
+  while root.zoom > 0 and not root.contains(added) {
+    invariant shape.is_tidy(root) and (root == added or shape is not :bare)
+    invariant every spot: Spot { shape.covers(root, spot) == (old self).covers(spot) }
+
+    (root, shape) = widened(root, shape)
+  }
+
+  shape.paint(root, added, true)
+  self = trimmed(root, shape)
 }
 
 pub fn Ground.remove(edit self, hole: Tile) {
@@ -41,20 +80,136 @@ pub fn Ground.remove(edit self, hole: Tile) {
     @covers(spot) == ((old self).covers(spot) and not hole.covers(spot))
   }
 
-  cut = @tiles.filter(tile => tile.overlaps(hole))
-  @tiles.retain(tile => not tile.overlaps(hole))
-  for tile in cut { @add_around(tile, hole) }
+  var shape = replace(edit @shape, :bare)
+  shape.paint(@root, hole, false)
+  self = trimmed(@root, shape)
 }
 
-// Adds what's left of a tile around a hole, which takes three tiles for each zoom between them.
-fn Ground.add_around(edit self, tile: Tile, hole: Tile) {
+// Returns the same ground as a shape of the next larger tile.
+fn widened(tile: Tile, take shape: Shape) -> (Tile, Shape) {
+  proved require shape.is_tidy(tile), shape is not :bare, tile.zoom > 0
+  claim result.1.is_tidy(result.0) and result.1 is not :bare
   claim every spot: Spot {
-    @covers(spot) == ((old self).covers(spot) or (tile.covers(spot) and not hole.covers(spot)))
+    result.1.covers(result.0, spot) == (old shape).covers(tile, spot)
   }
 
-  if not tile.overlaps(hole) {
-    @tiles.push(tile)
-  } else if not hole.contains(tile) {
-    for quarter in tile.quarters() { @add_around(quarter, hole) }
+  parent = tile.ancestor(tile.zoom - 1)
+  at = tile.x % 2 + tile.y % 2 * 2
+  prove parent.quarters()[at] == tile
+  var parts: [Shape; 4] = [:bare, :bare, :bare, :bare]
+  parts[at] = shape
+  (parent, :mixed(Box.of(parts)))
+}
+
+// Moves the root down for as long as one quarter holds all the ground.
+fn trimmed(root: Tile, take shape: Shape) -> Ground {
+  proved require shape.is_tidy(root)
+  claim every spot: Spot { result.covers(spot) == shape.covers(root, spot) }
+
+  if shape is :bare { return Ground {} }
+  if shape.only_quarter() is some(i) and edit shape is :mixed(parts) {
+    return trimmed(root.quarters()[i], replace(edit parts[i], :bare))
+  }
+
+  Ground { root, shape }
+}
+
+// Returns which quarter has ground, if just one does.
+fn Shape.only_quarter(self) -> Int? {
+  :mixed(parts) = self else return none
+  match parts {
+    [_, :bare, :bare, :bare] => 0
+    [:bare, _, :bare, :bare] => 1
+    [:bare, :bare, _, :bare] => 2
+    [:bare, :bare, :bare, _] => 3
+    else => none
+  }
+}
+
+// Adds or removes the part of a region that lies in this shape's tile.
+fn Shape.paint(edit self, tile: Tile, region: Tile, is_ground: Bool) {
+  proved require @is_tidy(tile)
+  claim @is_tidy(tile)
+  claim every spot: Spot {
+    @covers(tile, spot)
+      == if region.covers(spot) {
+        is_ground and tile.covers(spot)
+      } else {
+        (old self).covers(tile, spot)
+      }
+  }
+
+  fill: Shape = if is_ground { :whole } else { :bare }
+  if self == fill or not region.overlaps(tile) { return }
+  if region.contains(tile) {
+    self = fill
+    return
+  }
+
+  if self is not :mixed(_) { self = :mixed(Box.of([self, self, self, self])) }
+  if edit self is :mixed(parts) {
+    for i, quarter in tile.quarters() { parts[i].paint(quarter, region, is_ground) }
+    if parts.all(part => part == fill) { self = fill }
+  }
+}
+
+// Adds the tiles that are wholly ground to a list.
+fn Shape.list(self, tile: Tile, edit tiles: List<Tile>) {
+  proved require @is_tidy(tile)
+  claim every spot: Spot {
+    is_covered(tiles, spot) == (is_covered(old tiles, spot) or @covers(tile, spot))
+  }
+
+  match self {
+    :bare => {}
+    :whole => tiles.push(tile)
+    :mixed(parts) => {
+      for i, quarter in tile.quarters() { parts[i].list(quarter, edit tiles) }
+    }
+  }
+}
+
+spec fn is_covered(tiles: [Tile], spot: Spot) -> Bool {
+  any tile in tiles { tile.covers(spot) }
+}
+
+// Ground is saved as a list of tiles, which may be in any order.
+pub data Pieces { tiles: List<Tile> = [] }
+
+spec fn Pieces.make_up(self, ground: Ground) -> Bool {
+  every spot: Spot { ground.covers(spot) == is_covered(@tiles, spot) }
+}
+
+pub Ground is StandIn {
+  is_lossless = true
+
+  fn stand_in(self) -> Pieces {
+    claim result.make_up(self)
+
+    var tiles = List<Tile>()
+    @shape.list(@root, edit tiles)
+    Pieces { tiles }
+  }
+
+  fn from_stand_in(take pieces: Pieces) -> Ground? {
+    claim result is some(ground) and (old pieces).make_up(ground)
+    claim every other: Ground {
+      if (old pieces).make_up(other) { result == other }
+    }
+
+    var ground = Ground {}
+    for at, tile in pieces.tiles {
+      invariant every spot: Spot { ground.covers(spot) == is_covered(pieces.tiles[..at], spot) }
+
+      ground.add(tile)
+    }
+
+    prove every other: Ground {
+      if pieces.make_up(other) { ground == other }
+    } by {
+      ground_has_one_form(ground, other)
+    }
+
+    ground
   }
 }

@@ -1,6 +1,6 @@
 import random
 import ./helpers { at }
-import ./tile { world, world_side }
+import ./tile { world_side }
 
 // The cells that a tile takes up on a map of 16 by 16.
 fn cells(tile: Tile) -> List<(Int, Int)> {
@@ -21,8 +21,11 @@ test "ground holds each cell that was added and not removed since, once" (seed: 
       for cell in cells(tile) { expected.swap_remove(cell) }
     }
 
-    expect ground.tiles.flat_map(piece => cells(piece)).sorted() == expected.keys().sorted()
+    expect ground.stand_in().tiles.flat_map(piece => cells(piece)).sorted()
+      == expected.keys().sorted()
     expect ground.is_empty() == expected.is_empty()
+    expect Ground.from_stand_in(Pieces { tiles: expected.keys().map(((x, y)) => at(4, x, y)) })
+      == ground
   }
 }
 
@@ -30,6 +33,6 @@ test "the smallest hole in the largest tile leaves three tiles at each zoom" {
   var ground = Ground {}
   ground.add(world)
   ground.remove(at(30, world_side - 1, 12345))
-  expect ground.tiles.size == 90
-  expect ground.tiles.sum(tile => tile.spot_count()) == world.spot_count() - 1
+  expect ground.stand_in().tiles.size == 90
+  expect ground.stand_in().tiles.sum(tile => tile.spot_count()) == world.spot_count() - 1
 }

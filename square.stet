@@ -1,7 +1,7 @@
 // What's known about one square, and about the volunteer who has it out.
 
 import bytes { Bytes }
-import ./ground { Ground }
+import ./ground { Ground, no_ground }
 import ./tile { Tile }
 
 // The id of one of the server's accounts.
@@ -22,7 +22,7 @@ pub data Square {
   // Who last rejected it, until it's approved. They're kept off the repair, so they can review it.
   rejected_by: VolunteerId? = none,
   // The part of it whose imagery was lost, and hasn't been regained since.
-  lost: Ground = Ground {},
+  lost: Ground = no_ground,
   // Whose approval finished it, for as long as it stays finished.
   approved_by: VolunteerId? = none,
   // Those who may never review this ground, since a recall of their work took away their approval.
