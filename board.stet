@@ -1,6 +1,8 @@
 // The squares of a project. The rules that must always hold are claims on Board, so no policy for
 // choosing work can break them.
 
+part proofs/board
+
 must only panic explicitly
 
 import ./branches { Branches }
@@ -430,50 +432,22 @@ pub fn Board.split(edit self, tile: Tile) {
   @squares[north_east] = square
   @squares[south_west] = square
   @squares[south_east] = square
-  for quarter in tile.quarters() { @branches.grow_to(quarter) }
+  @branches.split(tile)
 
   prove every quarter in tile.quarters() {
     @squares.get(quarter) == Square { ..(old @squares)[tile], is_crowded: false }
   }
 
   prove every other, was in old @squares { other == tile or @squares.get(other) == was }
-  prove every spot: Spot {
-    every id: VolunteerId {
-      if (old self).is_author(id, spot) { @is_author(id, spot) }
-    }
-  } by {
-    cases tile.covers(spot)
-  }
-
-  prove every spot: Spot {
-    every id: VolunteerId { @is_rejecter(id, spot) == (old self).is_rejecter(id, spot) }
-  } by {
-    cases tile.covers(spot)
-  }
-
-  prove every spot: Spot {
-    every id: VolunteerId { @is_barred(id, spot) == (old self).is_barred(id, spot) }
-  } by {
-    cases tile.covers(spot)
-  }
-
-  prove every spot: Spot {
-    if (old self).lacks_imagery(spot) { @lacks_imagery(spot) }
-  } by {
-    cases tile.covers(spot)
-  }
-
-  prove every spot: Spot {
-    if (old self).awaits_approval(spot) { @awaits_approval(spot) }
-  } by {
-    cases tile.covers(spot)
-  }
+  proof a_split_hands_history_on(old @squares, @squares, tile)
+  proof history_goes_with_the_ground(old self, self)
 }
 
 // Returns what the rules let this volunteer do on a square now.
 pub fn Board.task_for(self, volunteer: VolunteerId, tile: Tile) -> Task? {
   claim if result is some(task) {
-    @squares.get(tile)?.stage == if task is :trace { :to_trace } else { :to_review }
+    not @leases.has(tile)
+      and @squares.get(tile)?.stage == if task is :trace { :to_trace } else { :to_review }
   }
 
   square = try @squares.get(tile)
@@ -575,6 +549,7 @@ pub fn Board.recall(edit self, recall: Recall) -> Set<Tile> {
     result.has(tile) == ((old @squares).get(tile) is some(was) and recall.reaches(tile, was))
   }
 
+  claim identical(@leases, old @leases)
   claim recall is :work(_) or @keeps_bars(old self)
   claim every tile: Tile { @squares.has(tile) == (old @squares).has(tile) }
   claim every tile, was in old @squares {

@@ -1,6 +1,8 @@
 // The tiles that have squares inside them. They make a tree that leads from the world down to each
 // square, so the squares in some place can be found without a pass over the rest.
 
+part proofs/branches
+
 must only panic explicitly
 
 import ./square { Lease, Square }
@@ -29,7 +31,17 @@ pub fn Branches.new(squares: [Tile]) -> Branches {
   branches
 }
 
-pub fn Branches.grow_to(edit self, tile: Tile) {
+pub fn Branches.split(edit self, tile: Tile) {
+  require tile.zoom < deepest_zoom
+  claim every quarter in tile.quarters() { @lead_to(quarter) }
+  claim every other: Tile {
+    if (old self).lead_to(other) { @lead_to(other) }
+  }
+
+  for quarter in tile.quarters() { @grow_to(quarter) }
+}
+
+fn Branches.grow_to(edit self, tile: Tile) {
   claim @lead_to(tile)
   claim every other: Tile {
     if (old self).lead_to(other) { @lead_to(other) }
@@ -145,34 +157,19 @@ pub fn Branches.borders_tracing(self, tile: Tile, leases: Map<Tile, Lease>) -> B
   proved require every other, _ in leases { @lead_to(other) }
   claim result == any other, lease in leases { lease.task is :trace and other.shares_edge(tile) }
 
-  prove every other, _ in leases {
-    if other.shares_edge(tile) {
-      any next in tile.neighbors() {
-        next.shares_edge(tile) and (next.contains(other) or other.contains(next))
-      }
-    }
-  } by {
-    an_edge_is_shared_through_a_neighbor(tile, other)
+  proof the_neighbors_are_enough(tile, leases)
+  for next in tile.neighbors() {
+    if @has_tracer_in(next, tile, leases) or has_tracer_around(next, tile, leases) { return true }
   }
 
-  tile.neighbors()
-    .any(next => @has_tracer_in(next, tile, leases) or has_tracer_around(next, tile, leases))
+  false
 }
 
-spec fn is_traced_beside(other: Tile, tile: Tile, leases: Map<Tile, Lease>) -> Bool {
-  leases.get(other)?.task == :trace and other.shares_edge(tile)
-}
-
-// Looks at `outer`, and the smaller squares inside it.
+// Looks at `outer`, and at the smaller squares inside it.
 fn Branches.has_tracer_in(self, outer: Tile, tile: Tile, leases: Map<Tile, Lease>) -> Bool {
   proved require every other, _ in leases { @lead_to(other) }
-  claim if result {
-    any other, _ in leases { is_traced_beside(other, tile, leases) }
-  }
-
-  claim result or outer.overlaps(tile) or every other, _ in leases {
-    not (outer.contains(other) and is_traced_beside(other, tile, leases))
-  }
+  claim if result { is_held_back(tile, leases) } else { is_clear_in(outer, tile, leases) }
+  decreases deepest_zoom - outer.zoom
 
   prove every other, _ in leases {
     if outer.contains(other) and other.shares_edge(tile) and not outer.overlaps(tile) {
@@ -204,13 +201,8 @@ fn Branches.has_tracer_in(self, outer: Tile, tile: Tile, leases: Map<Tile, Lease
 
 // Looks at the larger squares around `inner`.
 fn has_tracer_around(inner: Tile, tile: Tile, leases: Map<Tile, Lease>) -> Bool {
-  claim if result {
-    any other, _ in leases { is_traced_beside(other, tile, leases) }
-  }
-
-  claim result or not inner.shares_edge(tile) or every other, _ in leases {
-    not (other != inner and other.contains(inner) and is_traced_beside(other, tile, leases))
-  }
+  claim if result { is_held_back(tile, leases) } else { is_clear_around(inner, tile, leases) }
+  decreases inner.zoom
 
   prove every other, _ in leases {
     if other != inner and other.contains(inner) { other.zoom < inner.zoom }

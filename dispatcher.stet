@@ -305,13 +305,33 @@ export fn Dispatcher.choose(edit self, id: VolunteerId, square: Address, now: Mo
     return if held == tile { @assignment(held) } else { none }
   }
 
+  prove if @is_open_to(id, tile) { @board.task_for(id, tile) is not none }
+  prove if (old self).is_open_to(id, tile) { @is_open_to(id, tile) }
   task = try @board.task_for(id, tile)
   prove (old self).is_due_for(tile, task) by {
     if tile.zoom < deepest_zoom { quarters_are_not_squares(@board, tile) }
   }
 
   if task is :review and not @volunteers[id].experience.may_review { return none }
-  @hand_out(id, tile, task, now)
+  prove not @board.leases.has(tile)
+  spec expired = self
+  work = @hand_out(id, tile, task, now)
+  prove every other: Tile {
+    @board.squares.has(other) == expired.board.squares.has(other)
+  }
+
+  prove every other: Tile {
+    @board.squares.get(other)?.is_crowded == expired.board.squares.get(other)?.is_crowded
+  }
+
+  prove every other: Tile { is_for(work, other) == (other == tile) }
+  prove every other: Tile {
+    other == tile
+      or (@board.squares.get(other) == expired.board.squares.get(other)
+        and @board.leases.get(other) == expired.board.leases.get(other))
+  }
+
+  work
 }
 
 fn Dispatcher.square_held_by(self, id: VolunteerId) -> Tile? {
@@ -374,6 +394,7 @@ fn Dispatcher.best_work(self, id: VolunteerId) -> (Tile, Task)? {
     every tile, square in @board.squares { not @could_take(id, tile, square) }
   }
 
+  prove every tile, _ in @board.squares { @ranking.tiles().has(tile) }
   volunteer = @volunteers[id]
   var last_resort: (Tile, Task)? = none
   for at, entry in @ranking.order.iter() {
@@ -396,8 +417,21 @@ fn Dispatcher.best_work(self, id: VolunteerId) -> (Tile, Task)? {
     tile = entry.key.tile
     task = @board.task_for(id, tile) else continue
     if task is :review and not volunteer.experience.may_review { continue }
+    prove tile == @ranking.tiles()[at]
+    prove every other, _ in @board.squares {
+      @ranking.tiles()[..at].has(other) or not is_more_urgent(other, tile, @ranking.places)
+    }
+
     if not volunteer.skipped.has(tile) { return (tile, task) }
     if last_resort is none { last_resort = (tile, task) }
+  }
+
+  prove every tile, square in @board.squares {
+    if @could_take(id, tile, square) {
+      volunteer.skipped.has(tile)
+        and last_resort is some((first, _))
+        and not is_more_urgent(tile, first, @ranking.places)
+    }
   }
 
   last_resort
@@ -680,7 +714,22 @@ fn Dispatcher.finish_review(edit self, tile: Tile, is_approved: Bool) {
   @board.finish_review(tile, is_approved)
   prove @records_verdict(old self, tile, if is_approved { :approved } else { :rejected })
   prove @sets_nothing_aside(old self)
+  prove every other: VolunteerId { @volunteers.has(other) == (old @volunteers).has(other) }
+  spec reviewed = @board
   if not is_approved { _ = @board.recall(:unapproved(id)) }
+  prove every other, lease in @board.leases { (old @board.leases).get(other) == lease }
+  prove every other, was in old @board.squares {
+    other == tile or reviewed.squares.get(other) == was
+  }
+
+  prove every other, square in @board.squares {
+    reviewed.squares.has(other)
+      and (square == reviewed.squares[other] or square == reviewed.squares[other].after_recall())
+  }
+
+  prove every other, square in @board.squares {
+    (old @board.squares).has(other) and square.traced_by == (old @board.squares)[other].traced_by
+  }
 }
 
 // Records how many roads and buildings the server counts in a square. If that splits it, this
@@ -730,6 +779,10 @@ fn Dispatcher.split_if_crowded(edit self, tile: Tile) {
     proof quarters_are_not_squares(@board, tile)
     @board.split(tile)
     @ranking.split(tile)
+    prove every other, square in @board.squares {
+      (old @board.squares).get(other) == square
+        or square == Square { ..(old @board.squares)[tile], is_crowded: false }
+    }
   }
 }
 

@@ -17,7 +17,11 @@ pub const no_ground = Ground {}
 // How much of a tile is ground. The parts are in the order of its quarters.
 type Shape = bare | whole | mixed(Box<[Shape; 4]>)
 
-pub spec fn Ground.covers(self, spot: Spot) -> Bool { @shape.covers(@root, spot) }
+pub spec fn Ground.covers(self, spot: Spot) -> Bool {
+  opaque
+
+  @shape.covers(@root, spot)
+}
 
 spec fn Shape.covers(self, tile: Tile, spot: Spot) -> Bool {
   claim if result { tile.covers(spot) }
@@ -33,6 +37,8 @@ spec fn Shape.covers(self, tile: Tile, spot: Spot) -> Bool {
 
 // Only a tile that's partly ground is cut into quarters.
 spec fn Shape.is_tidy(self, tile: Tile) -> Bool {
+  opaque
+
   decreases deepest_zoom - tile.zoom
 
   :mixed(parts) = self else return true

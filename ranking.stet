@@ -43,8 +43,14 @@ pub SortKey is Ordered
 // all.
 pub type Ranking { pub readonly places: List<Place>, pub readonly order: SortedMap<SortKey, ()> }
   claim @order.is_valid()
-  claim every entry in @order.entries() { entry.key == sort_key(entry.key.tile, @places) }
+  claim every entry in @order.entries() { is_right(entry.key, @places) }
   claim every method { @places == old @places }
+
+spec fn is_right(key: SortKey, places: List<Place>) -> Bool {
+  opaque
+
+  key == sort_key(key.tile, places)
+}
 
 pub spec fn is_more_urgent(a: Tile, b: Tile, places: List<Place>) -> Bool {
   opaque
@@ -52,7 +58,11 @@ pub spec fn is_more_urgent(a: Tile, b: Tile, places: List<Place>) -> Bool {
   sort_key(a, places) < sort_key(b, places)
 }
 
-pub spec fn Ranking.has(self, tile: Tile) -> Bool { @order.has(sort_key(tile, @places)) }
+pub spec fn Ranking.has(self, tile: Tile) -> Bool {
+  opaque
+
+  @order.has(sort_key(tile, @places))
+}
 
 pub spec fn Ranking.tiles(self) -> List<Tile> {
   // Each square is listed once, after all that are more urgent, and before none of them.
