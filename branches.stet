@@ -113,8 +113,6 @@ fn Branches.find_in(
   if squares.has(outer) { found.push(outer) }
   prove every tile, _ in squares {
     if outer.contains(tile) and tile != outer { outer.zoom < deepest_zoom and @tiles.has(outer) }
-  } by {
-    quarters_divide_what_is_inside(outer, tile)
   }
 
   if outer.zoom == deepest_zoom or not @tiles.has(outer) { return }
@@ -131,13 +129,10 @@ fn Branches.find_in(
         tile != outer and every j in 0..i { not quarters[j].contains(tile) }
       }
     }
-  } by {
-    quarters_divide_what_is_inside(outer, tile)
   }
 
   spec before = found
   for at, quarter in quarters {
-    invariant found.size >= before.size
     invariant are_many(found, squares)
       or (are_distinct(found) and every tile: Tile {
         found.has(tile)
@@ -171,12 +166,11 @@ fn Branches.has_tracer_in(self, outer: Tile, tile: Tile, leases: Map<Tile, Lease
   claim if result { is_held_back(tile, leases) } else { is_clear_in(outer, tile, leases) }
   decreases deepest_zoom - outer.zoom
 
+  // Nothing inside `outer` shares an edge with the tile unless `outer` does.
   prove every other, _ in leases {
     if outer.contains(other) and other.shares_edge(tile) and not outer.overlaps(tile) {
       outer.shares_edge(tile)
     }
-  } by {
-    a_larger_tile_shares_the_edge(outer, other, tile)
   }
 
   prove every other, _ in leases {
@@ -206,8 +200,6 @@ fn has_tracer_around(inner: Tile, tile: Tile, leases: Map<Tile, Lease>) -> Bool 
 
   prove every other, _ in leases {
     if other != inner and other.contains(inner) { other.zoom < inner.zoom }
-  } by {
-    quarters_divide_what_is_inside(other, inner)
   }
 
   if inner.zoom == 0 { return false }

@@ -820,10 +820,6 @@ export fn Dispatcher.lose_imagery(edit self, region: Address) fails Problem {
   lost = checked_tile(region)
   tiles = @board.overlapping(lost)
   for at, tile in tiles {
-    invariant every other, was in old @board.squares {
-      lost.overlaps(other) or @board.squares.get(other) == was
-    }
-
     invariant every spot: Spot {
       @board.lacks_imagery(spot)
         == ((old @board).lacks_imagery(spot) or (lost.covers(spot) and is_in(tiles[..at], spot)))

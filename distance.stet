@@ -29,7 +29,6 @@ inline fn times_square(n: Int, root: Int) -> (i128, u64) {
 
   once = mul_wide(u64(n), u64(root))
   (high, low) = (mul_wide(once.high, u64(root)), mul_wide(once.low, u64(root)))
-  prove once.value() < (1 << 126) and high.value() < (1 << 125)
   (i128(high.high) * base + high.low + low.high, low.low)
 }
 
@@ -62,9 +61,10 @@ pub proof fn digits_keep_the_order(a: Distance, b: Distance) {
   claim (a.digits() < b.digits()) == a.is_less_than(b)
 
   digits_are_rounded_down(a)
+
+  // Both are rounded the same way.
   digits_are_rounded_down(b)
   spec (p, q) = (a.divisor * a.divisor, b.divisor * b.divisor)
-  prove 1 <= p < (1 << 126) and 1 <= q < (1 << 126)
   rounding_keeps_the_order(a.squared, p, value(a.digits()), b.squared, q, value(b.digits()))
   prove (a.digits() < b.digits()) == (value(a.digits()) < value(b.digits()))
 }

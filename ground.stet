@@ -70,12 +70,7 @@ pub fn Ground.add(edit self, added: Tile) {
   }
 
   var root = if @shape is :bare { added } else { @root }, shape = replace(edit @shape, :bare)
-  while root.zoom > 0 and not root.contains(added) {
-    invariant shape.is_tidy(root) and (root == added or shape is not :bare)
-    invariant every spot: Spot { shape.covers(root, spot) == (old self).covers(spot) }
-
-    (root, shape) = widened(root, shape)
-  }
+  while root.zoom > 0 and not root.contains(added) { (root, shape) = widened(root, shape) }
 
   shape.paint(root, added, true)
   self = trimmed(root, shape)

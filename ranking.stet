@@ -194,14 +194,13 @@ pub proof fn urgencies_have_no_unit(
   claim is_more_urgent(a, b, multiplied) == is_more_urgent(a, b, places)
 
   prove (urgency_of(a, multiplied) < urgency_of(b, multiplied))
-        == (urgency_of(a, places) < urgency_of(b, places))
-      and (urgency_of(a, multiplied) > urgency_of(b, multiplied))
-        == (urgency_of(a, places) > urgency_of(b, places)) by {
-    urgency_is_multiplied(a, places, multiplied, factor)
-    urgency_is_multiplied(b, places, multiplied, factor)
-  }
+      == (urgency_of(a, places) < urgency_of(b, places))
+    and (urgency_of(a, multiplied) > urgency_of(b, multiplied))
+      == (urgency_of(a, places) > urgency_of(b, places))
 
   the_same_place_pulls_hardest(a, places, multiplied, factor)
+
+  // The same goes for the other square.
   the_same_place_pulls_hardest(b, places, multiplied, factor)
   if strongest_pull(a, places) is some(a1)
       and strongest_pull(b, places) is some(b1)

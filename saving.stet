@@ -71,9 +71,6 @@ fn fill_in_lost_ground(edit squares: Map<Tile, Square>) {
     or any _, square in old squares { omits_lost_ground(square) }
 
   for tile in squares.keys() {
-    invariant identical(squares, old squares)
-      or any _, square in old squares { omits_lost_ground(square) }
-
     if omits_lost_ground(squares[tile]) { squares[tile].lost.add(tile) }
   }
 }

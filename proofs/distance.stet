@@ -25,8 +25,11 @@ proof fn rounding_keeps_the_order(m: Int, p: Int, x: Int, n: Int, q: Int, y: Int
   require is_rounded_down(x, m, p), is_rounded_down(y, n, q)
   claim (x < y) == (m * q < n * p)
 
+  // The fractions differ by a multiple of 1 / (p * q), which is more than rounding can hide.
   prove 0 < p * q < (1 << 252)
   prove x * p * q <= m * q * (1 << 256) < (x + 1) * p * q
+
+  // The same goes for the other fraction.
   prove y * p * q <= n * p * (1 << 256) < (y + 1) * p * q
   prove if x < y { (x + 1) * p * q <= y * p * q } else { y * p * q <= x * p * q }
 }

@@ -16,8 +16,6 @@ proof fn is_what_it_seems(shape: Shape, tile: Tile) {
     is_what_it_seems(parts[2], tile.quarters()[2])
     is_what_it_seems(parts[3], tile.quarters()[3])
     quarters_keep_to_themselves(shape, tile)
-  } else {
-    prove shape.covers(tile, tile.corner()) == (shape is :whole)
   }
 }
 

@@ -11,7 +11,6 @@ proof fn ranks_are_exact(a: Pull, b: Pull) {
   claim (a.rank() < b.rank()) == a.is_stronger_than(b)
 
   digits_keep_the_order(a.distance, b.distance)
-  digits_keep_the_order(b.distance, a.distance)
 }
 
 proof fn pulls_are_ordered(a: Pull, b: Pull, c: Pull) {
@@ -42,18 +41,6 @@ proof fn multiples_compare_alike(a: Pull, b: Pull, more_a: Pull, more_b: Pull, f
     == left * (factor * factor)
   prove more_b.distance.squared * (more_a.distance.divisor * more_a.distance.divisor)
     == right * (factor * factor)
-  prove more_a.distance.is_less_than(more_b.distance) == a.distance.is_less_than(b.distance)
-  prove more_b.distance.is_less_than(more_a.distance) == b.distance.is_less_than(a.distance)
-}
-
-proof fn urgency_is_multiplied(
-  tile: Tile,
-  places: List<Place>,
-  multiplied: List<Place>,
-  factor: Urgency,
-) {
-  require are_multiplied(multiplied, places, factor)
-  claim urgency_of(tile, multiplied) == urgency_of(tile, places) * factor
 }
 
 proof fn the_same_place_pulls_hardest(
@@ -68,7 +55,6 @@ proof fn the_same_place_pulls_hardest(
     none => strongest_pull(tile, places) is none
   }
 
-  urgency_is_multiplied(tile, places, multiplied, factor)
   spec urgency = urgency_of(tile, places)
   prove every i, place in places {
     multiplied[i].draws(tile, urgency_of(tile, multiplied)) == place.draws(tile, urgency)

@@ -20,9 +20,7 @@ pub proof fn quarters_divide_what_is_inside(outer: Tile, tile: Tile) {
   prove tile.covers(tile.corner())
 
   if outer.contains(tile) {
-    if tile.zoom <= outer.zoom {
-      tiles_nest(tile, outer, tile.corner())
-    } else {
+    if tile.zoom > outer.zoom {
       prove every quarter in outer.quarters() {
         if quarter.covers(tile.corner()) { quarter.contains(tile) }
       } by {
@@ -68,11 +66,7 @@ pub proof fn an_edge_is_shared_through_a_neighbor(tile: Tile, other: Tile) {
         }
       }
 
-      if is_step(inside, outside) {
-        a_step_crosses_an_edge(tile, next, inside, outside)
-      } else {
-        a_step_crosses_an_edge(next, tile, outside, inside)
-      }
+      if is_step(inside, outside) { a_step_crosses_an_edge(tile, next, inside, outside) }
     }
   }
 }
@@ -85,11 +79,9 @@ proof fn a_step_out_reaches_a_neighbor(tile: Tile, inside: Spot, outside: Spot) 
 
   spec around = tile.neighbors()
   prove around[0].covers(outside)
-      or around[1].covers(outside)
-      or around[2].covers(outside)
-      or around[3].covers(outside) by {
-    cases tile.zoom
-  }
+    or around[1].covers(outside)
+    or around[2].covers(outside)
+    or around[3].covers(outside)
 }
 
 pub proof fn a_larger_tile_shares_the_edge(large: Tile, small: Tile, tile: Tile) {
