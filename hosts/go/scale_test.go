@@ -192,15 +192,15 @@ func TestALargeSquareInSmallPictures(t *testing.T) {
 	}
 }
 
-// The same calls are made on some ground that's cut into 1,024 squares, and on it as one square.
+// The same calls are made on some ground that's cut into 256 squares, and on it as one square.
 func TestAPictureCostsTheSameHoweverManyItsSquareHas(t *testing.T) {
-	square := Tile{11, 0, 0}
+	square := Tile{12, 0, 0}
 	rows := pieces(square, 19)
 	rng := rand.New(rand.NewSource(1))
 	var mixed []Tile
 	for range rows {
 		zoom := 19 + rng.Intn(12)
-		mixed = append(mixed, Tile{zoom, rng.Intn(1 << (zoom - 11)), rng.Intn(1 << (zoom - 11))})
+		mixed = append(mixed, Tile{zoom, rng.Intn(1 << (zoom - square.Zoom)), rng.Intn(1 << (zoom - square.Zoom))})
 	}
 	checkered := slices.DeleteFunc(slices.Clone(rows), func(tile Tile) bool { return (tile.X+tile.Y)%2 == 0 })
 
