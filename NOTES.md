@@ -22,6 +22,7 @@ None.
 16. Choosing never takes a square from someone whose time isn't up.
 17. Squares go in exactly the order that the rules give, so multiplying every urgency by the same number never changes it.
 18. A square in a priority area goes before every square that's in no area as urgent.
+19. Losing or regaining pictures in part of one square doesn't take much longer because the project is large.
 
 ## Other rules
 - The project area is any set of tiles of zoom 0 to 30. One that's listed twice counts once, and one that lies inside another is refused.

@@ -45,20 +45,27 @@ if work != nil { // It's nil if there's nothing for them just now.
 | Show how it's going | `Squares`, `Progress`, `ReviewPercent` |
 | Survive a restart | `Save`, `Restore` |
 
-`go doc -all` in hosts/go describes each call, and [NOTES.md](NOTES.md) has the finer rules. With 100,000 squares and 1,000 volunteers, the project takes about 35 MB, or 10 MB more if every square is set aside, and `Next` takes from 0.2 ms at the start to a few milliseconds when little work is left. `SetPriorities` and `Restore` then take about 0.1 s for every 100 priority areas, so give an urgent place as a few large tiles. Each call of `RegainImagery` takes at least 0.2 ms at that size. It also goes through the pieces that a square still lacks, which adds 0.02 ms if the square comes back in 16,000 shuffled pieces, and 0.4 ms if in 260,000. A rejection or a recall that reaches a few dozen squares takes about 1 ms. Recalling the whole project takes about 10 ms, and putting that answer in order adds 0.1 s for every 100 priority areas.
+`go doc -all` in hosts/go describes each call, and [NOTES.md](NOTES.md) has the finer rules. With 100,000 squares and 1,000 volunteers, the project takes about 40 MB, and `Next` takes from 0.2 ms at the start to a few milliseconds when little work is left. It passes over the more urgent squares that are out or held back, so it takes about 1 ms with 5,000 out, and 5 ms with 20,000. `SetPriorities` and `Restore` take about 0.25 s for every 100 priority areas, so give an urgent place as a few large tiles.
 
-`Choose` costs by the squares that are out, and not by the size of the project: 0.02 ms with 1,000 out, and 0.8 ms with 49,000. Like `Next`, it also pays for the squares that it takes back. That's 0.2 ms for 1,000 at once, or 10 ms if all of them have to be split and there are 100 priority areas. Call `Expire` on a timer to keep that from building up.
+`LoseImagery`, `RegainImagery` and `RecallRegion` cost by the squares that they reach. Part of one square takes about 2 µs, however large the project is, and however many pieces the square is in. A rejection, or a `RecallWork` that reaches a few dozen squares, takes about 1 ms. Recalling the whole project takes about 15 ms, and putting that answer in order adds 0.25 s for every 100 priority areas.
+
+`Choose` costs by the squares that are out, and not by the size of the project: 0.02 ms with 1,000 out, and 0.8 ms with 49,000. Like `Next`, it also pays for the squares that it takes back. That's 0.2 ms for 1,000 at once, or 20 ms if all of them have to be split and there are 100 priority areas. Call `Expire` on a timer to keep that from building up.
 
 The rules reach the real map only if your server does its part:
 - Accept a volunteer's edits only in their square, and only until it's reported or `Due`.
-- Store what `Save` returns before you answer the volunteer. An older save doesn't know of later assignments. It has no checksum, so keep it where damage would be noticed. Saves from earlier releases still open, but those releases can't read this one's.
+- Store what `Save` returns before you answer the volunteer. An older save doesn't know of later assignments. It has no checksum, so keep it where damage would be noticed. Saves from earlier releases still open, but releases from before recalls can't read this one's.
 
 ## What's proved
 These hold for any sequence of calls on a project. The proofs stop at the Stet library's exports, so none covers the Go package that converts their values.
 
 An assignment is *void* if its square's imagery was lost while it was out.
 
-Several rules say "most urgent first". It's proved that squares in priority areas go before all others, the most urgent area's first. It's also proved that multiplying every urgency by the same number changes nothing. The rest of the order, which is by distance, is only tested.
+Several rules say "most urgent first", which is the order in NOTES.md.
+
+**The order**
+- A square in a priority area goes before every square that's in no area as urgent.
+- Squares of the same urgency go by their least distance divided by its area's urgency, and those are compared exactly, for every urgency and size of square. Which distances count, how long they are and how ties are settled are only tested.
+- Multiplying every urgency by the same number never changes the order.
 
 **The area**
 - `New` accepts just valid settings with one or more valid tiles, none of which lies inside another.
@@ -110,6 +117,6 @@ Several rules say "most urgent first". It's proved that squares in priority area
 Called from Go, the library can abort only if it runs out of memory or stack, or at three checks that only a bug should fail: that a reviewed square has a tracer, that the squares' areas fit in the world, and that the count of assignments doesn't overflow.
 
 ## What's only tested
-Besides what's named above: that a project can be finished, that `Progress.Total` is the project's area, that older saves open as NOTES.md says, and all of the Go code, including calls from 300 goroutines at once and running out of memory. So is speed: the calls that reach many squares are timed against rebuilding the project, and choices and small recalls against one pass over its squares.
+Besides what's named above: that a project can be finished, that `Progress.Total` is the project's area, that older saves open as NOTES.md says, and all of the Go code, including calls from 300 goroutines at once and running out of memory. So is speed: the calls that reach many squares are timed against rebuilding the project, choices and small recalls against one pass over its squares, and small regions, small pictures and thousands of squares out against an easier case of the same job.
 
-tests/rules.tests runs random projects against a separate record of each cell and each volunteer, and ranking.tests compares the order with a plain version.
+tests/rules.tests runs random projects against a separate record of each cell and each volunteer, and ranking.tests compares the order with a plain version, at every zoom and size of urgency.

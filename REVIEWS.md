@@ -1,4 +1,5 @@
 # Reviews
+Bugs 1 to 4 have since been fixed, and coverage now grows from an urgent place inside a wider area. The other points for the owner stand.
 
 ## 2027-01-08, of a3620b5
 Tiles are written zoom/x/y. Everything was run from Go, with the default settings unless it says otherwise.

@@ -34,7 +34,8 @@ data Rank { distance: Digits = [0; 5], tie_break: (Int, Int) = (0, 0) }
 
 Rank is Ordered
 
-// Squares that tie go from north to south, and then from west to east.
+// Squares go by their own urgency, and then by their strongest pull. Those that tie go from north
+// to south, and then from west to east.
 pub data SortKey { negated_urgency: Int, rank: Rank, north: Int, west: Int, tile: Tile }
 
 pub SortKey is Ordered
