@@ -86,6 +86,16 @@ test "a review goes to an experienced volunteer who didn't trace the square" {
   expect flood.does(eli, :review, column(0), :approved) == :finished
 }
 
+test "someone who's made a newcomer may renew the review that they hold, and their verdict counts" {
+  var flood = project_of([town])
+  _ = flood.does(nia, :trace, town, :traced)
+  ticket = flood.gets(eva, :review, town)
+  flood.set_volunteer(eva, :newcomer)
+  expect flood.renew(ticket, start + 1h) == start + 3h
+  expect flood.report(ticket, :approved, start + 150m) == :finished
+  expect flood.tracers() == [nia] and flood.approvers() == [eva]
+}
+
 test "a mistake sends more of a newcomer's work for review, and the repair too" {
   var flood = project(4)
   expect flood.does(nia, :trace, column(0), :traced) == :to_review
@@ -97,6 +107,25 @@ test "a mistake sends more of a newcomer's work for review, and the repair too" 
   expect flood.does(ned, :trace, column(0), :traced) == :to_review
   expect flood.does(ned, :trace, column(2), :traced) == :finished
   expect flood.does(nia, :trace, column(3), :traced) == :to_review
+}
+
+test "approvals of older work use up a mistake's extra share, but the next square is reviewed" {
+  older = [town, farm, mill, wood, address(16, 16, 8)]
+  newer = address(16, 18, 8)
+  var flood = project_of(older + [newer])
+  for tile in older { _ = flood.does(nia, :trace, tile, :traced) }
+  expect flood.stages() == [:to_review, :finished, :finished, :finished, :to_review, :to_trace]
+  _ = flood.does(eva, :review, town, :rejected)
+  expect flood.review_percent(nia) == 55
+
+  for tile in [farm, mill, wood] {
+    review = flood.picks(eva, :review, tile)
+    _ = flood.report(review.ticket, :approved, start)
+  }
+
+  expect flood.review_percent(nia) == 25
+  tracing = flood.picks(nia, :trace, newer)
+  expect flood.report(tracing.ticket, :traced, start) == :to_review
 }
 
 // Nia traces the town, and Eva rejects it.
@@ -271,6 +300,13 @@ test "someone who has skipped everything gets the most urgent square again" {
   for x in [1, 0, 2, 1] { _ = flood.does(nia, :trace, column(x), :skipped) }
 }
 
+test "the quarters of a skipped square don't count as skipped" {
+  var flood = project_of([town, farm])
+  _ = flood.does(nia, :trace, town, :skipped)
+  _ = flood.set_features(town, 201)
+  _ = flood.gets(nia, :trace, address(17, 16, 16))
+}
+
 fn Dispatcher.stages(self) -> List<Stage> { @squares().map(view => view.stage) }
 
 test "a square that a volunteer can't see waits for new imagery" {
@@ -346,6 +382,28 @@ test "a void assignment's report of bad imagery adds nothing to what's lost" {
   flood.lose_imagery(address(18, 32, 32))
   expect flood.report(ticket, :no_imagery, start) == :no_imagery
   flood.regain_imagery(address(18, 32, 32))
+  expect flood.stages() == [:to_trace]
+}
+
+test "a void assignment can't be counted as skipped or crowded" {
+  var flood = project_of([town, farm])
+  ticket = flood.gets(nia, :trace, town)
+  flood.lose_imagery(town)
+  flood.regain_imagery(town)
+  expect flood.report(ticket, each(:skipped, :crowded), start) == :to_trace
+  expect flood.next(nia, start) is some(work) and work.ticket.tile == town and not work.is_void
+  expect flood.squares().size == 2
+}
+
+test "a report of bad imagery is undone only by pictures that come after it" {
+  var flood = project_of([town])
+  ticket = flood.gets(nia, :trace, town)
+  flood.regain_imagery(town)
+  expect flood.report(ticket, :no_imagery, start) == :no_imagery
+  expect flood.recall_work(nia) == []
+  expect flood.stages() == [:no_imagery]
+
+  flood.regain_imagery(town)
   expect flood.stages() == [:to_trace]
 }
 
@@ -563,6 +621,19 @@ test "recalling a volunteer's work spares what someone else approved" {
   expect flood.approvers() == [eva, none, none, none] and flood.review_percent(nia) == 25
 }
 
+test "a review that someone holds while their work is recalled still counts" {
+  var flood = project_of([town, farm])
+  _ = flood.does(nia, :trace, town, :traced)
+  _ = flood.does(ned, :trace, farm, :traced)
+  _ = flood.does(eva, :review, town, :approved)
+  ticket = flood.gets(eva, :review, farm)
+  expect flood.recall_work(eva) == [town]
+
+  expect flood.report(ticket, :approved, start) == :finished
+  expect flood.next(eva, start) is none
+  expect flood.recall_work(eva) == [farm]
+}
+
 test "whoever's approval was recalled may trace its quarters, but not review them" {
   var flood = approved_valley()
   expect flood.recall_work(eva) == [town]
@@ -746,6 +817,16 @@ test "a square can't be chosen beside one that's being traced, even in a void as
   expect flood.choose(nia, column(0), start) == Assignment { ..work, is_void: true }
   expect flood.choose(ned, column(each(0, 1)), start) is none
   _ = flood.picks(ned, :trace, column(1), start + 2h)
+}
+
+test "tracing holds back a square across the 180th meridian, but not at a corner or the other pole" {
+  (first, across) = (address(16, 65535, 0), address(17, 0, 1))
+  (at_corner, at_other_pole) = (address(17, 0, 2), address(16, 65535, 65535))
+  var flood = project_of([first, across, at_corner, at_other_pole])
+  _ = flood.picks(nia, :trace, first)
+  expect flood.choose(ned, across, start) is none
+  _ = flood.picks(ned, :trace, at_corner)
+  _ = flood.picks(eva, :trace, at_other_pole)
 }
 
 test "nobody can choose to review their own work" {

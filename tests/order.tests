@@ -67,3 +67,11 @@ test "a more urgent place that's far away leaves an area's order alone" {
   flood = project(row(8, 15), [(address(13, 1, 1), 1), (address(16, 100, 11), 2)])
   expect columns(flood) == [11, 12, 10, 13, 9, 14, 8, 15]
 }
+
+test "of the areas that give a square its least value, the most urgent settles a tie" {
+  area = [address(16, 10, 8), address(16, 20, 8)]
+  places = [(address(16, 19, 8), 1), (address(16, 22, 8), 3), (address(16, 9, 8), 1)]
+  expect columns(project(area, places)) == [20, 10]
+  expect columns(project(area, places.reversed())) == [20, 10]
+  expect columns(project(area, [places[0], places[2]])) == [10, 20]
+}
