@@ -85,14 +85,14 @@ pub type Board {
   claim every method except [regain_imagery] { @keeps_missing_imagery(old self) }
   claim every method except [lose_imagery] { @loses_no_imagery(old self) }
   // Only a review changes who last rejected any spot, so a split doesn't.
-  claim every method except [finish_review] { @keeps_rejecters(old self) }
+  claim every method except [approve, reject] { @keeps_rejecters(old self) }
   // Only a recall changes who's barred from any spot, so a split doesn't.
   claim every method except [recall] { @keeps_bars(old self) }
-  // Only tracing or a review finishes a square, and only lost imagery or a recall undoes that.
-  claim every method except [finish_tracing, finish_review] { @finishes_nothing(old self) }
+  // Only tracing or an approval finishes a square, and only lost imagery or a recall undoes that.
+  claim every method except [finish_tracing, approve] { @finishes_nothing(old self) }
   claim every method except [lose_imagery, recall] { @keeps_finished(old self) }
   // Ground that was picked for review, rejected or recalled stays unfinished until it's approved.
-  claim every method except [finish_review] { @keeps_reviews_due(old self) }
+  claim every method except [approve] { @keeps_reviews_due(old self) }
   claim every _, square in @squares {
     if square.is_owed_review { square.stage is not :finished }
   }
@@ -525,21 +525,34 @@ pub fn Board.finish_tracing(edit self, tile: Tile, is_picked: Bool) {
   @leases.swap_remove(tile)
 }
 
-pub fn Board.finish_review(edit self, tile: Tile, is_approved: Bool) {
+pub fn Board.approve(edit self, tile: Tile) {
   require @squares.has(tile), @squares[tile].stage is :reviewing
   claim @differs_only_at(old self, tile)
   claim not @leases.has(tile)
-  claim @squares[tile].stage == if is_approved { :finished } else { :to_trace }
-  claim @squares[tile].is_owed_review != is_approved
-  claim @squares[tile].rejected_by == if is_approved { none } else { (old @leases)[tile].volunteer }
-  claim @squares[tile].approved_by == if is_approved { (old @leases)[tile].volunteer } else { none }
-  claim is_approved or @keeps_reviews_due(old self)
+  claim @squares[tile].stage is :finished and not @squares[tile].is_owed_review
+  claim @squares[tile].approved_by == (old @leases)[tile].volunteer
+  claim @squares[tile].rejected_by is none
 
   edit square = @squares[tile]
-  square.stage = if is_approved { :finished } else { :to_trace }
-  square.is_owed_review = not is_approved
-  square.rejected_by = if is_approved { none } else { @leases[tile].volunteer }
-  square.approved_by = if is_approved { @leases[tile].volunteer } else { none }
+  square.stage = :finished
+  square.is_owed_review = false
+  square.approved_by = @leases[tile].volunteer
+  square.rejected_by = none
+  @leases.swap_remove(tile)
+}
+
+pub fn Board.reject(edit self, tile: Tile) {
+  require @squares.has(tile), @squares[tile].stage is :reviewing
+  claim @differs_only_at(old self, tile)
+  claim not @leases.has(tile)
+  claim @squares[tile].stage is :to_trace and @squares[tile].is_owed_review
+  claim @squares[tile].rejected_by == (old @leases)[tile].volunteer
+  claim @squares[tile].approved_by is none
+
+  edit square = @squares[tile]
+  square.stage = :to_trace
+  square.is_owed_review = true
+  square.rejected_by = @leases[tile].volunteer
   @leases.swap_remove(tile)
 }
 

@@ -75,7 +75,7 @@ test "a review finishes a square or sends it back" {
   board.give(1, west)
   board.finish_tracing(west, true)
   board.give(2, west)
-  board.finish_review(west, is_approved)
+  if is_approved { board.approve(west) } else { board.reject(west) }
   expect board.squares[west].stage == stage
 }
 

@@ -57,19 +57,20 @@ pub type Dispatcher {
   claim every method { @board.area == old @board.area }
   claim every method { @board.keeps_authors(old @board) }
   claim every method except [regain_imagery, regain_in] { @board.keeps_missing_imagery(old @board) }
-  claim every method except [report, apply, finish_tracing, finish_review] {
+  claim every method except [report, apply, finish_tracing, approve] {
     @board.finishes_nothing(old @board)
   }
   claim every method except [
     lose_imagery,
     recall_region,
     recall_work,
+    recall_unapproved,
     report,
     apply,
-    finish_review,
+    reject,
   ] { @board.keeps_finished(old @board) }
-  claim every method except [report, apply, finish_review] { @board.keeps_reviews_due(old @board) }
-  claim every method except [report, apply, finish_review] { @board.keeps_rejecters(old @board) }
+  claim every method except [report, apply, approve] { @board.keeps_reviews_due(old @board) }
+  claim every method except [report, apply, approve, reject] { @board.keeps_rejecters(old @board) }
   claim every method except [recall_work] { @board.keeps_bars(old @board) }
   // Good pictures are given up only on the word of the server or a volunteer.
   claim every method except [lose_imagery, report, apply] { @board.loses_no_imagery(old @board) }
@@ -86,7 +87,7 @@ pub type Dispatcher {
   claim every method except [set_features] { @keeps_crowded(old self) }
   // The priorities, the volunteers' records and the settings change only by the calls for that.
   claim every method except [set_priorities] { @ranking.places == old @ranking.places }
-  claim every method except [set_volunteer, report, apply, finish_tracing, finish_review] {
+  claim every method except [set_volunteer, report, apply, finish_tracing, approve, reject] {
     identical(@volunteers, old @volunteers)
   }
   claim every method except [set_volunteer] {

@@ -1,4 +1,4 @@
-// Lets the server send finished squares back for review.
+// Sends finished squares back for review.
 
 part of dispatcher
 
@@ -41,4 +41,16 @@ export fn Dispatcher.recall_work(edit self, id: VolunteerId) -> List<Address> fa
   if not @volunteers.has(id) { fail :unknown_volunteer }
   recalled = @board.recall(:work(id))
   @ranking.sorted(recalled).map(tile => tile.address())
+}
+
+// After a mistake, the tracer's other work is in doubt, unless someone has approved it.
+fn Dispatcher.recall_unapproved(edit self, tracer: VolunteerId) {
+  claim identical(@board.leases, old @board.leases)
+  claim every tile: Tile { @board.squares.has(tile) == (old @board.squares).has(tile) }
+  claim every tile, was in old @board.squares {
+    is_recalled = is_finished_unapproved(was, tracer)
+    @board.squares.get(tile) == if is_recalled { was.after_recall() } else { was }
+  }
+
+  _ = @board.recall(:unapproved(tracer))
 }

@@ -147,8 +147,8 @@ fn Dispatcher.apply(edit self, tile: Tile, outcome: Outcome) {
   id = @board.leases[tile].volunteer
   match outcome {
     :traced => @finish_tracing(tile)
-    :approved => @finish_review(tile, true)
-    :rejected => @finish_review(tile, false)
+    :approved => @approve(tile)
+    :rejected => @reject(tile)
     :crowded => {
       @board.take_back(tile)
       @board.set_crowded(tile, true)
@@ -181,41 +181,48 @@ fn Dispatcher.finish_tracing(edit self, tile: Tile) {
   @board.finish_tracing(tile, is_picked)
 }
 
-fn Dispatcher.finish_review(edit self, tile: Tile, is_approved: Bool) {
+fn Dispatcher.approve(edit self, tile: Tile) {
   require @board.squares.has(tile), @board.squares[tile].stage is :reviewing
-  claim is_approved or @reviews_tracer_more(old self, tile)
-  claim if is_approved { @trusts_tracer_more(old self, tile) }
-  claim @adds_skip(old self, none)
+  claim @board.differs_only_at(old @board, tile)
+  claim not @board.leases.has(tile)
+  claim @board.squares[tile].stage is :finished
+  claim @trusts_tracer_more(old self, tile)
   claim @keeps_standings(old self, (old @board).squares[tile].traced_by)
-  claim @recalls_for_mistake(old self, tile, if is_approved { :approved } else { :rejected })
-  claim @records_credit(old self, tile, if is_approved { :approved } else { :rejected })
+  claim @adds_skip(old self, none)
+  claim @records_credit(old self, tile, :approved)
+  claim @records_verdict(old self, tile, :approved)
+
+  tracer = @tracer_under_review(tile)
+  @volunteers[tracer].count_approval()
+  @board.approve(tile)
+}
+
+fn Dispatcher.reject(edit self, tile: Tile) {
+  require @board.squares.has(tile), @board.squares[tile].stage is :reviewing
   claim @board.has_same_tiles_and_other_leases(old @board, tile)
   claim not @board.leases.has(tile)
-  claim @board.squares[tile].stage == if is_approved { :finished } else { :to_trace }
-  claim is_approved
-    or (@board.squares[tile].is_owed_review and @board.keeps_reviews_due(old @board))
-  claim @records_verdict(old self, tile, if is_approved { :approved } else { :rejected })
+  claim @board.squares[tile].stage is :to_trace
+  claim @board.squares[tile].is_owed_review
+  claim @reviews_tracer_more(old self, tile)
+  claim @keeps_standings(old self, (old @board).squares[tile].traced_by)
+  claim @adds_skip(old self, none)
+  claim @records_credit(old self, tile, :rejected)
+  claim @records_verdict(old self, tile, :rejected)
+  claim @recalls_for_mistake(old self, tile, :rejected)
 
-  id = @board.squares[tile].traced_by else panic("a square is traced before it's reviewed")
-  edit tracer = @volunteers[id]
-  if is_approved { tracer.count_approval() } else { tracer.count_mistake() }
-  @board.finish_review(tile, is_approved)
-  prove @records_verdict(old self, tile, if is_approved { :approved } else { :rejected })
-  prove @sets_nothing_aside(old self)
-  prove every other: VolunteerId { @volunteers.has(other) == (old @volunteers).has(other) }
-  spec reviewed = @board
-  if not is_approved { _ = @board.recall(:unapproved(id)) }
-  prove every other, lease in @board.leases { (old @board.leases).get(other) == lease }
-  prove every other, was in old @board.squares {
-    other == tile or reviewed.squares.get(other) == was
-  }
+  tracer = @tracer_under_review(tile)
+  @volunteers[tracer].count_mistake()
+  @board.reject(tile)
 
-  prove every other, square in @board.squares {
-    reviewed.squares.has(other)
-      and (square == reviewed.squares[other] or square == reviewed.squares[other].after_recall())
-  }
+  // For the proof: the verdict is in and no other square has changed, so the rest is the recall's.
+  prove @records_verdict(old self, tile, :rejected)
+  prove @keeps_other_squares(old self, tile)
 
-  prove every other, square in @board.squares {
-    (old @board.squares).has(other) and square.traced_by == (old @board.squares)[other].traced_by
-  }
+  @recall_unapproved(tracer)
+}
+
+fn Dispatcher.tracer_under_review(self, tile: Tile) -> VolunteerId {
+  require @board.squares.has(tile)
+
+  @board.squares[tile].traced_by else panic("a square is traced before it's reviewed")
 }
