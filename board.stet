@@ -443,7 +443,8 @@ pub fn Board.split(edit self, tile: Tile) {
   proof history_goes_with_the_ground(old self, self)
 }
 
-// Returns what the rules let this volunteer do on a square now.
+// Returns the task that a square waits for, unless its history or a neighbor closes it to this
+// volunteer. The board doesn't know who's experienced, so `Dispatcher.task_for` adds that rule.
 pub fn Board.task_for(self, volunteer: VolunteerId, tile: Tile) -> Task? {
   claim if result is some(task) {
     not @leases.has(tile)

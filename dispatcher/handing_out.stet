@@ -107,35 +107,15 @@ export fn Dispatcher.choose(edit self, id: VolunteerId, square: Address, now: Mo
     return if held == tile { @assignment(held) } else { none }
   }
 
-  prove if @is_open_to(id, tile) { @board.task_for(id, tile) is not none }
-  prove if (old self).is_open_to(id, tile) { @is_open_to(id, tile) }
-  task = try @board.task_for(id, tile)
-  prove (old self).is_due_for(tile, task) by {
-    if tile.zoom < deepest_zoom { quarters_are_not_squares(@board, tile) }
-  }
-
-  if task is :review and not @volunteers[id].experience.may_review { return none }
-  prove not @board.leases.has(tile)
+  task = try @task_for(id, @volunteers[id].experience, tile)
   spec expired = self
   work = @hand_out(id, tile, task, now)
-  prove every other: Tile {
-    @board.squares.has(other) == expired.board.squares.has(other)
-  }
-
-  prove every other: Tile {
-    @board.squares.get(other)?.is_crowded == expired.board.squares.get(other)?.is_crowded
-  }
-
-  prove every other: Tile { is_for(work, other) == (other == tile) }
-  prove every other: Tile {
-    other == tile
-      or (@board.squares.get(other) == expired.board.squares.get(other)
-        and @board.leases.get(other) == expired.board.leases.get(other))
-  }
-
+  proof expiry_keeps_the_task(old self, expired, tile, task, now)
+  proof handing_out_undoes_no_expiry(old self, expired, self, tile, now)
   work
 }
 
+// Returns the most urgent square that a volunteer may take, with any that they skipped last.
 fn Dispatcher.best_work(self, id: VolunteerId) -> (Tile, Task)? {
   require @volunteers.has(id)
   proved require every _, lease in @board.leases { lease.volunteer != id }
@@ -170,8 +150,7 @@ fn Dispatcher.best_work(self, id: VolunteerId) -> (Tile, Task)? {
     }
 
     tile = entry.key.tile
-    task = @board.task_for(id, tile) else continue
-    if task is :review and not volunteer.experience.may_review { continue }
+    task = @task_for(id, volunteer.experience, tile) else continue
     prove tile == @ranking.tiles()[at]
     prove every other, _ in @board.squares {
       @ranking.tiles()[..at].has(other) or not is_more_urgent(other, tile, @ranking.places)
@@ -190,6 +169,20 @@ fn Dispatcher.best_work(self, id: VolunteerId) -> (Tile, Task)? {
   }
 
   last_resort
+}
+
+// Returns what a volunteer who holds no square may do on this one now. The caller looks up their
+// experience, so that a pass over many squares does that only once.
+fn Dispatcher.task_for(self, id: VolunteerId, experience: Experience, tile: Tile) -> Task? {
+  proved require @volunteers.get(id)?.experience == experience
+  proved require every _, lease in @board.leases { lease.volunteer != id }
+  claim (result is not none) == @is_open_to(id, tile)
+  claim if result is some(task) {
+    @board.task_for(id, tile) == task and (task is :trace or experience is :experienced)
+  }
+
+  task = try @board.task_for(id, tile)
+  if task is :review and not experience.may_review { none } else { task }
 }
 
 fn Dispatcher.hand_out(
