@@ -51,6 +51,19 @@ spec fn Dispatcher.is_up_to_date(self, earlier: Dispatcher, tile: Tile, now: Mom
   }
 }
 
+// The squares that are done are up to date and no less crowded, and the rest are as they were.
+spec fn Dispatcher.has_expired_just(self, earlier: Dispatcher, done: [Tile], now: Moment) -> Bool {
+  (every tile, lease in @board.leases { earlier.board.leases.get(tile) == lease })
+    and every tile, was in earlier.board.squares {
+      if done.has(tile) {
+        @is_up_to_date(earlier, tile, now) and (if was.is_crowded { @is_crowded_or_split(tile) })
+      } else {
+        @board.squares.get(tile) == was
+          and @board.leases.get(tile) == earlier.board.leases.get(tile)
+      }
+    }
+}
+
 spec fn Dispatcher.is_busy(self, id: VolunteerId, now: Moment) -> Bool {
   any _, lease in @board.leases { lease.volunteer == id and now < lease.due }
 }
@@ -102,6 +115,20 @@ spec fn Dispatcher.is_best_for(self, id: VolunteerId, tile: Tile) -> Bool {
         volunteer.skipped.has(other)
       }
     }
+  }
+}
+
+// They can't take the square, or they skipped it and their last resort is at least as urgent.
+spec fn Dispatcher.may_pass_over(
+  self,
+  id: VolunteerId,
+  tile: Tile,
+  last_resort: (Tile, Task)?,
+) -> Bool {
+  if @is_open_to(id, tile) {
+    @has_skipped(id, tile)
+      and last_resort is some((first, _))
+      and not is_more_urgent(tile, first, @ranking.places)
   }
 }
 
@@ -197,6 +224,24 @@ spec fn Dispatcher.is_crowded_or_split(self, tile: Tile) -> Bool {
 spec fn Dispatcher.sets_nothing_aside(self, earlier: Dispatcher) -> Bool {
   every tile, square in @board.squares {
     if square.stage is :no_imagery { earlier.board.squares.get(tile)?.stage == :no_imagery }
+  }
+}
+
+// The squares that are done have the region's new pictures and are no less crowded, and the rest
+// are as they were.
+spec fn Dispatcher.has_regained_just(
+  self,
+  earlier: Dispatcher,
+  done: [Tile],
+  region: Tile,
+) -> Bool {
+  every tile, was in earlier.board.squares {
+    if done.has(tile) {
+      @board.has_reached(tile, was.stage_after_regaining(region))
+        and (if was.is_crowded { @is_crowded_or_split(tile) })
+    } else {
+      @board.squares.get(tile) == was
+    }
   }
 }
 

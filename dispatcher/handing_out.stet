@@ -129,19 +129,14 @@ fn Dispatcher.best_work(self, id: VolunteerId) -> (Tile, Task)? {
     every tile, square in @board.squares { not @could_take(id, tile, square) }
   }
 
+  // For the proof: the loop comes to every square.
   prove every tile, _ in @board.squares { @ranking.tiles().has(tile) }
+
   volunteer = @volunteers[id]
   var last_resort: (Tile, Task)? = none
   for at, entry in @ranking.order.iter() {
     invariant _rest.remaining() == @ranking.order.entries()[at..]
-    invariant every seen in @ranking.tiles()[..at] {
-      if @could_take(id, seen, @board.squares[seen]) {
-        volunteer.skipped.has(seen)
-          and last_resort is some((first, _))
-          and not is_more_urgent(seen, first, @ranking.places)
-      }
-    }
-
+    invariant every seen in @ranking.tiles()[..at] { @may_pass_over(id, seen, last_resort) }
     invariant if last_resort is some((first, first_task)) {
       @ranking.tiles()[..at].has(first)
         and volunteer.skipped.has(first)
@@ -151,6 +146,8 @@ fn Dispatcher.best_work(self, id: VolunteerId) -> (Tile, Task)? {
 
     tile = entry.key.tile
     task = @task_for(id, volunteer.experience, tile) else continue
+
+    // For the proof: every square that's more urgent has been passed over.
     prove tile == @ranking.tiles()[at]
     prove every other, _ in @board.squares {
       @ranking.tiles()[..at].has(other) or not is_more_urgent(other, tile, @ranking.places)
@@ -160,13 +157,8 @@ fn Dispatcher.best_work(self, id: VolunteerId) -> (Tile, Task)? {
     if last_resort is none { last_resort = (tile, task) }
   }
 
-  prove every tile, square in @board.squares {
-    if @could_take(id, tile, square) {
-      volunteer.skipped.has(tile)
-        and last_resort is some((first, _))
-        and not is_more_urgent(tile, first, @ranking.places)
-    }
-  }
+  // For the proof: every square has now been passed over.
+  prove every tile, _ in @board.squares { @may_pass_over(id, tile, last_resort) }
 
   last_resort
 }
@@ -203,7 +195,7 @@ fn Dispatcher.hand_out(
   lease = Lease { volunteer: id, task, serial: @last_serial, due: now + @settings.lease_time }
   @board.hand_out(tile, lease)
 
-  // This step keeps the search short.
+  // For the proof: handing this square out opens no other to them, so it stays their best.
   prove every other, square in @board.squares {
     if @could_take(id, other, square) { (old self).is_open_to(id, other) }
   }

@@ -58,6 +58,7 @@ export fn Dispatcher.regain_imagery(edit self, region: Address) fails Problem {
   regained = checked_tile(region)
   tiles = @board.overlapping(regained)
   for at, tile in tiles {
+    invariant @has_regained_just(old self, tiles[..at], regained)
     invariant if (old self).has_split_all_crowded() { @has_split_all_crowded() }
     invariant identical(@board.leases, old @board.leases)
     invariant @sets_nothing_aside(old self)
@@ -69,28 +70,7 @@ export fn Dispatcher.regain_imagery(edit self, region: Address) fails Problem {
           and not (regained.covers(spot) and is_in(tiles[..at], spot)))
     }
 
-    invariant every other, was in old @board.squares {
-      regained.overlaps(other) or @board.squares.get(other) == was
-    }
-
-    invariant every later in at..tiles.size {
-      @board.squares.get(tiles[later]) == (old @board.squares)[tiles[later]]
-    }
-
-    invariant every done in tiles[..at] {
-      @board.has_reached(done, (old @board.squares)[done].stage_after_regaining(regained))
-    }
-
-    invariant every done in tiles[..at] {
-      if (old @board.squares)[done].is_crowded { @is_crowded_or_split(done) }
-    }
-
-    prove every done in tiles[..at] {
-      if done.zoom < deepest_zoom { not done.quarters().has(tile) }
-    } by {
-      quarters_are_not_squares(old @board, done)
-    }
-
+    proof a_square_is_no_quarter_of_another(old @board, tile)
     @regain_in(tile, regained)
   }
 }

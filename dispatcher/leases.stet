@@ -32,32 +32,11 @@ export fn Dispatcher.expire(edit self, now: Moment) {
 
   tiles = @board.leases.keys()
   for at, tile in tiles {
-    invariant every other, lease in @board.leases { (old @board.leases).get(other) == lease }
-    invariant every other, was in old @board.squares {
-      tiles[..at].has(other)
-        or (@board.squares.get(other) == was
-          and @board.leases.get(other) == (old @board.leases).get(other))
-    }
-
+    invariant @has_expired_just(old self, tiles[..at], now)
     invariant if (old self).has_split_all_crowded() { @has_split_all_crowded() }
-    invariant every done in tiles[..at] { @is_up_to_date(old self, done, now) }
-    invariant every done in tiles[..at] {
-      if (old @board.squares)[done].is_crowded { @is_crowded_or_split(done) }
-    }
 
-    prove every done in tiles[..at] {
-      if done.zoom < deepest_zoom { not done.quarters().has(tile) }
-    } by {
-      quarters_are_not_squares(old @board, done)
-    }
-
-    prove not tiles[..at].has(tile)
-    prove @board.squares.get(tile) == (old @board.squares)[tile]
+    proof a_square_is_no_quarter_of_another(old @board, tile)
     if @board.leases.get(tile) is some(lease) and lease.due <= now { @take_back(tile) }
-    prove if (old @board.squares)[tile].is_crowded { @is_crowded_or_split(tile) }
-    prove every done in tiles[..at] {
-      if (old @board.squares)[done].is_crowded { @is_crowded_or_split(done) }
-    }
   }
 }
 

@@ -109,7 +109,7 @@ export fn Dispatcher.report(edit self, ticket: Ticket, outcome: Outcome, now: Mo
 
   if @board.is_void(tile) { @board.take_back(tile) } else { @apply(tile, outcome) }
 
-  // This step keeps the search short.
+  // For the proof: no other square can have come to need a split.
   prove if (old self).has_split_all_crowded() { @has_split_all_crowded_but(tile) }
 
   stage = @board.squares[tile].stage
@@ -163,7 +163,7 @@ fn Dispatcher.apply(edit self, tile: Tile, outcome: Outcome) {
     }
   }
 
-  // This step keeps the search short.
+  // For the proof: no lease is new, so each volunteer still holds one square at most.
   prove every other, lease in @board.leases { (old @board.leases).get(other) == lease }
 }
 

@@ -47,6 +47,8 @@ fn Dispatcher.split_if_crowded(edit self, tile: Tile) {
     proof quarters_are_not_squares(@board, tile)
     @board.split(tile)
     @ranking.split(tile)
+
+    // For the proof: each square is as it was, or is a quarter with this one's history.
     prove every other, square in @board.squares {
       (old @board.squares).get(other) == square
         or square == Square { ..(old @board.squares)[tile], is_crowded: false }
