@@ -1,5 +1,4 @@
 import codec
-import ./helpers { at, street }
 
 const start = Moment.epoch()
 
@@ -9,22 +8,30 @@ const ned = 2
 const eva = 3
 const eli = 4
 
-fn project(size: Size, settings: Settings = Settings {}) -> Dispatcher {
-  project_of(street(size).map(tile => tile.address()), settings)
+fn address(zoom: Int, x: Int, y: Int) -> Address { Address { zoom, x, y } }
+
+fn quarters_of(square: Address) -> List<Address> {
+  checked_tile(square).quarters().map(tile => tile.address())
 }
 
-fn project_of(area: [Address], settings: Settings = Settings {}) -> Dispatcher {
+const world = address(0, 0, 0)
+
+// A row of squares that each border the next.
+const street = List.filled_by(6, x => address(10, x, 0))
+
+// These lie in a valley from west to east, and no two share an edge.
+const town = address(16, 8, 8)
+const farm = address(16, 10, 8)
+const mill = address(16, 12, 8)
+const wood = address(16, 14, 8)
+
+// A new project, with the four volunteers.
+fn project(area: [Address], settings: Settings = Settings {}) -> Dispatcher {
   var dispatcher = Dispatcher(area, settings)
   for id in [nia, ned] { dispatcher.set_volunteer(id, :newcomer) }
   for id in [eva, eli] { dispatcher.set_volunteer(id, :experienced) }
   dispatcher
 }
-
-const town = Address { zoom: 16, x: 8, y: 8 }
-
-fn address(zoom: Int, x: Int, y: Int) -> Address { Address { zoom, x, y } }
-fn column(x: Int) -> Address { at(10, x, 0).address() }
-fn quarters_of(x: Int) -> List<Address> { at(10, x, 0).quarters().map(tile => tile.address()) }
 
 // Asks for work, and expects it to be this task on this square.
 fn Dispatcher.gets(
@@ -51,43 +58,43 @@ fn Dispatcher.does(
 }
 
 test "bad input is refused" {
-  off_the_map = Address { zoom: 1, x: 2, y: 0 }
+  off_the_map = address(1, 2, 0)
   expect Dispatcher([off_the_map], Settings {}) fails :invalid_tile
-  expect Dispatcher([column(0)], Settings { lease_time: 0s }) fails :invalid_settings
-  expect Dispatcher([column(0)], Settings { max_features: 0 }) fails :invalid_settings
-  expect Dispatcher([column(0)], Settings { max_zoom: each(-1, 31) }) fails :invalid_settings
+  expect Dispatcher([street[0]], Settings { lease_time: 0s }) fails :invalid_settings
+  expect Dispatcher([street[0]], Settings { max_features: 0 }) fails :invalid_settings
+  expect Dispatcher([street[0]], Settings { max_zoom: each(-1, 31) }) fails :invalid_settings
 
-  var flood = project(1)
+  var flood = project(street[..1])
   expect flood.next(99, start) fails :unknown_volunteer
   expect flood.review_percent(99) fails :unknown_volunteer
-  expect flood.set_priorities([PriorityArea { tile: column(0), urgency: 0 }]) fails :invalid_urgency
+  expect flood.set_priorities([PriorityArea { tile: street[0], urgency: 0 }]) fails :invalid_urgency
   expect flood.set_priorities([PriorityArea { tile: off_the_map, urgency: 1 }]) fails :invalid_tile
 }
 
 test "tracers spread out from the urgent place, a square apart" {
-  var flood = project(5)
-  flood.set_priorities([PriorityArea { tile: column(2), urgency: 1 }])
-  for (id, x) in [(nia, 2), (ned, 0), (eva, 4)] { _ = flood.gets(id, :trace, column(x)) }
+  var flood = project(street[..5])
+  flood.set_priorities([PriorityArea { tile: street[2], urgency: 1 }])
+  for (id, x) in [(nia, 2), (ned, 0), (eva, 4)] { _ = flood.gets(id, :trace, street[x]) }
   expect flood.next(eli, start) is none
 }
 
 test "asking again returns the same assignment" {
-  var flood = project(5)
+  var flood = project(street[..5])
   first = flood.next(nia, start)
-  flood.set_priorities([PriorityArea { tile: column(4), urgency: 1 }])
+  flood.set_priorities([PriorityArea { tile: street[4], urgency: 1 }])
   expect flood.next(nia, start + 1h) == first
 }
 
 test "a review goes to an experienced volunteer who didn't trace the square" {
-  var flood = project(1)
-  expect flood.does(eva, :trace, column(0), :traced) == :to_review
+  var flood = project(street[..1])
+  expect flood.does(eva, :trace, street[0], :traced) == :to_review
   expect flood.next(eva, start) is none
   expect flood.next(nia, start) is none
-  expect flood.does(eli, :review, column(0), :approved) == :finished
+  expect flood.does(eli, :review, street[0], :approved) == :finished
 }
 
 test "someone who's made a newcomer may renew the review that they hold, and their verdict counts" {
-  var flood = project_of([town])
+  var flood = project([town])
   _ = flood.does(nia, :trace, town, :traced)
   ticket = flood.gets(eva, :review, town)
   flood.set_volunteer(eva, :newcomer)
@@ -97,22 +104,22 @@ test "someone who's made a newcomer may renew the review that they hold, and the
 }
 
 test "a mistake sends more of a newcomer's work for review, and the repair too" {
-  var flood = project(4)
-  expect flood.does(nia, :trace, column(0), :traced) == :to_review
-  expect flood.does(ned, :trace, column(1), :traced) == :to_review
-  expect flood.does(eva, :review, column(0), :rejected) == :to_trace
+  var flood = project(street[..4])
+  expect flood.does(nia, :trace, street[0], :traced) == :to_review
+  expect flood.does(ned, :trace, street[1], :traced) == :to_review
+  expect flood.does(eva, :review, street[0], :rejected) == :to_trace
   flood.set_volunteer(nia, :newcomer)
   expect [nia, ned, eva].map(id => flood.review_percent(id)) == [55, 25, 10]
 
-  expect flood.does(ned, :trace, column(0), :traced) == :to_review
-  expect flood.does(ned, :trace, column(2), :traced) == :finished
-  expect flood.does(nia, :trace, column(3), :traced) == :to_review
+  expect flood.does(ned, :trace, street[0], :traced) == :to_review
+  expect flood.does(ned, :trace, street[2], :traced) == :finished
+  expect flood.does(nia, :trace, street[3], :traced) == :to_review
 }
 
 test "approvals of older work use up a mistake's extra share, but the next square is reviewed" {
   older = [town, farm, mill, wood, address(16, 16, 8)]
   newer = address(16, 18, 8)
-  var flood = project_of(older + [newer])
+  var flood = project(older + [newer])
   for tile in older { _ = flood.does(nia, :trace, tile, :traced) }
   expect flood.stages() == [:to_review, :finished, :finished, :finished, :to_review, :to_trace]
   _ = flood.does(eva, :review, town, :rejected)
@@ -130,7 +137,7 @@ test "approvals of older work use up a mistake's extra share, but the next squar
 
 // Nia traces the town, and Eva rejects it.
 fn rejected_town(area: [Address] = [town]) -> Dispatcher {
-  var flood = project_of(area)
+  var flood = project(area)
   expect flood.does(nia, :trace, town, :traced) == :to_review
   expect flood.does(eva, :review, town, :rejected) == :to_trace
   flood
@@ -192,116 +199,116 @@ test "a repair stays closed to its rejecter, and open to others, whatever befall
 }
 
 test "an approved repair isn't held against the square later" {
-  var flood = project(1)
-  expect flood.does(nia, :trace, column(0), :traced) == :to_review
-  expect flood.does(eva, :review, column(0), :rejected) == :to_trace
-  expect flood.does(ned, :trace, column(0), :traced) == :to_review
-  expect flood.does(eva, :review, column(0), :approved) == :finished
+  var flood = project(street[..1])
+  expect flood.does(nia, :trace, street[0], :traced) == :to_review
+  expect flood.does(eva, :review, street[0], :rejected) == :to_trace
+  expect flood.does(ned, :trace, street[0], :traced) == :to_review
+  expect flood.does(eva, :review, street[0], :approved) == :finished
 
-  flood.lose_imagery(column(0))
-  flood.regain_imagery(column(0))
-  expect flood.does(ned, :trace, column(0), :traced) == :finished
+  flood.lose_imagery(street[0])
+  flood.regain_imagery(street[0])
+  expect flood.does(ned, :trace, street[0], :traced) == :finished
 }
 
 test "a square is taken back when its time is up, and its ticket is no good afterward" {
-  var flood = project(1)
-  ticket = flood.gets(nia, :trace, column(0))
+  var flood = project(street[..1])
+  ticket = flood.gets(nia, :trace, street[0])
   expect flood.next(ned, start + 2h - 1us) is none
   expect flood.report(ticket, :traced, start + 2h) fails :not_held
 
-  _ = flood.gets(each(nia, ned), :trace, column(0), start + 2h)
+  _ = flood.gets(each(nia, ned), :trace, street[0], start + 2h)
   expect flood.report(ticket, :traced, start + 2h) fails :not_held
   expect flood.renew(ticket, start + 2h) fails :not_held
 }
 
 test "renewing extends a lease, and never shortens it" {
-  var flood = project(1)
-  ticket = flood.gets(nia, :trace, column(0))
+  var flood = project(street[..1])
+  ticket = flood.gets(nia, :trace, street[0])
   expect flood.renew(ticket, start + 1h) == start + 3h
   expect flood.renew(ticket, start - 9h) == start + 3h
   expect flood.next(ned, start + 2h) is none
 }
 
 test "a report counts once, from the holder, and has to fit the task" {
-  var flood = project(1)
-  ticket = flood.gets(eva, :trace, column(0))
+  var flood = project(street[..1])
+  ticket = flood.gets(eva, :trace, street[0])
   expect flood.report(ticket, each(:approved, :rejected), start) fails :wrong_outcome
   expect flood.report(Ticket { ..ticket, volunteer: eli }, :traced, start) fails :not_held
   expect flood.report(ticket, :traced, start) == :to_review
   expect flood.report(ticket, :traced, start) fails :not_held
-  expect flood.does(eli, :review, column(0), :traced) fails :wrong_outcome
+  expect flood.does(eli, :review, street[0], :traced) fails :wrong_outcome
 }
 
 test "a count over the limit splits a waiting square" {
-  var flood = project(1)
-  expect flood.set_features(column(0), 200) == []
-  expect flood.set_features(column(0), each(201, u64.max_value())) == quarters_of(0)
-  expect flood.set_features(column(0), 201) fails :unknown_square
+  var flood = project(street[..1])
+  expect flood.set_features(street[0], 200) == []
+  expect flood.set_features(street[0], each(201, u64.max_value())) == quarters_of(street[0])
+  expect flood.set_features(street[0], 201) fails :unknown_square
 }
 
 test "a tracer can call a square crowded, and its most urgent quarter goes first" {
-  var flood = project(1)
-  flood.set_priorities([PriorityArea { tile: at(10, 1, 1).address(), urgency: 1 }])
-  expect flood.does(nia, :trace, column(0), :crowded) == :to_trace
-  _ = flood.gets(nia, :trace, quarters_of(0)[3])
-  _ = flood.gets(ned, :trace, quarters_of(0)[0])
+  var flood = project(street[..1])
+  flood.set_priorities([PriorityArea { tile: address(10, 1, 1), urgency: 1 }])
+  expect flood.does(nia, :trace, street[0], :crowded) == :to_trace
+  _ = flood.gets(nia, :trace, quarters_of(street[0])[3])
+  _ = flood.gets(ned, :trace, quarters_of(street[0])[0])
   expect flood.next(eva, start) is none
 }
 
 test "a crowded square isn't split under its tracer, but when it comes back" {
-  var flood = project(1)
-  ticket = flood.gets(nia, :trace, column(0))
-  expect flood.set_features(column(0), 500) == []
+  var flood = project(street[..1])
+  ticket = flood.gets(nia, :trace, street[0])
+  expect flood.set_features(street[0], 500) == []
   if each(true, false) {
     _ = flood.report(ticket, :skipped, start)
   } else {
     flood.expire(start + 2h)
   }
 
-  _ = flood.gets(ned, :trace, quarters_of(0)[0])
+  _ = flood.gets(ned, :trace, quarters_of(street[0])[0])
 }
 
 test "a lower count takes back a square's crowding" {
-  var flood = project(1)
-  ticket = flood.gets(nia, :trace, column(0))
-  for count in [500, 200] { expect flood.set_features(column(0), u64(count)) == [] }
+  var flood = project(street[..1])
+  ticket = flood.gets(nia, :trace, street[0])
+  for count in [500, 200] { expect flood.set_features(street[0], u64(count)) == [] }
   expect flood.report(ticket, :skipped, start) == :to_trace
-  _ = flood.gets(ned, :trace, column(0))
+  _ = flood.gets(ned, :trace, street[0])
 }
 
 test "every quarter of a rejected square is reviewed" {
-  var flood = project(1)
-  expect flood.does(nia, :trace, column(0), :traced) == :to_review
-  expect flood.set_features(column(0), 500) == []
-  expect flood.does(eva, :review, column(0), :rejected) == :to_trace
-  for quarter in quarters_of(0) {
+  var flood = project(street[..1])
+  expect flood.does(nia, :trace, street[0], :traced) == :to_review
+  expect flood.set_features(street[0], 500) == []
+  expect flood.does(eva, :review, street[0], :rejected) == :to_trace
+  for quarter in quarters_of(street[0]) {
     expect flood.does(ned, :trace, quarter, :traced) == :to_review
   }
 }
 
 test "the smallest squares are traced whole" {
-  var flood = project(1, Settings { max_zoom: 10 })
-  expect flood.set_features(column(0), 500) == []
-  expect flood.does(nia, :trace, column(0), :crowded) fails :too_small_to_split
-  expect flood.does(nia, :trace, column(0), :traced) == :to_review
+  var flood = project(street[..1], Settings { max_zoom: 10 })
+  expect flood.set_features(street[0], 500) == []
+  expect flood.does(nia, :trace, street[0], :crowded) fails :too_small_to_split
+  expect flood.does(nia, :trace, street[0], :traced) == :to_review
 }
 
 test "a skipped square comes back to the same person only as a last resort" {
-  var flood = project(2)
-  expect flood.does(nia, :trace, column(0), :skipped) == :to_trace
-  expect flood.does(nia, :trace, column(1), :traced) == :to_review
-  expect flood.does(nia, :trace, column(0), :traced) == :finished
-  expect flood.does(eva, :review, column(1), :skipped) == :to_review
+  var flood = project(street[..2])
+  expect flood.does(nia, :trace, street[0], :skipped) == :to_trace
+  expect flood.does(nia, :trace, street[1], :traced) == :to_review
+  expect flood.does(nia, :trace, street[0], :traced) == :finished
+  expect flood.does(eva, :review, street[1], :skipped) == :to_review
 }
 
 test "someone who has skipped everything gets the most urgent square again" {
-  var flood = project(3)
-  flood.set_priorities([PriorityArea { tile: column(1), urgency: 1 }])
-  for x in [1, 0, 2, 1] { _ = flood.does(nia, :trace, column(x), :skipped) }
+  var flood = project(street[..3])
+  flood.set_priorities([PriorityArea { tile: street[1], urgency: 1 }])
+  for x in [1, 0, 2, 1] { _ = flood.does(nia, :trace, street[x], :skipped) }
 }
 
 test "the quarters of a skipped square don't count as skipped" {
-  var flood = project_of([town, farm])
+  var flood = project([town, farm])
   _ = flood.does(nia, :trace, town, :skipped)
   _ = flood.set_features(town, 201)
   _ = flood.gets(nia, :trace, address(17, 16, 16))
@@ -310,33 +317,33 @@ test "the quarters of a skipped square don't count as skipped" {
 fn Dispatcher.stages(self) -> List<Stage> { @squares().map(view => view.stage) }
 
 test "a square that a volunteer can't see waits for new imagery" {
-  var flood = project(1)
+  var flood = project(street[..1])
   task = each(Task.all)
-  if task is :review { _ = flood.does(nia, :trace, column(0), :traced) }
-  expect flood.does(eva, task, column(0), :no_imagery) == :no_imagery
+  if task is :review { _ = flood.does(nia, :trace, street[0], :traced) }
+  expect flood.does(eva, task, street[0], :no_imagery) == :no_imagery
   expect flood.next(eli, start) is none
   expect flood.review_percent(nia) == 25
 
-  flood.regain_imagery(column(0))
-  _ = flood.gets(eli, :trace, column(0))
+  flood.regain_imagery(street[0])
+  _ = flood.gets(eli, :trace, street[0])
 }
 
 test "a cloud over part of a finished square unfinishes it, until all of it is clear" {
-  var flood = project(2)
-  _ = flood.does(nia, :trace, column(0), :traced)
-  _ = flood.does(nia, :trace, column(1), :traced)
+  var flood = project(street[..2])
+  _ = flood.does(nia, :trace, street[0], :traced)
+  _ = flood.does(nia, :trace, street[1], :traced)
   expect flood.progress() == Progress { total: 2 << 40, finished: 1 << 40 }
 
-  flood.lose_imagery(quarters_of(1)[0])
-  flood.regain_imagery(quarters_of(1)[1])
+  flood.lose_imagery(quarters_of(street[1])[0])
+  flood.regain_imagery(quarters_of(street[1])[1])
   expect flood.progress() == Progress { total: 2 << 40, no_imagery: 1 << 40 }
 
-  flood.regain_imagery(at(0, 0, 0).address())
+  flood.regain_imagery(world)
   expect flood.stages() == [:to_review, :to_trace]
 }
 
 test "a square comes back when just the ground that was lost is regained" {
-  var flood = project_of([town])
+  var flood = project([town])
   flood.lose_imagery(address(18, 32, 32))
   flood.regain_imagery(address(18, 33, 32))
   expect flood.stages() == [:no_imagery]
@@ -345,7 +352,7 @@ test "a square comes back when just the ground that was lost is regained" {
 }
 
 test "a square that a volunteer can't see comes back a quarter at a time, across a restart" {
-  var flood = project_of([town])
+  var flood = project([town])
   expect flood.does(nia, :trace, town, :no_imagery) == :no_imagery
   for (x, y) in [(16, 16), (17, 16), (16, 17)] { flood.regain_imagery(address(17, x, y)) }
   expect flood.stages() == [:no_imagery] and flood.progress().no_imagery == 268435456
@@ -356,7 +363,7 @@ test "a square that a volunteer can't see comes back a quarter at a time, across
 }
 
 test "ground that's lost again has to be regained again" {
-  var flood = project_of([town])
+  var flood = project([town])
   flood.lose_imagery(address(17, 16, 16))
   flood.lose_imagery(address(17, 17, 17))
   flood.regain_imagery(address(17, 16, 16))
@@ -368,7 +375,7 @@ test "ground that's lost again has to be regained again" {
 }
 
 test "pictures of ground that isn't lost count for nothing later" {
-  var flood = project_of([town])
+  var flood = project([town])
   flood.lose_imagery(address(17, 16, 16))
   flood.regain_imagery(address(17, 17, 17))
   flood.lose_imagery(address(17, 17, 17))
@@ -377,7 +384,7 @@ test "pictures of ground that isn't lost count for nothing later" {
 }
 
 test "a void assignment's report of bad imagery adds nothing to what's lost" {
-  var flood = project_of([town])
+  var flood = project([town])
   ticket = flood.gets(nia, :trace, town)
   flood.lose_imagery(address(18, 32, 32))
   expect flood.report(ticket, :no_imagery, start) == :no_imagery
@@ -386,7 +393,7 @@ test "a void assignment's report of bad imagery adds nothing to what's lost" {
 }
 
 test "a void assignment can't be counted as skipped or crowded" {
-  var flood = project_of([town, farm])
+  var flood = project([town, farm])
   ticket = flood.gets(nia, :trace, town)
   flood.lose_imagery(town)
   flood.regain_imagery(town)
@@ -396,7 +403,7 @@ test "a void assignment can't be counted as skipped or crowded" {
 }
 
 test "a report of bad imagery is undone only by pictures that come after it" {
-  var flood = project_of([town])
+  var flood = project([town])
   ticket = flood.gets(nia, :trace, town)
   flood.regain_imagery(town)
   expect flood.report(ticket, :no_imagery, start) == :no_imagery
@@ -408,7 +415,7 @@ test "a report of bad imagery is undone only by pictures that come after it" {
 }
 
 test "a crowded square whose corner comes back is split once its void assignment ends" {
-  var flood = project_of([town])
+  var flood = project([town])
   ticket = flood.gets(nia, :trace, town)
   expect flood.set_features(town, 201) == []
   flood.lose_imagery(address(18, 32, 32))
@@ -417,57 +424,57 @@ test "a crowded square whose corner comes back is split once its void assignment
 
   expect flood.report(ticket, :traced, start) == :to_trace
   expect flood.squares().map(view => (view.tile, view.stage))
-    == at(16, 8, 8).quarters().map(quarter => (quarter.address(), Stage.to_trace))
+    == quarters_of(town).map(quarter => (quarter, Stage.to_trace))
 }
 
 test "new pictures leave alone the squares that had good ones" {
-  var flood = project(6)
-  for x in 0..2 { _ = flood.does(nia, :trace, column(x), :traced) }
-  _ = flood.does(ned, :trace, column(2), :traced)
-  _ = flood.gets(eva, :review, column(0))
-  _ = flood.gets(ned, :trace, column(3))
-  flood.lose_imagery(column(5))
+  var flood = project(street[..6])
+  for x in 0..2 { _ = flood.does(nia, :trace, street[x], :traced) }
+  _ = flood.does(ned, :trace, street[2], :traced)
+  _ = flood.gets(eva, :review, street[0])
+  _ = flood.gets(ned, :trace, street[3])
+  flood.lose_imagery(street[5])
 
-  flood.regain_imagery(at(0, 0, 0).address())
+  flood.regain_imagery(world)
   expect flood.stages() == [:reviewing, :finished, :to_review, :tracing, :to_trace, :to_trace]
 }
 
 type Cloud = while_waiting | under_review | seen_by_reviewer
 
 test "a square that was picked for review still needs one after a cloud has passed" {
-  var flood = project(1)
-  expect flood.does(nia, :trace, column(0), :traced) == :to_review
+  var flood = project(street[..1])
+  expect flood.does(nia, :trace, street[0], :traced) == :to_review
   match each(Cloud.all) {
-    :while_waiting => flood.lose_imagery(column(0))
+    :while_waiting => flood.lose_imagery(street[0])
     :under_review => {
-      _ = flood.gets(eva, :review, column(0))
-      flood.lose_imagery(column(0))
+      _ = flood.gets(eva, :review, street[0])
+      flood.lose_imagery(street[0])
     }
-    :seen_by_reviewer => _ = flood.does(eva, :review, column(0), :no_imagery)
+    :seen_by_reviewer => _ = flood.does(eva, :review, street[0], :no_imagery)
   }
 
-  flood.regain_imagery(column(0))
-  ticket = flood.gets(nia, :trace, column(0), start + 2h)
+  flood.regain_imagery(street[0])
+  ticket = flood.gets(nia, :trace, street[0], start + 2h)
   expect flood.report(ticket, :traced, start + 2h) == :to_review
 }
 
 test "a crowded square is split when its imagery comes back" {
-  var flood = project(1)
-  flood.lose_imagery(column(0))
-  expect flood.set_features(column(0), 500) == []
-  flood.regain_imagery(column(0))
-  expect flood.squares().map(view => view.tile) == quarters_of(0)
+  var flood = project(street[..1])
+  flood.lose_imagery(street[0])
+  expect flood.set_features(street[0], 500) == []
+  flood.regain_imagery(street[0])
+  expect flood.squares().map(view => view.tile) == quarters_of(street[0])
 }
 
 test "work that was out when its imagery was lost finishes nothing" {
-  var flood = project(1)
+  var flood = project(street[..1])
   (task, outcome) = each((Task.trace, Outcome.traced), (Task.review, Outcome.approved))
-  if task is :review { _ = flood.does(nia, :trace, column(0), :traced) }
-  ticket = flood.gets(eva, task, column(0))
-  flood.lose_imagery(column(0))
+  if task is :review { _ = flood.does(nia, :trace, street[0], :traced) }
+  ticket = flood.gets(eva, task, street[0])
+  flood.lose_imagery(street[0])
 
   is_back = each(true, false)
-  if is_back { flood.regain_imagery(column(0)) }
+  if is_back { flood.regain_imagery(street[0]) }
   expect flood.next(eli, start) is none
   expect flood.next(eva, start)?.is_void == true
   expect flood.renew(ticket, start) fails :imagery_lost
@@ -475,21 +482,15 @@ test "work that was out when its imagery was lost finishes nothing" {
 }
 
 test "the whole world's area is counted, and a split leaves it alone" {
-  world = at(0, 0, 0).address()
   var flood = Dispatcher([world], Settings {})
   expect flood.progress().total == 1 << 60
   expect flood.set_features(world, 999).size == 4
   expect flood.progress().total == 1 << 60
 }
 
-// These lie east of the town, in this order, and no two share an edge.
-const farm = Address { zoom: 16, x: 10, y: 8 }
-const mill = Address { zoom: 16, x: 12, y: 8 }
-const wood = Address { zoom: 16, x: 14, y: 8 }
-
 // Nia has traced all but the wood, and just the town was picked for review.
 fn valley() -> Dispatcher {
-  var flood = project_of([town, farm, mill, wood])
+  var flood = project([town, farm, mill, wood])
   for tile in [town, farm, mill] { _ = flood.does(nia, :trace, tile, :traced) }
   expect flood.stages() == [:to_review, :finished, :finished, :to_trace]
   flood
@@ -534,9 +535,9 @@ test "lost imagery ends an approval, and the tracer lasts until a report that is
 test "recalling a region sends its finished squares for review, and lists the most urgent first" {
   var flood = approved_valley()
   flood.set_priorities([PriorityArea { tile: mill, urgency: 1 }])
-  expect flood.recall_region(address(0, 0, 0)) == [mill, farm, town]
+  expect flood.recall_region(world) == [mill, farm, town]
   expect flood.progress() == Progress { total: 1073741824 }
-  expect flood.recall_region(address(0, 0, 0)) == []
+  expect flood.recall_region(world) == []
 
   flood.set_priorities([])
   _ = flood.gets(eva, :review, town)
@@ -602,7 +603,7 @@ test "a recall leaves assignments alone" {
   var flood = valley()
   review = flood.gets(eva, :review, town)
   tracing = flood.gets(nia, :trace, wood)
-  expect flood.recall_region(address(0, 0, 0)) == [farm, mill]
+  expect flood.recall_region(world) == [farm, mill]
   expect flood.report(review, :approved, start) == :finished
   expect flood.report(tracing, :traced, start) == :finished
 }
@@ -622,7 +623,7 @@ test "recalling a volunteer's work spares what someone else approved" {
 }
 
 test "a review that someone holds while their work is recalled still counts" {
-  var flood = project_of([town, farm])
+  var flood = project([town, farm])
   _ = flood.does(nia, :trace, town, :traced)
   _ = flood.does(ned, :trace, farm, :traced)
   _ = flood.does(eva, :review, town, :approved)
@@ -660,7 +661,7 @@ test "a bar outlasts another's approval, lost imagery and a change of experience
 }
 
 test "a square waits if every reviewer is barred from it" {
-  var flood = project_of([town])
+  var flood = project([town])
   _ = flood.does(nia, :trace, town, :traced)
   for id in [eva, eli] {
     _ = flood.does(id, :review, town, :approved)
@@ -688,14 +689,14 @@ test "a crowded square is recalled whole, and its quarters are still owed their 
   flood.lose_imagery(farm)
   flood.regain_imagery(farm)
   quarters = flood.squares().filter(view => view.tile.zoom == 17)
-  expect quarters.map(view => view.tile) == at(16, 10, 8).quarters().map(tile => tile.address())
+  expect quarters.map(view => view.tile) == quarters_of(farm)
   expect quarters.all(view => view.stage is :to_trace and view.tracer == nia)
   expect flood.does(nia, :trace, address(17, 20, 16), :traced) == :to_review
 }
 
 // Nothing is traced yet, and the town is urgent, so the wood would be handed out last.
 fn untouched_valley() -> Dispatcher {
-  var flood = project_of([town, farm, mill, wood])
+  var flood = project([town, farm, mill, wood])
   flood.set_priorities([PriorityArea { tile: town, urgency: 1 }])
   flood
 }
@@ -790,7 +791,7 @@ test "a choice that's refused takes nothing back" {
 }
 
 test "a chosen square that's split as it's taken back gives no assignment, and no error" {
-  var flood = project_of([town])
+  var flood = project([town])
   _ = flood.picks(nia, :trace, town)
   expect flood.set_features(town, 201) == []
   expect flood.choose(each(nia, ned), town, start + 2h) is none
@@ -808,21 +809,21 @@ test "a chosen square can be renewed, and its holder may choose afresh once it r
 }
 
 test "a square can't be chosen beside one that's being traced, even in a void assignment" {
-  var flood = project(2)
-  work = flood.picks(nia, :trace, column(0))
-  expect flood.choose(ned, column(1), start) is none
+  var flood = project(street[..2])
+  work = flood.picks(nia, :trace, street[0])
+  expect flood.choose(ned, street[1], start) is none
 
-  flood.lose_imagery(column(0))
-  flood.regain_imagery(column(0))
-  expect flood.choose(nia, column(0), start) == Assignment { ..work, is_void: true }
-  expect flood.choose(ned, column(each(0, 1)), start) is none
-  _ = flood.picks(ned, :trace, column(1), start + 2h)
+  flood.lose_imagery(street[0])
+  flood.regain_imagery(street[0])
+  expect flood.choose(nia, street[0], start) == Assignment { ..work, is_void: true }
+  expect flood.choose(ned, street[each(0, 1)], start) is none
+  _ = flood.picks(ned, :trace, street[1], start + 2h)
 }
 
 test "tracing holds back a square across the 180th meridian, but not at a corner or the other pole" {
   (first, across) = (address(16, 65535, 0), address(17, 0, 1))
   (at_corner, at_other_pole) = (address(17, 0, 2), address(16, 65535, 65535))
-  var flood = project_of([first, across, at_corner, at_other_pole])
+  var flood = project([first, across, at_corner, at_other_pole])
   _ = flood.picks(nia, :trace, first)
   expect flood.choose(ned, across, start) is none
   _ = flood.picks(ned, :trace, at_corner)
@@ -855,14 +856,14 @@ test "someone who's made a newcomer gets back the review that they hold by choos
   expect flood.choose(eva, town, start) == work
 }
 
-// Column 0 is being reviewed, 1 is being traced, 2 is waiting and 3 is split.
+// Along the street, one square is being reviewed, one is being traced, one waits and one is split.
 fn busy_project() -> Dispatcher {
-  var flood = project(4)
-  flood.set_priorities([PriorityArea { tile: column(0), urgency: 3 }])
-  _ = flood.set_features(column(3), 500)
-  _ = flood.does(nia, :trace, column(0), :traced)
-  _ = flood.gets(eva, :review, column(0))
-  _ = flood.gets(ned, :trace, column(1))
+  var flood = project(street[..4])
+  flood.set_priorities([PriorityArea { tile: street[0], urgency: 3 }])
+  _ = flood.set_features(street[3], 500)
+  _ = flood.does(nia, :trace, street[0], :traced)
+  _ = flood.gets(eva, :review, street[0])
+  _ = flood.gets(ned, :trace, street[1])
   flood
 }
 
@@ -888,19 +889,19 @@ const first_release_save = """
   """
 
 test "a save from the first release is still read" {
-  var flood = project(2)
-  for x in 0..2 { _ = flood.does(nia, :trace, column(x), :traced) }
-  _ = flood.does(eva, :review, column(0), :rejected)
-  _ = flood.gets(ned, :trace, column(0))
+  var flood = project(street[..2])
+  for x in 0..2 { _ = flood.does(nia, :trace, street[x], :traced) }
+  _ = flood.does(eva, :review, street[0], :rejected)
+  _ = flood.gets(ned, :trace, street[0])
 
   // That release didn't record who rejected a square, or recall the tracer's other work.
   var known = flood.saved()
-  known.squares[at(10, 0, 0)].rejected_by = none
-  known.squares[at(10, 1, 0)].stage = :finished
+  known.squares[checked_tile(street[0])].rejected_by = none
+  known.squares[checked_tile(street[1])].stage = :finished
   expect restore_hex(first_release_save) == Dispatcher.restore(bytes.encode(known))
 }
 
-// Eva has rejected column 0, and the north-west quarter of column 1 has lost its imagery.
+// Eva has rejected street[0], and the north-west quarter of street[1] has lost its imagery.
 const save_without_rejecters_or_lost_ground = """
   87f1060e13822e2c2fc3534bbaf4e86483a03d8badf8b20a00008577120c4bba4ca255c9dfc0fc8b410100010183a03d
   8badf8b20a01008577120c4bba4ca255c9dfc0b97f400000e0830c3b895867f91c004827ad011418c8680184d8618a91
@@ -910,12 +911,12 @@ const save_without_rejecters_or_lost_ground = """
 
 test "anyone may repair a square that was rejected in an older save" {
   var flood = restore_hex(save_without_rejecters_or_lost_ground)
-  expect flood.does(each(nia, eva), :trace, column(0), :traced) == :to_review
+  expect flood.does(each(nia, eva), :trace, street[0], :traced) == :to_review
 }
 
 test "a square that's set aside in an older save lacks pictures everywhere" {
   var flood = restore_hex(save_without_rejecters_or_lost_ground)
-  for quarter in quarters_of(1) {
+  for quarter in quarters_of(street[1]) {
     expect flood.stages() == [:to_trace, :no_imagery]
     flood.regain_imagery(quarter)
   }
@@ -941,8 +942,8 @@ test "an older save's finished squares have their tracers, and no approver" {
   expect flood.recall_work(eva) == [] and flood.recall_work(nia) == [town, farm, mill]
 }
 
-// As the release that kept lost ground in a list saved it. Column 0 lacks all but 12/1/1, and
-// column 1 lost its quarters one by one, out of order.
+// As the release that kept lost ground in a list saved it. street[0] lacks all but 12/1/1, and
+// street[1] lost its quarters one by one, out of order.
 const save_with_listed_ground = """
   87f1060e13822e2c2fc3534bbaf4e86483a03d8badf8b20a0000897712c7160c4bba4ca25505830f911dc3c9dfc0b97f
   e04000004081dca1a603a03d8badf8b20c00000c01000c00010b01000b00010b0101e0e083a03d8badf8b20a01008977
@@ -953,8 +954,8 @@ const save_with_listed_ground = """
   """
 
 test "an older save lacks just the pictures that it listed" {
-  var flood = project(2)
-  for x in 0..2 { flood.lose_imagery(column(x)) }
+  var flood = project(street[..2])
+  for x in 0..2 { flood.lose_imagery(street[x]) }
   flood.regain_imagery(address(12, 1, 1))
   expect restore_hex(save_with_listed_ground) == flood
 }
@@ -995,7 +996,7 @@ type Damage =
 
 test "a save that breaks a rule is refused" {
   var saved = busy_project().saved()
-  tiles = street(5)
+  tiles = street.map(square => checked_tile(square))
   match each(Damage.all) {
     :bad_settings => saved.settings.max_zoom = 31
     :hole => { saved.squares.swap_remove(tiles[3].quarters()[2]) }

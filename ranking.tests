@@ -1,6 +1,9 @@
 import big { Integer }
 import random
-import ./helpers { at, street }
+import ./helpers { at }
+
+// A row of squares that each border the next.
+fn street(size: Size) -> List<Tile> { List.filled_by(size, x => at(10, x, 0)) }
 
 fn columns(tiles: [Tile], places: [Place]) -> List<Int> {
   Ranking(tiles, places).list().map(tile => tile.x)
