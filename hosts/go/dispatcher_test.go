@@ -1,43 +1,13 @@
+// Each call's values, refusals and failures, as they pass between Go and the library.
+
 package dispatcher
 
 import (
 	"errors"
 	"math"
-	"reflect"
 	"testing"
 	"time"
 )
-
-var start = time.Date(2027, 1, 7, 9, 0, 0, 0, time.UTC)
-
-func check(err error) {
-	if err != nil {
-		panic(err)
-	}
-}
-
-func must[T any](value T, err error) T {
-	check(err)
-	return value
-}
-
-func errorOf[T any](_ T, err error) error { return err }
-
-func expect[T any](t *testing.T, got, want T) {
-	t.Helper()
-	if !reflect.DeepEqual(got, want) {
-		t.Fatalf("got %+v, want %+v", got, want)
-	}
-}
-
-// project has a newcomer, 1, and an experienced volunteer, 2.
-func project(t *testing.T, settings Settings, area ...Tile) *Dispatcher {
-	d := must(New(area, settings))
-	t.Cleanup(d.Close)
-	check(d.SetVolunteer(1, Newcomer))
-	check(d.SetVolunteer(2, Experienced))
-	return d
-}
 
 func TestASquareIsTracedRejectedRepairedAndApproved(t *testing.T) {
 	far, near := Tile{14, 1, 7}, Tile{14, 5, 7}
@@ -62,11 +32,6 @@ func TestASquareIsTracedRejectedRepairedAndApproved(t *testing.T) {
 	expect(t, must(d.Report(must(d.Next(2, start)).Ticket, Approved, start)), Finished)
 	expect(t, must(d.ReviewPercent(1)), 45)
 	expect(t, must(d.Progress()), Progress{Total: 2 << 32, Finished: 1 << 32, Approved: 1 << 32})
-}
-
-// does has a volunteer take their next assignment and report it.
-func does(d *Dispatcher, id VolunteerID, outcome Outcome) Stage {
-	return must(d.Report(must(d.Next(id, start)).Ticket, outcome, start))
 }
 
 func TestNobodyDiffersFromVolunteerZero(t *testing.T) {

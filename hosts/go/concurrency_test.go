@@ -1,20 +1,13 @@
+// Calls from many goroutines at once.
+
 package dispatcher
 
 import (
-	"math/rand"
 	"runtime"
 	"slices"
 	"sync"
 	"testing"
-	"time"
 )
-
-func grid(side int) (area []Tile) {
-	for i := range side * side {
-		area = append(area, Tile{16, i % side, i / side})
-	}
-	return area
-}
 
 // editors is a server's own record of who is editing where.
 type editors struct {
@@ -134,72 +127,4 @@ func TestRecallsAtOnce(t *testing.T) {
 		recalled[tile]++
 	}
 	expect(t, recalled, finished)
-}
-
-// With -v, this prints how long each kind of call takes.
-func TestALargeProject(t *testing.T) {
-	const side, people = 316, 1000
-	timed := func(name string, calls int, call func(i int)) {
-		began := time.Now()
-		for i := range calls {
-			call(i)
-		}
-		t.Logf("%-24s %v", name, time.Since(began)/time.Duration(calls))
-	}
-
-	area := grid(side)
-	var d *Dispatcher
-	timed("New", 1, func(int) { d = project(t, DefaultSettings(), area...) })
-	var urgent []PriorityArea
-	for i := range 100 {
-		urgent = append(urgent, PriorityArea{area[i*997], 1 + i%3})
-	}
-	timed("SetPriorities", 1, func(int) { check(d.SetPriorities(urgent)) })
-	timed("SetFeatures, splitting", 1000, func(i int) { must(d.SetFeatures(area[i*97], 500)) })
-
-	tickets := make([]Ticket, people)
-	timed("SetVolunteer", people, func(i int) { check(d.SetVolunteer(VolunteerID(i), Newcomer)) })
-	timed("Next", people, func(i int) { tickets[i] = must(d.Next(VolunteerID(i), start)).Ticket })
-	timed("Report and Next, all out", 200, func(i int) {
-		must(d.Report(tickets[i], Traced, start))
-		must(d.Next(VolunteerID(i), start))
-	})
-
-	var saved []byte
-	var squares []Square
-	timed("Squares", 1, func(int) { squares = must(d.Squares()) })
-	timed("Save", 1, func(int) { saved = must(d.Save()) })
-	timed("Restore", 1, func(int) { d = must(Restore(saved)) })
-	defer d.Close()
-	expect(t, len(squares), side*side+3000)
-	expect(t, must(d.Squares()), squares)
-	t.Logf("%d bytes saved, %d in memory", len(saved), d.state.heap.size)
-
-	timed("Expire", 1, func(int) { check(d.Expire(start.AddDate(0, 0, 1))) })
-	timed("LoseImagery", 1, func(int) { check(d.LoseImagery(Tile{})) })
-	timed("Next, with no work", 10, func(int) { expect(t, must(d.Next(1, start)), nil) })
-	timed("RegainImagery", 1, func(int) { check(d.RegainImagery(Tile{})) })
-	timed("Progress", 1, func(int) { expect(t, must(d.Progress()), Progress{Total: side * side << 28}) })
-}
-
-// With -v, this prints what a piece costs.
-func TestPicturesComeBackInThousandsOfPieces(t *testing.T) {
-	const side = 128
-	square := Tile{9, 0, 0} // It holds just the grid.
-	d := project(t, DefaultSettings(), square)
-	check(d.LoseImagery(square))
-
-	pieces := grid(side)
-	rand.New(rand.NewSource(1)).Shuffle(len(pieces), func(i, j int) { pieces[i], pieces[j] = pieces[j], pieces[i] })
-	began := time.Now()
-	for i, piece := range pieces {
-		if i == len(pieces)/2 {
-			d = must(Restore(must(d.Save())))
-			defer d.Close()
-		}
-		expect(t, must(d.Progress()).NoImagery, side*side<<28)
-		check(d.RegainImagery(piece))
-	}
-	t.Logf("%v for each of %d pieces", time.Since(began)/time.Duration(len(pieces)), len(pieces))
-	expect(t, must(d.Squares()), []Square{{Tile: square, Stage: ToTrace}})
 }
