@@ -4,9 +4,7 @@ package dispatcher
 
 import (
 	"math/rand"
-	"slices"
 	"testing"
-	"time"
 )
 
 func TestThousandsAskForTheNextSquare(t *testing.T) {
@@ -60,8 +58,8 @@ func TestSquaresThatAreOutCostNoMoreThanOthers(t *testing.T) {
 			saved := must(d.Save())
 			return func() { must(Restore(saved)).Close() }
 		}
-		t.Run(kind+"/Next", func(t *testing.T) { expectSameCost(t, 30, next(idle), next(busy)) })
-		t.Run(kind+"/Restore", func(t *testing.T) { expectSameCost(t, 5, restore(idle), restore(busy)) })
+		t.Run(kind+"/Next", func(t *testing.T) { expectCostWithin(t, 30, bestOfThree, next(idle), next(busy)) })
+		t.Run(kind+"/Restore", func(t *testing.T) { expectCostWithin(t, 5, bestOfThree, restore(idle), restore(busy)) })
 	}
 }
 
@@ -71,23 +69,18 @@ func TestChoosingInALargeProjectIsQuick(t *testing.T) {
 	area := grid(317) // The side is odd, so every other square makes a checkerboard.
 	d := project(t, DefaultSettings(), area...)
 
-	var choices, passes []time.Duration
-	for i := range people {
-		id, far := VolunteerID(i), area[len(area)-1-2*i]
+	for id := range VolunteerID(people) {
 		check(d.SetVolunteer(id, Newcomer))
-		began := time.Now()
-		work := must(d.Choose(id, far, start))
-		chosen := time.Now()
-		if i >= people-11 {
-			must(d.Progress())
-			choices, passes = append(choices, chosen.Sub(began)), append(passes, time.Since(chosen))
-		}
-		expect(t, work.Tile, far)
 	}
-	slices.Sort(choices)
-	slices.Sort(passes)
-	t.Logf("Choose took %v with %d squares out, and Progress %v", choices[5], people, passes[5])
-	if choices[5] > passes[5] {
-		t.Fail()
+
+	out := 0
+	choose := func() {
+		far := area[len(area)-1-2*out]
+		expect(t, must(d.Choose(VolunteerID(out), far, start)).Tile, far)
+		out++
 	}
+	for range people - medianOfEleven.runs { // Only the last choices are timed.
+		choose()
+	}
+	expectCostWithin(t, 1, medianOfEleven, func() { must(d.Progress()) }, choose)
 }

@@ -14,7 +14,7 @@ type editors struct {
 	mutex     sync.Mutex
 	tracing   map[Tile]bool
 	tracer    map[Tile]VolunteerID
-	approvals int64
+	approvals int
 }
 
 func (e *editors) begin(t *testing.T, work *Assignment) Outcome {
@@ -72,7 +72,7 @@ func TestHundredsOfVolunteersAtOnce(t *testing.T) {
 
 	// The last tracers may have left squares that only someone else can review.
 	workUntilIdle(300, Experienced)
-	expect(t, must(d.Progress()), Progress{Total: 900 << 28, Finished: 900 << 28, Approved: record.approvals << 28})
+	expect(t, must(d.Progress()), Progress{Total: areaOf(900, 16), Finished: areaOf(900, 16), Approved: areaOf(record.approvals, 16)})
 }
 
 // Everyone clicks on one of two squares that share an edge, so just one of them may start.

@@ -31,7 +31,7 @@ func TestASquareIsTracedRejectedRepairedAndApproved(t *testing.T) {
 	expect(t, must(d.Report(must(d.Next(1, start)).Ticket, Traced, start)), ToReview)
 	expect(t, must(d.Report(must(d.Next(2, start)).Ticket, Approved, start)), Finished)
 	expect(t, must(d.ReviewPercent(1)), 45)
-	expect(t, must(d.Progress()), Progress{Total: 2 << 32, Finished: 1 << 32, Approved: 1 << 32})
+	expect(t, must(d.Progress()), Progress{Total: areaOf(2, 14), Finished: areaOf(1, 14), Approved: areaOf(1, 14)})
 }
 
 func TestNobodyDiffersFromVolunteerZero(t *testing.T) {
@@ -73,7 +73,7 @@ func TestFinishedWorkIsRecalled(t *testing.T) {
 	d = finished()
 	expect(t, must(d.RecallRegion(farm)), []Tile{farm})
 	expect(t, does(d, 2, Rejected), ToTrace)
-	expect(t, must(d.Progress()), Progress{Total: 3 << 28, Finished: 1 << 28, Approved: 1 << 28})
+	expect(t, must(d.Progress()), Progress{Total: areaOf(3, 16), Finished: areaOf(1, 16), Approved: areaOf(1, 16)})
 }
 
 func TestTheMoreUrgentAreaGoesFirst(t *testing.T) {
@@ -115,10 +115,10 @@ func TestSplitsAndImagery(t *testing.T) {
 	check(d.LoseImagery(town))
 	expect(t, must(d.Next(2, start)).IsVoid, true)
 	expect(t, errorOf(d.Renew(ticket, start)), ErrImageryLost)
-	expect(t, must(d.Progress()), Progress{Total: 1 << 32, NoImagery: 1 << 32})
+	expect(t, must(d.Progress()), Progress{Total: areaOf(1, 14), NoImagery: areaOf(1, 14)})
 	expect(t, must(d.Next(1, start)), nil)
 	check(d.RegainImagery(town))
-	expect(t, must(d.Progress()), Progress{Total: 1 << 32})
+	expect(t, must(d.Progress()), Progress{Total: areaOf(1, 14)})
 }
 
 func TestALeaseOutlivesARestart(t *testing.T) {

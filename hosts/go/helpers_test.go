@@ -32,6 +32,7 @@ func expect[T any](t *testing.T, got, want T) {
 	}
 }
 
+// grid is a block of zoom 16 tiles in the north-west corner of the map, row by row.
 func grid(side int) (area []Tile) {
 	for i := range side * side {
 		area = append(area, Tile{16, i % side, i / side})
@@ -54,12 +55,23 @@ func shuffled(tiles []Tile) []Tile {
 	return tiles
 }
 
+// areaOf is what Progress counts for some squares of one zoom. Its unit is a tile of zoom 30, and
+// each zoom's tiles have four times the area of the next one's.
+func areaOf(squares, zoom int) int64 { return int64(squares) << (2 * (30 - zoom)) }
+
 // project has a newcomer, 1, and an experienced volunteer, 2.
 func project(t *testing.T, settings Settings, area ...Tile) *Dispatcher {
 	d := must(New(area, settings))
 	t.Cleanup(d.Close)
 	check(d.SetVolunteer(1, Newcomer))
 	check(d.SetVolunteer(2, Experienced))
+	return d
+}
+
+// reopen restores a project, which is closed when the test ends.
+func reopen(t *testing.T, saved []byte) *Dispatcher {
+	d := must(Restore(saved))
+	t.Cleanup(d.Close)
 	return d
 }
 

@@ -76,7 +76,7 @@ func TestAPictureCostsTheSameHoweverManyItsSquareHas(t *testing.T) {
 				inTenSeconds(t, len(pictures.lost), func(i int) { check(d.LoseImagery(pictures.lost[i])) })
 				inTenSeconds(t, len(pictures.regained), func(i int) { check(d.RegainImagery(pictures.regained[i])) })
 			}
-			expectSameCost(t, 5, func() { job(pieces(square, 16)...) }, func() { job(square) })
+			expectCostWithin(t, 5, bestOfThree, func() { job(pieces(square, 16)...) }, func() { job(square) })
 		})
 	}
 }
@@ -96,7 +96,7 @@ func TestPicturesComeBackInThousandsOfPieces(t *testing.T) {
 			d = must(Restore(must(d.Save())))
 			defer d.Close()
 		}
-		expect(t, must(d.Progress()).NoImagery, side*side<<28)
+		expect(t, must(d.Progress()).NoImagery, areaOf(side*side, 16))
 		check(d.RegainImagery(piece))
 	}
 	t.Logf("%v for each of %d pieces", time.Since(began)/time.Duration(len(pieces)), len(pieces))

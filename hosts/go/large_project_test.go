@@ -51,10 +51,11 @@ func TestALargeProject(t *testing.T) {
 	timed("LoseImagery", 1, func(int) { check(d.LoseImagery(Tile{})) })
 	timed("Next, with no work", 10, func(int) { expect(t, must(d.Next(1, start)), nil) })
 	timed("RegainImagery", 1, func(int) { check(d.RegainImagery(Tile{})) })
-	timed("Progress", 1, func(int) { expect(t, must(d.Progress()), Progress{Total: side * side << 28}) })
+	timed("Progress", 1, func(int) { expect(t, must(d.Progress()), Progress{Total: areaOf(side*side, 16)}) })
 }
 
 // Each call that can reach many squares is tried on each kind of project that has much left to do.
+// Every volunteer waits while a call runs, so none may take much longer than rebuilding the project.
 func TestNoCallStallsALargeProject(t *testing.T) {
 	const people = 1000
 	area, world, tomorrow := grid(200), Tile{}, start.AddDate(0, 0, 1)
@@ -104,7 +105,11 @@ func TestNoCallStallsALargeProject(t *testing.T) {
 		prepare(d)
 		saved := must(d.Save())
 		for name, call := range calls {
-			t.Run(kind+"/"+name, func(t *testing.T) { expectNoStall(t, saved, call) })
+			t.Run(kind+"/"+name, func(t *testing.T) {
+				var restored *Dispatcher
+				rebuild := func() { restored = reopen(t, saved) }
+				expectCostWithin(t, 20, bestOfThree, rebuild, func() { call(restored) })
+			})
 		}
 	}
 }
@@ -137,7 +142,9 @@ func TestARegionCostsByWhatItReaches(t *testing.T) {
 					call(d, draw(rng))
 				}
 			}
-			t.Run(kind+"/"+name, func(t *testing.T) { expectSameCost(t, 10, func() { job(small) }, func() { job(large) }) })
+			t.Run(kind+"/"+name, func(t *testing.T) {
+				expectCostWithin(t, 10, bestOfThree, func() { job(small) }, func() { job(large) })
+			})
 		}
 	}
 }

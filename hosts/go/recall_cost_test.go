@@ -2,11 +2,7 @@
 
 package dispatcher
 
-import (
-	"slices"
-	"testing"
-	"time"
-)
+import "testing"
 
 // Progress makes one pass over the squares, which takes about a millisecond.
 func TestASmallRecallInALargeProjectIsQuick(t *testing.T) {
@@ -19,21 +15,15 @@ func TestASmallRecallInALargeProjectIsQuick(t *testing.T) {
 		"RecallRegion": func(i int) { must(d.RecallRegion(Tile{13, i, 20})) },
 		"RecallWork":   func(i int) { must(d.RecallWork(VolunteerID(1000 + i))) },
 	} {
-		var recalls, passes []time.Duration
-		before := must(d.Progress()).Finished
-		for i := range 11 {
-			began := time.Now()
-			recall(i)
-			recalled := time.Now()
-			must(d.Progress())
-			recalls, passes = append(recalls, recalled.Sub(began)), append(passes, time.Since(recalled))
-		}
-		slices.Sort(recalls)
-		slices.Sort(passes)
-		squares := (before - must(d.Progress()).Finished) >> 28 / 11
-		t.Logf("%s took %v for %d squares, and Progress %v", name, recalls[5], squares, passes[5])
-		if squares < 12 || recalls[5] > 10*passes[5] {
-			t.Fail()
-		}
+		t.Run(name, func(t *testing.T) {
+			before, recalls := must(d.Progress()).Finished, 0
+			expectCostWithin(t, 10, medianOfEleven, func() { must(d.Progress()) }, func() {
+				recall(recalls)
+				recalls++
+			})
+			if before-must(d.Progress()).Finished < areaOf(12*recalls, 16) {
+				t.Error("the recalls reached under 12 squares each, so their times say little")
+			}
+		})
 	}
 }

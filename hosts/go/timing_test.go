@@ -21,41 +21,36 @@ func inTenSeconds(t *testing.T, calls int, call func(i int)) {
 	t.Logf("%d calls took %v", calls, time.Since(began))
 }
 
-// expectSameCost fails if the hard job takes over `times` as long as the easy one. Each is the best
-// of three, since a pause of the machine's shouldn't count.
-func expectSameCost(t *testing.T, times time.Duration, easy, hard func()) {
-	t.Helper()
-	best := func(job func()) time.Duration {
-		var runs []time.Duration
-		for range 3 {
-			began := time.Now()
-			job()
-			runs = append(runs, time.Since(began))
-		}
-		return slices.Min(runs)
-	}
-	usual, taken := best(easy), best(hard)
-	t.Logf("the easy job took %v, and the hard one %v", usual, taken)
-	if taken > times*usual {
-		t.Fail()
-	}
+func timeOf(job func()) time.Duration {
+	began := time.Now()
+	job()
+	return time.Since(began)
 }
 
-// Every volunteer waits while a call runs, so none may take much longer than rebuilding the whole
-// project does. That yardstick grows with the project, and suits a machine of any speed.
-func expectNoStall(t *testing.T, saved []byte, call func(d *Dispatcher)) {
+// A sampling says how often a job is run, and which of its times counts, with 0 for the shortest.
+// One run wouldn't do, since the machine may pause.
+type sampling struct{ runs, counted int }
+
+var (
+	bestOfThree    = sampling{runs: 3, counted: 0}  // For a job that does the same work on each run.
+	medianOfEleven = sampling{runs: 11, counted: 5} // For one that moves on to other squares.
+)
+
+// expectCostWithin runs a yardstick and then a job, by turns, and fails if the job takes over
+// `times` as long. Unlike a limit in seconds, that suits a machine of any speed.
+func expectCostWithin(t *testing.T, times time.Duration, sample sampling, yardstick, job func()) {
 	t.Helper()
-	var calls, rebuilds []time.Duration
-	for range 3 { // A pause of the machine's shouldn't count.
-		began := time.Now()
-		d := must(Restore(saved))
-		rebuilt := time.Now()
-		call(d)
-		calls, rebuilds = append(calls, time.Since(rebuilt)), append(rebuilds, rebuilt.Sub(began))
-		d.Close()
+	var yardsticks, jobs []time.Duration
+	for range sample.runs {
+		yardsticks = append(yardsticks, timeOf(yardstick))
+		jobs = append(jobs, timeOf(job))
 	}
-	t.Logf("the call took %v, and rebuilding the project %v", slices.Min(calls), slices.Min(rebuilds))
-	if slices.Min(calls) > 20*slices.Min(rebuilds) {
-		t.Fail()
+	slices.Sort(yardsticks)
+	slices.Sort(jobs)
+
+	usual, taken := yardsticks[sample.counted], jobs[sample.counted]
+	t.Logf("the yardstick took %v, and the job %v", usual, taken)
+	if taken > times*usual {
+		t.Errorf("the job took over %d times as long as the yardstick", times)
 	}
 }
