@@ -6,7 +6,6 @@ import (
 	"math/rand"
 	"slices"
 	"testing"
-	"time"
 )
 
 func TestSmallPicturesInALargeProject(t *testing.T) {
@@ -32,19 +31,29 @@ func TestSmallPicturesInALargeProject(t *testing.T) {
 func TestALargeSquareInSmallPictures(t *testing.T) {
 	square := Tile{11, 0, 0}
 	rows := pieces(square, 20)
-	for order, pictures := range map[string][]Tile{"row by row": rows, "shuffled": shuffled(rows)} {
-		t.Run(order, func(t *testing.T) {
+	for kind, pictures := range map[string]struct{ lost, regained []Tile }{
+		"row by row": {rows, rows},
+		"shuffled":   {shuffled(rows), shuffled(rows)},
+		"lost whole": {[]Tile{square}, shuffled(pieces(square, 18))},
+	} {
+		t.Run(kind, func(t *testing.T) {
 			d := project(t, DefaultSettings(), square)
-			inTenSeconds(t, len(pictures), func(i int) { check(d.LoseImagery(pictures[i])) })
+			inTenSeconds(t, len(pictures.lost), func(i int) { check(d.LoseImagery(pictures.lost[i])) })
 			expect(t, countStages(d), map[Stage]int{NoImagery: 1})
 
-			d = must(Restore(must(d.Save())))
-			defer d.Close()
-			last := len(pictures) - 1
-			inTenSeconds(t, last, func(i int) { check(d.RegainImagery(pictures[i])) })
+			// All of it stays set aside until the last piece, even across restarts.
+			d = reopen(t, must(d.Save()))
+			last := len(pictures.regained) - 1
+			inTenSeconds(t, last, func(i int) {
+				check(d.RegainImagery(pictures.regained[i]))
+				if i == last/2 {
+					d = reopen(t, must(d.Save()))
+				}
+				expect(t, must(d.Progress()).NoImagery, areaOf(1, square.Zoom))
+			})
 			expect(t, countStages(d), map[Stage]int{NoImagery: 1})
-			check(d.RegainImagery(pictures[last]))
-			expect(t, countStages(d), map[Stage]int{ToTrace: 1})
+			check(d.RegainImagery(pictures.regained[last]))
+			expect(t, must(d.Squares()), []Square{{Tile: square, Stage: ToTrace}})
 		})
 	}
 }
@@ -79,26 +88,4 @@ func TestAPictureCostsTheSameHoweverManyItsSquareHas(t *testing.T) {
 			expectCostWithin(t, 5, bestOfThree, func() { job(pieces(square, 16)...) }, func() { job(square) })
 		})
 	}
-}
-
-// With -v, this prints what a piece costs.
-func TestPicturesComeBackInThousandsOfPieces(t *testing.T) {
-	const side = 128
-	square := Tile{9, 0, 0} // It holds just the grid.
-	d := project(t, DefaultSettings(), square)
-	check(d.LoseImagery(square))
-
-	pieces := grid(side)
-	rand.New(rand.NewSource(1)).Shuffle(len(pieces), func(i, j int) { pieces[i], pieces[j] = pieces[j], pieces[i] })
-	began := time.Now()
-	for i, piece := range pieces {
-		if i == len(pieces)/2 {
-			d = must(Restore(must(d.Save())))
-			defer d.Close()
-		}
-		expect(t, must(d.Progress()).NoImagery, areaOf(side*side, 16))
-		check(d.RegainImagery(piece))
-	}
-	t.Logf("%v for each of %d pieces", time.Since(began)/time.Duration(len(pieces)), len(pieces))
-	expect(t, must(d.Squares()), []Square{{Tile: square, Stage: ToTrace}})
 }
