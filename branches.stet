@@ -1,7 +1,7 @@
 // The tiles that have squares inside them. They make a tree that leads from the world down to each
 // square, so the squares in some place can be found without a pass over the rest.
 
-part proofs/branches
+part terms/branches, proofs/branches
 
 must only panic explicitly
 
@@ -13,15 +13,6 @@ import ./tile {
 
 pub type Branches { tiles: Set<Tile> = Set() }
   claim every tile in @tiles { @lead_to(tile) }
-
-// Every larger tile around this one is a branch.
-pub spec fn Branches.lead_to(self, tile: Tile) -> Bool {
-  opaque
-
-  every outer: Tile {
-    if outer.zoom < tile.zoom and outer.contains(tile) { @tiles.has(outer) }
-  }
-}
 
 pub fn Branches.new(squares: [Tile]) -> Branches {
   claim every tile in squares { result.lead_to(tile) }
@@ -60,12 +51,6 @@ fn Branches.grow_to(edit self, tile: Tile) {
   if not @tiles.has(parent) {
     @grow_to(parent)
     @tiles.add(parent)
-  }
-}
-
-spec fn are_distinct(tiles: [Tile]) -> Bool {
-  every i in 0..tiles.size {
-    every j in 0..i { tiles[i] != tiles[j] }
   }
 }
 

@@ -6,7 +6,7 @@
 
 part dispatcher/priorities, dispatcher/handing_out, dispatcher/leases, dispatcher/reports
 part dispatcher/splitting, dispatcher/imagery, dispatcher/recalls, dispatcher/views
-part dispatcher/saving, terms, proofs/dispatcher
+part dispatcher/saving, terms/dispatcher, proofs/dispatcher
 
 must only panic explicitly
 

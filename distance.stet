@@ -1,6 +1,6 @@
 // A distance that's divided by a whole number, and is compared exactly.
 
-part proofs/distance
+part terms/distance, proofs/distance
 
 must only panic explicitly
 
@@ -8,10 +8,6 @@ import u128 { mul_wide }
 
 // It stands for √squared / divisor.
 pub data Distance { squared: Int, divisor: Int } where squared >= 0, divisor >= 1
-
-pub spec fn Distance.is_less_than(self, other: Distance) -> Bool {
-  @squared * (other.divisor * other.divisor) < other.squared * (@divisor * @divisor)
-}
 
 // This is several times as quick as comparing their digits.
 pub inline fn Distance.is_shorter(self, other: Distance) -> Bool {
@@ -34,10 +30,6 @@ inline fn times_square(n: Int, root: Int) -> (i128, u64) {
 
 // A number in base 2^64, most significant first.
 pub type Digits = [u64; 5]
-
-spec fn value(digits: Digits) -> Int {
-  (((digits[0] * base + digits[1]) * base + digits[2]) * base + digits[3]) * base + digits[4]
-}
 
 // Returns its square to 256 binary places, for use in a sorted key. Two squares that differ do so
 // by more than 2^-252, so the places that are cut off never decide.

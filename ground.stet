@@ -1,7 +1,7 @@
 // A part of the map of any shape, which grows and shrinks by tiles of any size. It's a tree of
 // quarters, so a change follows one path down, however many pieces there are.
 
-part proofs/ground
+part terms/ground, proofs/ground
 
 must only panic explicitly
 
@@ -16,37 +16,6 @@ pub const no_ground = Ground {}
 
 // How much of a tile is ground. The parts are in the order of its quarters.
 type Shape = bare | whole | mixed(Box<[Shape; 4]>)
-
-pub spec fn Ground.covers(self, spot: Spot) -> Bool {
-  opaque
-
-  @shape.covers(@root, spot)
-}
-
-spec fn Shape.covers(self, tile: Tile, spot: Spot) -> Bool {
-  claim if result { tile.covers(spot) }
-  decreases deepest_zoom - tile.zoom
-
-  match self {
-    :bare => false
-    :whole => tile.covers(spot)
-    :mixed(parts) => tile.zoom < deepest_zoom
-      and any i in 0..4 { parts[i].covers(tile.quarters()[i], spot) }
-  }
-}
-
-// Only a tile that's partly ground is cut into quarters.
-spec fn Shape.is_tidy(self, tile: Tile) -> Bool {
-  opaque
-
-  decreases deepest_zoom - tile.zoom
-
-  :mixed(parts) = self else return true
-  tile.zoom < deepest_zoom
-    and (any i in 0..4 { parts[i] is not :bare })
-    and (any i in 0..4 { parts[i] is not :whole })
-    and every i in 0..4 { parts[i].is_tidy(tile.quarters()[i]) }
-}
 
 pub fn Ground.is_empty(self) -> Bool {
   claim result == every spot: Spot { not @covers(spot) }
@@ -170,16 +139,8 @@ fn Shape.list(self, tile: Tile, edit tiles: List<Tile>) {
   }
 }
 
-spec fn is_covered(tiles: [Tile], spot: Spot) -> Bool {
-  any tile in tiles { tile.covers(spot) }
-}
-
 // Ground is saved as a list of tiles, which may be in any order.
 pub data Pieces { tiles: List<Tile> = [] }
-
-spec fn Pieces.make_up(self, ground: Ground) -> Bool {
-  every spot: Spot { ground.covers(spot) == is_covered(@tiles, spot) }
-}
 
 pub Ground is StandIn {
   is_lossless = true

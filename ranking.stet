@@ -1,6 +1,6 @@
 // The order in which squares are offered: outward from the urgent places.
 
-part proofs/ranking
+part terms/ranking, proofs/ranking
 
 must only panic explicitly
 
@@ -19,12 +19,6 @@ data Pull {
   // nearest point. It's divided by the place's urgency.
   distance: Distance,
   squared_distance_to_center: Int,
-}
-
-// The nearer goes first, then the more urgent, then the one nearer its place's center.
-spec fn Pull.is_stronger_than(self, other: Pull) -> Bool {
-  @distance.is_less_than(other.distance)
-    or (not other.distance.is_less_than(@distance) and @tie_break() < other.tie_break())
 }
 
 fn Pull.tie_break(self) -> (Int, Int) { (-@distance.divisor, @squared_distance_to_center) }
@@ -46,51 +40,6 @@ pub type Ranking { pub readonly places: List<Place>, pub readonly order: SortedM
   claim @order.is_valid()
   claim every entry in @order.entries() { is_right(entry.key, @places) }
   claim every method { @places == old @places }
-
-spec fn is_right(key: SortKey, places: List<Place>) -> Bool {
-  opaque
-
-  key == sort_key(key.tile, places)
-}
-
-pub spec fn is_more_urgent(a: Tile, b: Tile, places: List<Place>) -> Bool {
-  opaque
-
-  sort_key(a, places) < sort_key(b, places)
-}
-
-pub spec fn Ranking.has(self, tile: Tile) -> Bool {
-  opaque
-
-  @order.has(sort_key(tile, @places))
-}
-
-pub spec fn Ranking.tiles(self) -> List<Tile> {
-  // Each square is listed once, after all that are more urgent, and before none of them.
-  claim every tile: Tile { result.has(tile) == @has(tile) }
-  claim every i in 0..result.size {
-    every j in 0..i { is_more_urgent(result[j], result[i], @places) }
-  }
-
-  claim every i in 0..result.size {
-    every j in 0..=i { not is_more_urgent(result[i], result[j], @places) }
-  }
-
-  prove every i, later in @order.entries() {
-    every j in 0..i {
-      is_more_urgent(@order.entries()[j].key.tile, later.key.tile, @places)
-        and not is_more_urgent(later.key.tile, @order.entries()[j].key.tile, @places)
-    }
-  } by {
-    keys_give_the_order(@order.entries()[j].key, later.key, @places)
-  }
-
-  prove every entry in @order.entries() {
-    not is_more_urgent(entry.key.tile, entry.key.tile, @places)
-  }
-
-  @order.entries().map(entry => entry.key.tile)
-}
 
 pub fn Ranking.list(self) -> List<Tile> {
   claim result == @tiles()
@@ -147,10 +96,6 @@ fn Ranking.insert(edit self, tile: Tile) {
   _ = @order.put(sort_key(tile, @places), ())
 }
 
-spec fn is_urgent(tile: Tile, places: List<Place>, urgency: Int) -> Bool {
-  any place in places { tile.overlaps(place.tile) and place.urgency >= urgency }
-}
-
 // A square in an urgent place goes before every square that's in no place as urgent.
 pub proof fn urgent_places_go_first(a: Tile, b: Tile, places: List<Place>, urgency: Int) {
   require is_urgent(a, places, urgency), not is_urgent(b, places, urgency)
@@ -174,12 +119,6 @@ pub proof fn the_strongest_pull_goes_first(a: Tile, b: Tile, places: List<Place>
     ranks_are_exact(ours, theirs)
     ranks_are_exact(theirs, ours)
     only_equal_pulls_tie(ours, theirs)
-  }
-}
-
-spec fn are_multiplied(multiplied: [Place], places: [Place], factor: Int) -> Bool {
-  multiplied.size == places.size and every i, place in places {
-    multiplied[i].tile == place.tile and multiplied[i].urgency == place.urgency * factor
   }
 }
 
@@ -242,13 +181,6 @@ fn urgency_of(tile: Tile, places: [Place]) -> Int {
 // A square is drawn by the most urgent places that it overlaps, and by all that are more urgent.
 fn Place.draws(self, tile: Tile, its_urgency: Int) -> Bool {
   @urgency > its_urgency or (@urgency == its_urgency and @tile.overlaps(tile))
-}
-
-spec fn is_strongest(best: Pull, tile: Tile, urgency: Int, places: [Place]) -> Bool {
-  (any place in places { place.draws(tile, urgency) and pull(tile, place) == best })
-    and every place in places {
-      not (place.draws(tile, urgency) and pull(tile, place).is_stronger_than(best))
-    }
 }
 
 fn strongest_pull(tile: Tile, places: [Place]) -> Pull? {

@@ -1,5 +1,7 @@
 // Which finished squares are sent back for a second look.
 
+part terms/recall
+
 must only panic explicitly
 
 import ./square { Square, VolunteerId }
@@ -19,11 +21,4 @@ pub fn Recall.reaches(self, tile: Tile, square: Square) -> Bool {
     :unapproved(id) => square.traced_by == id and square.approved_by is none
     :work(id) => (square.approved_by else square.traced_by) == id
   }
-}
-
-// What becomes of a square that it reaches.
-pub spec fn Recall.turns(self, was: Square, into: Square) -> Bool {
-  into == Square { ..was.after_recall(), barred: into.barred }
-    and into.barred
-      == if self is :work(id) and was.approved_by == id { was.barred + [id] } else { was.barred }
 }

@@ -1,5 +1,7 @@
 // What's known about one square, and about the volunteer who has it out.
 
+part terms/square
+
 import bytes { Bytes }
 import ./ground { Ground, no_ground }
 import ./tile { Tile }
@@ -33,15 +35,5 @@ pub Square is Bytes { is_owed_review as "was_rejected" }
 
 // Whether it was picked for review, rejected or recalled, and hasn't been approved since.
 pub fn Square.needs_approval(self) -> Bool { @is_owed_review or @stage is :to_review | :reviewing }
-
-// Where new pictures of a region leave it.
-pub spec fn Square.stage_after_regaining(self, region: Tile) -> Stage {
-  if @stage is :no_imagery and @lost.lies_in(region) { :to_trace } else { @stage }
-}
-
-// Where a recall leaves it.
-pub spec fn Square.after_recall(self) -> Square {
-  Square { ..self, stage: :to_review, approved_by: none }
-}
 
 pub data Lease { volunteer: VolunteerId, task: Task, serial: Int, due: Moment }

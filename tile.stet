@@ -1,7 +1,7 @@
 // The geometry of map tiles, numbered as on web maps: at zoom z the world is 2^z tiles each way,
 // with x growing eastward and y southward.
 
-part proofs/tile
+part terms/tile, proofs/tile
 
 must only panic explicitly
 
@@ -53,19 +53,6 @@ pub fn Tile.spot_count(self) -> Int {
   claim result == (bounds.east - bounds.west) * (bounds.south - bounds.north)
 
   1 << (2 * (deepest_zoom - @zoom))
-}
-
-pub spec fn Tile.covers(self, spot: Spot) -> Bool {
-  opaque
-
-  bounds = @bounds()
-  bounds.west <= spot.x < bounds.east and bounds.north <= spot.y < bounds.south
-}
-
-pub spec fn Tile.corner(self) -> Spot {
-  claim @covers(result)
-
-  Spot { x: @bounds().west, y: @bounds().north }
 }
 
 // The bounds agree with the usual rule, that zooming out by one halves a tile's numbers.
@@ -160,12 +147,6 @@ pub fn Tile.intersection(self, other: Tile) -> Tile {
   if @zoom <= other.zoom { other } else { self }
 }
 
-// Whether one step east or south leads from one spot to the other. The map's east side joins its
-// west side, at the 180th meridian.
-spec fn is_step(from: Spot, to: Spot) -> Bool {
-  (to.y == from.y and to.x == (from.x + 1) % world_side) or (to.x == from.x and to.y == from.y + 1)
-}
-
 // Tiles that overlap, or meet only at a corner, share no edge.
 pub fn Tile.shares_edge(self, other: Tile) -> Bool {
   (a, b) = (@bounds(), other.bounds())
@@ -199,12 +180,6 @@ pub fn Tile.neighbors(self) -> [Tile; 4] {
     Tile { ..self, y: if @y == 0 { last } else { @y - 1 } },
     Tile { ..self, y: if @y == last { 0 } else { @y + 1 } },
   ]
-}
-
-spec fn is_a_step_from(a: Tile, b: Tile) -> Bool {
-  any from: Spot {
-    any to: Spot { a.covers(from) and b.covers(to) and is_step(from, to) }
-  }
 }
 
 proof fn step_over_border(a: Tile, b: Tile) {

@@ -1,32 +1,6 @@
-// The terms and lemmas behind the search for a tracer in branches.stet.
+// The lemmas behind branches.stet's claims.
 
 part of branches
-
-spec fn holds_back(other: Tile, lease: Lease, tile: Tile) -> Bool {
-  lease.task is :trace and other.shares_edge(tile)
-}
-
-spec fn is_held_back(tile: Tile, leases: Map<Tile, Lease>) -> Bool {
-  opaque
-
-  any other, lease in leases { holds_back(other, lease, tile) }
-}
-
-spec fn is_clear_in(outer: Tile, tile: Tile, leases: Map<Tile, Lease>) -> Bool {
-  opaque
-
-  outer.overlaps(tile) or every other, lease in leases {
-    not (outer.contains(other) and holds_back(other, lease, tile))
-  }
-}
-
-spec fn is_clear_around(inner: Tile, tile: Tile, leases: Map<Tile, Lease>) -> Bool {
-  opaque
-
-  not inner.shares_edge(tile) or every other, lease in leases {
-    not (other != inner and other.contains(inner) and holds_back(other, lease, tile))
-  }
-}
 
 proof fn the_neighbors_are_enough(tile: Tile, leases: Map<Tile, Lease>) {
   claim not is_held_back(tile, leases) or any next in tile.neighbors() {
