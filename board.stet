@@ -110,53 +110,6 @@ pub type Board {
   // Nor does it count as traced or finished while someone still has it out.
   claim every tile, _ in @leases { @squares[tile].stage is not :to_review | :finished }
 
-// The harms that the claims on Board rule out, said of the ground and not of the squares.
-pub proof fn ground_is_never_self_reviewed_or_finished_unseen(
-  board: Board,
-  tile: Tile,
-  spot: Spot,
-) {
-  require tile.covers(spot), board.squares.has(tile)
-  claim if board.leases.get(tile) is some(lease) and lease.task is :review {
-    not board.is_author(lease.volunteer, spot)
-  }
-
-  claim if board.lacks_imagery(spot) { board.squares[tile].stage is not :finished }
-  claim if board.awaits_approval(spot) { board.squares[tile].stage is not :finished }
-}
-
-// Whoever last rejected a spot has never traced it, and so is left to review its repair.
-pub proof fn ground_is_never_repaired_by_its_rejecter(board: Board, id: VolunteerId, spot: Spot) {
-  require board.is_rejecter(id, spot)
-  claim not board.is_author(id, spot)
-  claim every tile, lease in board.leases {
-    if tile.covers(spot) and lease.volunteer == id { lease.task is :review }
-  }
-}
-
-pub proof fn ground_is_never_reviewed_by_the_barred(board: Board, id: VolunteerId, spot: Spot) {
-  require board.is_barred(id, spot)
-  claim every tile, lease in board.leases {
-    if tile.covers(spot) and lease.volunteer == id { lease.task is :trace }
-  }
-
-  claim not board.is_approver(id, spot)
-}
-
-pub proof fn a_square_is_set_aside_just_for_lost_ground(board: Board, tile: Tile) {
-  require board.squares.has(tile)
-  claim (board.squares[tile].stage is :no_imagery)
-    == any spot: Spot { tile.covers(spot) and board.lacks_imagery(spot) }
-}
-
-// No quarter of a square is a square too, since its corner would be covered twice.
-pub proof fn quarters_are_not_squares(board: Board, tile: Tile) {
-  require board.squares.has(tile), tile.zoom < deepest_zoom
-  claim every quarter in tile.quarters() { not board.squares.has(quarter) }
-
-  prove every quarter in tile.quarters() { tile.covers(quarter.corner()) }
-}
-
 // A tile that's listed twice counts once.
 pub fn Board.new(area: [Tile]) -> Board fails Problem {
   claim succeeds
@@ -529,4 +482,43 @@ pub fn Board.regain_imagery(edit self, tile: Tile, region: Tile) {
   edit square = @squares[tile]
   square.lost.remove(region)
   if square.stage is :no_imagery and square.lost.is_empty() { square.stage = :to_trace }
+}
+
+// The harms that the claims on Board rule out, said of the ground and not of the squares.
+pub proof fn ground_is_never_self_reviewed_or_finished_unseen(
+  board: Board,
+  tile: Tile,
+  spot: Spot,
+) {
+  require tile.covers(spot), board.squares.has(tile)
+  claim if board.leases.get(tile) is some(lease) and lease.task is :review {
+    not board.is_author(lease.volunteer, spot)
+  }
+
+  claim if board.lacks_imagery(spot) { board.squares[tile].stage is not :finished }
+  claim if board.awaits_approval(spot) { board.squares[tile].stage is not :finished }
+}
+
+// Whoever last rejected a spot has never traced it, and so is left to review its repair.
+pub proof fn ground_is_never_repaired_by_its_rejecter(board: Board, id: VolunteerId, spot: Spot) {
+  require board.is_rejecter(id, spot)
+  claim not board.is_author(id, spot)
+  claim every tile, lease in board.leases {
+    if tile.covers(spot) and lease.volunteer == id { lease.task is :review }
+  }
+}
+
+pub proof fn ground_is_never_reviewed_by_the_barred(board: Board, id: VolunteerId, spot: Spot) {
+  require board.is_barred(id, spot)
+  claim every tile, lease in board.leases {
+    if tile.covers(spot) and lease.volunteer == id { lease.task is :trace }
+  }
+
+  claim not board.is_approver(id, spot)
+}
+
+pub proof fn a_square_is_set_aside_just_for_lost_ground(board: Board, tile: Tile) {
+  require board.squares.has(tile)
+  claim (board.squares[tile].stage is :no_imagery)
+    == any spot: Spot { tile.covers(spot) and board.lacks_imagery(spot) }
 }

@@ -48,15 +48,3 @@ fn divided(digits: Digits, divisor: u64) -> Digits {
   (e, _) = after_d.div_wide(digits[4], divisor)
   [a, b, c, d, e]
 }
-
-pub proof fn digits_keep_the_order(a: Distance, b: Distance) {
-  claim (a.digits() < b.digits()) == a.is_less_than(b)
-
-  digits_are_rounded_down(a)
-
-  // Both are rounded the same way.
-  digits_are_rounded_down(b)
-  spec (p, q) = (a.divisor * a.divisor, b.divisor * b.divisor)
-  rounding_keeps_the_order(a.squared, p, value(a.digits()), b.squared, q, value(b.digits()))
-  prove (a.digits() < b.digits()) == (value(a.digits()) < value(b.digits()))
-}

@@ -96,65 +96,6 @@ fn Ranking.insert(edit self, tile: Tile) {
   _ = @order.put(sort_key(tile, @places), ())
 }
 
-// A square in an urgent place goes before every square that's in no place as urgent.
-pub proof fn urgent_places_go_first(a: Tile, b: Tile, places: List<Place>, urgency: Int) {
-  require is_urgent(a, places, urgency), not is_urgent(b, places, urgency)
-  claim is_more_urgent(a, b, places)
-}
-
-// Squares of the same urgency go by their strongest pulls, with nothing rounded.
-pub proof fn the_strongest_pull_goes_first(a: Tile, b: Tile, places: List<Place>) {
-  require urgency_of(a, places) == urgency_of(b, places)
-  claim if strongest_pull(a, places) is some(ours) and strongest_pull(b, places) is some(theirs) {
-    (here, there) = (a.bounds(), b.bounds())
-    is_more_urgent(a, b, places)
-      == if ours == theirs {
-        (here.north, here.west, a) < (there.north, there.west, b)
-      } else {
-        ours.is_stronger_than(theirs)
-      }
-  }
-
-  if strongest_pull(a, places) is some(ours) and strongest_pull(b, places) is some(theirs) {
-    ranks_are_exact(ours, theirs)
-    ranks_are_exact(theirs, ours)
-    only_equal_pulls_tie(ours, theirs)
-  }
-}
-
-// Only the ratios of the urgencies matter, so a server may count them in any unit.
-pub proof fn urgencies_have_no_unit(
-  a: Tile,
-  b: Tile,
-  places: List<Place>,
-  multiplied: List<Place>,
-  factor: Urgency,
-) {
-  require are_multiplied(multiplied, places, factor)
-  claim is_more_urgent(a, b, multiplied) == is_more_urgent(a, b, places)
-
-  prove (urgency_of(a, multiplied) < urgency_of(b, multiplied))
-      == (urgency_of(a, places) < urgency_of(b, places))
-    and (urgency_of(a, multiplied) > urgency_of(b, multiplied))
-      == (urgency_of(a, places) > urgency_of(b, places))
-
-  the_same_place_pulls_hardest(a, places, multiplied, factor)
-
-  // The same goes for the other square.
-  the_same_place_pulls_hardest(b, places, multiplied, factor)
-  if strongest_pull(a, places) is some(a1)
-      and strongest_pull(b, places) is some(b1)
-      and strongest_pull(a, multiplied) is some(a2)
-      and strongest_pull(b, multiplied) is some(b2) {
-    multiples_compare_alike(a1, b1, a2, b2, factor)
-    multiples_compare_alike(b1, a1, b2, a2, factor)
-    ranks_are_exact(a1, b1)
-    ranks_are_exact(b1, a1)
-    ranks_are_exact(a2, b2)
-    ranks_are_exact(b2, a2)
-  }
-}
-
 fn sort_key(tile: Tile, places: [Place]) -> SortKey {
   claim result.tile == tile
 
@@ -249,3 +190,62 @@ fn between_centers(a: Bounds, b: Bounds) -> (Across, Down) {
 }
 
 fn squared_length(across: Across, down: Down) -> Int { across * across + down * down }
+
+// A square in an urgent place goes before every square that's in no place as urgent.
+pub proof fn urgent_places_go_first(a: Tile, b: Tile, places: List<Place>, urgency: Int) {
+  require is_urgent(a, places, urgency), not is_urgent(b, places, urgency)
+  claim is_more_urgent(a, b, places)
+}
+
+// Squares of the same urgency go by their strongest pulls, with nothing rounded.
+pub proof fn the_strongest_pull_goes_first(a: Tile, b: Tile, places: List<Place>) {
+  require urgency_of(a, places) == urgency_of(b, places)
+  claim if strongest_pull(a, places) is some(ours) and strongest_pull(b, places) is some(theirs) {
+    (here, there) = (a.bounds(), b.bounds())
+    is_more_urgent(a, b, places)
+      == if ours == theirs {
+        (here.north, here.west, a) < (there.north, there.west, b)
+      } else {
+        ours.is_stronger_than(theirs)
+      }
+  }
+
+  if strongest_pull(a, places) is some(ours) and strongest_pull(b, places) is some(theirs) {
+    ranks_are_exact(ours, theirs)
+    ranks_are_exact(theirs, ours)
+    only_equal_pulls_tie(ours, theirs)
+  }
+}
+
+// Only the ratios of the urgencies matter, so a server may count them in any unit.
+pub proof fn urgencies_have_no_unit(
+  a: Tile,
+  b: Tile,
+  places: List<Place>,
+  multiplied: List<Place>,
+  factor: Urgency,
+) {
+  require are_multiplied(multiplied, places, factor)
+  claim is_more_urgent(a, b, multiplied) == is_more_urgent(a, b, places)
+
+  prove (urgency_of(a, multiplied) < urgency_of(b, multiplied))
+      == (urgency_of(a, places) < urgency_of(b, places))
+    and (urgency_of(a, multiplied) > urgency_of(b, multiplied))
+      == (urgency_of(a, places) > urgency_of(b, places))
+
+  the_same_place_pulls_hardest(a, places, multiplied, factor)
+
+  // The same goes for the other square.
+  the_same_place_pulls_hardest(b, places, multiplied, factor)
+  if strongest_pull(a, places) is some(a1)
+      and strongest_pull(b, places) is some(b1)
+      and strongest_pull(a, multiplied) is some(a2)
+      and strongest_pull(b, multiplied) is some(b2) {
+    multiples_compare_alike(a1, b1, a2, b2, factor)
+    multiples_compare_alike(b1, a1, b2, a2, factor)
+    ranks_are_exact(a1, b1)
+    ranks_are_exact(b1, a1)
+    ranks_are_exact(a2, b2)
+    ranks_are_exact(b2, a2)
+  }
+}

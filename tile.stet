@@ -55,12 +55,6 @@ pub fn Tile.spot_count(self) -> Int {
   1 << (2 * (deepest_zoom - @zoom))
 }
 
-// The bounds agree with the usual rule, that zooming out by one halves a tile's numbers.
-pub proof fn bounds_follow_the_numbering(tile: Tile, spot: Spot) {
-  spec levels = deepest_zoom - tile.zoom
-  claim tile.covers(spot) == ((spot.x >> levels) == tile.x and (spot.y >> levels) == tile.y)
-}
-
 // Returns the north-west, north-east, south-west and south-east quarters.
 pub fn Tile.quarters(self) -> [Tile; 4] {
   require @zoom < deepest_zoom
@@ -92,15 +86,6 @@ pub fn Tile.ancestor(self, zoom: Zoom) -> Tile {
   claim result.zoom == zoom and result.contains(self)
 
   Tile { zoom, x: @x >> (@zoom - zoom), y: @y >> (@zoom - zoom) }
-}
-
-// Of two tiles that have a spot in common, the smaller lies in the larger.
-pub proof fn tiles_nest(large: Tile, small: Tile, spot: Spot) {
-  require large.covers(spot), small.covers(spot), large.zoom <= small.zoom
-  claim small.ancestor(large.zoom) == large
-
-  spec ancestor = small.ancestor(large.zoom)
-  prove ancestor.covers(spot)
 }
 
 pub fn Tile.contains(self, other: Tile) -> Bool {
@@ -153,6 +138,32 @@ pub fn Tile.shares_edge(self, other: Tile) -> Bool {
   (is_west_or_north_of(a, b) or is_west_or_north_of(b, a)) and not @overlaps(other)
 }
 
+// The tiles of the same size to its west, east, north and south. Both ways wrap around, so at a
+// pole one of them shares no edge with it.
+pub fn Tile.neighbors(self) -> [Tile; 4] {
+  last = (1 << @zoom) - 1
+  [
+    Tile { ..self, x: if @x == 0 { last } else { @x - 1 } },
+    Tile { ..self, x: if @x == last { 0 } else { @x + 1 } },
+    Tile { ..self, y: if @y == 0 { last } else { @y - 1 } },
+    Tile { ..self, y: if @y == last { 0 } else { @y + 1 } },
+  ]
+}
+
+fn is_west_or_north_of(a: Bounds, b: Bounds) -> Bool {
+  (a.east % world_side == b.west and share_rows(a, b))
+    or (a.south == b.north and share_columns(a, b))
+}
+
+fn share_columns(a: Bounds, b: Bounds) -> Bool { a.west < b.east and b.west < a.east }
+fn share_rows(a: Bounds, b: Bounds) -> Bool { a.north < b.south and b.north < a.south }
+
+// The bounds agree with the usual rule, that zooming out by one halves a tile's numbers.
+pub proof fn bounds_follow_the_numbering(tile: Tile, spot: Spot) {
+  spec levels = deepest_zoom - tile.zoom
+  claim tile.covers(spot) == ((spot.x >> levels) == tile.x and (spot.y >> levels) == tile.y)
+}
+
 // No border is missed, whatever the sizes of the two tiles.
 pub proof fn a_step_crosses_an_edge(a: Tile, b: Tile, from: Spot, to: Spot) {
   require a.covers(from), b.covers(to), is_step(from, to), not a.overlaps(b)
@@ -169,37 +180,3 @@ pub proof fn an_edge_is_crossed_by_a_step(a: Tile, b: Tile) {
   // Or else it's b that lies to the west or north.
   step_over_border(b, a)
 }
-
-// The tiles of the same size to its west, east, north and south. Both ways wrap around, so at a
-// pole one of them shares no edge with it.
-pub fn Tile.neighbors(self) -> [Tile; 4] {
-  last = (1 << @zoom) - 1
-  [
-    Tile { ..self, x: if @x == 0 { last } else { @x - 1 } },
-    Tile { ..self, x: if @x == last { 0 } else { @x + 1 } },
-    Tile { ..self, y: if @y == 0 { last } else { @y - 1 } },
-    Tile { ..self, y: if @y == last { 0 } else { @y + 1 } },
-  ]
-}
-
-proof fn step_over_border(a: Tile, b: Tile) {
-  claim if is_west_or_north_of(a.bounds(), b.bounds()) { is_a_step_from(a, b) }
-
-  spec (near, far) = (a.bounds(), b.bounds())
-  spec (x, y) = (max(near.west, far.west), max(near.north, far.north))
-  prove if near.east % world_side == far.west and share_rows(near, far) {
-    a.covers(Spot { x: near.east - 1, y }) and b.covers(Spot { x: far.west, y })
-  }
-
-  prove if near.south == far.north and share_columns(near, far) {
-    a.covers(Spot { x, y: near.south - 1 }) and b.covers(Spot { x, y: far.north })
-  }
-}
-
-fn is_west_or_north_of(a: Bounds, b: Bounds) -> Bool {
-  (a.east % world_side == b.west and share_rows(a, b))
-    or (a.south == b.north and share_columns(a, b))
-}
-
-fn share_columns(a: Bounds, b: Bounds) -> Bool { a.west < b.east and b.west < a.east }
-fn share_rows(a: Bounds, b: Bounds) -> Bool { a.north < b.south and b.north < a.south }

@@ -52,19 +52,6 @@ export fn Dispatcher.restore(contents: [u8]) -> Dispatcher fails Problem {
   restored
 }
 
-// A save carries the whole project over, and so the rules hold across a restart.
-pub proof fn a_restart_changes_nothing(project: Dispatcher) {
-  claim if Dispatcher.restore(project.save()) returns restored {
-    restored.settings == project.settings
-      and restored.board.area == project.board.area
-      and restored.board.squares == project.board.squares
-      and restored.board.leases == project.board.leases
-      and restored.ranking.places == project.ranking.places
-      and restored.volunteers == project.volunteers
-      and restored.last_serial == project.last_serial
-  }
-}
-
 // Older saves don't say which ground was lost, so a square that's set aside lacks all of it.
 fn fill_in_lost_ground(edit squares: Map<Tile, Square>) {
   claim identical(squares, old squares)
@@ -95,4 +82,17 @@ fn Saved.has_sound_leases(self) -> Bool {
   holders = Set.of(@leases.map((_, lease) => lease.volunteer))
   holders.size == @leases.size
     and @leases.all((_, lease) => @volunteers.has(lease.volunteer) and lease.serial <= @last_serial)
+}
+
+// A save carries the whole project over, and so the rules hold across a restart.
+pub proof fn a_restart_changes_nothing(project: Dispatcher) {
+  claim if Dispatcher.restore(project.save()) returns restored {
+    restored.settings == project.settings
+      and restored.board.area == project.board.area
+      and restored.board.squares == project.board.squares
+      and restored.board.leases == project.board.leases
+      and restored.ranking.places == project.ranking.places
+      and restored.volunteers == project.volunteers
+      and restored.last_serial == project.last_serial
+  }
 }

@@ -2,6 +2,23 @@
 
 part of board
 
+// No quarter of a square is a square too, since its corner would be covered twice.
+pub proof fn quarters_are_not_squares(board: Board, tile: Tile) {
+  require board.squares.has(tile), tile.zoom < deepest_zoom
+  claim every quarter in tile.quarters() { not board.squares.has(quarter) }
+
+  prove every quarter in tile.quarters() { tile.covers(quarter.corner()) }
+}
+
+pub proof fn a_square_is_no_quarter_of_another(board: Board, tile: Tile) {
+  require board.squares.has(tile)
+  claim every other, _ in board.squares {
+    if other.zoom < deepest_zoom { not other.quarters().has(tile) }
+  } by {
+    quarters_are_not_squares(board, other)
+  }
+}
+
 // Each spot's square in `from` has one with the same history in `to`.
 spec fn hands_history_on(from: Map<Tile, Square>, to: Map<Tile, Square>) -> Bool {
   opaque

@@ -38,12 +38,3 @@ proof fn handing_out_undoes_no_expiry(
   // It's none of the quarters that the expiry made.
   a_square_is_no_quarter_of_another(before.board, tile)
 }
-
-proof fn a_square_is_no_quarter_of_another(board: Board, tile: Tile) {
-  require board.squares.has(tile)
-  claim every other, _ in board.squares {
-    if other.zoom < deepest_zoom { not other.quarters().has(tile) }
-  } by {
-    quarters_are_not_squares(board, other)
-  }
-}

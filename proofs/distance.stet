@@ -2,6 +2,18 @@
 
 part of distance
 
+pub proof fn digits_keep_the_order(a: Distance, b: Distance) {
+  claim (a.digits() < b.digits()) == a.is_less_than(b)
+
+  digits_are_rounded_down(a)
+
+  // Both are rounded the same way.
+  digits_are_rounded_down(b)
+  spec (p, q) = (a.divisor * a.divisor, b.divisor * b.divisor)
+  rounding_keeps_the_order(a.squared, p, value(a.digits()), b.squared, q, value(b.digits()))
+  prove (a.digits() < b.digits()) == (value(a.digits()) < value(b.digits()))
+}
+
 spec fn is_rounded_down(rounded: Int, numerator: Int, denominator: Int) -> Bool {
   rounded * denominator <= numerator * (1 << 256) < (rounded + 1) * denominator
 }

@@ -2,6 +2,15 @@
 
 part of tile
 
+// Of two tiles that have a spot in common, the smaller lies in the larger.
+pub proof fn tiles_nest(large: Tile, small: Tile, spot: Spot) {
+  require large.covers(spot), small.covers(spot), large.zoom <= small.zoom
+  claim small.ancestor(large.zoom) == large
+
+  spec ancestor = small.ancestor(large.zoom)
+  prove ancestor.covers(spot)
+}
+
 pub proof fn quarters_divide_what_is_inside(outer: Tile, tile: Tile) {
   claim if outer.contains(tile) and tile != outer {
     outer.zoom < tile.zoom and any quarter in outer.quarters() { quarter.contains(tile) }
@@ -27,6 +36,20 @@ pub proof fn quarters_divide_what_is_inside(outer: Tile, tile: Tile) {
         tiles_nest(quarter, tile, tile.corner())
       }
     }
+  }
+}
+
+proof fn step_over_border(a: Tile, b: Tile) {
+  claim if is_west_or_north_of(a.bounds(), b.bounds()) { is_a_step_from(a, b) }
+
+  spec (near, far) = (a.bounds(), b.bounds())
+  spec (x, y) = (max(near.west, far.west), max(near.north, far.north))
+  prove if near.east % world_side == far.west and share_rows(near, far) {
+    a.covers(Spot { x: near.east - 1, y }) and b.covers(Spot { x: far.west, y })
+  }
+
+  prove if near.south == far.north and share_columns(near, far) {
+    a.covers(Spot { x, y: near.south - 1 }) and b.covers(Spot { x, y: far.north })
   }
 }
 
