@@ -9,7 +9,7 @@ import ./branches { Branches }
 import ./problem { Problem }
 import ./recall { Recall }
 import ./square { Lease, Square, Stage, Task, VolunteerId }
-import ./tile { Spot, Tile, deepest_zoom, tiles_nest }
+import ./tile { Spot, Tile, are_distinct, deepest_zoom, is_covered, tiles_nest }
 
 pub type Board {
   // The project area, as the tiles that it began with.
@@ -23,7 +23,7 @@ pub type Board {
   claim every tile, _ in @squares { @branches.lead_to(tile) }
   // The squares cover the area, and nothing else.
   claim every spot: Spot {
-    is_in(@area, spot) == any tile, _ in @squares { tile.covers(spot) }
+    is_covered(@area, spot) == any tile, _ in @squares { tile.covers(spot) }
   }
   // No spot is covered twice.
   claim every spot: Spot {
@@ -238,9 +238,7 @@ pub fn Board.overlapping(self, region: Tile) -> List<Tile> {
     result.has(tile) == (@squares.has(tile) and region.overlaps(tile))
   }
 
-  claim every i in 0..result.size {
-    every j in 0..i { result[i] != result[j] }
-  }
+  claim are_distinct(result)
 
   @branches.find(@squares, region)
 }
@@ -440,9 +438,7 @@ fn Board.reached_by(self, recall: Recall) -> List<Tile> {
     result.has(tile) == (@squares.get(tile) is some(square) and recall.reaches(tile, square))
   }
 
-  claim every i in 0..result.size {
-    every j in 0..i { result[i] != result[j] }
-  }
+  claim are_distinct(result)
 
   if recall is :region(region) {
     return @overlapping(region).filter(tile => recall.reaches(tile, @squares[tile]))

@@ -7,8 +7,8 @@ must only panic explicitly
 
 import ./square { Lease, Square }
 import ./tile {
-  Tile, a_larger_tile_shares_the_edge, an_edge_is_shared_through_a_neighbor, deepest_zoom,
-  quarters_divide_what_is_inside, tiles_nest, world,
+  Tile, a_larger_tile_shares_the_edge, an_edge_is_shared_through_a_neighbor, are_distinct,
+  deepest_zoom, quarters_divide_what_is_inside, tiles_nest, world,
 }
 
 pub type Branches { tiles: Set<Tile> = Set() }

@@ -11,11 +11,11 @@ part dispatcher/saving, terms/dispatcher, proofs/dispatcher
 must only panic explicitly
 
 import bytes { Bytes }
-import ./board { Board, a_square_is_no_quarter_of_another, is_in, quarters_are_not_squares }
+import ./board { Board, a_square_is_no_quarter_of_another, quarters_are_not_squares }
 import ./problem { Problem }
 import ./ranking { Place, Ranking, Urgency, is_more_urgent }
 import ./square { Lease, Square, Stage, Task, VolunteerId }
-import ./tile { Address, Spot, Tile, deepest_zoom }
+import ./tile { Address, Spot, Tile, deepest_zoom, is_covered }
 import ./volunteer { Experience, Volunteer }
 
 pub data Settings {

@@ -5,7 +5,7 @@ part terms/ground, proofs/ground
 
 must only panic explicitly
 
-import ./tile { Spot, Tile, deepest_zoom, tiles_nest, world }
+import ./tile { Spot, Tile, deepest_zoom, is_covered, tiles_nest, world }
 
 // The root is the smallest tile that holds the ground, so a whole tile takes no tree at all.
 pub type Ground { root: Tile = world, shape: Shape = :bare }

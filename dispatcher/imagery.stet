@@ -19,7 +19,8 @@ export fn Dispatcher.lose_imagery(edit self, region: Address) fails Problem {
   claim if region.tile() is some(lost) {
     every spot: Spot {
       @board.lacks_imagery(spot)
-        == ((old @board).lacks_imagery(spot) or (lost.covers(spot) and is_in(@board.area, spot)))
+        == ((old @board).lacks_imagery(spot)
+          or (lost.covers(spot) and is_covered(@board.area, spot)))
     }
   }
 
@@ -30,7 +31,8 @@ export fn Dispatcher.lose_imagery(edit self, region: Address) fails Problem {
   for at, tile in tiles {
     invariant every spot: Spot {
       @board.lacks_imagery(spot)
-        == ((old @board).lacks_imagery(spot) or (lost.covers(spot) and is_in(tiles[..at], spot)))
+        == ((old @board).lacks_imagery(spot)
+          or (lost.covers(spot) and is_covered(tiles[..at], spot)))
     }
 
     @board.lose_imagery(tile, lost)
@@ -67,7 +69,7 @@ export fn Dispatcher.regain_imagery(edit self, region: Address) fails Problem {
     invariant every spot: Spot {
       @board.lacks_imagery(spot)
         == ((old @board).lacks_imagery(spot)
-          and not (regained.covers(spot) and is_in(tiles[..at], spot)))
+          and not (regained.covers(spot) and is_covered(tiles[..at], spot)))
     }
 
     proof a_square_is_no_quarter_of_another(old @board, tile)

@@ -2,10 +2,6 @@
 
 part of board
 
-pub spec fn is_in(area: [Tile], spot: Spot) -> Bool {
-  any tile in area { tile.covers(spot) }
-}
-
 pub spec fn Board.is_author(self, volunteer: VolunteerId, spot: Spot) -> Bool {
   any tile, square in @squares { tile.covers(spot) and square.authors.has(volunteer) }
 }
@@ -47,6 +43,8 @@ pub spec fn Board.keeps_missing_imagery(self, earlier: Board) -> Bool {
   }
 }
 
+// Each spot that lacks imagery now lacked it before. That's `keeps_missing_imagery` with time run
+// backward, so the two boards change places.
 pub spec fn Board.loses_no_imagery(self, earlier: Board) -> Bool {
   earlier.keeps_missing_imagery(self)
 }
@@ -80,6 +78,8 @@ pub spec fn Board.keeps_finished(self, earlier: Board) -> Bool {
   }
 }
 
+// Each square that's finished now was finished before, with the same approver. That's
+// `keeps_finished` with time run backward, so the two boards change places.
 pub spec fn Board.finishes_nothing(self, earlier: Board) -> Bool { earlier.keeps_finished(self) }
 
 // The tile is a square at this stage, or is split into quarters that wait for tracing.

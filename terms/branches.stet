@@ -11,12 +11,6 @@ pub spec fn Branches.lead_to(self, tile: Tile) -> Bool {
   }
 }
 
-spec fn are_distinct(tiles: [Tile]) -> Bool {
-  every i in 0..tiles.size {
-    every j in 0..i { tiles[i] != tiles[j] }
-  }
-}
-
 spec fn holds_back(other: Tile, lease: Lease, tile: Tile) -> Bool {
   lease.task is :trace and other.shares_edge(tile)
 }

@@ -33,10 +33,6 @@ spec fn Shape.is_tidy(self, tile: Tile) -> Bool {
     and every i in 0..4 { parts[i].is_tidy(tile.quarters()[i]) }
 }
 
-spec fn is_covered(tiles: [Tile], spot: Spot) -> Bool {
-  any tile in tiles { tile.covers(spot) }
-}
-
 spec fn Pieces.make_up(self, ground: Ground) -> Bool {
   every spot: Spot { ground.covers(spot) == is_covered(@tiles, spot) }
 }

@@ -15,6 +15,16 @@ pub spec fn Tile.corner(self) -> Spot {
   Spot { x: @bounds().west, y: @bounds().north }
 }
 
+pub spec fn is_covered(tiles: [Tile], spot: Spot) -> Bool {
+  any tile in tiles { tile.covers(spot) }
+}
+
+pub spec fn are_distinct(tiles: [Tile]) -> Bool {
+  every i in 0..tiles.size {
+    every j in 0..i { tiles[i] != tiles[j] }
+  }
+}
+
 // Whether one step east or south leads from one spot to the other. The map's east side joins its
 // west side, at the 180th meridian.
 spec fn is_step(from: Spot, to: Spot) -> Bool {
