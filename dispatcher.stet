@@ -13,7 +13,7 @@ must only panic explicitly
 import bytes { Bytes }
 import ./board { Board, a_square_is_no_quarter_of_another, quarters_are_not_squares }
 import ./problem { Problem }
-import ./ranking { Place, Ranking, Urgency, is_more_urgent }
+import ./ranking { Ranking, Urgency, is_more_urgent }
 import ./square { Lease, Square, Stage, Task, VolunteerId }
 import ./tile { Address, Spot, Tile, deepest_zoom, is_covered }
 import ./volunteer { Experience, Volunteer }
@@ -86,7 +86,9 @@ pub type Dispatcher {
   claim every method except [set_features, report, apply] { @keeps_uncrowded(old self) }
   claim every method except [set_features] { @keeps_crowded(old self) }
   // The priorities, the volunteers' records and the settings change only by the calls for that.
-  claim every method except [set_priorities] { @ranking.places == old @ranking.places }
+  claim every method except [set_priorities] {
+    @ranking.priority_areas == old @ranking.priority_areas
+  }
   claim every method except [set_volunteer, report, apply, finish_tracing, approve, reject] {
     identical(@volunteers, old @volunteers)
   }

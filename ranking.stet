@@ -1,4 +1,4 @@
-// The order in which squares are offered: outward from the urgent places.
+// The order in which squares are offered: outward from the urgent areas.
 
 part terms/ranking, proofs/ranking
 
@@ -8,20 +8,20 @@ import sorted { SortedMap }
 import ./distance { Digits, Distance, digits_keep_the_order }
 import ./tile { Bounds, Tile, deepest_zoom, world_side }
 
-// Coverage spreads twice as fast from a place that's twice as urgent.
+// Coverage spreads twice as fast from an area that's twice as urgent.
 pub type Urgency = Int where it >= 1
 
-pub data Place { tile: Tile, urgency: Urgency }
+pub data PriorityArea { tile: Tile, urgency: Urgency }
 
-// How a place draws a square. Lengths are in half spots, so that centers are exact.
+// How an area draws a square. Lengths are in half spots, so that middles are exact.
 data Pull {
-  // From the square's center to the place's center if they overlap, and otherwise to the place's
-  // nearest point. It's divided by the place's urgency.
+  // From the square's middle to the area's middle if they overlap, and otherwise to the area's
+  // nearest point. It's divided by the area's urgency.
   distance: Distance,
-  squared_distance_to_center: Int,
+  squared_distance_to_middle: Int,
 }
 
-fn Pull.tie_break(self) -> (Int, Int) { (-@distance.divisor, @squared_distance_to_center) }
+fn Pull.tie_break(self) -> (Int, Int) { (-@distance.divisor, @squared_distance_to_middle) }
 
 // A pull in a form that sorts, strongest first.
 data Rank { distance: Digits = [0; 5], tie_break: (Int, Int) = (0, 0) }
@@ -36,10 +36,13 @@ pub SortKey is Ordered
 
 // It's a sorted map so that a split needs no pass over the squares, since one call may split them
 // all.
-pub type Ranking { pub readonly places: List<Place>, pub readonly order: SortedMap<SortKey, ()> }
+pub type Ranking {
+  pub readonly priority_areas: List<PriorityArea>,
+  pub readonly order: SortedMap<SortKey, ()>,
+}
   claim @order.is_valid()
-  claim every entry in @order.entries() { is_right(entry.key, @places) }
-  claim every method { @places == old @places }
+  claim every entry in @order.entries() { is_right(entry.key, @priority_areas) }
+  claim every method { @priority_areas == old @priority_areas }
 
 pub fn Ranking.list(self) -> List<Tile> {
   claim result == @tiles()
@@ -51,13 +54,16 @@ pub fn Ranking.list(self) -> List<Tile> {
 pub fn Ranking.sorted(self, tiles: Set<Tile>) -> List<Tile> {
   claim every tile: Tile { result.has(tile) == tiles.has(tile) }
   claim every i in 0..result.size {
-    every j in 0..i { is_more_urgent(result[j], result[i], @places) }
+    every j in 0..i { is_more_urgent(result[j], result[i], @priority_areas) }
   }
 
-  spec unsorted = tiles.keys().map(tile => sort_key(tile, @places))
+  spec unsorted = tiles.keys().map(tile => sort_key(tile, @priority_areas))
   prove every i, tile in tiles.keys() { unsorted[i].tile == tile }
-  keys = tiles.keys().map(tile => sort_key(tile, @places)).sorted()
-  prove every key in unsorted { tiles.has(key.tile) and key == sort_key(key.tile, @places) }
+  keys = tiles.keys().map(tile => sort_key(tile, @priority_areas)).sorted()
+  prove every key in unsorted {
+    tiles.has(key.tile) and key == sort_key(key.tile, @priority_areas)
+  }
+
   prove every key in keys { unsorted.has(key) }
   prove every key in unsorted { keys.has(key) }
   prove every i in 0..keys.size {
@@ -71,11 +77,11 @@ pub fn Ranking.sorted(self, tiles: Set<Tile>) -> List<Tile> {
   keys.map(key => key.tile)
 }
 
-pub fn Ranking.new(tiles: [Tile], places: [Place]) -> Ranking {
-  claim result.places == places
+pub fn Ranking.new(tiles: [Tile], areas: [PriorityArea]) -> Ranking {
+  claim result.priority_areas == areas
   claim every tile: Tile { result.has(tile) == tiles.has(tile) }
 
-  var ranking = Ranking { places, order: SortedMap() }
+  var ranking = Ranking { priority_areas: areas, order: SortedMap() }
   for tile in tiles { ranking.insert(tile) }
   ranking
 }
@@ -86,61 +92,61 @@ pub fn Ranking.split(edit self, tile: Tile) {
     @has(other) == (tile.quarters().has(other) or (other != tile and (old self).has(other)))
   }
 
-  _ = @order.remove(sort_key(tile, @places))
+  _ = @order.remove(sort_key(tile, @priority_areas))
   for quarter in tile.quarters() { @insert(quarter) }
 }
 
 fn Ranking.insert(edit self, tile: Tile) {
   claim every other: Tile { @has(other) == (other == tile or (old self).has(other)) }
 
-  _ = @order.put(sort_key(tile, @places), ())
+  _ = @order.put(sort_key(tile, @priority_areas), ())
 }
 
-fn sort_key(tile: Tile, places: [Place]) -> SortKey {
+fn sort_key(tile: Tile, areas: [PriorityArea]) -> SortKey {
   claim result.tile == tile
 
-  urgency = urgency_of(tile, places)
-  rank = strongest_pull(tile, places).map(pull => pull.rank()) else Rank {}
+  urgency = urgency_of(tile, areas)
+  rank = strongest_pull(tile, areas).map(pull => pull.rank()) else Rank {}
   bounds = tile.bounds()
   SortKey { negated_urgency: -urgency, rank, north: bounds.north, west: bounds.west, tile }
 }
 
-// That of the most urgent place that a square overlaps, or 0 if there's none.
-fn urgency_of(tile: Tile, places: [Place]) -> Int {
+// That of the most urgent area that a square overlaps, or 0 if there's none.
+fn urgency_of(tile: Tile, areas: [PriorityArea]) -> Int {
   claim result >= 0
-    and every place in places { not tile.overlaps(place.tile) or place.urgency <= result }
-  claim result == 0 or any place in places { tile.overlaps(place.tile) and place.urgency == result }
+    and every area in areas { not tile.overlaps(area.tile) or area.urgency <= result }
+  claim result == 0 or any area in areas { tile.overlaps(area.tile) and area.urgency == result }
 
   var urgency = 0
-  for place in places {
-    if place.urgency > urgency and tile.overlaps(place.tile) { urgency = place.urgency }
+  for area in areas {
+    if area.urgency > urgency and tile.overlaps(area.tile) { urgency = area.urgency }
   }
 
   urgency
 }
 
-// A square is drawn by the most urgent places that it overlaps, and by all that are more urgent.
-fn Place.draws(self, tile: Tile, its_urgency: Int) -> Bool {
+// A square is drawn by the most urgent areas that it overlaps, and by all that are more urgent.
+fn PriorityArea.draws(self, tile: Tile, its_urgency: Int) -> Bool {
   @urgency > its_urgency or (@urgency == its_urgency and @tile.overlaps(tile))
 }
 
-fn strongest_pull(tile: Tile, places: [Place]) -> Pull? {
+fn strongest_pull(tile: Tile, areas: [PriorityArea]) -> Pull? {
   claim match result {
-    some(best) => is_strongest(best, tile, urgency_of(tile, places), places)
-    none => places.is_empty()
+    some(best) => is_strongest(best, tile, urgency_of(tile, areas), areas)
+    none => areas.is_empty()
   }
 
-  urgency = urgency_of(tile, places)
+  urgency = urgency_of(tile, areas)
   var strongest: Pull? = none
-  for at, place in places {
+  for at, area in areas {
     invariant match strongest {
-      some(best) => is_strongest(best, tile, urgency, places[..at])
-      none => every seen in places[..at] { not seen.draws(tile, urgency) }
+      some(best) => is_strongest(best, tile, urgency, areas[..at])
+      none => every seen in areas[..at] { not seen.draws(tile, urgency) }
     }
 
-    if not place.draws(tile, urgency) { continue }
-    next = pull(tile, place)
-    prove every seen in places[..at] {
+    if not area.draws(tile, urgency) { continue }
+    next = pull(tile, area)
+    prove every seen in areas[..at] {
       if strongest is some(best) and next.is_stronger_than(best) and seen.draws(tile, urgency) {
         not pull(tile, seen).is_stronger_than(next)
       }
@@ -165,18 +171,18 @@ fn Pull.outranks(self, other: Pull) -> Bool {
     and (@distance.is_shorter(other.distance) or @tie_break() < other.tie_break())
 }
 
-inline fn pull(tile: Tile, place: Place) -> Pull {
-  bounds = place.tile.bounds()
-  (across, down) = between_centers(tile.bounds(), bounds)
+inline fn pull(tile: Tile, area: PriorityArea) -> Pull {
+  bounds = area.tile.bounds()
+  (across, down) = between_middles(tile.bounds(), bounds)
   radius = bounds.east - bounds.west
-  to_center = squared_length(across, down)
+  to_middle = squared_length(across, down)
   to_edge = squared_length(max(across - radius, 0), max(down - radius, 0))
   Pull {
     distance: Distance {
-      squared: if tile.overlaps(place.tile) { to_center } else { to_edge },
-      divisor: place.urgency,
+      squared: if tile.overlaps(area.tile) { to_middle } else { to_edge },
+      divisor: area.urgency,
     },
-    squared_distance_to_center: to_center,
+    squared_distance_to_middle: to_middle,
   }
 }
 
@@ -184,25 +190,25 @@ inline fn pull(tile: Tile, place: Place) -> Pull {
 type Across = Int where 0 <= it <= world_side
 type Down = Int where 0 <= it <= 2 * world_side
 
-fn between_centers(a: Bounds, b: Bounds) -> (Across, Down) {
+fn between_middles(a: Bounds, b: Bounds) -> (Across, Down) {
   across = (a.west + a.east - b.west - b.east).abs()
   (min(across, 2 * world_side - across), (a.north + a.south - b.north - b.south).abs())
 }
 
 fn squared_length(across: Across, down: Down) -> Int { across * across + down * down }
 
-// A square in an urgent place goes before every square that's in no place as urgent.
-pub proof fn urgent_places_go_first(a: Tile, b: Tile, places: List<Place>, urgency: Int) {
-  require is_urgent(a, places, urgency), not is_urgent(b, places, urgency)
-  claim is_more_urgent(a, b, places)
+// A square in an urgent area goes before every square that's in no area as urgent.
+pub proof fn urgent_areas_go_first(a: Tile, b: Tile, areas: List<PriorityArea>, urgency: Int) {
+  require is_urgent(a, areas, urgency), not is_urgent(b, areas, urgency)
+  claim is_more_urgent(a, b, areas)
 }
 
 // Squares of the same urgency go by their strongest pulls, with nothing rounded.
-pub proof fn the_strongest_pull_goes_first(a: Tile, b: Tile, places: List<Place>) {
-  require urgency_of(a, places) == urgency_of(b, places)
-  claim if strongest_pull(a, places) is some(ours) and strongest_pull(b, places) is some(theirs) {
+pub proof fn the_strongest_pull_goes_first(a: Tile, b: Tile, areas: List<PriorityArea>) {
+  require urgency_of(a, areas) == urgency_of(b, areas)
+  claim if strongest_pull(a, areas) is some(ours) and strongest_pull(b, areas) is some(theirs) {
     (here, there) = (a.bounds(), b.bounds())
-    is_more_urgent(a, b, places)
+    is_more_urgent(a, b, areas)
       == if ours == theirs {
         (here.north, here.west, a) < (there.north, there.west, b)
       } else {
@@ -210,7 +216,7 @@ pub proof fn the_strongest_pull_goes_first(a: Tile, b: Tile, places: List<Place>
       }
   }
 
-  if strongest_pull(a, places) is some(ours) and strongest_pull(b, places) is some(theirs) {
+  if strongest_pull(a, areas) is some(ours) and strongest_pull(b, areas) is some(theirs) {
     ranks_are_exact(ours, theirs)
     ranks_are_exact(theirs, ours)
     only_equal_pulls_tie(ours, theirs)
@@ -221,24 +227,24 @@ pub proof fn the_strongest_pull_goes_first(a: Tile, b: Tile, places: List<Place>
 pub proof fn urgencies_have_no_unit(
   a: Tile,
   b: Tile,
-  places: List<Place>,
-  multiplied: List<Place>,
+  areas: List<PriorityArea>,
+  multiplied: List<PriorityArea>,
   factor: Urgency,
 ) {
-  require are_multiplied(multiplied, places, factor)
-  claim is_more_urgent(a, b, multiplied) == is_more_urgent(a, b, places)
+  require are_multiplied(multiplied, areas, factor)
+  claim is_more_urgent(a, b, multiplied) == is_more_urgent(a, b, areas)
 
   prove (urgency_of(a, multiplied) < urgency_of(b, multiplied))
-      == (urgency_of(a, places) < urgency_of(b, places))
+      == (urgency_of(a, areas) < urgency_of(b, areas))
     and (urgency_of(a, multiplied) > urgency_of(b, multiplied))
-      == (urgency_of(a, places) > urgency_of(b, places))
+      == (urgency_of(a, areas) > urgency_of(b, areas))
 
-  the_same_place_pulls_hardest(a, places, multiplied, factor)
+  the_same_area_pulls_hardest(a, areas, multiplied, factor)
 
   // The same goes for the other square.
-  the_same_place_pulls_hardest(b, places, multiplied, factor)
-  if strongest_pull(a, places) is some(a1)
-      and strongest_pull(b, places) is some(b1)
+  the_same_area_pulls_hardest(b, areas, multiplied, factor)
+  if strongest_pull(a, areas) is some(a1)
+      and strongest_pull(b, areas) is some(b1)
       and strongest_pull(a, multiplied) is some(a2)
       and strongest_pull(b, multiplied) is some(b2) {
     multiples_compare_alike(a1, b1, a2, b2, factor)

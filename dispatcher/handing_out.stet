@@ -150,7 +150,7 @@ fn Dispatcher.best_work(self, id: VolunteerId) -> (Tile, Task)? {
     // For the proof: every square that's more urgent has been passed over.
     prove tile == @ranking.tiles()[at]
     prove every other, _ in @board.squares {
-      @ranking.tiles()[..at].has(other) or not is_more_urgent(other, tile, @ranking.places)
+      @ranking.tiles()[..at].has(other) or not is_more_urgent(other, tile, @ranking.priority_areas)
     }
 
     if not volunteer.skipped.has(tile) { return (tile, task) }

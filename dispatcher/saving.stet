@@ -2,15 +2,17 @@
 
 part of dispatcher
 
-data Saved is Bytes {
+data Saved {
   settings: Settings,
   area: List<Tile>,
   squares: Map<Tile, Square>,
   leases: Map<Tile, Lease>,
-  places: List<Place>,
+  priority_areas: List<ranking.PriorityArea>,
   volunteers: Map<VolunteerId, Volunteer>,
   last_serial: Int,
 }
+
+Saved is Bytes { priority_areas as "places" }
 
 // No project hands out this many assignments. A larger count is damage, which would overflow later.
 const largest_saved_serial = 1 << 62
@@ -21,7 +23,7 @@ export fn Dispatcher.save(self) -> List<u8> {
     area: @board.area,
     squares: @board.squares,
     leases: @board.leases,
-    places: @ranking.places,
+    priority_areas: @ranking.priority_areas,
     volunteers: @volunteers,
     last_serial: @last_serial,
   })
@@ -42,7 +44,7 @@ export fn Dispatcher.restore(contents: [u8]) -> Dispatcher fails Problem {
   board = Board.restore(saved.area, saved.squares, saved.leases) else fail :damaged_save
   restored = Dispatcher {
     settings: saved.settings,
-    ranking: Ranking(board.squares.keys(), saved.places),
+    ranking: Ranking(board.squares.keys(), saved.priority_areas),
     board,
     volunteers: saved.volunteers,
     last_serial: saved.last_serial,
@@ -91,7 +93,7 @@ pub proof fn a_restart_changes_nothing(project: Dispatcher) {
       and restored.board.area == project.board.area
       and restored.board.squares == project.board.squares
       and restored.board.leases == project.board.leases
-      and restored.ranking.places == project.ranking.places
+      and restored.ranking.priority_areas == project.ranking.priority_areas
       and restored.volunteers == project.volunteers
       and restored.last_serial == project.last_serial
   }

@@ -2,9 +2,9 @@
 
 part of ranking
 
-proof fn keys_give_the_order(a: SortKey, b: SortKey, places: List<Place>) {
-  require a == sort_key(a.tile, places), b == sort_key(b.tile, places), a < b
-  claim is_more_urgent(a.tile, b.tile, places) and not is_more_urgent(b.tile, a.tile, places)
+proof fn keys_give_the_order(a: SortKey, b: SortKey, areas: List<PriorityArea>) {
+  require a == sort_key(a.tile, areas), b == sort_key(b.tile, areas), a < b
+  claim is_more_urgent(a.tile, b.tile, areas) and not is_more_urgent(b.tile, a.tile, areas)
 }
 
 proof fn ranks_are_exact(a: Pull, b: Pull) {
@@ -28,7 +28,7 @@ proof fn only_equal_pulls_tie(a: Pull, b: Pull) {
 spec fn Pull.is_multiple_of(self, other: Pull, factor: Int) -> Bool {
   @distance.squared == other.distance.squared
     and @distance.divisor == other.distance.divisor * factor
-    and @squared_distance_to_center == other.squared_distance_to_center
+    and @squared_distance_to_middle == other.squared_distance_to_middle
 }
 
 proof fn multiples_compare_alike(a: Pull, b: Pull, more_a: Pull, more_b: Pull, factor: Urgency) {
@@ -43,39 +43,39 @@ proof fn multiples_compare_alike(a: Pull, b: Pull, more_a: Pull, more_b: Pull, f
     == right * (factor * factor)
 }
 
-proof fn the_same_place_pulls_hardest(
+proof fn the_same_area_pulls_hardest(
   tile: Tile,
-  places: List<Place>,
-  multiplied: List<Place>,
+  areas: List<PriorityArea>,
+  multiplied: List<PriorityArea>,
   factor: Urgency,
 ) {
-  require are_multiplied(multiplied, places, factor)
+  require are_multiplied(multiplied, areas, factor)
   claim match strongest_pull(tile, multiplied) {
-    some(more) => strongest_pull(tile, places) is some(best) and more.is_multiple_of(best, factor)
-    none => strongest_pull(tile, places) is none
+    some(more) => strongest_pull(tile, areas) is some(best) and more.is_multiple_of(best, factor)
+    none => strongest_pull(tile, areas) is none
   }
 
-  spec urgency = urgency_of(tile, places)
-  prove every i, place in places {
-    multiplied[i].draws(tile, urgency_of(tile, multiplied)) == place.draws(tile, urgency)
+  spec urgency = urgency_of(tile, areas)
+  prove every i, area in areas {
+    multiplied[i].draws(tile, urgency_of(tile, multiplied)) == area.draws(tile, urgency)
   }
 
-  prove every i, place in places {
-    pull(tile, multiplied[i]).is_multiple_of(pull(tile, place), factor)
+  prove every i, area in areas {
+    pull(tile, multiplied[i]).is_multiple_of(pull(tile, area), factor)
   }
 
-  if strongest_pull(tile, multiplied) is some(more) and strongest_pull(tile, places) is some(best) {
-    prove every i in 0..places.size {
-      every j in 0..places.size {
-        if places[i].draws(tile, urgency)
-            and places[j].draws(tile, urgency)
-            and pull(tile, places[i]) == best
+  if strongest_pull(tile, multiplied) is some(more) and strongest_pull(tile, areas) is some(best) {
+    prove every i in 0..areas.size {
+      every j in 0..areas.size {
+        if areas[i].draws(tile, urgency)
+            and areas[j].draws(tile, urgency)
+            and pull(tile, areas[i]) == best
             and pull(tile, multiplied[j]) == more {
-          pull(tile, places[j]) == best
+          pull(tile, areas[j]) == best
         }
       }
     } by {
-      spec (x, y) = (pull(tile, places[i]), pull(tile, places[j]))
+      spec (x, y) = (pull(tile, areas[i]), pull(tile, areas[j]))
       multiples_compare_alike(x, y, pull(tile, multiplied[i]), pull(tile, multiplied[j]), factor)
       only_equal_pulls_tie(x, y)
     }

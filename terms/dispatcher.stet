@@ -66,7 +66,7 @@ spec fn Dispatcher.is_best_for(self, id: VolunteerId, tile: Tile) -> Bool {
   @volunteers.get(id) is some(volunteer) and every other, square in @board.squares {
     if @could_take(id, other, square) {
       if volunteer.skipped.has(other) == volunteer.skipped.has(tile) {
-        not is_more_urgent(other, tile, @ranking.places)
+        not is_more_urgent(other, tile, @ranking.priority_areas)
       } else {
         volunteer.skipped.has(other)
       }
@@ -84,7 +84,7 @@ spec fn Dispatcher.may_pass_over(
   if @is_open_to(id, tile) {
     @has_skipped(id, tile)
       and last_resort is some((first, _))
-      and not is_more_urgent(tile, first, @ranking.places)
+      and not is_more_urgent(tile, first, @ranking.priority_areas)
   }
 }
 
@@ -405,7 +405,7 @@ spec fn Dispatcher.lists_recalled(self, earlier: Dispatcher, list: [Address]) ->
   })
     and every i in 0..list.size {
       list[i].tile() is some(later) and every j in 0..i {
-        list[j].tile() is some(sooner) and is_more_urgent(sooner, later, @ranking.places)
+        list[j].tile() is some(sooner) and is_more_urgent(sooner, later, @ranking.priority_areas)
       }
     }
 }
