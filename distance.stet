@@ -9,9 +9,9 @@ import u128 { mul_wide }
 // It stands for √squared / divisor.
 pub data Distance { squared: Int, divisor: Int } where squared >= 0, divisor >= 1
 
-// This is several times as quick as comparing their digits.
+// Works out `is_shorter_by_rule` in machine words. It's several times as quick as comparing digits.
 pub inline fn Distance.is_shorter(self, other: Distance) -> Bool {
-  claim result == @is_less_than(other)
+  claim result == @is_shorter_by_rule(other)
 
   times_square(@squared, other.divisor) < times_square(other.squared, @divisor)
 }

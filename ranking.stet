@@ -147,14 +147,14 @@ fn strongest_pull(tile: Tile, areas: [PriorityArea]) -> Pull? {
     if not area.draws(tile, urgency) { continue }
     next = pull(tile, area)
     prove every seen in areas[..at] {
-      if strongest is some(best) and next.is_stronger_than(best) and seen.draws(tile, urgency) {
-        not pull(tile, seen).is_stronger_than(next)
+      if strongest is some(best) and next.is_stronger_by_rule(best) and seen.draws(tile, urgency) {
+        not pull(tile, seen).is_stronger_by_rule(next)
       }
     } by {
       if strongest is some(best) { pulls_are_ordered(pull(tile, seen), next, best) }
     }
 
-    if strongest is not some(best) or next.outranks(best) { strongest = next }
+    if strongest is not some(best) or next.is_stronger(best) { strongest = next }
   }
 
   strongest
@@ -164,8 +164,8 @@ fn Pull.rank(self) -> Rank {
   Rank { distance: @distance.digits(), tie_break: @tie_break() }
 }
 
-fn Pull.outranks(self, other: Pull) -> Bool {
-  claim result == @is_stronger_than(other)
+fn Pull.is_stronger(self, other: Pull) -> Bool {
+  claim result == @is_stronger_by_rule(other)
 
   not other.distance.is_shorter(@distance)
     and (@distance.is_shorter(other.distance) or @tie_break() < other.tie_break())
@@ -212,7 +212,7 @@ pub proof fn the_strongest_pull_goes_first(a: Tile, b: Tile, areas: List<Priorit
       == if ours == theirs {
         (here.north, here.west, a) < (there.north, there.west, b)
       } else {
-        ours.is_stronger_than(theirs)
+        ours.is_stronger_by_rule(theirs)
       }
   }
 

@@ -3,7 +3,7 @@
 part of distance
 
 pub proof fn digits_keep_the_order(a: Distance, b: Distance) {
-  claim (a.digits() < b.digits()) == a.is_less_than(b)
+  claim (a.digits() < b.digits()) == a.is_shorter_by_rule(b)
 
   digits_are_rounded_down(a)
 

@@ -8,13 +8,13 @@ proof fn keys_give_the_order(a: SortKey, b: SortKey, areas: List<PriorityArea>) 
 }
 
 proof fn ranks_are_exact(a: Pull, b: Pull) {
-  claim (a.rank() < b.rank()) == a.is_stronger_than(b)
+  claim (a.rank() < b.rank()) == a.is_stronger_by_rule(b)
 
   digits_keep_the_order(a.distance, b.distance)
 }
 
 proof fn pulls_are_ordered(a: Pull, b: Pull, c: Pull) {
-  claim if a.is_stronger_than(b) and b.is_stronger_than(c) { a.is_stronger_than(c) }
+  claim if a.is_stronger_by_rule(b) and b.is_stronger_by_rule(c) { a.is_stronger_by_rule(c) }
 
   ranks_are_exact(a, b)
   ranks_are_exact(b, c)
@@ -22,7 +22,7 @@ proof fn pulls_are_ordered(a: Pull, b: Pull, c: Pull) {
 }
 
 proof fn only_equal_pulls_tie(a: Pull, b: Pull) {
-  claim a == b or a.is_stronger_than(b) or b.is_stronger_than(a)
+  claim a == b or a.is_stronger_by_rule(b) or b.is_stronger_by_rule(a)
 }
 
 spec fn Pull.is_multiple_of(self, other: Pull, factor: Int) -> Bool {
@@ -33,7 +33,7 @@ spec fn Pull.is_multiple_of(self, other: Pull, factor: Int) -> Bool {
 
 proof fn multiples_compare_alike(a: Pull, b: Pull, more_a: Pull, more_b: Pull, factor: Urgency) {
   require more_a.is_multiple_of(a, factor), more_b.is_multiple_of(b, factor)
-  claim more_a.is_stronger_than(more_b) == a.is_stronger_than(b)
+  claim more_a.is_stronger_by_rule(more_b) == a.is_stronger_by_rule(b)
 
   spec left = a.distance.squared * (b.distance.divisor * b.distance.divisor)
   spec right = b.distance.squared * (a.distance.divisor * a.distance.divisor)

@@ -2,7 +2,8 @@
 
 part of distance
 
-pub spec fn Distance.is_less_than(self, other: Distance) -> Bool {
+// The rule, with both sides squared and multiplied out, in numbers of any size.
+pub spec fn Distance.is_shorter_by_rule(self, other: Distance) -> Bool {
   @squared * (other.divisor * other.divisor) < other.squared * (@divisor * @divisor)
 }
 

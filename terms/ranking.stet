@@ -3,9 +3,9 @@
 part of ranking
 
 // The nearer goes first, then the more urgent, then the one nearer its area's middle.
-spec fn Pull.is_stronger_than(self, other: Pull) -> Bool {
-  @distance.is_less_than(other.distance)
-    or (not other.distance.is_less_than(@distance) and @tie_break() < other.tie_break())
+spec fn Pull.is_stronger_by_rule(self, other: Pull) -> Bool {
+  @distance.is_shorter_by_rule(other.distance)
+    or (not other.distance.is_shorter_by_rule(@distance) and @tie_break() < other.tie_break())
 }
 
 spec fn is_right(key: SortKey, areas: List<PriorityArea>) -> Bool {
@@ -66,6 +66,6 @@ spec fn are_multiplied(multiplied: [PriorityArea], areas: [PriorityArea], factor
 spec fn is_strongest(best: Pull, tile: Tile, urgency: Int, areas: [PriorityArea]) -> Bool {
   (any area in areas { area.draws(tile, urgency) and pull(tile, area) == best })
     and every area in areas {
-      not (area.draws(tile, urgency) and pull(tile, area).is_stronger_than(best))
+      not (area.draws(tile, urgency) and pull(tile, area).is_stronger_by_rule(best))
     }
 }
