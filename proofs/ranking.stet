@@ -7,8 +7,8 @@ proof fn keys_give_the_order(a: SortKey, b: SortKey, areas: List<PriorityArea>) 
   claim is_more_urgent(a.tile, b.tile, areas) and not is_more_urgent(b.tile, a.tile, areas)
 }
 
-proof fn ranks_are_exact(a: Pull, b: Pull) {
-  claim (a.rank() < b.rank()) == a.is_stronger_by_rule(b)
+proof fn pull_keys_are_exact(a: Pull, b: Pull) {
+  claim (a.key() < b.key()) == a.is_stronger_by_rule(b)
 
   digits_keep_the_order(a.distance, b.distance)
 }
@@ -16,9 +16,9 @@ proof fn ranks_are_exact(a: Pull, b: Pull) {
 proof fn pulls_are_ordered(a: Pull, b: Pull, c: Pull) {
   claim if a.is_stronger_by_rule(b) and b.is_stronger_by_rule(c) { a.is_stronger_by_rule(c) }
 
-  ranks_are_exact(a, b)
-  ranks_are_exact(b, c)
-  ranks_are_exact(a, c)
+  pull_keys_are_exact(a, b)
+  pull_keys_are_exact(b, c)
+  pull_keys_are_exact(a, c)
 }
 
 proof fn only_equal_pulls_tie(a: Pull, b: Pull) {
