@@ -139,14 +139,16 @@ pub fn Branches.borders_tracing(self, tile: Tile, leases: Map<Tile, Lease>) -> B
 
   proof the_neighbors_are_enough(tile, leases)
   for next in tile.neighbors() {
-    if @has_tracer_in(next, tile, leases) or has_tracer_around(next, tile, leases) { return true }
+    if @borders_tracing_in(next, tile, leases) or borders_tracing_around(next, tile, leases) {
+      return true
+    }
   }
 
   false
 }
 
-// Looks at `outer`, and at the smaller squares inside it.
-fn Branches.has_tracer_in(self, outer: Tile, tile: Tile, leases: Map<Tile, Lease>) -> Bool {
+// Whether the tile borders a square that's out for tracing, and is `outer` or lies inside it.
+fn Branches.borders_tracing_in(self, outer: Tile, tile: Tile, leases: Map<Tile, Lease>) -> Bool {
   proved require every other, _ in leases { @lead_to(other) }
   claim if result { is_held_back(tile, leases) } else { is_clear_in(outer, tile, leases) }
   decreases deepest_zoom - outer.zoom
@@ -172,14 +174,15 @@ fn Branches.has_tracer_in(self, outer: Tile, tile: Tile, leases: Map<Tile, Lease
   if leases.get(outer)?.task == :trace { return true }
   if outer.zoom == deepest_zoom or not @tiles.has(outer) { return false }
   for quarter in outer.quarters() {
-    if @has_tracer_in(quarter, tile, leases) { return true }
+    if @borders_tracing_in(quarter, tile, leases) { return true }
   }
 
   false
 }
 
-// Looks at the larger squares around `inner`.
-fn has_tracer_around(inner: Tile, tile: Tile, leases: Map<Tile, Lease>) -> Bool {
+// Whether the tile borders a square that's out for tracing, and is larger than `inner` and holds
+// it.
+fn borders_tracing_around(inner: Tile, tile: Tile, leases: Map<Tile, Lease>) -> Bool {
   claim if result { is_held_back(tile, leases) } else { is_clear_around(inner, tile, leases) }
   decreases inner.zoom
 
@@ -197,5 +200,5 @@ fn has_tracer_around(inner: Tile, tile: Tile, leases: Map<Tile, Lease>) -> Bool 
 
   proof a_larger_tile_shares_the_edge(parent, inner, tile)
   parent.shares_edge(tile)
-    and (leases.get(parent)?.task == :trace or has_tracer_around(parent, tile, leases))
+    and (leases.get(parent)?.task == :trace or borders_tracing_around(parent, tile, leases))
 }
