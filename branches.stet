@@ -64,38 +64,42 @@ pub fn Branches.find(self, squares: Map<Tile, Square>, region: Tile) -> List<Til
   claim are_distinct(result)
 
   var found = List<Tile>()
-  @find_in(world, squares, region, edit found)
-  if are_many(found, squares) {
-    squares.keys().filter(tile => region.overlaps(tile))
-  } else {
-    found
+  @find_in(world, squares, region, edit found) catch TooMany(_) {
+    return squares.keys().filter(tile => region.overlaps(tile))
   }
+
+  found
 }
 
-// With this many, it's quicker to go through all the squares than to follow the branches.
-fn are_many(found: [Tile], squares: Map<Tile, Square>) -> Bool { found.size > squares.size / 32 }
+// So many squares have been found that it's quicker to pass over them all than to go on.
+type TooMany {}
 
-// Adds the squares in `outer` that the region overlaps, and gives up if there are many.
+// Following the branches to one square costs roughly as much as passing over this many. So once
+// a 32nd of the squares have been found, the search has cost as much as a whole pass would.
+const cost_of_following = 32
+
+// Adds the squares in `outer` that the region overlaps. If it fails, `found` is incomplete.
 fn Branches.find_in(
   self,
   outer: Tile,
   squares: Map<Tile, Square>,
   region: Tile,
   edit found: List<Tile>,
-) {
+) fails TooMany {
   proved require every tile, _ in squares { @lead_to(tile) }
-  proved require are_many(found, squares)
-    or (are_distinct(found) and every tile in found { not outer.contains(tile) })
-  claim found.size >= (old found).size
-  claim are_many(found, squares)
-    or (are_distinct(found) and every tile: Tile {
+  proved require are_distinct(found) and every tile in found { not outer.contains(tile) }
+  claim if succeeds {
+    are_distinct(found) and every tile: Tile {
       found.has(tile)
         == ((old found).has(tile)
           or (squares.has(tile) and outer.contains(tile) and region.overlaps(tile)))
-    })
+    }
+  }
 
-  if are_many(found, squares) or not region.overlaps(outer) { return }
+  if not region.overlaps(outer) { return }
   if squares.has(outer) { found.push(outer) }
+  if found.size > squares.size / cost_of_following { fail TooMany {} }
+
   prove every tile, _ in squares {
     if outer.contains(tile) and tile != outer { outer.zoom < deepest_zoom and @tiles.has(outer) }
   }
@@ -118,14 +122,13 @@ fn Branches.find_in(
 
   spec before = found
   for at, quarter in quarters {
-    invariant are_many(found, squares)
-      or (are_distinct(found) and every tile: Tile {
-        found.has(tile)
-          == (before.has(tile)
-            or (squares.has(tile)
-              and region.overlaps(tile)
-              and any i in 0..at { quarters[i].contains(tile) }))
-      })
+    invariant are_distinct(found) and every tile: Tile {
+      found.has(tile)
+        == (before.has(tile)
+          or (squares.has(tile)
+            and region.overlaps(tile)
+            and any i in 0..at { quarters[i].contains(tile) }))
+    }
 
     @find_in(quarter, squares, region, edit found)
   }
