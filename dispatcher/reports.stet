@@ -165,6 +165,9 @@ fn Dispatcher.apply(edit self, tile: Tile, outcome: Outcome) {
 
   // For the proof: no lease is new, so each volunteer still holds one square at most.
   prove every other, lease in @board.leases { (old @board.leases).get(other) == lease }
+
+  // Nobody is forgotten either, so every tracer can still be looked up.
+  prove every other: VolunteerId { @volunteers.has(other) == (old @volunteers).has(other) }
 }
 
 fn Dispatcher.finish_tracing(edit self, tile: Tile) {
