@@ -1,40 +1,86 @@
 # Map Square Dispatcher
 
-A library, written in Stet and called from Go, that hands volunteers squares of a disaster area to trace or review. It grows coverage outward from urgent places, lets volunteers choose a square that they know, splits crowded squares into quarters, keeps tracers off each other's borders, reviews more of someone's work after their mistakes, and recalls finished work for a second look. Your server keeps the maps, the accounts and the clock. Squares are web map tiles, numbered by zoom, x and y.
+After a flood, hundreds of volunteers trace roads and buildings from aerial pictures. This library tells your Go server which square of the map each of them should work on next. Your server keeps the maps, the accounts and the clock. The library is written in Stet, whose compiler proves its main rules.
+
+You give it the project area as web map tiles, which are numbered by zoom, x and y, and those become the first squares. It hands them out starting from the priority areas that you name, and never has two people tracing along the same border. If your server or a volunteer finds a square too crowded with roads and buildings, it's split into quarters.
+
+A share of each volunteer's squares go to an experienced volunteer for review. An approval finishes the square. A rejection sends it back to be traced again, and brings more of that volunteer's work up for review. Your server can also recall finished squares for a second look, and set aside those whose pictures are unusable.
 
 ## Running it
-You need Stet, a C compiler and Go 1.22 or later.
+You need Stet, a C compiler and Go 1.22 or later. First build the library, in this folder:
 
     stet release dispatcher.stet --lib c -o hosts/go/lib
-    cd hosts/go
-    go run ./cmd/flood   # a dozen volunteers map a town, drawn as it fills in
-    go test ./...
 
-To use it from your own Go module, where DIR is this folder:
+Then make a Go module in a folder of your own. Write the path of this folder in place of DIR.
 
+    go mod init mapathon
     go mod edit -require=dispatcher@v0.0.0 -replace=dispatcher=DIR/hosts/go
 
-This is from [example_test.go](hosts/go/example_test.go):
+Save this program there as main.go. It takes one square through tracing and review.
 
 ```go
-town := dispatcher.Tile{Zoom: 14, X: 12304, Y: 7063}
-fields := dispatcher.Tile{Zoom: 14, X: 12303, Y: 7063}
-project, err := dispatcher.New([]dispatcher.Tile{fields, town}, dispatcher.DefaultSettings())
-check(err)
-defer project.Close()
+package main
 
-check(project.SetPriorities([]dispatcher.PriorityArea{{Tile: town, Urgency: 1}}))
-check(project.SetVolunteer(7, dispatcher.Newcomer))
+import (
+	"fmt"
+	"log"
+	"time"
 
-work, err := project.Next(7, time.Now())
-check(err)
-if work != nil { // It's nil if there's nothing for them just now.
-	stage, err := project.Report(work.Ticket, dispatcher.Traced, time.Now())
+	"dispatcher"
+)
+
+func main() {
+	town := dispatcher.Tile{Zoom: 14, X: 12304, Y: 7063}
+	fields := dispatcher.Tile{Zoom: 14, X: 12303, Y: 7063}
+	project, err := dispatcher.New([]dispatcher.Tile{fields, town}, dispatcher.DefaultSettings())
 	check(err)
-	fmt.Println(work.Task, work.Tile, stage)
+	defer project.Close()
+
+	// The town is urgent, so it goes before the fields.
+	check(project.SetPriorities([]dispatcher.PriorityArea{{Tile: town, Urgency: 1}}))
+
+	// Volunteers are known by the ids of your own accounts.
+	const nia, eva = 7, 8
+	check(project.SetVolunteer(nia, dispatcher.Newcomer))
+	check(project.SetVolunteer(eva, dispatcher.Experienced))
+
+	// Nia traces the town. Everyone's first square is reviewed, so Eva is handed it next.
+	doNext(project, nia, dispatcher.Traced)
+	doNext(project, eva, dispatcher.Approved)
 }
-// Output: trace {14 12304 7063} to_review
+
+// doNext gets a volunteer their next assignment, and reports how it ended.
+func doNext(project *dispatcher.Dispatcher, id dispatcher.VolunteerID, outcome dispatcher.Outcome) {
+	work, err := project.Next(id, time.Now())
+	check(err)
+	if work == nil {
+		fmt.Printf("There's nothing for volunteer %d just now.\n", id)
+		return
+	}
+
+	// A real server would show the volunteer the square here, and wait for their answer.
+	stage, err := project.Report(work.Ticket, outcome, time.Now())
+	check(err)
+	fmt.Printf("Volunteer %d was handed %v to %s. Its stage is now %s.\n", id, work.Tile, work.Task, stage)
+}
+
+func check(err error) {
+	if err != nil {
+		log.Fatal(err)
+	}
+}
 ```
+
+Run it with `go run .`, and it prints:
+
+```text
+Volunteer 7 was handed {14 12304 7063} to trace. Its stage is now to_review.
+Volunteer 8 was handed {14 12304 7063} to review. Its stage is now finished.
+```
+
+For a larger example, run `go run ./cmd/flood` in hosts/go. It has a dozen volunteers map a town, and draws the map as it fills in.
+
+These are the calls on a project. `go doc -all` in hosts/go describes each one, and [NOTES.md](NOTES.md) has the finer rules.
 
 | To | Call |
 |-|-|
@@ -45,7 +91,7 @@ if work != nil { // It's nil if there's nothing for them just now.
 | Show how it's going | `Squares`, `Progress`, `ReviewPercent` |
 | Survive a restart | `Save`, `Restore` |
 
-`go doc -all` in hosts/go describes each call, and [NOTES.md](NOTES.md) has the finer rules. With 100,000 squares and 1,000 volunteers, the project takes about 40 MB, and `Next` takes from 0.2 ms at the start to a few milliseconds when little work is left. It passes over the more urgent squares that are out or held back, so it takes about 1 ms with 5,000 out, and 5 ms with 20,000. `SetPriorities` and `Restore` take about 0.25 s for every 100 priority areas, so give an urgent place as a few large tiles.
+With 100,000 squares and 1,000 volunteers, the project takes about 40 MB, and `Next` takes from 0.2 ms at the start to a few milliseconds when little work is left. It passes over the more urgent squares that are out or held back, so it takes about 1 ms with 5,000 out, and 5 ms with 20,000. `SetPriorities` and `Restore` take about 0.25 s for every 100 priority areas, so give an urgent place as a few large tiles.
 
 `LoseImagery`, `RegainImagery` and `RecallRegion` cost by the squares that they reach. Part of one square takes about 2 µs, however large the project is, and however many pieces the square is in. A rejection, or a `RecallWork` that reaches a few dozen squares, takes about 1 ms. Recalling the whole project takes about 15 ms, and putting that answer in order adds 0.25 s for every 100 priority areas.
 
