@@ -33,7 +33,7 @@ These are the rules that neither SPEC.md nor README.md gives.
 - Squares that overlap a priority area go first, by the most urgent area that they overlap. Where that's the same, they go by the least of these, from the square's middle: the distance to the middle of an area of that urgency that it overlaps, and the distance to the nearest point of any more urgent area. Each distance is divided by its own area's urgency.
 - Squares outside every area go by the least distance from their middle to the nearest point of an area, divided by its urgency.
 - Ties are settled by the area that gave the least value. They go to the more urgent area, then to the square nearer its middle, then from north to south and from west to east. If several areas give a square its least value, the one that does best in a tie counts.
-- Tracing and reviews share that one order, so an urgent square to trace goes before a distant review.
+- That one order holds wherever squares are handed out or listed, even in a project from an older save. Tracing and reviews share it, so an urgent square to trace goes before a distant review.
 
 ### Assignments
 - An assignment runs out at the moment that it's due. A late or repeated report is refused.
@@ -46,7 +46,6 @@ These are the rules that neither SPEC.md nor README.md gives.
 - A rejection adds 30 points to the tracer's share, up to 100 extra, and each approval takes back 10. Experienced volunteers' mistakes count too.
 - Reviewers don't edit, so a review holds back no neighbor.
 - Someone who's made a newcomer keeps the review that they hold. They may renew it, and their verdict counts.
-- If no experienced volunteer may review a square, its review waits for one who may.
 - The earlier approver of a square that `RecallRegion` recalled may review it again.
 
 ### Imagery

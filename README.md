@@ -91,43 +91,78 @@ These are the calls on a project. `go doc -all` in hosts/go describes each one, 
 | Show how it's going | `Squares`, `Progress`, `ReviewPercent` |
 | Survive a restart | `Save`, `Restore` |
 
-With 100,000 squares and 1,000 volunteers, the project takes about 40 MB, and `Next` takes from 0.2 ms at the start to a few milliseconds when little work is left. It passes over the more urgent squares that are out or held back, so it takes about 1 ms with 5,000 out, and 5 ms with 20,000. `SetPriorities` and `Restore` take about 0.25 s for every 100 priority areas, so give an urgent place as a few large tiles.
-
-`LoseImagery`, `RegainImagery` and `RecallRegion` cost by the squares that they reach. Part of one square takes about 2 µs, however large the project is, and however many pieces the square is in. A rejection, or a `RecallWork` that reaches a few dozen squares, takes about 1 ms. Recalling the whole project takes about 15 ms, and putting that answer in order adds 0.25 s for every 100 priority areas.
-
-`Choose` costs by the squares that are out, and not by the size of the project: 0.02 ms with 1,000 out, and 0.8 ms with 49,000. Like `Next`, it also pays for the squares that it takes back. That's 0.2 ms for 1,000 at once, or 20 ms if all of them have to be split and there are 100 priority areas. Call `Expire` on a timer to keep that from building up.
-
-The rules reach the real map only if your server does its part:
+## What your server has to know
+The rules reach the real map only if your server does its part.
 - Accept a volunteer's edits only in their square, and only until it's reported or `Due`.
-- Store what `Save` returns before you answer the volunteer. An older save doesn't know of later assignments. It has no checksum, so keep it where damage would be noticed. Saves from earlier releases still open, but releases from before recalls can't read this one's.
+- Store what `Save` returns before you answer the volunteer, since an earlier save doesn't know of later assignments.
+- Keep saves where damage would be noticed. They have no checksum, so damage that leaves a valid project is restored as if it were right.
+
+The library also has these limits.
+- Anyone who was handed ground to trace can never review it, even if they only looked at it, ran out of time or called it crowded. With few experienced volunteers, that can leave a review waiting for another to join.
+- If you doubt both a volunteer and a region, call `RecallWork` before `RecallRegion`. `RecallWork` bars them from reviewing only where their approval still stands, and `RecallRegion` takes approvals away. A review that the volunteer holds at the time still counts.
+- Approvals of a volunteer's older work can use up the extra share of reviews that a mistake brought, before they trace again. Their next square is reviewed even so.
+- Nothing limits renewals, so a volunteer can keep a square, and hold back its neighbors, for as long as your server renews it.
+- Nobody reviews a report of bad imagery, even one about pictures that have since been replaced. Only `RegainImagery` undoes it.
+- A crowded square that's out, traced or set aside isn't split until it next waits for tracing. No call returns the quarters of such a split, so you have to find them in `Squares`.
+- A server that uses `go mod vendor` can't build, because that leaves out the library's generated C files.
+- Saves from earlier releases still open, but releases from before recalls can't read this one's.
+
+## What it costs
+These were measured from Go, with a release build and 100,000 squares. Such a project takes about 40 MB of memory, and its save takes 5 MB. Calls on one project take turns, so a slow call keeps the others waiting.
+
+| Call | When | About |
+|-|-|-|
+| `Next` | At the start, with up to 1,000 squares out | 0.05 ms or less |
+| | With 5,000 out | 0.3 ms |
+| | With 20,000 out | 5 ms |
+| | When no work is left for the volunteer | 4 to 8 ms |
+| `Choose` | With 1,000 squares out | 0.01 ms |
+| | With 49,000 out | 0.4 ms |
+| `Expire` | Taking back 1,000 squares | 0.2 ms |
+| | Splitting them all too, with 100 priority areas | 7 ms |
+| `LoseImagery`, `RegainImagery` | For part of one square | 0.001 ms |
+| | For the whole project | 7 ms |
+| `RecallWork`, or `Report` of a rejection | Recalling a few dozen squares | 0.2 ms |
+| `RecallRegion` | Recalling 75,000 squares, with 1 or 100 priority areas | 20 or 90 ms |
+| `SetPriorities` | With 1 or 100 priority areas | 30 or 120 ms |
+| `Restore` | With 1 or 100 priority areas | 80 or 180 ms |
+| `Save` | | 5 ms |
+| `Squares` | | 15 ms |
+| `Progress` | | 0.3 ms |
+
+`Next` slows down because it passes over each more urgent square that the volunteer can't take. `Choose` costs by the squares that are out, and a call on a region by the squares that it reaches, whatever the size of the project.
+
+`Next` and `Choose` also take back the squares whose time is up, so call `Expire` on a timer to keep that work from building up. Each priority area adds to the cost of putting squares in order, so give an urgent place as a few large tiles.
 
 ## What's proved
-These hold for any sequence of calls on a project. The proofs stop at the Stet library's exports, so none covers the Go package that converts their values.
+What's proved holds for any sequence of calls on a project. The proofs stop at the Stet library's exports, so none covers the Go package that converts their values. [What's only tested](#whats-only-tested) lists what else they leave out.
 
-An assignment is *void* if its square's imagery was lost while it was out.
+The four rules of [SPEC.md](SPEC.md) are proved.
+1. **The squares cover the project area exactly once.** However they're split, every spot of the area is in just one square, and no square reaches outside it.
+2. **Squares that share an edge are never out for tracing at the same time,** whatever their sizes. Two squares count as sharing one just if they really do.
+3. **Nobody reviews their own work.** Nobody is given ground to review that they were ever given to trace, even before a split.
+4. **A square without usable imagery is never counted as finished.** It's set aside exactly while some of its ground has lost its pictures and not regained them.
 
-Several rules say "most urgent first", which is the order in NOTES.md.
+So are the finer rules below. In them, "most urgent first" means the order in NOTES.md, and an assignment is *void* if its square's imagery was lost while it was out.
 
 **The order**
 - A square in a priority area goes before every square that's in no area as urgent.
-- Squares of the same urgency go by their least distance divided by its area's urgency, and those are compared exactly, for every urgency and size of square. Which distances count, how long they are and how ties are settled are only tested.
+- Squares of the same urgency go by the least of the distances that the library measures for them, each divided by its area's urgency. Those are compared exactly, for every urgency and size of square.
 - Multiplying every urgency by the same number never changes the order.
 
 **The area**
 - `New` accepts just valid settings with one or more valid tiles, none of which lies inside another.
-- Every spot of the project area is in exactly one square, and no square reaches outside it.
 - `SetFeatures` marks a square as crowded just if the count is over the limit, and no other call clears the mark without splitting the square. No marked square waits for tracing, unless it's too small to split. A square is split only if it's marked, or its tracer calls it crowded.
 
 **Assignments**
-- Squares that share an edge are never out for tracing together, whatever their sizes. Two squares count as sharing one just if they really do.
-- Nobody is given ground to review that they were ever given to trace, even before a split, and only experienced volunteers are given reviews. Only `SetVolunteer` changes anyone's experience.
+- Only experienced volunteers are given reviews. Only `SetVolunteer` changes anyone's experience.
 - If a recall of someone's work takes away their approval, they're barred from reviewing that ground for good, even after a split. Nothing else bars them, and they may still trace there.
 - Whoever last rejected some ground isn't handed it to trace until it's approved, but may review it. Only an approval or another rejection of that ground ends this, and not if it's void.
 - A volunteer holds one square at a time, and doesn't lose it before they report or their time is up. `Expire` takes back just the squares whose time is up, and `Renew` never shortens it.
-- A volunteer can take any square that's waiting and isn't out, unless one of the rules above closes it to them. One part of this is only tested: that nobody is kept from a review by being wrongly recorded as having been given that ground to trace.
+- A volunteer can take any square that's waiting and isn't out, unless one of the rules above closes it to them, going by the library's record of who was given it to trace.
 - `Next` hands out the most urgent square that the volunteer can take, with those they skipped last, and says that there's no work only if there's none. A skip is remembered, unless the assignment was void.
 - `Choose` hands a volunteer the square that they chose or nothing, and takes back just the squares whose time is up.
-- A volunteer who still holds a square gets the same assignment back if they choose that square, and nothing if they choose another.
+- A volunteer who still holds a square gets the same assignment back if they choose that square, with no more time and even if it's void. They get nothing if they choose another.
 - A volunteer who holds no square is handed the one that they choose if they can take it, whatever its urgency and their skips. They get the task that it was waiting for, with a new ticket and the usual time.
 - `Choose` refuses just an unknown volunteer, a tile that isn't on the map, and one that isn't a square when the call is made, in that order.
 - `Report` accepts just a ticket that's still good, with an outcome that fits. The stage that it returns is the one that the outcome calls for, and the one that the ground now has.
@@ -135,17 +170,17 @@ Several rules say "most urgent first", which is the order in NOTES.md.
 **Finished work**
 - Only a report of tracing or an approval finishes a square, and only if the assignment isn't void. Only a recall, or `LoseImagery` over some of it, unfinishes one.
 - Ground that was picked for review, rejected or recalled is finished only by an approval, even after a split or lost imagery.
-- A square is set aside exactly while some of its ground is lost, and so isn't finished then. `LoseImagery` adds just the project's ground in its region to what's lost, a report of bad imagery that isn't void adds just its square, and `RegainImagery` clears just its region. No other call changes what's lost.
+- `LoseImagery` adds just the project's ground in its region to what's lost, a report of bad imagery that isn't void adds just its square, and `RegainImagery` clears just its region. No other call changes what's lost.
 - `RegainImagery` sends a square back for tracing when it clears the last of its lost ground. It changes no other square's stage, and a void assignment stays void.
 - Whoever reports a square traced becomes its tracer, and whoever approves it becomes its approver, unless the assignment is void. Nothing else gives a square an approver, and it keeps one just while it stays finished.
-- A square keeps its tracer through lost imagery, and its quarters inherit it. That no other call changes the tracer is only tested.
+- A square keeps its tracer through lost imagery, and its quarters inherit it.
 - `Squares` lists each square once, in order, with its own stage, assignment, tracer and approver. `Progress` counts just the finished squares as finished, just those of them that have an approver as approved, and the whole of just those that are set aside as without imagery.
 
 **Reviews**
 - Each volunteer has a share, which is the percentage of their work that's reviewed. Each square that they trace adds that share to what they owe, and the square goes for review when that reaches 100%.
-- A rejection that isn't void raises the share of whoever last traced the square, unless that's 100% already, and makes their next square due for review. That it stays due if their share falls before they trace it is only tested.
+- A rejection that isn't void raises the share of whoever last traced the square, unless that's 100% already, and makes their next square due for review.
 - An approval that isn't void takes back some of what mistakes added to the tracer's share, and leaves what they owe alone.
-- A report changes nobody else's share, or what they owe. The percentages themselves are only tested.
+- A report changes nobody else's share, or what they owe.
 
 **Recalls**
 - A rejection that isn't void recalls just the finished squares that have the same tracer and no approver, so that none is left. No other report recalls any.
@@ -158,11 +193,20 @@ Several rules say "most urgent first", which is the order in NOTES.md.
 - If `Restore` accepts what `Save` returned, the project has the same settings, squares, history, lost ground, assignments, priorities and volunteers.
 
 ## What's checked at run time
-`New` and `Restore` check that what they're given keeps the rules, and refuse it otherwise. It's proved that those checks are enough, but that `Restore` accepts every good save is only tested. `Restore` can't notice damage that leaves a valid project.
+`New` and `Restore` check that what they're given keeps the rules, and refuse it otherwise. It's proved that those checks are enough.
 
 Called from Go, the library can abort only if it runs out of memory or stack, or at three checks that only a bug should fail: that a reviewed square has a tracer, that the squares' areas fit in the world, and that the count of assignments doesn't overflow.
 
 ## What's only tested
-Besides what's named above: that a project can be finished, that `Progress.Total` is the project's area, that older saves open as NOTES.md says, and all of the Go code, including calls from 300 goroutines at once and running out of memory. So is speed: the calls that reach many squares are timed against rebuilding the project, choices and small recalls against one pass over its squares, and small regions, small pictures and thousands of squares out against an easier case of the same job.
+These are tested, but not proved.
+- **The order:** the right distances count, they're measured rightly, and ties are settled as NOTES.md says.
+- **Reviews:** the percentages are those in NOTES.md, and the square after a mistake is still reviewed if the share falls before it's traced.
+- **A square's history:** nobody is kept from a review by being wrongly recorded as having been given that ground to trace, and only a report of tracing changes a square's tracer.
+- **Progress:** a project can always be finished, and `Progress.Total` is its area.
+- **Saves:** `Restore` accepts every good save, and older saves open as NOTES.md says.
+- **The Go package:** it converts each value rightly, takes calls from 300 goroutines at once, and reports running out of memory.
+- **Speed:** no call stalls a large project. The tests time each job against an easier one, or against a limit of ten seconds.
 
 tests/rules.tests runs random projects against a separate record of each cell and each volunteer, and ranking.tests compares the order with a plain version, at every zoom and size of urgency.
+
+To check all of this yourself, run `stet prove --thorough`, and then `stet test --thorough --scripts`.
