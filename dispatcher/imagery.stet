@@ -61,11 +61,8 @@ export fn Dispatcher.regain_imagery(edit self, region: Address) fails Problem {
   tiles = @board.overlapping(regained)
   for at, tile in tiles {
     invariant @has_regained_just(old self, tiles[..at], regained)
-    invariant if (old self).has_split_all_crowded() { @has_split_all_crowded() }
-    invariant identical(@board.leases, old @board.leases)
     invariant @sets_nothing_aside(old self)
     invariant @keeps_uncrowded(old self)
-    invariant @keeps_void(old self)
     invariant every spot: Spot {
       @board.lacks_imagery(spot)
         == ((old @board).lacks_imagery(spot)

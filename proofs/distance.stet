@@ -39,6 +39,8 @@ proof fn rounding_keeps_the_order(m: Int, p: Int, x: Int, n: Int, q: Int, y: Int
 
   // The fractions differ by a multiple of 1 / (p * q), which is more than rounding can hide.
   prove 0 < p * q < (1 << 252)
+
+  // Over that common denominator, the first fraction lies between its rounding and the next one up.
   prove x * p * q <= m * q * (1 << 256) < (x + 1) * p * q
 
   // The same goes for the other fraction.
