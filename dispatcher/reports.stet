@@ -160,14 +160,17 @@ fn Dispatcher.apply(edit self, tile: Tile, outcome: Outcome) {
     :skipped => {
       @board.take_back(tile)
       @volunteers[id].skipped.add(tile)
+
+      // For the proof: nobody is forgotten, so every tracer can still be looked up.
+      prove every other: VolunteerId { @volunteers.has(other) == (old @volunteers).has(other) }
+      prove every other, square in @board.squares {
+        (old @board.squares).get(other) is some(was) and square.traced_by == was.traced_by
+      }
     }
   }
 
   // For the proof: no lease is new, so each volunteer still holds one square at most.
   prove every other, lease in @board.leases { (old @board.leases).get(other) == lease }
-
-  // Nobody is forgotten either, so every tracer can still be looked up.
-  prove every other: VolunteerId { @volunteers.has(other) == (old @volunteers).has(other) }
 }
 
 fn Dispatcher.finish_tracing(edit self, tile: Tile) {
